@@ -35,3 +35,13 @@ fn add(edit out: List<Run>, run: Run) {
     out.push(run)
   }
 }
+
+// Adds the bytes of `window` whose labels are greater than `above` to `found`, which has to end
+// before `runs` begin.
+pub fn collect(edit found: List<Span>, runs: [Run], window: Span, above: Int) {
+  for run in runs {
+    if run.label > above and run.span.overlap(window) is some(span) {
+      spans.extend(edit found, span)
+    }
+  }
+}
