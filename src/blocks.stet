@@ -5,18 +5,20 @@ import ./spans { max_length, Offset, Span }
 
 pub type BlockSize = Int where 1 <= it <= 1 << 20
 
+const usual_block_size = 16_384
+
 pub data Piece { start: Offset, bytes: List<u8> }
 
 pub type Blocks {
   // By the file's id and the block's first offset. No block is empty.
   rows: store.Table<(Text, Int), List<Piece>, store.OnDisk> = store.Table(),
   // This is saved, since the keys depend on it.
-  block_size: BlockSize = 16_384,
+  block_size: BlockSize = usual_block_size,
 }
 
 pub Blocks is store.Tables { may edit }
 
-pub fn Blocks.of_size(block_size: BlockSize) -> Blocks { Blocks { block_size } }
+pub fn Blocks.new(block_size: BlockSize = usual_block_size) -> Blocks { Blocks { block_size } }
 
 // The block that holds this byte.
 pub fn Blocks.block_at(self, at: Offset) -> Span {

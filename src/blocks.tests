@@ -3,7 +3,7 @@ import ./samples { TinySpan, span, tiny_size }
 type TinyBlockSize = Int where 1 <= it <= 16
 
 test "blocks agree with a plain list" (size: TinyBlockSize, steps: List<(TinySpan, u8, TinySpan)>) {
-  var blocks = Blocks.of_size(size), plain = List.filled(tiny_size, u8(0))
+  var blocks = Blocks(size), plain = List.filled(tiny_size, u8(0))
   for other in ["a", "bb"] { blocks.write(other, span(0, tiny_size), [7; tiny_size]) }
 
   for (written, first, wanted) in steps {

@@ -17,6 +17,8 @@ pub RangeMap is store.Tables { may edit }
 // The most runs in a page. Pages of any size can be read, so this is free to change.
 pub const usual_page_size = 64
 
+pub fn RangeMap.new() -> RangeMap { RangeMap {} }
+
 pub fn RangeMap.run_count(self, file: Str) -> Int { @counts.get(file) else 0 }
 
 // Returns the first `limit` spans of `window` whose labels are greater than `above`. Spans that
