@@ -1,6 +1,22 @@
-// What a writer sends.
+// What a writer sends, and what that depends on.
 import json { Json }
 import ./spans { max_length, Offset, Span }
+
+pub type Revision = Int where it >= 0
+
+const max_items = 1_000
+
+pub type Reads = List<Span> where it.size <= max_items, "can have at most 1,000 ranges"
+pub type Edits = List<Edit> where 1 <= it.size <= max_items, "must have 1 to 1,000 edits"
+
+// `base` is the revision that the writer last read. `reads` and `reads_length` are what they looked
+// at to decide on the edits.
+pub data Batch is Json {
+  base: Revision,
+  reads: Reads = [],
+  reads_length: Bool = false,
+  edits: Edits,
+}
 
 pub data Write { at: Offset, bytes: List<u8> }
   where 1 <= bytes.size <= max_length - at, "must have some bytes, and end within the longest file"
@@ -11,3 +27,22 @@ pub type Edit = write(Write) | clear(Span) | resize(Resize)
 pub Edit is Json { tag = :member("op") }
 
 pub fn Write.span(self) -> Span { Span { start: @at, end: @at + @bytes.size } }
+
+// The bytes that the batch read or would write. Setting the length overrides all that's past it.
+pub fn Batch.footprint(self) -> List<Span> {
+  var touched: List<Span> = copy @reads
+  for each_edit in @edits {
+    match each_edit {
+      :write(write) => touched.push(write.span())
+      :clear(span) => touched.push(span)
+      :resize(resize) => if spans.between(resize.length, max_length) is some(tail) {
+        touched.push(tail)
+      }
+    }
+  }
+
+  spans.joined(touched)
+}
+
+// A write past the end only makes the file long enough, which it can do from any length.
+pub fn Batch.depends_on_length(self) -> Bool { @reads_length or @edits.any(it => it is :resize(_)) }

@@ -1,17 +1,31 @@
 // What's in each file, and how edits change it. Nothing here knows who is asking.
 import server/store
-import ./batch { Edit, Write }
+import ./batch { Batch, Edit, Revision, Write }
 import ./blocks { Blocks }
 import ./range_map { RangeMap }
 import ./spans { Offset, Span }
 
 // What's known of a file as a whole. Its row holds this, and passes it in with the file's id.
-pub data Summary { revision: Int = 0, length: Offset = 0, occupied: Offset = 0 }
+pub data Summary {
+  revision: Revision = 0,
+  length: Offset = 0,
+  occupied: Offset = 0,
+  resized_in: Revision = 0,  // the last revision that changed the length
+}
+
+// A batch is refused for one of these, before it edits anything.
+pub type BadRevision = not_reached
+pub data Conflict { ranges: List<Span>, length_changed: Bool }
+
+// The most ranges that a Conflict names.
+const max_conflict_ranges = 100
 
 pub type Contents {
   // This alone says which bytes are occupied. Blocks may still hold bytes that have been cleared.
   stretches: RangeMap = RangeMap(),
   blocks: Blocks = Blocks(),
+  // Labels each byte with the last revision that changed it.
+  history: RangeMap = RangeMap(),
 }
 
 pub Contents is store.Tables { may edit }
@@ -44,35 +58,78 @@ fn only_occupied(kept: [u8], window: Span, stretches: [Span]) -> List<u8> {
   bytes
 }
 
-// Makes the edits in order, as the file's next revision.
-pub fn Contents.apply(edit self, file: Str, edit summary: Summary, edits: [Edit]) {
+fn Summary.check_known(self, revision: Revision) {
+  if revision > @revision { fail BadRevision.not_reached }
+}
+
+// The first `limit` ranges of `window` that have changed after the revision `since`.
+pub fn Contents.changes_in(
+  self,
+  file: Str,
+  summary: Summary,
+  window: Span,
+  since: Revision,
+  limit: Int,
+) -> List<Span> {
+  summary.check_known(since)
+  if since == summary.revision { return [] }
+  @history.find(file, window, above: since, limit)
+}
+
+// Makes the batch the file's next revision, unless something that it depends on has changed.
+pub fn Contents.commit(edit self, file: Str, edit summary: Summary, batch: Batch) {
+  summary.check_known(batch.base)
+  var ranges = List<Span>()
+  for span in batch.footprint() {
+    room = max_conflict_ranges - ranges.size
+    if room == 0 { break }
+    ranges.append(@changes_in(file, summary, span, batch.base, room))
+  }
+
+  length_changed = batch.depends_on_length() and summary.resized_in > batch.base
+  if length_changed or not ranges.is_empty() { fail Conflict { ranges, length_changed } }
+  @apply(file, edit summary, batch.edits)
+}
+
+fn Contents.apply(edit self, file: Str, edit summary: Summary, edits: [Edit]) {
+  old_length = summary.length
+  var changed = List<Span>()
   for each_edit in edits {
-    match each_edit {
+    changed.append(match each_edit {
       :write(write) => @write(file, edit summary, write)
       :clear(span) => @clear(file, edit summary, span)
-      :resize(resize) => {
-        if spans.between(resize.length, summary.length) is some(tail) {
-          @clear(file, edit summary, tail)
-        }
-
-        summary.length = resize.length
-      }
-    }
+      :resize(resize) => @resize(file, edit summary, resize.length)
+    })
   }
 
   summary.revision += 1
+  if summary.length != old_length { summary.resized_in = summary.revision }
+  @history.paint(file, spans.joined(changed), summary.revision)
 }
 
-fn Contents.write(edit self, file: Str, edit summary: Summary, write: Write) {
+// Each of the three edits returns the ranges that it changed.
+
+fn Contents.write(edit self, file: Str, edit summary: Summary, write: Write) -> List<Span> {
   span = write.span()
   summary.occupied += span.size() - @stretches_in(file, span).sum(it => it.size())
   summary.length = max(summary.length, span.end)
   @stretches.paint(file, [span], present)
   @blocks.write(file, span, write.bytes)
+  [span]
 }
 
-fn Contents.clear(edit self, file: Str, edit summary: Summary, span: Span) {
+fn Contents.clear(edit self, file: Str, edit summary: Summary, span: Span) -> List<Span> {
   freed = @stretches_in(file, span)
   summary.occupied -= freed.sum(it => it.size())
   @stretches.paint(file, freed, none)
+  freed
+}
+
+// Holes that are cut off have changed too, or a late write into one would undo the shrinking.
+fn Contents.resize(edit self, file: Str, edit summary: Summary, length: Offset) -> List<Span> {
+  cut_off = spans.between(length, summary.length)
+  summary.length = length
+  tail = cut_off else return []
+  _ = @clear(file, edit summary, tail)
+  [tail]
 }

@@ -1,11 +1,17 @@
 import ./batch { Resize }
-import ./model { Model, TinyEdit }
+import ./model { Model, TinyBatch }
 import ./samples { span }
+import ./spans { max_length }
 
 // One file, in blocks so small that most edits cross several.
 type TestFile { contents: Contents = Contents { blocks: Blocks(4) }, summary: Summary = Summary {} }
 
-fn TestFile.apply(edit self, edits: [Edit]) { @contents.apply("f", edit @summary, edits) }
+fn TestFile.commit(edit self, batch: Batch) { @contents.commit("f", edit @summary, batch) }
+fn TestFile.apply(edit self, edits: [Edit]) { @commit(Batch { base: @summary.revision, edits }) }
+
+fn TestFile.changes(self, since: Int) -> List<Span> {
+  @contents.changes_in("f", @summary, spans.everything, since, 1_000)
+}
 
 fn TestFile.read(self) -> List<u8> {
   @contents.read("f", spans.between(0, @summary.length) else return [])
@@ -32,14 +38,80 @@ test "stretches split and join, and written zeros are occupied" {
   expect file.stretches() == [span(2, 8)] and file.summary.occupied == 6
 }
 
-test "a file agrees with the model" (batches: List<List<TinyEdit>>) {
+// At revision 1, it has "abcd" and then a hole, and is 20 bytes long.
+fn started_file() -> TestFile {
+  var file = TestFile {}
+  file.apply([write(0, "abcd"), resize(20)])
+  file
+}
+
+fn late(only_edit: Edit) -> Batch { Batch { base: 1, edits: [only_edit] } }
+
+test "late batches that touch different bytes are all accepted, even past the end" {
+  var file = started_file()
+  for it in [write(0, "x"), write(1, "y"), clear(2, 3), write(22, "q"), write(20, "p")] {
+    file.commit(late(it))
+  }
+
+  expect file.read() == "xy\0d{"\0".repeat(16)}p\0q".bytes
+}
+
+test "one changed byte refuses a batch that read it or would write it" {
+  var file = started_file()
+  file.apply([write(2, "x")])
+  batch = each(late(write(0, "123")), late(clear(2, 9)), late(resize(1)), Batch {
+    ..late(write(9, "z")),
+    reads: [span(2, 3)],
+  })
+
+  expect file.commit(batch) fails Conflict { ranges, length_changed: false }
+    and ranges == [span(2, 3)]
+}
+
+test "clearing a hole changes nothing, but cutting one off does" {
+  var file = started_file()
+  file.apply([clear(3, 20)])
+  expect file.changes(since: 1) == [span(3, 4)]
+  file.commit(late(write(5, "x")))
+
+  file.apply([resize(10), resize(20)])
+  expect file.commit(late(write(15, "x"))) fails Conflict { .. }
+}
+
+test "a new length refuses only the batches that read or set the length" {
+  var file = started_file()
+  file.apply([each(resize(30), write(25, "x"))])
+  expect file.commit(late(resize(40))) fails Conflict { length_changed: true, .. }
+  expect file.commit(Batch { ..late(write(5, "x")), reads_length: true }) fails Conflict { .. }
+  file.commit(late(write(5, "x")))
+}
+
+test "a revision that the file hasn't reached is refused" {
+  var file = started_file()
+  expect file.commit(Batch { base: 2, edits: [resize(max_length)] }) fails BadRevision.not_reached
+  expect file.changes(since: 2) fails BadRevision.not_reached
+}
+
+test "a file agrees with the model" (batches: List<TinyBatch>) {
   var file = TestFile {}, plain = Model {}
   for tiny in batches {
-    edits = tiny.map(it => it.full())
-    file.apply(edits)
-    plain.apply(edits)
+    batch = tiny.full(plain.revision())
+    expected = Conflict {
+      ranges: plain.conflicting_bytes(batch),
+      length_changed: plain.has_length_conflict(batch),
+    }
+
+    if expected.ranges.is_empty() and not expected.length_changed {
+      file.commit(batch)
+      plain.apply(batch.edits)
+    } else {
+      expect file.commit(batch) fails Conflict(found) and found == expected
+    }
+
     expect file.read() == plain.read()
     expect file.stretches() == plain.stretches()
-    expect file.summary.occupied == plain.occupied() and file.summary.revision == plain.revision
+    expect file.summary.occupied == plain.occupied() and file.summary.revision == plain.revision()
   }
+
+  for since in 0..=plain.revision() { expect file.changes(since) == plain.changes(since) }
 }

@@ -1,6 +1,6 @@
 // A slow, plain file to test the real one against. It's written from SPEC.md and NOTES.md, has an
 // item for every byte, and calls none of the server's code.
-import ./batch { Edit, Resize, Write }
+import ./batch { Batch, Edit, Resize, Write }
 import ./samples { TinyOffset, TinySpan, spans_where, tiny_size }
 import ./spans { Span }
 
@@ -17,25 +17,81 @@ pub fn TinyEdit.full(self) -> Edit {
   }
 }
 
-// A byte that's none is in a hole.
-pub data Model { bytes: List<u8?> = [], revision: Int = 0 }
+pub type Age = Int where 0 <= it <= 4
+
+// `age` is how many revisions its writer is behind.
+pub data TinyBatch {
+  age: Age,
+  read: TinySpan?,
+  reads_length: Bool,
+  first: TinyEdit,
+  more: (TinyEdit?, TinyEdit?),
+}
+
+pub fn TinyBatch.full(self, revision: Int) -> Batch {
+  edits = [some(@first), @more.0, @more.1].filter_map(it => it.map(tiny => tiny.full()))
+  reads = [@read].filter_map(it => it.map(tiny => tiny.span()))
+  Batch { base: max(revision - @age, 0), reads, reads_length: @reads_length, edits }
+}
+
+pub data LogEntry { changed: List<Int>, length_changed: Bool }
+
+// A byte that's none is in a hole. The log has an entry for each batch that was accepted.
+pub data Model { bytes: List<u8?> = [], log: List<LogEntry> = [] }
+
+pub fn Model.revision(self) -> Int { @log.size }
 
 pub fn Model.apply(edit self, edits: [Edit]) {
+  old_length = @bytes.size
+  var changed = List<Int>()
   for each_edit in edits {
     match each_edit {
       :write(write) => for i, byte in write.bytes {
         while @bytes.size <= write.at + i { @bytes.push(none) }
         @bytes[write.at + i] = byte
+        changed.push(write.at + i)
       }
-      :clear(span) => for at in span.start..min(span.end, @bytes.size) { @bytes[at] = none }
+      :clear(span) => for at in span.start..min(span.end, @bytes.size) {
+        if @bytes[at] is not none { changed.push(at) }
+        @bytes[at] = none
+      }
       :resize(resize) => {
         while @bytes.size < resize.length { @bytes.push(none) }
-        while @bytes.size > resize.length { _ = @bytes.pop() }
+        while @bytes.size > resize.length {
+          _ = @bytes.pop()
+          changed.push(@bytes.size)
+        }
       }
     }
   }
 
-  @revision += 1
+  @log.push(LogEntry { changed, length_changed: @bytes.size != old_length })
+}
+
+fn Model.has_changed(self, at: Int, since: Int) -> Bool {
+  @log[since..].any(entry => entry.changed.has(at))
+}
+
+pub fn Model.changes(self, since: Int) -> List<Span> {
+  spans_where(tiny_size, at => @has_changed(at, since))
+}
+
+pub fn Model.conflicting_bytes(self, batch: Batch) -> List<Span> {
+  spans_where(tiny_size, at => {
+    was_read = batch.reads.any(span => span.start <= at < span.end)
+    would_write = batch.edits.any(each_edit => match each_edit {
+      :write(write) => write.at <= at < write.at + write.bytes.size
+      :clear(span) => span.start <= at < span.end
+      :resize(resize) => at >= resize.length
+    })
+
+    (was_read or would_write) and @has_changed(at, batch.base)
+  })
+}
+
+pub fn Model.has_length_conflict(self, batch: Batch) -> Bool {
+  uses_length = batch.reads_length or batch.edits.any(it => it is :resize(_))
+  uses_length and @log[batch.base..].any(entry => entry.length_changed)
 }
 
 pub fn Model.read(self) -> List<u8> { @bytes.map(byte => byte else 0) }
