@@ -1,4 +1,5 @@
 // What's in each file, and how edits change it. Nothing here knows who is asking.
+import error
 import server/store
 import ./batch { Batch, Edit, Revision, Write }
 import ./blocks { Blocks }
@@ -13,8 +14,18 @@ pub data Summary {
   resized_in: Revision = 0,  // the last revision that changed the length
 }
 
-// A batch is refused for one of these, before it edits anything.
+pub fn Summary.was_resized_after(self, revision: Revision) -> Bool { @resized_in > revision }
+
+// Why a revision can't be compared with the file as it is now.
 pub type BadRevision = not_reached
+
+pub fn BadRevision.error(self) -> error.Error {
+  match self {
+    :not_reached => error.bad_request("The file has no such revision.", code: "unknown_revision")
+  }
+}
+
+// What has changed, of the things that a batch depends on.
 pub data Conflict { ranges: List<Span>, length_changed: Bool }
 
 // The most ranges that a Conflict names.
@@ -29,6 +40,8 @@ pub type Contents {
 }
 
 pub Contents is store.Tables { may edit }
+
+pub fn Contents.new() -> Contents { Contents {} }
 
 // The only label in a map that's used as a set.
 const present = 1
@@ -86,7 +99,7 @@ pub fn Contents.commit(edit self, file: Str, edit summary: Summary, batch: Batch
     ranges.append(@changes_in(file, summary, span, batch.base, room))
   }
 
-  length_changed = batch.depends_on_length() and summary.resized_in > batch.base
+  length_changed = batch.depends_on_length() and summary.was_resized_after(batch.base)
   if length_changed or not ranges.is_empty() { fail Conflict { ranges, length_changed } }
   @apply(file, edit summary, batch.edits)
 }

@@ -2,18 +2,33 @@
 import json { Json }
 import server/http { Created, Reply, Request, Response, SignedIn }
 import server/verbs { Verbs }
+import ./access
+import ./contents { Summary }
 import ./state { database, File, FileName }
 
-pub fn add_routes(edit router: http.Router<Text>) { router.write("POST /files", create) }
+pub fn add_routes(edit router: http.Router<Text>) {
+  router.write("POST /files", create)
+  router.read("GET /files/:id", show)
+}
 
-data FileView is Json { id: Text, name: Text }
+data FileView is Json { id: Text, name: Text, revision: Int, length: Int, occupied: Int }
+
+fn view(id: Str, file: File) -> FileView {
+  Summary { revision, length, occupied, .. } = file.summary
+  FileView { id, name: file.name, revision, length, occupied }
+}
 
 data NewFile is Json { name: FileName }
 
 fn create(caller: SignedIn<Text>, request: Request, new: NewFile) -> Response {
   database.write(request, caller, (state, tx) => {
     id = tx.new_id()
-    state.files.insert(id, File { owner: tx.user_id, name: new.name })
-    Created(FileView { id, name: new.name }).respond()
+    file = File { owner: tx.user_id, name: new.name }
+    state.files.insert(id, file)
+    Created(view(id, file)).respond()
   })
+}
+
+fn show(caller: SignedIn<Text>, request: Request, id: Str) -> FileView {
+  database.read(request, state => view(id, access.file(state, caller.id, id)))
 }

@@ -1,7 +1,10 @@
 // These tests run the real server on a simulated network, disk and clock.
+import codec
+import json
+import tasks
 import server/access_test { Customer }
 import server/request_search
-import server/scenarios { TestClient, anonymous, as_user }
+import server/scenarios { Reply, TestClient, anonymous, as_user }
 
 fn with_server(scenario: fn()) { scenarios.run(main, scenario) }
 
@@ -10,6 +13,27 @@ fn enter(route: Str, name: Str) -> TestClient {
 }
 
 fn sign_up(name: Str) -> TestClient { enter("/join", name) }
+
+// Returns the new file's path.
+fn new_file(client: TestClient, name: Str = "disk.img") -> Text {
+  "/files/{client.post("/files", "\{\"name\":\"{name}\"}").text_at("id")}"
+}
+
+fn write(at: Int, text: Str) -> Text {
+  json.object().put("op", "write").put("at", at).put("bytes", codec.base64(text)).finish()
+}
+
+fn clear(start: Int, end: Int) -> Text {
+  json.object().put("op", "clear").put("start", start).put("end", end).finish()
+}
+
+fn resize(length: Int) -> Text {
+  json.object().put("op", "resize").put("length", length).finish()
+}
+
+fn send(client: TestClient, file: Str, base: Int, edits: [Text]) -> Reply {
+  client.post("{file}/batches", "\{\"base\":{base},\"edits\":[{edits.join(",")}]}")
+}
 
 test "a member creates a file, which needs a name" with scenarios {
   with_server(() => {
@@ -21,9 +45,104 @@ test "a member creates a file, which needs a name" with scenarios {
   })
 }
 
+test "a reader jumps from one stretch to the next" with scenarios {
+  with_server(() => {
+    ann = sign_up("ann")
+    file = new_file(ann)
+    done = send(ann, file, 0, [write(10, "abc"), write(13, "de"), write(1_000_000_000_000, "z")])
+    expect done.body == `{"revision":1,"length":1000000000001,"occupied":6}`
+    expect ann.get(file).int_at("occupied") == 6
+
+    first = ann.get("{file}/stretches?limit=1")
+    expect first.json_at("stretches") == `[{"start":10,"end":15}]`
+    expect first.int_at("next") == 1_000_000_000_000
+    expect ann.get("{file}/stretches?from=12").int_at("stretches.0.start") == 12
+
+    last = ann.get("{file}/stretches?from=15&limit=1")
+    expect last.int_at("stretches.0.start") == 1_000_000_000_000 and last.json_at("next") == "null"
+    expect ann.get("{file}/stretches?from=1000000000001").json_at("stretches") == "[]"
+  })
+}
+
+test "a reader asks what has changed" with scenarios {
+  with_server(() => {
+    ann = sign_up("ann")
+    file = new_file(ann)
+    _ = send(ann, file, 0, [write(0, "abcdef"), resize(100)])
+    _ = send(ann, file, 1, [clear(4, 50), resize(90)])
+    _ = send(ann, file, 2, [write(3, "x")])
+
+    changes = ann.get("{file}/changes?since=1")
+    expect changes.json_at("ranges") == `[{"start":3,"end":6},{"start":90,"end":100}]`
+    expect changes.json_at("length_changed") == "true" and changes.int_at("length") == 90
+    expect ann.get("{file}/changes?since=1&limit=1").int_at("next") == 90
+    expect ann.get("{file}/changes?since=1&from=90").int_at("ranges.size") == 1
+    expect ann.get("{file}/changes?since=2").json_at("length_changed") == "false"
+    expect ann.get("{file}/changes?since=3").json_at("ranges") == "[]"
+    expect ann.get("{file}/changes?since=4").text_at("error") == "unknown_revision"
+  })
+}
+
+test "a conflict names its bytes, and none of the batch is done" with scenarios {
+  with_server(() => {
+    ann = sign_up("ann")
+    file = new_file(ann)
+    _ = send(ann, file, 0, [write(5, "abc")])
+    before = ann.get(file).body
+
+    refused = send(ann, file, 0, [write(100, "fine"), write(7, "xy")])
+    expect refused.status() == 409 and refused.text_at("error") == "conflict"
+    expect refused.json_at("ranges") == `[{"start":7,"end":8}]` and refused.int_at("revision") == 1
+
+    for read in [`"reads":[{"start":0,"end":6}]`, `"reads_length":true`] {
+      body = "\{\"base\":0,{read},\"edits\":[{write(100, "fine")}]}"
+      expect ann.post("{file}/batches", body).status() == 409
+    }
+
+    expect ann.get(file).body == before
+  })
+}
+
+test "a malformed batch is refused" with scenarios {
+  with_server(() => {
+    ann = sign_up("ann")
+    file = new_file(ann)
+    longest = (1 << 53) - 1
+    bad_edits = [
+      write(-1, "a"),
+      write(0, ""),
+      write(longest, "a"),
+      clear(5, 5),
+      resize(longest + 1),
+    ]
+    for bad in bad_edits { expect send(ann, file, 0, [bad]).status() == 400 }
+    for count in [0, 1_001] {
+      expect send(ann, file, 0, List.filled(count, resize(1))).status() == 400
+    }
+
+    for base in [-1, 1] { expect send(ann, file, base, [resize(1)]).status() == 400 }
+    expect send(ann, file, 0, [write(longest - 1, "a")]).int_at("length") == longest
+  })
+}
+
+test "of batches sent at once, only those that overlap exclude each other" with scenarios {
+  with_server(() => {
+    ann = sign_up("ann")
+    file = new_file(ann)
+    edits = [write(0, "aa"), write(1, "bb"), write(3, "cc"), write(5, "dd")]
+    statuses =
+      simulate(only: [], () => tasks.map_index(4, i => send(ann, file, 0, [edits[i]]).status()))
+    expect statuses[..2].sorted() == [200, 409] and statuses[2..] == [200, 200]
+    expect ann.get(file).int_at("occupied") == 6
+  })
+}
+
 // The next two tests find each route by themselves, starting from this customer.
 fn set_up_customer(name: Str) -> Customer {
   (owner, spare) = (sign_up(name), enter("/login", name))
+  file = new_file(owner, name)
+  _ = send(owner, file, 0, [write(2, name), clear(3, 4), resize(50)])
+  _ = owner.get("{file}/changes?since=0")
   Customer { people: [owner], leavers: [(spare, spare.new_request("POST", "/logout", ""))] }
 }
 

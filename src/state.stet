@@ -1,10 +1,11 @@
 // The stored data, and the rules that every change to it has to follow.
 import server/saved_state { Tx }
 import server/store
+import ./contents { Contents, Summary }
 
 pub type FileName = Text where 1 <= it.size <= 255
 
-pub data File { owner: Text, name: FileName }
+pub data File { owner: Text, name: FileName, summary: Summary = Summary {} }
 
 pub data FileIndexes { owner: store.Index<Text> }
 
@@ -12,7 +13,11 @@ pub FileIndexes is store.Indexes<Text, File> {
   fn add_keys(edit self, _id: Text, file: File) { @owner.add(file.owner) }
 }
 
-pub type State { pub files: store.Table<Text, File, store.InMemory, FileIndexes> = store.Table() }
+pub type State {
+  pub files: store.Table<Text, File, store.InMemory, FileIndexes> = store.Table(),  // by id
+  pub contents: Contents = Contents(),
+}
+
 pub State is store.Tables
 
 pub const database = saved_state.Database<State>.new()
@@ -23,7 +28,7 @@ pub State is saved_state.Stored {
   keeps_members = true
 
   fn rules(before: State, after: State, edit tx: Tx) {
-    State { files } = after  // A new table won't compile until it's listed here.
+    State { files, contents: _ } = after  // A new table won't compile until it's listed here.
 
     owned_by_creator =
       files.all_new_values(before.files, file => file.owner, id => id == tx.user_id)

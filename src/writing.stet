@@ -1,0 +1,56 @@
+// The route that takes a writer's batch.
+import json { Json }
+import server/http { Request, Response, SignedIn }
+import server/verbs { Verbs }
+import ./access
+import ./batch { Batch }
+import ./contents { BadRevision, Conflict }
+import ./spans { Span }
+import ./state { database }
+
+pub fn add_routes(edit router: http.Router<Text>) {
+  router.with(http.Options { max_body: 8 << 20 }, group => {
+    group.write("POST /files/:id/batches", commit)
+  })
+}
+
+data Committed is Json { revision: Int, length: Int, occupied: Int }
+
+data ConflictReply is Json {
+  error: Text = "conflict",
+  message: Text = "Something that the batch read or would write has changed.",
+  revision: Int,
+  ranges: List<Span>,
+  length_changed: Bool,
+}
+
+// The check and the edits are one change, which is discarded if the response is a refusal.
+fn commit(caller: SignedIn<Text>, request: Request, id: Str, batch: Batch) -> Response {
+  database.write(request, caller, (state, tx) => {
+    var file = access.file(state, tx.user_id, id)
+    state.contents.commit(id, edit file.summary, batch) catch e {
+      match e {
+        Conflict(conflict) => return conflict_response(conflict, file.summary.revision)
+        BadRevision(bad) => fail bad.error()
+      }
+    }
+
+    state.files.put(id, file)
+    summary = file.summary
+    http.json_of(200, Committed {
+      revision: summary.revision,
+      length: summary.length,
+      occupied: summary.occupied,
+    })
+  })
+}
+
+fn conflict_response(conflict: Conflict, revision: Int) -> Response {
+  reply = ConflictReply {
+    revision,
+    ranges: conflict.ranges,
+    length_changed: conflict.length_changed,
+  }
+
+  http.json(409, json.encode(reply))
+}
