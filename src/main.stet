@@ -10,6 +10,7 @@ import server/members
 import server/saved_state
 import server/saved_state_disk
 import ./accounts
+import ./download
 import ./files
 import ./reading
 import ./state { database }
@@ -17,6 +18,7 @@ import ./writing
 
 fn add_routes(edit router: http.Router<Text>) {
   accounts.add_routes(edit router)
+  download.add_routes(edit router)
   files.add_routes(edit router)
   reading.add_routes(edit router)
   writing.add_routes(edit router)

@@ -4,7 +4,7 @@ import json
 import tasks
 import server/access_test { Customer }
 import server/request_search
-import server/scenarios { Reply, TestClient, anonymous, as_user }
+import server/scenarios { Reply, TestClient, anonymous, as_user, power_loss, start }
 
 fn with_server(scenario: fn()) { scenarios.run(main, scenario) }
 
@@ -35,6 +35,11 @@ fn send(client: TestClient, file: Str, base: Int, edits: [Text]) -> Reply {
   client.post("{file}/batches", "\{\"base\":{base},\"edits\":[{edits.join(",")}]}")
 }
 
+// `range` is as in a Range header, so it includes its last byte.
+fn fetch(client: TestClient, file: Str, range: Str) -> Reply {
+  client.with_header("range", "bytes={range}").get("{file}/bytes")
+}
+
 test "a member creates a file, which needs a name" with scenarios {
   with_server(() => {
     ann = sign_up("ann")
@@ -42,6 +47,50 @@ test "a member creates a file, which needs a name" with scenarios {
     expect created.status() == 201 and created.text_at("name") == "disk.img"
     expect ann.post("/files", `{"name":""}`).status() == 400
     expect anonymous().post("/files", `{"name":"disk.img"}`).status() == 401
+  })
+}
+
+test "a reader fetches a whole file, or any range of it" with scenarios {
+  with_server(() => {
+    ann = sign_up("ann")
+    file = new_file(ann)
+    empty = ann.get("{file}/bytes")
+    expect empty.status() == 200 and empty.body == "" and empty.header("x-revision") == "0"
+
+    _ = send(ann, file, 0, [write(2, "abcd"), clear(3, 4)])
+    expect ann.get("{file}/bytes").body == "\0\0a\0cd"
+    expect ann.with_header("if-none-match", `"1"`).get("{file}/bytes").status() == 304
+
+    _ = send(ann, file, 1, [resize(5), write(1_000_000_000_000, "xyz")])
+    expect fetch(ann, file, "4-6").body == "c\0\0"
+    tail = fetch(ann, file, "999999999999-2000000000000")
+    expect tail.status() == 206 and tail.body == "\0xyz" and tail.header("x-revision") == "2"
+    expect tail.header("content-range") == "bytes 999999999999-1000000000002/1000000000003"
+    expect fetch(ann, file, "1000000000003-").status() == 416
+    expect fetch(ann.with_header("if-match", `"1"`), file, "4-6").status() == 412
+  })
+}
+
+test "a long download is all of one revision, or it's cut short" with scenarios {
+  with_server(() => {
+    ann = sign_up("ann")
+    file = new_file(ann)
+    last = 2 << 20
+    _ = send(ann, file, 0, [write(0, "1"), write(last, "1")])
+    (reply, _) = simulate(
+      only: [],
+      () => tasks.all(
+        () => ann.get("{file}/bytes"),
+        () => send(ann, file, 1, [write(0, "2"), write(last, "2")]),
+      ),
+    )
+
+    if reply.end is :status(200) {
+      revision = reply.header("x-revision")
+      expect reply.body == revision + "\0".repeat(last - 1) + revision
+    }
+
+    expect ann.get("{file}/bytes").body == "2" + "\0".repeat(last - 1) + "2"
   })
 }
 
@@ -137,11 +186,63 @@ test "of batches sent at once, only those that overlap exclude each other" with 
   })
 }
 
-// The next two tests find each route by themselves, starting from this customer.
+// Each of these writes the same letter in two places, which are far apart.
+fn write_pair(client: TestClient, file: Str, i: Int) -> Reply {
+  send(client.with_header("idempotency-key", "key-{i}"), file, 0, [
+    write(i, "x"),
+    write(100_000 + i, "x"),
+  ])
+}
+
+test "whatever fails, a batch is whole, is kept once acknowledged, and can be retried"
+    with scenarios {
+  with_server(() => {
+    ann = sign_up("ann")
+    file = new_file(ann)
+    replies = simulate(() => tasks.map_index(2, i => write_pair(ann, file, i)))
+
+    bytes = ann.get("{file}/bytes").bytes()
+    for i, reply in replies {
+      is_saved = bytes.get(i) == 'x'
+      expect is_saved == (bytes.get(100_000 + i) == 'x')
+      if reply.end is :status(200) { expect is_saved }
+    }
+
+    for i in 0..2 { expect write_pair(ann, file, i).status() == 200 }
+    power_loss()
+    start([])
+    expect ann.get(file).int_at("revision") == 2 and ann.get(file).int_at("occupied") == 4
+    expect send(ann, file, 0, [write(1, "y")]).status() == 409
+  })
+}
+
+fn read_statuses(client: TestClient, file: Str) -> List<Int> {
+  ["", "/bytes", "/stretches", "/changes?since=0"].map(
+    route => Int(client.get("{file}{route}").status())
+  )
+}
+
+test "a stranger can neither read nor write a file" with scenarios {
+  with_server(() => {
+    (ann, bo) = (sign_up("ann"), sign_up("bo"))
+    file = new_file(ann)
+    _ = send(ann, file, 0, [write(0, "secret")])
+    expect read_statuses(bo, file) == [404; 4] and read_statuses(anonymous(), file) == [401; 4]
+    expect send(bo, file, 1, [resize(0)]).status() == 404
+  })
+}
+
+// The next two tests find each route by themselves, starting from this customer. The written bytes
+// leave out the customer's name. They're in base64, so the access test would replay them unchanged
+// on another customer's own file, and take that for a leak.
 fn set_up_customer(name: Str) -> Customer {
   (owner, spare) = (sign_up(name), enter("/login", name))
   file = new_file(owner, name)
-  _ = send(owner, file, 0, [write(2, name), clear(3, 4), resize(50)])
+  _ = send(owner, file, 0, [write(2, "abcdef"), clear(3, 4), resize(50)])
+  _ = owner.post(
+    "{file}/batches",
+    `{"base":1,"reads":[{"start":0,"end":2},{"start":9,"end":12}],"reads_length":true,"edits":[{"op":"clear","start":20,"end":30}]}`,
+  )
   _ = owner.get("{file}/changes?since=0")
   Customer { people: [owner], leavers: [(spare, spare.new_request("POST", "/logout", ""))] }
 }

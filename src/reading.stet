@@ -1,4 +1,4 @@
-// The routes that read a file.
+// The routes that say where a file has data, and where it has changed.
 import json { Json }
 import server/http { Request, SignedIn }
 import server/verbs { Verbs }
