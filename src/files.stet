@@ -4,11 +4,13 @@ import server/http { Created, Reply, Request, Response, SignedIn }
 import server/verbs { Verbs }
 import ./access
 import ./contents { Summary }
+import ./quota
 import ./state { database, File, FileName }
 
 pub fn add_routes(edit router: http.Router<Text>) {
   router.write("POST /files", create)
   router.read("GET /files/:id", show)
+  router.read("GET /usage", show_usage)
 }
 
 data FileView is Json { id: Text, name: Text, revision: Int, length: Int, occupied: Int }
@@ -31,4 +33,13 @@ fn create(caller: SignedIn<Text>, request: Request, new: NewFile) -> Response {
 
 fn show(caller: SignedIn<Text>, request: Request, id: Str) -> FileView {
   database.read(request, state => view(id, access.file(state, caller.id, id)))
+}
+
+data Usage is Json { used: Int, quota: Int }
+
+fn show_usage(caller: SignedIn<Text>, request: Request) -> Usage {
+  Usage {
+    used: database.read(request, state => state.used_by(caller.id)),
+    quota: quota.current().bytes,
+  }
 }

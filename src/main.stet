@@ -12,6 +12,7 @@ import server/saved_state_disk
 import ./accounts
 import ./download
 import ./files
+import ./quota
 import ./reading
 import ./state { database }
 import ./writing
@@ -33,11 +34,13 @@ fn main() {
   system.private_file_modes()  // so that this machine's other users can't read what it saves
   host = settings.host("HOST") else "127.0.0.1"
   port = settings.port("PORT") else 8080
+  allowed = quota.from_settings()
   http_config = http.Config { max_body: 65_536, logged_params: ["id"] }
 
   // Check the settings first, since opening the data may upgrade it, and that can't be undone.
   http_config.validate(host)
-  with saved_state.Store = saved_state_disk.open(database) {
+  with saved_state.Store = saved_state_disk.open(database),
+      settings.Given = settings.give(allowed) {
     cores.each(config.core_count(port), _ => {
       http.serve(
         host,

@@ -4,7 +4,7 @@ import json
 import tasks
 import server/access_test { Customer }
 import server/request_search
-import server/scenarios { Reply, TestClient, anonymous, as_user, power_loss, start }
+import server/scenarios { Reply, TestClient, anonymous, as_user, kill, power_loss, start }
 
 fn with_server(scenario: fn()) { scenarios.run(main, scenario) }
 
@@ -213,6 +213,43 @@ test "whatever fails, a batch is whole, is kept once acknowledged, and can be re
     start([])
     expect ann.get(file).int_at("revision") == 2 and ann.get(file).int_at("occupied") == 4
     expect send(ann, file, 0, [write(1, "y")]).status() == 409
+  })
+}
+
+fn used(client: TestClient) -> Int { client.get("/usage").int_at("used") }
+
+test "only occupied bytes count toward the quota" with scenarios {
+  scenarios.run(main, settings: ["QUOTA_BYTES=10"], () => {
+    ann = sign_up("ann")
+    (file, other) = (new_file(ann), new_file(ann))
+    _ = send(ann, file, 0, [resize(1 << 50), write(0, "abcd"), write(2, "efgh")])
+    _ = send(ann, other, 0, [write(1 << 40, "abcd")])
+    expect ann.get("/usage").body == `{"used":10,"quota":10}`
+
+    refused = send(ann, file, 1, [write(0, "XX"), write(9, "x")])
+    expect refused.status() == 413 and refused.text_at("error") == "over_quota"
+    expect fetch(ann, file, "0-9").body == "abefgh\0\0\0\0" and used(ann) == 10
+
+    // Only the end of the batch counts.
+    expect send(ann, file, 1, [write(9, "x"), clear(0, 2)]).status() == 200 and used(ann) == 9
+
+    kill()
+    start(["QUOTA_BYTES=2"])
+    expect send(ann, file, 2, [write(2, "E")]).status() == 200
+    expect send(ann, file, 3, [write(0, "a")]).status() == 413
+    expect send(ann, file, 3, [resize(3)]).status() == 200 and used(ann) == 5
+  })
+}
+
+test "two batches can't both take the last of the quota" with scenarios {
+  scenarios.run(main, settings: ["QUOTA_BYTES=5"], () => {
+    ann = sign_up("ann")
+    paths = [new_file(ann), new_file(ann)]
+    statuses = simulate(
+      only: [],
+      () => tasks.map_index(2, i => send(ann, paths[i], 0, [write(0, "abc")]).status()),
+    )
+    expect statuses.sorted() == [200, 413] and used(ann) == 3
   })
 }
 

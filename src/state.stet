@@ -1,7 +1,9 @@
 // The stored data, and the rules that every change to it has to follow.
+import error
 import server/saved_state { Tx }
 import server/store
 import ./contents { Contents, Summary }
+import ./quota { Quota }
 
 pub type FileName = Text where 1 <= it.size <= 255
 
@@ -15,6 +17,7 @@ pub FileIndexes is store.Indexes<Text, File> {
 
 pub type State {
   pub files: store.Table<Text, File, store.InMemory, FileIndexes> = store.Table(),  // by id
+  usage: store.Table<Text, Int> = store.Table(),  // occupied bytes, by owner
   pub contents: Contents = Contents(),
 }
 
@@ -28,11 +31,22 @@ pub State is saved_state.Stored {
   keeps_members = true
 
   fn rules(before: State, after: State, edit tx: Tx) {
-    State { files, contents: _ } = after  // A new table won't compile until it's listed here.
+    // A new table won't compile until it's listed here.
+    State { files, usage, contents: _ } = after
 
     owned_by_creator =
       files.all_new_values(before.files, file => file.owner, id => id == tx.user_id)
     tx.guard_rule("a file belongs to the member who created it", owned_by_creator)
+
+    usage_adds_up = files.totals_match(
+      before.files,
+      key: file => file.owner,
+      amount: file => file.summary.occupied,
+      totals: usage,
+      totals_before: before.usage,
+      total: total => total,
+    )
+    tx.guard_rule("a member is charged for their files' occupied bytes", usage_adds_up)
 
     within_limit = files.all_new_values(
       before.files,
@@ -41,4 +55,19 @@ pub State is saved_state.Stored {
     )
     tx.guard_rule("a member's files are limited", within_limit, message: "You have too many files.")
   }
+}
+
+pub fn State.used_by(self, member: Str) -> Int { @usage.get(member) else 0 }
+
+// Records what a batch has made of a file, and charges its owner for the difference.
+pub fn State.settle(edit self, id: Str, summary: Summary, quota: Quota) {
+  file = @files.get(id) else panic("the caller has found the file")
+  used_before = @used_by(file.owner)
+  used_after = used_before + (summary.occupied - file.summary.occupied)
+  if not quota.allows(used_before, used_after) {
+    fail error.new(413, "The file's owner doesn't have enough quota.", code: "over_quota")
+  }
+
+  @files.put(id, File { ..file, summary })
+  @usage.put(file.owner, used_after)
 }

@@ -25,3 +25,14 @@ test "a member has at most 1,000 files" {
   expect is_allowed("ann", state => for i in 1..1_000 { put_file(edit state, "ann", i) })
   expect not is_allowed("ann", state => for i in 1..1_001 { put_file(edit state, "ann", i) })
 }
+
+test "a member is charged for their files' occupied bytes" {
+  summary = Summary { length: 9, occupied: 3 }
+  expect is_allowed("ann", state => state.settle("0", summary, Quota { bytes: 3 }) catch _ {
+    panic("it fits")
+  })
+
+  expect not is_allowed("ann", state => state.usage.put("ann", 3))
+  expect not is_allowed("ann", state => _ =
+    state.files.update("0", file => { file.summary = summary }))
+}

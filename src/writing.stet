@@ -4,7 +4,8 @@ import server/http { Request, Response, SignedIn }
 import server/verbs { Verbs }
 import ./access
 import ./batch { Batch }
-import ./contents { BadRevision, Conflict }
+import ./contents { BadRevision, Conflict, Summary }
+import ./quota
 import ./spans { Span }
 import ./state { database }
 
@@ -26,22 +27,19 @@ data ConflictReply is Json {
 
 // The check and the edits are one change, which is discarded if the response is a refusal.
 fn commit(caller: SignedIn<Text>, request: Request, id: Str, batch: Batch) -> Response {
+  allowed = quota.current()
   database.write(request, caller, (state, tx) => {
-    var file = access.file(state, tx.user_id, id)
-    state.contents.commit(id, edit file.summary, batch) catch e {
+    var summary = access.file(state, tx.user_id, id).summary
+    state.contents.commit(id, edit summary, batch) catch e {
       match e {
-        Conflict(conflict) => return conflict_response(conflict, file.summary.revision)
+        Conflict(conflict) => return conflict_response(conflict, summary.revision)
         BadRevision(bad) => fail bad.error()
       }
     }
 
-    state.files.put(id, file)
-    summary = file.summary
-    http.json_of(200, Committed {
-      revision: summary.revision,
-      length: summary.length,
-      occupied: summary.occupied,
-    })
+    state.settle(id, summary, allowed)
+    Summary { revision, length, occupied, .. } = summary
+    http.json_of(200, Committed { revision, length, occupied })
   })
 }
 
