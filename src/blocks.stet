@@ -56,6 +56,18 @@ pub fn Blocks.write(edit self, file: Str, target: Span, bytes: [u8]) {
   }
 }
 
+// Drops all of a block's bytes but those in `kept`, which have to be in order and inside it.
+pub fn Blocks.keep_only(edit self, file: Str, block: Span, kept: [Span]) {
+  if kept.is_empty() { return @rows.remove((file, block.start)) }
+  pieces = cut_out(@read(file, block), block, kept)
+  @rows.put((file, block.start), pieces)
+}
+
+// Removes up to `limit` of the file's blocks, and returns how many that was.
+pub fn Blocks.remove_some(edit self, file: Str, limit: Int) -> Int {
+  @rows.remove_range(:under(file), limit).size
+}
+
 fn Piece.span(self) -> Span { Span { start: @start, end: @start + @bytes.size } }
 
 fn cut_out(whole: [u8], block: Span, kept: [Span]) -> List<Piece> {

@@ -4,7 +4,7 @@ import server/store
 import ./batch { Batch, Edit, Revision, Write }
 import ./blocks { Blocks }
 import ./range_map { RangeMap }
-import ./spans { Offset, Span }
+import ./spans { max_length, Offset, Span }
 
 // What's known of a file as a whole. Its row holds this, and passes it in with the file's id.
 pub data Summary {
@@ -37,6 +37,8 @@ pub type Contents {
   blocks: Blocks = Blocks(),
   // Labels each byte with the last revision that changed it.
   history: RangeMap = RangeMap(),
+  // The cleared ranges whose bytes may still be in blocks.
+  unswept: RangeMap = RangeMap(),
 }
 
 pub Contents is store.Tables { may edit }
@@ -135,6 +137,7 @@ fn Contents.clear(edit self, file: Str, edit summary: Summary, span: Span) -> Li
   freed = @stretches_in(file, span)
   summary.occupied -= freed.sum(it => it.size())
   @stretches.paint(file, freed, none)
+  @unswept.paint(file, freed, present)
   freed
 }
 
@@ -145,4 +148,31 @@ fn Contents.resize(edit self, file: Str, edit summary: Summary, length: Offset) 
   tail = cut_off else return []
   _ = @clear(file, edit summary, tail)
   [tail]
+}
+
+pub fn Contents.needs_sweep(self, file: Str) -> Bool { @unswept.run_count(file) > 0 }
+
+// Drops the cleared bytes from up to `max_blocks` blocks. It goes by the stretches as they are now,
+// since a cleared range may have been written again.
+pub fn Contents.sweep(edit self, file: Str, max_blocks: Int) {
+  var done: Offset = 0
+  for _ in 0..max_blocks {
+    rest = spans.between(done, max_length) else break
+    next = @unswept.find(file, rest, above: present - 1, limit: 1).first() else break
+    block = @blocks.block_at(next.start)
+    @blocks.keep_only(file, block, @stretches_in(file, block))
+    done = block.end
+  }
+
+  if spans.between(0, done) is some(swept) { @unswept.paint(file, [swept], none) }
+}
+
+// Removes up to `limit` of a deleted file's rows from each table. Returns false if there were none.
+pub fn Contents.remove_some(edit self, file: Str, limit: Int) -> Bool {
+  Contents { stretches: _, blocks: _, history: _, unswept: _ } = self  // Add any new table below.
+  removed = @stretches.remove_some(file, limit)
+    + @blocks.remove_some(file, limit)
+    + @history.remove_some(file, limit)
+    + @unswept.remove_some(file, limit)
+  removed > 0
 }

@@ -1,7 +1,6 @@
 import ./batch { Resize }
 import ./model { Model, TinyBatch }
-import ./samples { span }
-import ./spans { max_length }
+import ./samples { span, tiny_size }
 
 // One file, in blocks so small that most edits cross several.
 type TestFile { contents: Contents = Contents { blocks: Blocks(4) }, summary: Summary = Summary {} }
@@ -92,9 +91,33 @@ test "a revision that the file hasn't reached is refused" {
   expect file.changes(since: 2) fails BadRevision.not_reached
 }
 
-test "a file agrees with the model" (batches: List<TinyBatch>) {
+test "sweeping spares what was written again" {
+  var file = started_file()
+  file.apply([clear(0, 4), write(1, "x")])
+  file.contents.sweep("f", 1)
+  expect file.contents.blocks.read("f", span(0, 4)) == "\0x\0\0".bytes
+  expect not file.contents.needs_sweep("f")
+}
+
+test "removing a file leaves none of its rows, and all of another's" {
+  var file = started_file(), other = Summary {}, steps = 0
+  file.apply([write(0, "a".repeat(20)), clear(5, 6)])
+  file.contents.commit("g", edit other, Batch { base: 0, edits: [write(0, "kept")] })
+  while file.contents.remove_some("f", 2) { steps += 1 }
+
+  expect steps == 3 and file.contents.blocks.read("f", span(0, 20)) == [0; 20]
+  expect file.stretches() == []
+    and file.changes(since: 0) == []
+    and not file.contents.needs_sweep("f")
+  expect file.contents.read("g", span(0, 4)) == "kept".bytes
+}
+
+// How many blocks the sweeper gets to after a batch.
+type Sweep = Int where 0 <= it <= 2
+
+test "a file agrees with the model" (steps: List<(TinyBatch, Sweep)>) {
   var file = TestFile {}, plain = Model {}
-  for tiny in batches {
+  for (tiny, sweep) in steps {
     batch = tiny.full(plain.revision())
     expected = Conflict {
       ranges: plain.conflicting_bytes(batch),
@@ -108,10 +131,17 @@ test "a file agrees with the model" (batches: List<TinyBatch>) {
       expect file.commit(batch) fails Conflict(found) and found == expected
     }
 
+    file.contents.sweep("f", sweep)
     expect file.read() == plain.read()
     expect file.stretches() == plain.stretches()
     expect file.summary.occupied == plain.occupied() and file.summary.revision == plain.revision()
   }
 
   for since in 0..=plain.revision() { expect file.changes(since) == plain.changes(since) }
+
+  // Once the sweeper is done, the blocks hold nothing but the occupied bytes.
+  file.contents.sweep("f", tiny_size)
+  expect not file.contents.needs_sweep("f")
+  expect file.contents.blocks.read("f", span(0, tiny_size))
+    == plain.read() + List.filled(tiny_size - plain.bytes.size, u8(0))
 }

@@ -10,6 +10,7 @@ import ./state { database, File, FileName }
 pub fn add_routes(edit router: http.Router<Text>) {
   router.write("POST /files", create)
   router.read("GET /files/:id", show)
+  router.write("DELETE /files/:id", delete)
   router.read("GET /usage", show_usage)
 }
 
@@ -33,6 +34,15 @@ fn create(caller: SignedIn<Text>, request: Request, new: NewFile) -> Response {
 
 fn show(caller: SignedIn<Text>, request: Request, id: Str) -> FileView {
   database.read(request, state => view(id, access.file(state, caller.id, id)))
+}
+
+fn delete(caller: SignedIn<Text>, request: Request, id: Str) -> Response {
+  database.write(request, caller, (state, tx) => {
+    _ = access.file(state, tx.user_id, id)
+    state.delete(id, tx.now)
+    tx.allow_when_full()
+    http.empty(204)
+  })
 }
 
 data Usage is Json { used: Int, quota: Int }

@@ -15,6 +15,7 @@ import ./files
 import ./quota
 import ./reading
 import ./state { database }
+import ./sweeper
 import ./writing
 
 fn add_routes(edit router: http.Router<Text>) {
@@ -23,6 +24,7 @@ fn add_routes(edit router: http.Router<Text>) {
   files.add_routes(edit router)
   reading.add_routes(edit router)
   writing.add_routes(edit router)
+  sweeper.start(edit router)
   router.health("/healthz", () => true)
 }
 

@@ -4,7 +4,7 @@ import json
 import tasks
 import server/access_test { Customer }
 import server/request_search
-import server/scenarios { Reply, TestClient, anonymous, as_user, kill, power_loss, start }
+import server/scenarios { Reply, TestClient, anonymous, as_user, kill, power_loss, start, wait }
 
 fn with_server(scenario: fn()) { scenarios.run(main, scenario) }
 
@@ -253,6 +253,36 @@ test "two batches can't both take the last of the quota" with scenarios {
   })
 }
 
+test "deleting a file frees its quota" with scenarios {
+  with_server(() => {
+    ann = sign_up("ann")
+    (deleted, kept) = (new_file(ann), new_file(ann))
+    for file in [deleted, kept] { _ = send(ann, file, 0, [write(0, "ab")]) }
+    expect ann.delete(deleted).status() == 204
+    expect read_statuses(ann, deleted) == [404; 4] and used(ann) == 2
+
+    wait(1s)  // The sweeper runs.
+    expect ann.get("{kept}/bytes").body == "ab"
+  })
+}
+
+test "whatever fails while the sweeper runs, it takes only cleared bytes" with scenarios {
+  with_server(() => {
+    ann = sign_up("ann")
+    file = new_file(ann)
+    _ = send(ann, file, 0, [write(0, "abcd")])
+    simulate(() => {
+      _ = send(ann, file, 1, [clear(1, 4)])
+      _ = send(ann, file, 2, [write(2, "x")])
+      wait(1s)
+    })
+
+    wait(1s)
+    reply = ann.get("{file}/bytes")
+    expect (reply.header("x-revision") + reply.body) is "1abcd" | "2a\0\0\0" | "3a\0x\0"
+  })
+}
+
 fn read_statuses(client: TestClient, file: Str) -> List<Int> {
   ["", "/bytes", "/stretches", "/changes?since=0"].map(
     route => Int(client.get("{file}{route}").status())
@@ -265,7 +295,7 @@ test "a stranger can neither read nor write a file" with scenarios {
     file = new_file(ann)
     _ = send(ann, file, 0, [write(0, "secret")])
     expect read_statuses(bo, file) == [404; 4] and read_statuses(anonymous(), file) == [401; 4]
-    expect send(bo, file, 1, [resize(0)]).status() == 404
+    expect send(bo, file, 1, [resize(0)]).status() == 404 and bo.delete(file).status() == 404
   })
 }
 

@@ -55,6 +55,13 @@ pub fn RangeMap.paint(
   }
 }
 
+// Removes up to `limit` of the file's pages, and returns how many that was.
+pub fn RangeMap.remove_some(edit self, file: Str, limit: Int) -> Int {
+  removed = @pages.remove_range(:under(file), limit)
+  for (_, page) in removed { @add_to_count(file, -page.size) }
+  removed.size
+}
+
 data Nearby { runs: List<Run>, has_last_page: Bool }
 
 fn Nearby.end(self) -> Offset { (@runs.last() else panic("no page is empty")).span.end }

@@ -15,10 +15,18 @@ pub FileIndexes is store.Indexes<Text, File> {
   fn add_keys(edit self, _id: Text, file: File) { @owner.add(file.owner) }
 }
 
+pub data SweepIndexes { due: store.Due }
+
+pub SweepIndexes is store.Indexes<Text, Moment> {
+  fn add_keys(edit self, _id: Text, time: Moment) { @due.add(time) }
+}
+
 pub type State {
   pub files: store.Table<Text, File, store.InMemory, FileIndexes> = store.Table(),  // by id
-  usage: store.Table<Text, Int> = store.Table(),  // occupied bytes, by owner
+  pub usage: store.Table<Text, Int> = store.Table(),  // occupied bytes, by owner
   pub contents: Contents = Contents(),
+  // When to sweep each file that has disk space to give back.
+  pub sweeps: store.Table<Text, Moment, store.InMemory, SweepIndexes> = store.Table(),
 }
 
 pub State is store.Tables
@@ -32,7 +40,7 @@ pub State is saved_state.Stored {
 
   fn rules(before: State, after: State, edit tx: Tx) {
     // A new table won't compile until it's listed here.
-    State { files, usage, contents: _ } = after
+    State { files, usage, contents: _, sweeps: _ } = after
 
     owned_by_creator =
       files.all_new_values(before.files, file => file.owner, id => id == tx.user_id)
@@ -70,4 +78,12 @@ pub fn State.settle(edit self, id: Str, summary: Summary, quota: Quota) {
 
   @files.put(id, File { ..file, summary })
   @usage.put(file.owner, used_after)
+}
+
+// The file is gone at once, and its contents are left to the sweeper.
+pub fn State.delete(edit self, id: Str, now: Moment) {
+  file = @files.get(id) else panic("the caller has found the file")
+  @files.remove(id)
+  @usage.put(file.owner, @used_by(file.owner) - file.summary.occupied)
+  @sweeps.put(id, now)
 }

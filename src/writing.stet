@@ -38,6 +38,11 @@ fn commit(caller: SignedIn<Text>, request: Request, id: Str, batch: Batch) -> Re
     }
 
     state.settle(id, summary, allowed)
+    if state.contents.needs_sweep(id) and not state.sweeps.has(id) { state.sweeps.put(id, tx.now) }
+
+    // Clearing is how a writer makes room.
+    if not batch.edits.any(it => it is :write(_)) { tx.allow_when_full() }
+
     Summary { revision, length, occupied, .. } = summary
     http.json_of(200, Committed { revision, length, occupied })
   })
