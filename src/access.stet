@@ -1,10 +1,22 @@
 // Who may do what. Handlers find a file only through this module.
 import error
-import ./state { File, State }
+import ./state { File, Role, State }
 
-// Someone else's file gets 404, as if it didn't exist.
-pub fn file(state: State, member: Str, id: Str) -> File {
-  found = error.found(state.files.get(id))
-  if found.owner != member { fail error.not_found() }
-  found
+pub type Action = see | change | manage
+
+table may(role: Role, action: Action) -> Bool {
+  :owner  | _               => true
+  :writer | :see or :change => true
+  :reader | :see            => true
+  _       | _               => false
+}
+
+// A file that isn't shared with the member gets 404, as if it didn't exist.
+pub fn role(state: State, member: Str, id: Str) -> Role {
+  error.found(state.roles.get((member, id)))
+}
+
+pub fn file(state: State, member: Str, id: Str, action: Action) -> File {
+  if not may(role(state, member, id), action) { fail error.forbidden(code: "not_allowed") }
+  state.files.get(id) else panic("a file's roles are removed with it")
 }

@@ -57,7 +57,7 @@ fn download(caller: SignedIn<Text>, edit out: http.Stream, request: Request, id:
 
 // The first part is read along with the revision, so a read of one part can't be interrupted.
 fn open(state: State, member: Str, request: Request, id: Str) -> Opening {
-  file = access.file(state, member, id)
+  file = access.file(state, member, id, :see)
   answer = request.check_preconditions(version_of(file.summary))
   window = match answer {
     :full => spans.between(0, file.summary.length)
@@ -76,7 +76,7 @@ fn open(state: State, member: Str, request: Request, id: Str) -> Opening {
 
 // Failing here cuts the download short, which is better than mixing two revisions in it.
 fn read_unchanged(state: State, member: Str, id: Str, part: Span, revision: Revision) -> List<u8> {
-  summary = access.file(state, member, id).summary
+  summary = access.file(state, member, id, :see).summary
   changes = state.contents.changes_in(id, summary, part, revision, limit: 1) catch bad {
     fail bad.error()
   }

@@ -14,6 +14,7 @@ import ./download
 import ./files
 import ./quota
 import ./reading
+import ./sharing
 import ./state { database }
 import ./sweeper
 import ./writing
@@ -23,6 +24,7 @@ fn add_routes(edit router: http.Router<Text>) {
   download.add_routes(edit router)
   files.add_routes(edit router)
   reading.add_routes(edit router)
+  sharing.add_routes(edit router)
   writing.add_routes(edit router)
   sweeper.start(edit router)
   router.health("/healthz", () => true)

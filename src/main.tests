@@ -8,11 +8,9 @@ import server/scenarios { Reply, TestClient, anonymous, as_user, kill, power_los
 
 fn with_server(scenario: fn()) { scenarios.run(main, scenario) }
 
-fn enter(route: Str, name: Str) -> TestClient {
-  as_user(name).with_login(anonymous().post(route, "name={name}&password={name}+password", :form))
+fn sign_up(name: Str) -> TestClient {
+  as_user(name).with_login(anonymous().post("/join", "name={name}&password={name}+password", :form))
 }
-
-fn sign_up(name: Str) -> TestClient { enter("/join", name) }
 
 // Returns the new file's path.
 fn new_file(client: TestClient, name: Str = "disk.img") -> Text {
@@ -299,24 +297,82 @@ test "a stranger can neither read nor write a file" with scenarios {
   })
 }
 
+fn share(client: TestClient, file: Str, name: Str, role: Str) -> Int {
+  client.put("{file}/members/{name}", json.object().put("role", role).finish()).status()
+}
+
+test "a reader reads, a writer writes at the owner's expense, and the owner manages"
+    with scenarios {
+  with_server(() => {
+    (ann, bo) = (sign_up("ann"), sign_up("bo"))
+    file = new_file(ann)
+    expect share(bo, file, "bo", "writer") == 404 and bo.get("/files").int_at("files.size") == 0
+
+    expect share(ann, file, "bo", "reader") == 204
+    expect read_statuses(bo, file) == [200; 4] and send(bo, file, 0, [resize(9)]).status() == 403
+    expect bo.get("/files").text_at("files.0.role") == "reader"
+
+    expect share(ann, file, "bo", "writer") == 204
+    expect send(bo, file, 0, [write(0, "abc")]).status() == 200 and used(ann) == 3 and used(bo) == 0
+    expect share(bo, file, "ann", "reader") == 403 and bo.delete(file).status() == 403
+    expect bo.delete("{file}/members/ann").status() == 403
+    expect bo.get("{file}/members").contains(`{"name":"ann","role":"owner"}`)
+
+    expect share(ann, file, "bo", "owner") == 400 and share(ann, file, "nobody", "reader") == 404
+    expect share(ann, file, "ann", "reader") == 409
+      and ann.delete("{file}/members/ann").status() == 409
+  })
+}
+
+test "access ends when a member is removed or leaves, or the file is deleted" with scenarios {
+  with_server(() => {
+    (ann, bo) = (sign_up("ann"), sign_up("bo"))
+    file = new_file(ann)
+    _ = share(ann, file, "bo", "writer")
+    (client, path) = each((ann, "{file}/members/bo"), (bo, "{file}/members/bo"), (ann, file))
+    expect client.delete(path).status() == 204
+    expect read_statuses(bo, file) == [404; 4] and send(bo, file, 0, [resize(9)]).status() == 404
+    expect bo.get("/files").int_at("files.size") == 0
+  })
+}
+
+test "files are listed in pages" with scenarios {
+  with_server(() => {
+    ann = sign_up("ann")
+    for name in ["a", "b", "c"] { _ = new_file(ann, name) }
+    first = ann.get("/files?limit=2")
+    rest = ann.get("/files?limit=2&from={first.text_at("next")}")
+    expect first.int_at("files.size") == 2 and rest.int_at("files.size") == 1
+    expect rest.json_at("next") == "null"
+  })
+}
+
 // The next two tests find each route by themselves, starting from this customer. The written bytes
 // leave out the customer's name. They're in base64, so the access test would replay them unchanged
 // on another customer's own file, and take that for a leak.
 fn set_up_customer(name: Str) -> Customer {
-  (owner, spare) = (sign_up(name), enter("/login", name))
+  (owner, colleague) = (sign_up(name), sign_up("{name}2"))
   file = new_file(owner, name)
+  _ = share(owner, file, "{name}2", "writer")
   _ = send(owner, file, 0, [write(2, "abcdef"), clear(3, 4), resize(50)])
+  _ = send(colleague, file, 1, [resize(40)])
   _ = owner.post(
     "{file}/batches",
-    `{"base":1,"reads":[{"start":0,"end":2},{"start":9,"end":12}],"reads_length":true,"edits":[{"op":"clear","start":20,"end":30}]}`,
+    `{"base":2,"reads":[{"start":0,"end":2},{"start":9,"end":12}],"reads_length":true,"edits":[{"op":"clear","start":20,"end":30}]}`,
   )
   _ = owner.get("{file}/changes?since=0")
-  Customer { people: [owner], leavers: [(spare, spare.new_request("POST", "/logout", ""))] }
+  removal = owner.new_request("DELETE", "{file}/members/{name}2", "")
+  Customer { people: [owner], leavers: [(colleague, removal)] }
 }
 
 test "each route keeps customers apart" with scenarios {
   set_time_limit(5m)
-  access_test.run(with_server, set_up_customer)
+
+  // An owner may share a file with any member, and take that back.
+  access_test.run(with_server, set_up_customer, [
+    :shared_input("PUT /files/:id/members/:name", "name"),
+    :shared_input("DELETE /files/:id/members/:name", "name"),
+  ])
 }
 
 test "no sequence of requests breaks a rule" (seed: request_search.Seed) with scenarios {

@@ -32,7 +32,7 @@ fn list_stretches(
   wanted: WantedStretches,
 ) -> Stretches {
   database.read(request, state => {
-    summary = access.file(state, caller.id, id).summary
+    summary = access.file(state, caller.id, id, :see).summary
     window = Span { start: wanted.from, end: max_length }
     found = state.contents.stretches_in(id, window, wanted.limit + 1)
     (stretches, next) = page_of(found, wanted.limit)
@@ -52,7 +52,7 @@ fn list_changes(
   wanted: WantedChanges,
 ) -> Changes {
   database.read(request, state => {
-    summary = access.file(state, caller.id, id).summary
+    summary = access.file(state, caller.id, id, :see).summary
     window = Span { start: wanted.from, end: max_length }
     found = state.contents.changes_in(
       id,

@@ -1,5 +1,6 @@
 // The stored data, and the rules that every change to it has to follow.
 import error
+import json { Json }
 import server/saved_state { Tx }
 import server/store
 import ./contents { Contents, Summary }
@@ -15,6 +16,15 @@ pub FileIndexes is store.Indexes<Text, File> {
   fn add_keys(edit self, _id: Text, file: File) { @owner.add(file.owner) }
 }
 
+pub type Role = reader | writer | owner
+pub Role is Json
+
+pub data RoleIndexes { file: store.Index<Text> }
+
+pub RoleIndexes is store.Indexes<(Text, Text), Role> {
+  fn add_keys(edit self, key: (Text, Text), _role: Role) { @file.add(key.1) }
+}
+
 pub data SweepIndexes { due: store.Due }
 
 pub SweepIndexes is store.Indexes<Text, Moment> {
@@ -23,6 +33,8 @@ pub SweepIndexes is store.Indexes<Text, Moment> {
 
 pub type State {
   pub files: store.Table<Text, File, store.InMemory, FileIndexes> = store.Table(),  // by id
+  // By member and file.
+  pub roles: store.Table<(Text, Text), Role, store.InMemory, RoleIndexes> = store.Table(),
   pub usage: store.Table<Text, Int> = store.Table(),  // occupied bytes, by owner
   pub contents: Contents = Contents(),
   // When to sweep each file that has disk space to give back.
@@ -34,17 +46,36 @@ pub State is store.Tables
 pub const database = saved_state.Database<State>.new()
 
 const max_files = 1_000
+const max_members_of_file = 1_000
 
 pub State is saved_state.Stored {
   keeps_members = true
 
   fn rules(before: State, after: State, edit tx: Tx) {
     // A new table won't compile until it's listed here.
-    State { files, usage, contents: _, sweeps: _ } = after
+    State { files, roles, usage, contents: _, sweeps: _ } = after
 
     owned_by_creator =
       files.all_new_values(before.files, file => file.owner, id => id == tx.user_id)
     tx.guard_rule("a file belongs to the member who created it", owned_by_creator)
+
+    only_writers = files.all_changes(
+      before.files,
+      (id, old_file, new_file) => match (old_file, new_file) {
+        (none, _) => true
+        (some(_), some(_)) => before.roles.get((tx.user_id, id)) is some(:writer | :owner)
+        (some(_), none) => before.roles.get((tx.user_id, id)) is some(:owner)
+      },
+    )
+    tx.guard_rule("only a writer can change a file, and only its owner can delete it", only_writers)
+
+    only_owner_shares = roles.all_changes(before.roles, ((member, id), _, new_role) => {
+      is_leaving = member == tx.user_id and new_role is none
+      is_new_file = not before.files.has(id) and files.has(id)
+      is_leaving or is_new_file or before.roles.get((tx.user_id, id)) is some(:owner)
+    })
+
+    tx.guard_rule("only its owner can share a file", only_owner_shares)
 
     usage_adds_up = files.totals_match(
       before.files,
@@ -62,10 +93,25 @@ pub State is saved_state.Stored {
       owner => files.count_by(it => it.owner, owner) <= max_files,
     )
     tx.guard_rule("a member's files are limited", within_limit, message: "You have too many files.")
+
+    few_members = roles.all_changes(
+      before.roles,
+      ((_, id), _, _) => roles.count_by(it => it.file, id) <= max_members_of_file,
+    )
+    tx.guard_rule(
+      "a file's members are limited",
+      few_members,
+      message: "The file has too many members.",
+    )
   }
 }
 
 pub fn State.used_by(self, member: Str) -> Int { @usage.get(member) else 0 }
+
+pub fn State.create(edit self, id: Str, owner: Str, name: FileName) {
+  @files.insert(id, File { owner, name })
+  @roles.put((owner, id), :owner)
+}
 
 // Records what a batch has made of a file, and charges its owner for the difference.
 pub fn State.settle(edit self, id: Str, summary: Summary, quota: Quota) {
@@ -84,6 +130,7 @@ pub fn State.settle(edit self, id: Str, summary: Summary, quota: Quota) {
 pub fn State.delete(edit self, id: Str, now: Moment) {
   file = @files.get(id) else panic("the caller has found the file")
   @files.remove(id)
+  for key in @roles.all_with_key(it => it.file, id).keys() { @roles.remove(key) }
   @usage.put(file.owner, @used_by(file.owner) - file.summary.occupied)
   @sweeps.put(id, now)
 }

@@ -2,10 +2,12 @@
 // would notice if a rule were weakened or removed.
 
 // Returns whether the rules let `user_id` make this edit, starting from a State in which Ann has
-// the file "0".
+// the file "0", which Wim may write and Rae may read.
 fn is_allowed(user_id: Str, make_edit: fn(edit State)) -> Bool {
   var before = State {}
   put_file(edit before, "ann", 0)
+  before.roles.put(("wim", "0"), :writer)
+  before.roles.put(("rae", "0"), :reader)
   var after = copy before, tx = saved_state.fake_tx(user_id, Moment.epoch())
   make_edit(edit after)
   saved_state.run_rules(before, after, edit tx)
@@ -13,7 +15,7 @@ fn is_allowed(user_id: Str, make_edit: fn(edit State)) -> Bool {
 }
 
 fn put_file(edit state: State, owner: Str, number: Int) {
-  state.files.put("{number}", File { owner, name: "disk.img" })
+  state.create("{number}", owner, "disk.img")
 }
 
 test "a file belongs to the member who created it" {
@@ -35,4 +37,26 @@ test "a member is charged for their files' occupied bytes" {
   expect not is_allowed("ann", state => state.usage.put("ann", 3))
   expect not is_allowed("ann", state => _ =
     state.files.update("0", file => { file.summary = summary }))
+}
+
+test "only a writer can change a file, and only its owner can delete it" {
+  user = each("ann", "wim", "rae", "bo")
+  may_change =
+    is_allowed(user, state => _ = state.files.update("0", file => { file.summary.revision = 1 }))
+  expect may_change == (user is "ann" | "wim")
+  expect is_allowed(user, state => state.files.remove("0")) == (user == "ann")
+}
+
+test "only its owner can share a file" {
+  user = each("ann", "wim", "rae", "bo")
+  expect is_allowed(user, state => state.roles.put(("bo", "0"), :writer)) == (user == "ann")
+  expect is_allowed(user, state => state.roles.remove(("rae", "0"))) == (user is "ann" | "rae")
+}
+
+test "a file has at most 1,000 members" {
+  expect is_allowed("ann", state => for i in 3..1_000 { state.roles.put(("{i}", "0"), :reader) })
+  expect not is_allowed(
+    "ann",
+    state => for i in 3..1_001 { state.roles.put(("{i}", "0"), :reader) },
+  )
 }

@@ -29,7 +29,7 @@ data ConflictReply is Json {
 fn commit(caller: SignedIn<Text>, request: Request, id: Str, batch: Batch) -> Response {
   allowed = quota.current()
   database.write(request, caller, (state, tx) => {
-    var summary = access.file(state, tx.user_id, id).summary
+    var summary = access.file(state, tx.user_id, id, :change).summary
     state.contents.commit(id, edit summary, batch) catch e {
       match e {
         Conflict(conflict) => return conflict_response(conflict, summary.revision)
