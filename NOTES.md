@@ -8,6 +8,9 @@
 - **What does a change of length conflict with?** Here shrinking changes every byte that it cuts
   off, even in a hole, so a late write can't undo it unawares. Growing changes no bytes, so two
   writes past the end both succeed. The length counts as one more thing that a batch can read or set.
+- **May a very old revision be refused without a real conflict?** The spec says no, but a history
+  that's never trimmed would grow without using any quota. Here a revision gets 410 `too_old`, and not
+  a conflict, but only after more than 300,000 separate ranges have changed since.
 - **Who shares a file, and who pays?** Here its owner names its readers and writers, and the owner's
   quota pays for it, whoever writes.
 

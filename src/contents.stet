@@ -11,17 +11,19 @@ pub data Summary {
   revision: Revision = 0,
   length: Offset = 0,
   occupied: Offset = 0,
-  resized_in: Revision = 0,  // the last revision that changed the length
+  resized_in: Revision = 0,   // the last revision that changed the length
+  oldest_base: Revision = 0,  // what changed in this revision or before has been forgotten
 }
 
 pub fn Summary.was_resized_after(self, revision: Revision) -> Bool { @resized_in > revision }
 
 // Why a revision can't be compared with the file as it is now.
-pub type BadRevision = not_reached
+pub type BadRevision = not_reached | forgotten
 
 pub fn BadRevision.error(self) -> error.Error {
   match self {
     :not_reached => error.bad_request("The file has no such revision.", code: "unknown_revision")
+    :forgotten => error.new(410, "That revision is too old. Read the file again.", code: "too_old")
   }
 }
 
@@ -30,6 +32,16 @@ pub data Conflict { ranges: List<Span>, length_changed: Bool }
 
 // The most ranges that a Conflict names.
 const max_conflict_ranges = 100
+
+// The quota doesn't count a file's maps, so these bound them. That also bounds the work of a batch
+// that clears everything, which other writers have to wait for.
+pub data Limits {
+  stretches: Size = 250_000,
+  // A revision can be built on until more than this many ranges have changed after it.
+  remembered_ranges: Size = 300_000,
+}
+
+pub data TooManyStretches {}
 
 pub type Contents {
   // This alone says which bytes are occupied. Blocks may still hold bytes that have been cleared.
@@ -75,6 +87,7 @@ fn only_occupied(kept: [u8], window: Span, stretches: [Span]) -> List<u8> {
 
 fn Summary.check_known(self, revision: Revision) {
   if revision > @revision { fail BadRevision.not_reached }
+  if revision < @oldest_base { fail BadRevision.forgotten }
 }
 
 // The first `limit` ranges of `window` that have changed after the revision `since`.
@@ -92,7 +105,14 @@ pub fn Contents.changes_in(
 }
 
 // Makes the batch the file's next revision, unless something that it depends on has changed.
-pub fn Contents.commit(edit self, file: Str, edit summary: Summary, batch: Batch) {
+// TooManyStretches is only known once the edits are made, so the caller has to discard them.
+pub fn Contents.commit(
+  edit self,
+  file: Str,
+  edit summary: Summary,
+  batch: Batch,
+  limits: Limits = Limits {},
+) {
   summary.check_known(batch.base)
   var ranges = List<Span>()
   for span in batch.footprint() {
@@ -103,7 +123,14 @@ pub fn Contents.commit(edit self, file: Str, edit summary: Summary, batch: Batch
 
   length_changed = batch.depends_on_length() and summary.was_resized_after(batch.base)
   if length_changed or not ranges.is_empty() { fail Conflict { ranges, length_changed } }
+
   @apply(file, edit summary, batch.edits)
+  if @stretches.run_count(file) > limits.stretches { fail TooManyStretches {} }
+
+  // This rewrites the whole history, so it waits until half of that can go.
+  if @history.run_count(file) > 2 * limits.remembered_ranges {
+    summary.oldest_base = @history.erase_lowest(file, keep: limits.remembered_ranges)
+  }
 }
 
 fn Contents.apply(edit self, file: Str, edit summary: Summary, edits: [Edit]) {

@@ -3,9 +3,13 @@ import ./model { Model, TinyBatch }
 import ./samples { span, tiny_size }
 
 // One file, in blocks so small that most edits cross several.
-type TestFile { contents: Contents = Contents { blocks: Blocks(4) }, summary: Summary = Summary {} }
+type TestFile {
+  contents: Contents = Contents { blocks: Blocks(4) },
+  summary: Summary = Summary {},
+  limits: Limits = Limits {},
+}
 
-fn TestFile.commit(edit self, batch: Batch) { @contents.commit("f", edit @summary, batch) }
+fn TestFile.commit(edit self, batch: Batch) { @contents.commit("f", edit @summary, batch, @limits) }
 fn TestFile.apply(edit self, edits: [Edit]) { @commit(Batch { base: @summary.revision, edits }) }
 
 fn TestFile.changes(self, since: Int) -> List<Span> {
@@ -110,6 +114,41 @@ test "removing a file leaves none of its rows, and all of another's" {
     and file.changes(since: 0) == []
     and not file.contents.needs_sweep("f")
   expect file.contents.read("g", span(0, 4)) == "kept".bytes
+}
+
+test "a batch can't leave more stretches than the limit" {
+  var file = TestFile { limits: Limits { stretches: 2 } }
+  file.apply([write(0, "abc"), write(5, "d"), write(9, "e"), clear(9, 10)])
+  expect file.apply([each(write(7, "x"), clear(1, 2))]) fails TooManyStretches {}
+}
+
+test "a long history is forgotten from its oldest end" {
+  var file = TestFile { limits: Limits { remembered_ranges: 2 } }
+  for at in 0..4 { file.apply([write(at, "x")]) }
+  expect file.changes(since: 0) == [span(0, 4)]
+
+  file.apply([write(4, "x")])
+  expect file.changes(since: 3) == [span(3, 5)] and file.contents.history.run_count("f") == 2
+  expect file.changes(since: 2) fails BadRevision.forgotten
+  expect file.commit(Batch { base: 2, edits: [write(2, "y")] }) fails BadRevision.forgotten
+  expect file.read() == "xxxxx".bytes
+}
+
+test "forgetting never lets a conflict through" (batches: List<TinyBatch>) {
+  var file = TestFile { limits: Limits { remembered_ranges: 2 } }, plain = Model {}
+  for tiny in batches {
+    batch = tiny.full(plain.revision())
+    if batch.base < file.summary.oldest_base {
+      expect file.commit(batch) fails BadRevision.forgotten
+    } else if plain.conflicting_bytes(batch).is_empty() and not plain.has_length_conflict(batch) {
+      file.commit(batch)
+      plain.apply(batch.edits)
+    } else {
+      expect file.commit(batch) fails Conflict { .. }
+    }
+
+    expect file.read() == plain.read() and file.contents.history.run_count("f") <= 4
+  }
 }
 
 // How many blocks the sweeper gets to after a batch.

@@ -55,6 +55,22 @@ pub fn RangeMap.paint(
   }
 }
 
+// Erases every run whose label is at most some cutoff, and returns that. It's the lowest that
+// leaves no more than `keep` runs.
+pub fn RangeMap.erase_lowest(edit self, file: Str, keep: Size) -> Int {
+  require keep < @run_count(file)
+
+  var all = List<Run>()
+  for (_, page) in @pages.remove_range(:under(file)) { all.extend(page) }
+  @counts.remove(file)
+
+  labels = all.map(run => run.label).sorted()
+  cutoff = labels[labels.size - keep - 1]
+  all.retain(run => run.label > cutoff)
+  @put_pages(file, all, usual_page_size)
+  cutoff
+}
+
 // Removes up to `limit` of the file's pages, and returns how many that was.
 pub fn RangeMap.remove_some(edit self, file: Str, limit: Int) -> Int {
   removed = @pages.remove_range(:under(file), limit)

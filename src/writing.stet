@@ -1,16 +1,18 @@
 // The route that takes a writer's batch.
+import error
 import json { Json }
 import server/http { Request, Response, SignedIn }
 import server/verbs { Verbs }
 import ./access
 import ./batch { Batch }
-import ./contents { BadRevision, Conflict, Summary }
+import ./contents { BadRevision, Conflict, Summary, TooManyStretches }
 import ./quota
 import ./spans { Span }
 import ./state { database }
 
 pub fn add_routes(edit router: http.Router<Text>) {
-  router.with(http.Options { max_body: 8 << 20 }, group => {
+  // A short batch can clear every stretch of a file.
+  router.with(http.Options { max_body: 8 << 20, cpu: 10s }, group => {
     group.write("POST /files/:id/batches", commit)
   })
 }
@@ -34,6 +36,8 @@ fn commit(caller: SignedIn<Text>, request: Request, id: Str, batch: Batch) -> Re
       match e {
         Conflict(conflict) => return conflict_response(conflict, summary.revision)
         BadRevision(bad) => fail bad.error()
+        TooManyStretches(_) =>
+          fail error.new(413, "The file would have too many stretches.", code: "too_fragmented")
       }
     }
 
