@@ -1,0 +1,98 @@
+// Runs the built server at its limits: the longest file, the largest batch and the most stretches.
+// It starts in an empty folder, with the program's path in PROGRAM and its address in URL.
+import exec
+import json { Json }
+import settings
+import web
+import /src/batch { Batch, Edit, Resize, Write }
+import /src/spans { max_length, Span }
+
+data Joined is Json { token: Text }
+data Created is Json { id: Text }
+data Summary is Json { revision: Int, length: Int, occupied: Int }
+data Stretches is Json { stretches: List<Span>, next: Int? }
+data Changes is Json { ranges: List<Span> }
+
+fn check(holds: Bool, what: Str) {
+  if not holds { panic("expected that {what}") }
+}
+
+// Starts the server, and waits until it says that it's ready.
+fn start() -> exec.Child {
+  program = settings.program("PROGRAM") else panic("PROGRAM isn't set")
+  options = exec.Start { output: :pipe, error: :inherit, overrides: exec.any_environment() }
+  :started(server) = exec.start(program, options) else panic("the server didn't start")
+  check(Exec.stream(server, :output)?.next() is not none, "the server starts")
+  server
+}
+
+fn new_file(api: web.Client) -> Text { api.post_json<Created>("/files", `{"name":"disk.img"}`).id }
+
+fn commit(api: web.Client, id: Str, base: Int, edits: List<Edit>) -> Summary {
+  api.post_json<Summary>("/files/{id}/batches", json.encode(Batch { base, edits }))
+}
+
+fn fetch(api: web.Client, id: Str, range: Str) -> List<u8> {
+  request = web.Request { headers: [("range", "bytes={range}")], max_body: 1 << 30 }
+  api.request("/files/{id}/bytes", request).body
+}
+
+fn fill_with_stretches(api: web.Client, id: Str) {
+  for revision in 0..250 {
+    edits =
+      List.filled_by(1_000, i => Edit.write(Write { at: (revision * 1_000 + i) << 30, bytes: [1] }))
+    _ = commit(api, id, revision, edits)
+  }
+}
+
+fn try_most_stretches(api: web.Client) {
+  id = new_file(api)
+  fill_with_stretches(api, id)
+  page = api.get_json<Stretches>("/files/{id}/stretches?limit=10000")
+  check(page.stretches.size == 10_000 and page.next == 10_000 << 30, "a page is full")
+  check(
+    api.get_json<Changes>("/files/{id}/changes?since=249").ranges.size == 1_000,
+    "changes are found",
+  )
+
+  one_more = Batch { base: 250, edits: [:write(Write { at: 5, bytes: [1] })] }
+  request = web.Request { method: "POST", body: :json(json.encode(one_more)) }
+  check(api.send("/files/{id}/batches", request).status() == 413, "one more stretch is refused")
+  check(commit(api, id, 250, [:clear(spans.everything)]).occupied == 0, "one batch clears them all")
+}
+
+fn main() {
+  url = settings.url("URL") else panic("URL isn't set")
+  var api = web.Client { site: web.site(url) }, server = start()
+  token = api.post_json<Joined>("/join", `{"name":"ann","password":"a long password"}`).token
+  api.auth = web.bearer_from_secret(copy token, url)
+
+  // As base64, these bytes all but fill a request.
+  bytes = List.filled_by(6_290_000, i => u8(1 + i % 251))
+  (id, at) = (new_file(api), max_length - bytes.size)
+  check(
+    commit(api, id, 0, [:write(Write { at, bytes })]).length == max_length,
+    "the file is as long as any",
+  )
+
+  _ = exec.stop(server, :kill, 0s)
+  server = start()
+  hole_size = 100 << 20
+  tail = fetch(api, id, "{at - hole_size}-")
+  check(
+    tail[..hole_size].all(byte => byte == 0) and tail[hole_size..] == bytes,
+    "it survives a kill",
+  )
+
+  _ = commit(api, id, 1, [
+    :resize(Resize { length: at + 1 }),
+    :resize(Resize { length: max_length }),
+  ])
+  check(
+    fetch(api, id, "{at}-") == [1] + List.filled(bytes.size - 1, u8(0)),
+    "it grows back as zeros",
+  )
+
+  try_most_stretches(api)
+  check(exec.stop(server, :term, 10s) is :exited(0), "the server stops cleanly")
+}
