@@ -4,7 +4,9 @@ import json
 import tasks
 import server/access_test { Customer }
 import server/request_search
-import server/scenarios { Reply, TestClient, anonymous, as_user, kill, power_loss, start, wait }
+import server/scenarios {
+  Reply, TestClient, anonymous, as_user, kill, power_loss, set_disk_fault, start, wait, write_bytes,
+}
 
 fn with_server(scenario: fn()) { scenarios.run(main, scenario) }
 
@@ -89,6 +91,54 @@ test "a long download is all of one revision, or it's cut short" with scenarios 
     }
 
     expect ann.get("{file}/bytes").body == "2" + "\0".repeat(last - 1) + "2"
+  })
+}
+
+// The first and last bytes are "<" and ">". The client stops reading while `meanwhile` runs.
+// Returns how the download ends, or none if it's cut short.
+fn end_of_stalled_download(meanwhile: fn(TestClient, Str, Int)) -> u8? {
+  joined = anonymous().post("/join", "name=ann&password=ann+password", :form)
+  ann = as_user("ann").with_login(joined)
+  (file, last) = (new_file(ann), 4 << 20)
+  _ = send(ann, file, 0, [write(0, "<"), write(last, ">")])
+
+  headers = "host: 127.0.0.1\r\nauthorization: Bearer {joined.text_at("token")}\r\n"
+  get = "GET {file}/bytes HTTP/1.1\r\n{headers}\r\n"
+
+  // A test client reads all that's ready, so the download is queued behind a slow save.
+  save = "DELETE {new_file(ann)} HTTP/1.1\r\n{headers}\r\n"
+  set_disk_fault(:slow(1s))
+  expect write_bytes("slow", save + get, 1ms).bytes().is_empty()
+  set_disk_fault(:ok)
+  wait(5s)
+
+  meanwhile(ann, file, last)
+  received = write_bytes("slow", "", 10s).bytes()
+  download = received.cut_bytes("200 OK").1 else panic("the download didn't begin")
+  body = download.cut_bytes("\r\n\r\n").1 else panic("its headers don't end")
+  expect body.first() == '<'
+  body.get(last)
+}
+
+test "a long download isn't disturbed by writes to what it has sent, or past its end"
+    with scenarios {
+  with_server(() => {
+    ending = end_of_stalled_download((ann, file, last) => {
+      expect send(ann, file, 1, [write(0, "x"), write(last + 1, "x")]).status() == 200
+    })
+
+    expect ending == '>'
+  })
+}
+
+test "a long download is cut short if the rest of it changes" with scenarios {
+  with_server(() => {
+    ending = end_of_stalled_download((ann, file, last) => {
+      expect send(ann, file, 1, [each(write(last, "x"), clear(last, last + 1), resize(9))]).status()
+        == 200
+    })
+
+    expect ending is none
   })
 }
 
