@@ -28,10 +28,29 @@ pub Edit is Json { tag = :member("op") }
 
 pub fn Write.span(self) -> Span { Span { start: @at, end: @at + @bytes.size } }
 
-// The bytes that the batch read or would write. Setting the length overrides all that's past it.
+// Setting the length overrides all that's past it.
+spec fn would_write(each_edit: Edit, at: Int) -> Bool {
+  match each_edit {
+    :write(write) => write.at <= at < write.at + write.bytes.size
+    :clear(span) => span.start <= at < span.end
+    :resize(resize) => resize.length <= at < max_length
+  }
+}
+
+// The bytes that the batch read or would write.
 pub fn Batch.footprint(self) -> List<Span> {
+  claim every at: Int {
+    spans.covers(result, at)
+      == (spans.covers(@reads, at) or any it in @edits { would_write(it, at) })
+  }
+
   var touched: List<Span> = copy @reads
-  for each_edit in @edits {
+  for done, each_edit in @edits {
+    invariant every at: Int {
+      spans.covers(touched, at)
+        == (spans.covers(@reads, at) or any it in @edits[..done] { would_write(it, at) })
+    }
+
     match each_edit {
       :write(write) => touched.push(write.span())
       :clear(span) => touched.push(span)

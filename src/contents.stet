@@ -76,8 +76,18 @@ pub fn Contents.read(self, file: Str, window: Span) -> List<u8> {
 
 // Returns the bytes of `window`, with zeros in place of those outside `stretches`.
 fn only_occupied(kept: [u8], window: Span, stretches: [Span]) -> List<u8> {
+  claim result.size == kept.size
+  claim every i in 0..kept.size {
+    result[i] == if spans.covers(stretches, window.start + i) { kept[i] } else { 0 }
+  }
+
   var bytes = List.filled(kept.size, u8(0))
-  for stretch in stretches {
+  for done, stretch in stretches {
+    invariant bytes.size == kept.size
+    invariant every i in 0..kept.size {
+      bytes[i] == if spans.covers(stretches[..done], window.start + i) { kept[i] } else { 0 }
+    }
+
     (start, end) = (stretch.start - window.start, stretch.end - window.start)
     bytes[start..end].copy_from(kept[start..end])
   }

@@ -4,11 +4,54 @@ import ./spans { max_length, Offset, Span }
 
 pub data Run { span: Span, label: Int }
 
+spec fn are_in_order(runs: [Run]) -> Bool {
+  every j in 0..runs.size {
+    every i in 0..j { runs[i].span.end <= runs[j].span.start }
+  }
+}
+
+spec fn are_joined(runs: [Run]) -> Bool {
+  every i in 1..runs.size {
+    runs[i - 1].span.end < runs[i].span.start or runs[i - 1].label != runs[i].label
+  }
+}
+
+spec fn is_tidy(runs: [Run], end: Int) -> Bool {
+  are_in_order(runs) and are_joined(runs) and every run in runs { run.span.end <= end }
+}
+
+spec fn has_label(runs: [Run], at: Int, label: Int) -> Bool {
+  any run in runs { run.span.has(at) and run.label == label }
+}
+
 // Returns `runs` with every byte of `targets` given this label, or left with no label if it's none.
 // `targets` have to be in order, and not overlap.
 pub fn painted(runs: [Run], targets: [Span], label: Int?) -> List<Run> {
+  spec is_valid = are_in_order(runs) and spans.are_apart(targets)
+  claim if is_valid { is_tidy(result, max_length) }
+  claim if is_valid {
+    every at: Int, it: Int {
+      has_label(result, at, it)
+        == if spans.covers(targets, at) { label == some(it) } else { has_label(runs, at, it) }
+    }
+  }
+
   var out = List<Run>(), done: Offset = 0
-  for target in targets {
+  for i, target in targets {
+    invariant done == if i == 0 { 0 } else { targets[i - 1].end }
+    invariant if is_valid { is_tidy(out, done) }
+    invariant if is_valid {
+      every at: Int, it: Int {
+        has_label(out, at, it)
+          == (at < done
+            and if spans.covers(targets[..i], at) {
+              label == some(it)
+            } else {
+              has_label(runs, at, it)
+            })
+      }
+    }
+
     if spans.between(done, target.start) is some(gap) { copy_within(edit out, runs, gap) }
     if label is some(new) { add(edit out, Run { span: target, label: new }) }
     done = target.end
@@ -20,8 +63,24 @@ pub fn painted(runs: [Run], targets: [Span], label: Int?) -> List<Run> {
 
 // Adds the parts of `runs` that are inside `window`.
 fn copy_within(edit out: List<Run>, runs: [Run], window: Span) {
+  claim if are_in_order(runs) and is_tidy(old out, window.start) {
+    is_tidy(out, window.end) and every at: Int, it: Int {
+      has_label(out, at, it)
+        == (has_label(old out, at, it) or (window.has(at) and has_label(runs, at, it)))
+    }
+  }
+
   first = runs.partition_point(run => run.span.end <= window.start)
   for i in first..runs.size {
+    invariant if are_in_order(runs) and is_tidy(old out, window.start) {
+      is_tidy(out, window.end)
+        and (i == runs.size or is_tidy(out, max(window.start, runs[i].span.start)))
+        and every at: Int, it: Int {
+          has_label(out, at, it)
+            == (has_label(old out, at, it) or (window.has(at) and has_label(runs[..i], at, it)))
+        }
+    }
+
     span = runs[i].span.overlap(window) else break
     add(edit out, Run { span, label: runs[i].label })
   }
@@ -29,6 +88,11 @@ fn copy_within(edit out: List<Run>, runs: [Run], window: Span) {
 
 // Adds a run at the end, joining it to the last one if it carries on from there.
 fn add(edit out: List<Run>, run: Run) {
+  claim if is_tidy(old out, run.span.start) { is_tidy(out, run.span.end) }
+  claim every at: Int, it: Int {
+    has_label(out, at, it) == (has_label(old out, at, it) or (run.span.has(at) and run.label == it))
+  }
+
   if out.last() is some(last) and last.span.end == run.span.start and last.label == run.label {
     out[out.size - 1] = Run { ..run, span: Span { start: last.span.start, end: run.span.end } }
   } else {

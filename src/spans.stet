@@ -19,12 +19,33 @@ pub fn between(start: Offset, end: Offset) -> Span? {
 
 pub fn Span.size(self) -> Offset { @end - @start }
 
+pub spec fn Span.has(self, at: Int) -> Bool { @start <= at < @end }
+
+pub spec fn covers(spans: [Span], at: Int) -> Bool {
+  any span in spans { span.has(at) }
+}
+
+// They're in order, and no two overlap or meet.
+pub spec fn are_apart(spans: [Span]) -> Bool {
+  every j in 0..spans.size {
+    every i in 0..j { spans[i].end < spans[j].start }
+  }
+}
+
 pub fn Span.overlap(self, other: Span) -> Span? {
   between(max(@start, other.start), min(@end, other.end))
 }
 
 // Adds a span, joining it to the last one if they meet. It mustn't start before that one does.
 pub fn extend(edit spans: List<Span>, span: Span) {
+  claim if are_apart(old spans) and every earlier in old spans { earlier.start <= span.start } {
+    are_apart(spans) and every it in spans { it.start <= span.start }
+  }
+
+  claim if every earlier in old spans { earlier.start <= span.start } {
+    every at: Int { covers(spans, at) == (covers(old spans, at) or span.has(at)) }
+  }
+
   if spans.last() is some(last) and span.start <= last.end {
     spans[spans.size - 1] = Span { start: last.start, end: max(last.end, span.end) }
   } else {
@@ -34,7 +55,18 @@ pub fn extend(edit spans: List<Span>, span: Span) {
 
 // The same bytes in the fewest spans, in order.
 pub fn joined(spans: [Span]) -> List<Span> {
-  var result = List<Span>()
-  for span in spans.sorted_by(span => span.start) { extend(edit result, span) }
-  result
+  claim are_apart(result)
+  claim every at: Int { covers(result, at) == covers(spans, at) }
+
+  in_order = spans.sorted_by(span => span.start)
+  var out = List<Span>()
+  for done, span in in_order {
+    invariant are_apart(out)
+    invariant every it in out { done > 0 and it.start <= in_order[done - 1].start }
+    invariant every at: Int { covers(out, at) == covers(in_order[..done], at) }
+
+    extend(edit out, span)
+  }
+
+  out
 }
