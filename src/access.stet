@@ -17,6 +17,15 @@ pub fn role(state: State, member: Str, id: Str) -> Role {
 }
 
 pub fn file(state: State, member: Str, id: Str, action: Action) -> File {
+  spec held = state.roles.row((member, id))
+  claim succeeds == match action {
+    :see => held is not none
+    :change => held is some(:writer | :owner)
+    :manage => held is some(:owner)
+  }
+
+  claim if succeeds { state.files.row(id) == some(result) }
+
   if not may(role(state, member, id), action) { fail error.forbidden(code: "not_allowed") }
   state.files.get(id) else panic("a file's roles are removed with it")
 }

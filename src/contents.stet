@@ -123,6 +123,16 @@ pub fn Contents.commit(
   batch: Batch,
   limits: Limits = Limits {},
 ) {
+  claim if fails Conflict(_) { identical(self, old self) and summary == old summary }
+  claim if succeeds { summary.revision == old summary.revision + 1 }
+  claim if succeeds {
+    old summary.oldest_base <= batch.base <= old summary.revision
+  }
+
+  claim if succeeds and (batch.reads_length or batch.edits.any(it => it is :resize(_))) {
+    old summary.resized_in <= batch.base
+  }
+
   summary.check_known(batch.base)
   var ranges = List<Span>()
   for span in batch.footprint() {

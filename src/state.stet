@@ -57,7 +57,9 @@ pub State is saved_state.Stored {
 
     owned_by_creator =
       files.all_new_values(before.files, file => file.owner, id => id == tx.user_id)
-    tx.guard_rule("a file belongs to the member who created it", owned_by_creator)
+    kept_owned_by_creator =
+      tx.keeps_rule("a file belongs to the member who created it", owned_by_creator)
+    proved require kept_owned_by_creator
 
     only_writers = files.all_changes(
       before.files,
@@ -67,7 +69,11 @@ pub State is saved_state.Stored {
         (some(_), none) => before.roles.get((tx.user_id, id)) is some(:owner)
       },
     )
-    tx.guard_rule("only a writer can change a file, and only its owner can delete it", only_writers)
+    kept_only_writers = tx.keeps_rule(
+      "only a writer can change a file, and only its owner can delete it",
+      only_writers,
+    )
+    proved require kept_only_writers
 
     only_owner_shares = roles.all_changes(before.roles, ((member, id), _, new_role) => {
       is_leaving = member == tx.user_id and new_role is none
@@ -75,7 +81,8 @@ pub State is saved_state.Stored {
       is_leaving or is_new_file or before.roles.get((tx.user_id, id)) is some(:owner)
     })
 
-    tx.guard_rule("only its owner can share a file", only_owner_shares)
+    kept_only_owner_shares = tx.keeps_rule("only its owner can share a file", only_owner_shares)
+    proved require kept_only_owner_shares
 
     usage_adds_up = files.totals_match(
       before.files,
@@ -85,7 +92,9 @@ pub State is saved_state.Stored {
       totals_before: before.usage,
       total: total => total,
     )
-    tx.guard_rule("a member is charged for their files' occupied bytes", usage_adds_up)
+    kept_usage_adds_up =
+      tx.keeps_rule("a member is charged for their files' occupied bytes", usage_adds_up)
+    proved require kept_usage_adds_up
 
     within_limit = files.all_new_values(
       before.files,
@@ -115,6 +124,18 @@ pub fn State.create(edit self, id: Str, owner: Str, name: FileName) {
 
 // Records what a batch has made of a file, and charges its owner for the difference.
 pub fn State.settle(edit self, id: Str, summary: Summary, quota: Quota) {
+  spec before = old @files.row(id)
+  claim if before is some(was) {
+    growth = summary.occupied - was.summary.occupied
+    fails == (growth > 0 and old @used_by(was.owner) + growth > quota.bytes)
+  }
+
+  // Nobody's usage rises past the quota, and nobody pays for another's file.
+  claim every member: Text { @used_by(member) <= max(old @used_by(member), quota.bytes) }
+  claim every member: Text {
+    before?.owner == member or @used_by(member) == old @used_by(member)
+  }
+
   file = @files.get(id) else panic("the caller has found the file")
   used_before = @used_by(file.owner)
   used_after = used_before + (summary.occupied - file.summary.occupied)
