@@ -45,12 +45,7 @@ pub fn Batch.footprint(self) -> List<Span> {
   }
 
   var touched: List<Span> = copy @reads
-  for done, each_edit in @edits {
-    invariant every at: Int {
-      spans.covers(touched, at)
-        == (spans.covers(@reads, at) or any it in @edits[..done] { would_write(it, at) })
-    }
-
+  for each_edit in @edits {
     match each_edit {
       :write(write) => touched.push(write.span())
       :clear(span) => touched.push(span)

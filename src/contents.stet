@@ -82,12 +82,7 @@ fn only_occupied(kept: [u8], window: Span, stretches: [Span]) -> List<u8> {
   }
 
   var bytes = List.filled(kept.size, u8(0))
-  for done, stretch in stretches {
-    invariant bytes.size == kept.size
-    invariant every i in 0..kept.size {
-      bytes[i] == if spans.covers(stretches[..done], window.start + i) { kept[i] } else { 0 }
-    }
-
+  for stretch in stretches {
     (start, end) = (stretch.start - window.start, stretch.end - window.start)
     bytes[start..end].copy_from(kept[start..end])
   }

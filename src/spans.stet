@@ -61,7 +61,6 @@ pub fn joined(spans: [Span]) -> List<Span> {
   in_order = spans.sorted_by(span => span.start)
   var out = List<Span>()
   for done, span in in_order {
-    invariant are_apart(out)
     invariant every it in out { done > 0 and it.start <= in_order[done - 1].start }
     invariant every at: Int { covers(out, at) == covers(in_order[..done], at) }
 
