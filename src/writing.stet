@@ -31,7 +31,8 @@ data ConflictReply is Json {
 fn commit(caller: SignedIn<Text>, request: Request, id: Str, batch: Batch) -> Response {
   allowed = quota.current()
   database.write(request, caller, (state, tx) => {
-    var summary = access.file(state, tx.user_id, id, :change).summary
+    before = access.file(state, tx.user_id, id, :change).summary
+    var summary = copy before
     state.contents.commit(id, edit summary, batch) catch e {
       match e {
         Conflict(conflict) => return conflict_response(conflict, summary.revision)
@@ -44,8 +45,9 @@ fn commit(caller: SignedIn<Text>, request: Request, id: Str, batch: Batch) -> Re
     state.settle(id, summary, allowed)
     if state.contents.needs_sweep(id) and not state.sweeps.has(id) { state.sweeps.put(id, tx.now) }
 
-    // Clearing is how a writer makes room.
-    if not batch.edits.any(it => it is :write(_)) { tx.allow_when_full() }
+    // Clearing is how a writer makes room, so it may use the store's reserve.
+    only_frees = summary.occupied < before.occupied and not batch.edits.any(it => it is :write(_))
+    if only_frees { tx.allow_when_full() }
 
     Summary { revision, length, occupied, .. } = summary
     http.json_of(200, Committed { revision, length, occupied })
