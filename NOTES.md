@@ -6,8 +6,9 @@
 - **Are written zeros occupied?** Here they are, as in a sparse file on a disk. Only clearing or
   cutting them off makes a hole.
 - **What does a change of length conflict with?** Here shrinking changes every byte that it cuts
-  off, even in a hole, so a late write can't undo it unawares. Growing changes no bytes, so two
-  writes past the end both succeed. The length counts as one more thing that a batch can read or set.
+  off, even in a hole, so a late write to one of those is refused. Growing changes no bytes, so two
+  writes past the end both succeed. The length is one more thing that a batch can read or set, and
+  a writer who relied on where the file ends has to say so with `reads_length`.
 - **May a very old revision be refused without a real conflict?** The spec says no, but a history
   that's never trimmed would grow without using any quota. Here a revision gets 410 `too_old`, and not
   a conflict, but only after more than 300,000 separate ranges have changed since.
@@ -24,3 +25,14 @@
 6. The stretches and the changed ranges that I'm told of are exact, and one download never mixes two
    revisions.
 7. Only those whom I've shared a file with can read it, and only its writers can change it.
+
+## Other rules
+- Every accepted batch makes a new revision, even if it changes nothing.
+- A batch that ends at the length it began with hasn't changed the length.
+- Clearing past the end of a file doesn't make it longer.
+- The quota and the limit on stretches apply to a batch's result, and not to each of its edits.
+- Someone who is over a lowered quota can still send any batch that doesn't raise their usage.
+- Cleared and deleted bytes stop counting at once. Their disk space comes back a little later.
+- Anyone may join, accounts can't be closed, and a file keeps its owner and its name. Names needn't
+  be unique.
+- Sharing needs no consent, and tells the owner whether a member's name exists.

@@ -406,6 +406,7 @@ fn set_up_customer(name: Str) -> Customer {
   _ = share(owner, file, "{name}2", "writer")
   _ = send(owner, file, 0, [write(2, "abcdef"), clear(3, 4), resize(50)])
   _ = send(colleague, file, 1, [resize(40)])
+  _ = send(owner, file, 2, [write(15, "gh")])
   _ = owner.post(
     "{file}/batches",
     `{"base":2,"reads":[{"start":0,"end":2},{"start":9,"end":12}],"reads_length":true,"edits":[{"op":"clear","start":20,"end":30}]}`,

@@ -36,7 +36,8 @@ pub fn RangeMap.find(self, file: Str, window: Span, above: Int, limit: Int) -> L
   found
 }
 
-// Gives every byte of `targets` this label, or none. They have to be in order, and not overlap.
+// Gives every byte of `targets` this label, or none. They have to be in order, and not overlap or
+// meet.
 pub fn RangeMap.paint(
   edit self,
   file: Str,

@@ -25,7 +25,7 @@ spec fn has_label(runs: [Run], at: Int, label: Int) -> Bool {
 }
 
 // Returns `runs` with every byte of `targets` given this label, or left with no label if it's none.
-// `targets` have to be in order, and not overlap.
+// `targets` have to be in order, and not overlap or meet.
 pub fn painted(runs: [Run], targets: [Span], label: Int?) -> List<Run> {
   spec is_valid = are_in_order(runs) and spans.are_apart(targets)
   claim if is_valid { is_tidy(result, max_length) }
