@@ -94,19 +94,20 @@ test "a long download is all of one revision, or it's cut short" with scenarios 
   })
 }
 
-// The first and last bytes are "<" and ">". The client stops reading while `meanwhile` runs.
-// Returns how the download ends, or none if it's cut short.
+// Bo downloads Ann's file, whose first and last bytes are "<" and ">". He stops reading while she
+// does `meanwhile`. Returns how the download ends, or none if it's cut short.
 fn end_of_stalled_download(meanwhile: fn(TestClient, Str, Int)) -> u8? {
-  joined = anonymous().post("/join", "name=ann&password=ann+password", :form)
-  ann = as_user("ann").with_login(joined)
+  joined = anonymous().post("/join", "name=bo&password=bo+password", :form)
+  (ann, bo) = (sign_up("ann"), as_user("bo").with_login(joined))
   (file, last) = (new_file(ann), 4 << 20)
   _ = send(ann, file, 0, [write(0, "<"), write(last, ">")])
+  _ = share(ann, file, "bo", "reader")
 
   headers = "host: 127.0.0.1\r\nauthorization: Bearer {joined.text_at("token")}\r\n"
   get = "GET {file}/bytes HTTP/1.1\r\n{headers}\r\n"
 
   // A test client reads all that's ready, so the download is queued behind a slow save.
-  save = "DELETE {new_file(ann)} HTTP/1.1\r\n{headers}\r\n"
+  save = "DELETE {new_file(bo)} HTTP/1.1\r\n{headers}\r\n"
   set_disk_fault(:slow(1s))
   expect write_bytes("slow", save + get, 1ms).bytes().is_empty()
   set_disk_fault(:ok)
@@ -136,6 +137,17 @@ test "a long download is cut short if the rest of it changes" with scenarios {
     ending = end_of_stalled_download((ann, file, last) => {
       expect send(ann, file, 1, [each(write(last, "x"), clear(last, last + 1), resize(9))]).status()
         == 200
+    })
+
+    expect ending is none
+  })
+}
+
+test "a long download is cut short if its reader is removed, or the file is deleted"
+    with scenarios {
+  with_server(() => {
+    ending = end_of_stalled_download((ann, file, _) => {
+      expect ann.delete(each("{file}/members/bo", "{file}")).status() == 204
     })
 
     expect ending is none
@@ -197,6 +209,18 @@ test "a conflict names its bytes, and none of the batch is done" with scenarios 
     }
 
     expect ann.get(file).body == before
+  })
+}
+
+test "a conflict names its first 100 ranges" with scenarios {
+  with_server(() => {
+    ann = sign_up("ann")
+    file = new_file(ann)
+    writes = List.filled_by(101, i => write(2 * i, "x"))
+    _ = send(ann, file, 0, writes)
+
+    refused = send(ann, file, 0, each([clear(0, 1_000)], writes.reversed()))
+    expect refused.int_at("ranges.size") == 100 and refused.int_at("ranges.99.start") == 198
   })
 }
 
