@@ -355,6 +355,49 @@ test "whatever fails while the sweeper runs, it takes only cleared bytes" with s
   })
 }
 
+// The store rewrites its files within a day, and only then drops the rows that were removed.
+fn is_still_on_disk(text: Str) -> Bool {
+  wait(48h)
+  scenarios.count_files_containing(text) > 0
+}
+
+test "the disk lets go of bytes that are cleared, cut off or deleted" with scenarios {
+  with_server(() => {
+    ann = sign_up("ann")
+    file = new_file(ann)
+    _ = send(ann, file, 0, [write(0, "kept"), write(10, "no longer wanted")])
+    expect is_still_on_disk("no longer wanted")
+
+    if each(some(clear(10, 99)), some(resize(10)), none) is some(freeing) {
+      expect send(ann, file, 1, [freeing]).status() == 200
+    } else {
+      expect ann.delete(file).status() == 204
+    }
+
+    expect not is_still_on_disk("no longer wanted")
+  })
+}
+
+test "on a full disk, a member can free bytes and end access, but not write" with scenarios {
+  with_server(() => {
+    (ann, _) = (sign_up("ann"), sign_up("bo"))
+    file = new_file(ann)
+    _ = send(ann, file, 0, [write(0, "abcdef")])
+    _ = share(ann, file, "bo", "reader")
+    wait(1m)  // The store sets its reserve aside.
+    scenarios.main_host().edit_disk(disk => { disk.free_bytes = 0 })
+
+    for edits in [[write(9, "x")], [resize(99)]] {
+      expect send(ann, file, 1, edits).status() == 507
+    }
+
+    expect send(ann, file, 1, [clear(0, 5), write(9, "x")]).status() == 507
+    expect send(ann, file, 1, [each(clear(4, 6), resize(4))]).status() == 200 and used(ann) == 4
+    expect ann.delete("{file}/members/bo").status() == 204
+    expect ann.delete(file).status() == 204 and used(ann) == 0
+  })
+}
+
 fn read_statuses(client: TestClient, file: Str) -> List<Int> {
   ["", "/bytes", "/stretches", "/changes?since=0"].map(
     route => Int(client.get("{file}{route}").status())
