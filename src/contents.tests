@@ -154,33 +154,62 @@ test "forgetting never lets a conflict through" (batches: List<TinyBatch>) {
 // How many blocks the sweeper gets to after a batch.
 type Sweep = Int where 0 <= it <= 2
 
-test "a file agrees with the model" (steps: List<(TinyBatch, Sweep)>) {
-  var file = TestFile {}, plain = Model {}
-  for (tiny, sweep) in steps {
-    batch = tiny.full(plain.revision())
-    expected = Conflict {
-      ranges: plain.conflicting_bytes(batch),
-      length_changed: plain.has_length_conflict(batch),
-    }
+// A file and its model, which are given the same batches.
+type Twins { file: TestFile = TestFile {}, plain: Model = Model {} }
 
-    if expected.ranges.is_empty() and not expected.length_changed {
-      file.commit(batch)
-      plain.apply(batch.edits)
-    } else {
-      expect file.commit(batch) fails Conflict(found) and found == expected
-    }
-
-    file.contents.sweep("f", sweep)
-    expect file.read() == plain.read()
-    expect file.stretches() == plain.stretches()
-    expect file.summary.occupied == plain.occupied() and file.summary.revision == plain.revision()
+fn Twins.step(edit self, batch: Batch, sweep: Sweep) {
+  expected = Conflict {
+    ranges: @plain.conflicting_bytes(batch).first_items(100),
+    length_changed: @plain.has_length_conflict(batch),
   }
 
-  for since in 0..=plain.revision() { expect file.changes(since) == plain.changes(since) }
+  if expected.ranges.is_empty() and not expected.length_changed {
+    @file.commit(batch)
+    @plain.apply(batch.edits)
+  } else {
+    expect @file.commit(batch) fails Conflict(found) and found == expected
+  }
+
+  @file.contents.sweep("f", sweep)
+  expect @file.read() == @plain.read()
+  expect @file.stretches() == @plain.stretches()
+  expect @file.summary.occupied == @plain.occupied() and @file.summary.revision == @plain.revision()
+}
+
+fn Twins.finish(edit self) {
+  for since in 0..=@plain.revision() { expect @file.changes(since) == @plain.changes(since) }
 
   // Once the sweeper is done, the blocks hold nothing but the occupied bytes.
-  file.contents.sweep("f", tiny_size)
-  expect not file.contents.needs_sweep("f")
-  expect file.contents.blocks.read("f", span(0, tiny_size))
-    == plain.read() + List.filled(tiny_size - plain.bytes.size, u8(0))
+  @file.contents.sweep("f", @plain.max_size)
+  expect not @file.contents.needs_sweep("f")
+  expect @file.contents.blocks.read("f", span(0, @plain.max_size))
+    == @plain.read() + List.filled(@plain.max_size - @plain.bytes.size, u8(0))
+}
+
+test "a file agrees with the model" (steps: List<(TinyBatch, Sweep)>) {
+  var twins = Twins {}
+  for (tiny, sweep) in steps { twins.step(tiny.full(twins.plain.revision()), sweep) }
+  twins.finish()
+}
+
+type Origin = Int where 0 <= it <= 400
+type Stride = Int where 1 <= it <= 9
+type FewSteps = List<(TinyBatch, Sweep)> where it.size <= 8
+
+// It starts as a comb, whose stretches and history fill four pages each. With a short stride the
+// edits crowd around one place, and with a long one each can cross several pages.
+test "a file of many pages agrees with the model" (
+  origin: Origin,
+  stride: Stride,
+  steps: FewSteps,
+) {
+  teeth = 4 * range_map.usual_page_size
+  var twins = Twins { plain: Model { max_size: max(2 * teeth, origin + stride * tiny_size) } }
+  twins.step(Batch { base: 0, edits: List.filled_by(teeth, i => write(2 * i, "x")) }, sweep: 0)
+  for (tiny, sweep) in steps {
+    batch = model.spread_out(tiny.full(twins.plain.revision()), at => origin + stride * at)
+    twins.step(batch, sweep)
+  }
+
+  twins.finish()
 }

@@ -1,7 +1,7 @@
 // A slow, plain file to test the real one against. It's written from SPEC.md and NOTES.md, has an
 // item for every byte, and calls none of the server's code.
 import ./batch { Batch, Edit, Resize, Write }
-import ./samples { TinyOffset, TinySpan, spans_where, tiny_size }
+import ./samples { TinyOffset, TinySpan, span, spans_where, tiny_size }
 import ./spans { Span }
 
 pub type TinyEdit = write(TinySpan, u8) | clear(TinySpan) | resize(TinyOffset)
@@ -34,32 +34,49 @@ pub fn TinyBatch.full(self, revision: Int) -> Batch {
   Batch { base: max(revision - @age, 0), reads, reads_length: @reads_length, edits }
 }
 
-pub data LogEntry { changed: List<Int>, length_changed: Bool }
+// The same batch in a larger file, with each of its offsets moved to `place(offset)`. That has to
+// keep them in order.
+pub fn spread_out(batch: Batch, place: fn(Int) -> Int) -> Batch {
+  reads = batch.reads.map(it => span(place(it.start), place(it.end)))
+  edits = batch.edits.map(each_edit => match each_edit {
+    :write(write) => {
+      (at, end) = (place(write.at), place(write.at + write.bytes.size))
+      Edit.write(Write { at, bytes: List.filled_by(end - at, i => u8.wrap(write.bytes[0] + i)) })
+    }
+    :clear(it) => Edit.clear(span(place(it.start), place(it.end)))
+    :resize(resize) => Edit.resize(Resize { length: place(resize.length) })
+  })
+
+  Batch { ..batch, reads, edits }
+}
+
+pub data LogEntry { changed: Set<Int>, length_changed: Bool }
 
 // A byte that's none is in a hole. The log has an entry for each batch that was accepted.
-pub data Model { bytes: List<u8?> = [], log: List<LogEntry> = [] }
+// No edit may reach past `max_size`.
+pub data Model { max_size: Int = tiny_size, bytes: List<u8?> = [], log: List<LogEntry> = [] }
 
 pub fn Model.revision(self) -> Int { @log.size }
 
 pub fn Model.apply(edit self, edits: [Edit]) {
   old_length = @bytes.size
-  var changed = List<Int>()
+  var changed = Set<Int>()
   for each_edit in edits {
     match each_edit {
       :write(write) => for i, byte in write.bytes {
         while @bytes.size <= write.at + i { @bytes.push(none) }
         @bytes[write.at + i] = byte
-        changed.push(write.at + i)
+        changed.add(write.at + i)
       }
       :clear(span) => for at in span.start..min(span.end, @bytes.size) {
-        if @bytes[at] is not none { changed.push(at) }
+        if @bytes[at] is not none { changed.add(at) }
         @bytes[at] = none
       }
       :resize(resize) => {
         while @bytes.size < resize.length { @bytes.push(none) }
         while @bytes.size > resize.length {
           _ = @bytes.pop()
-          changed.push(@bytes.size)
+          changed.add(@bytes.size)
         }
       }
     }
@@ -73,11 +90,11 @@ fn Model.has_changed(self, at: Int, since: Int) -> Bool {
 }
 
 pub fn Model.changes(self, since: Int) -> List<Span> {
-  spans_where(tiny_size, at => @has_changed(at, since))
+  spans_where(@max_size, at => @has_changed(at, since))
 }
 
 pub fn Model.conflicting_bytes(self, batch: Batch) -> List<Span> {
-  spans_where(tiny_size, at => {
+  spans_where(@max_size, at => {
     was_read = batch.reads.any(span => span.start <= at < span.end)
     would_write = batch.edits.any(each_edit => match each_edit {
       :write(write) => write.at <= at < write.at + write.bytes.size

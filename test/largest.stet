@@ -1,5 +1,6 @@
-// Runs the built server at its limits: the longest file, the largest batch and the most stretches.
-// It starts in an empty folder, with the program's path in PROGRAM and its address in URL.
+// Runs the built server at its limits: the longest file, the largest batch, the most stretches and
+// the longest history. It starts in an empty folder, with the program's path in PROGRAM and its
+// address in URL.
 import exec
 import json { Json }
 import settings
@@ -32,6 +33,13 @@ fn commit(api: web.Client, id: Str, base: Int, edits: List<Edit>) -> Summary {
   api.post_json<Summary>("/files/{id}/batches", json.encode(Batch { base, edits }))
 }
 
+fn status_of(api: web.Client, id: Str, batch: Batch) -> u16? {
+  request = web.Request { method: "POST", body: :json(json.encode(batch)) }
+  api.send("/files/{id}/batches", request).status()
+}
+
+fn write_byte(at: Int) -> Edit { :write(Write { at, bytes: [1] }) }
+
 fn fetch(api: web.Client, id: Str, range: Str) -> List<u8> {
   request = web.Request { headers: [("range", "bytes={range}")], max_body: 1 << 30 }
   api.request("/files/{id}/bytes", request).body
@@ -39,8 +47,7 @@ fn fetch(api: web.Client, id: Str, range: Str) -> List<u8> {
 
 fn fill_with_stretches(api: web.Client, id: Str) {
   for revision in 0..250 {
-    edits =
-      List.filled_by(1_000, i => Edit.write(Write { at: (revision * 1_000 + i) << 30, bytes: [1] }))
+    edits = List.filled_by(1_000, i => write_byte((revision * 1_000 + i) << 30))
     _ = commit(api, id, revision, edits)
   }
 }
@@ -55,10 +62,32 @@ fn try_most_stretches(api: web.Client) {
     "changes are found",
   )
 
-  one_more = Batch { base: 250, edits: [:write(Write { at: 5, bytes: [1] })] }
-  request = web.Request { method: "POST", body: :json(json.encode(one_more)) }
-  check(api.send("/files/{id}/batches", request).status() == 413, "one more stretch is refused")
+  one_more = Batch { base: 250, edits: [write_byte(5)] }
+  check(status_of(api, id, one_more) == 413, "one more stretch is refused")
   check(commit(api, id, 250, [:clear(spans.everything)]).occupied == 0, "one batch clears them all")
+}
+
+// Revision 1 writes one long range. The next 300 rewrite every other byte of it, which cuts its
+// history into 600,001 ranges, so the oldest are forgotten.
+fn try_longest_history(api: web.Client) {
+  id = new_file(api)
+  _ = commit(api, id, 0, [:write(Write { at: 0, bytes: List.filled(600_001, u8(2)) })])
+  for done in 0..300 {
+    _ = commit(
+      api,
+      id,
+      done + 1,
+      List.filled_by(1_000, i => write_byte(2 * (done * 1_000 + i) + 1)),
+    )
+  }
+
+  // Exactly 300,000 ranges have changed since revision 1.
+  late = Batch { base: 1, edits: [write_byte(1)] }
+  check(status_of(api, id, late) == 409, "the oldest change that's kept still conflicts")
+  check(status_of(api, id, Batch { base: 1, edits: [write_byte(0)] }) == 200, "others don't")
+  check(status_of(api, id, Batch { ..late, base: 0 }) == 410, "an older base is too old")
+  forgotten = api.send("/files/{id}/changes?since=0", web.Request {})
+  check(forgotten.status() == 410, "its changes are forgotten")
 }
 
 fn main() {
@@ -94,5 +123,6 @@ fn main() {
   )
 
   try_most_stretches(api)
+  try_longest_history(api)
   check(exec.stop(server, :term, 10s) is :exited(0), "the server stops cleanly")
 }
