@@ -19,20 +19,126 @@ pub const usual_page_size = 64
 
 pub fn RangeMap.new() -> RangeMap { RangeMap {} }
 
+// Each page is in order and is saved under its end, and a file's pages don't overlap.
+pub spec fn RangeMap.is_valid(self) -> Bool {
+  (every key: (Text, Int) {
+    if @pages.row(key) is some(page) { is_page(page, key.1) }
+  })
+    and every file: Text, end: Int, later_end: Int {
+      if end < later_end
+          and @pages.row((file, end)) is not none
+          and @pages.row((file, later_end)) is some(later) {
+        every run in later { end <= run.span.start }
+      }
+    }
+}
+
+spec fn is_page(page: [Run], end: Int) -> Bool {
+  runs.are_in_order(page)
+    and page.size > 0
+    and page[page.size - 1].span.end == end
+    and every run in page { run.span.end <= end }
+}
+
+// What a map means, however it's cut into pages.
+pub spec fn RangeMap.has_label(self, file: Str, at: Int, label: Int) -> Bool {
+  any end: Int {
+    @pages.row((file, end)) is some(page) and runs.has_label(page, at, label)
+  }
+}
+
+pub spec fn RangeMap.is_above(self, file: Str, at: Int, above: Int) -> Bool {
+  any label: Int { label > above and @has_label(file, at, label) }
+}
+
 pub fn RangeMap.run_count(self, file: Str) -> Int { @counts.get(file) else 0 }
 
 // Returns the first `limit` spans of `window` whose labels are greater than `above`. Spans that
 // meet are joined, whatever their labels.
 pub fn RangeMap.find(self, file: Str, window: Span, above: Int, limit: Int) -> List<Span> {
+  claim if @is_valid() { spans.are_apart(result) and result.size <= limit }
+  claim if @is_valid() {
+    every at: Int {
+      spans.covers(result, at)
+        == (window.has(at)
+          and @is_above(file, at, above)
+          and not spans.is_full_before(result, limit, at))
+    }
+  }
+
   var found = List<Span>()
+  spec var done: Int = window.start
   for row in @pages.all().under(file).after((file, window.start)) {
+    invariant done >= window.start
+    invariant every key: (Text, Int) {
+      _rest.rows_left().has(key) == (key.0 == file and key.1 > done and @pages.row(key) is not none)
+    }
+
+    invariant (done == window.start and found.is_empty()) or @pages.row((file, done)) is not none
+    invariant if @is_valid() {
+      spans.are_apart(found) and every span in found { span.start < done }
+    }
+
+    invariant if @is_valid() {
+      every at: Int {
+        spans.covers(found, at) == (at < done and window.has(at) and @is_above(file, at, above))
+      }
+    }
+
+    spec (end, page) = (row.key().1, row.value())
+    prove @pages.row((file, end)) == some(page) and end > done
+    prove every e: Int {
+      if done < e < end { @pages.row((file, e)) is none }
+    }
+
+    prove if @is_valid() {
+      every at: Int, label: Int {
+        if done <= at < end {
+          @has_label(file, at, label) == runs.has_label(page, at, label)
+        }
+      }
+    }
+
+    prove if @is_valid() {
+      every at: Int {
+        if done <= at < end { @is_above(file, at, above) == runs.is_above(page, at, above) }
+      }
+    }
+
     runs.collect(edit found, row.value(), window, above)
+    spec done = row.key().1
+    prove if @is_valid() {
+      every at: Int {
+        spans.covers(found, at) == (at < done and window.has(at) and @is_above(file, at, above))
+      }
+    }
+
+    prove if @is_valid() {
+      every span in found { spans.covers(found, span.start) and span.start < done }
+    }
 
     // The last span may go on in the next page, so it's only complete once another follows it.
     if row.key().1 >= window.end or found.size > limit { break }
   }
 
-  found.truncate(limit)
+  prove if @is_valid() and found.size <= limit {
+    every at: Int {
+      spans.covers(found, at) == (window.has(at) and @is_above(file, at, above))
+    }
+  }
+
+  spec all = found
+  prove if @is_valid() and all.size > limit >= 0 {
+    spans.covers(all, all[limit].start) and all[limit].start < done
+  }
+
+  prove if @is_valid() and all.size > limit >= 0 {
+    every at: Int {
+      spans.is_full_before(all[..limit], limit, at) or at < all[limit].start
+    }
+  }
+
+  spans.keep_first(edit found, limit)
   found
 }
 

@@ -4,7 +4,7 @@ import ./spans { max_length, Offset, Span }
 
 pub data Run { span: Span, label: Int }
 
-spec fn are_in_order(runs: [Run]) -> Bool {
+pub spec fn are_in_order(runs: [Run]) -> Bool {
   every j in 0..runs.size {
     every i in 0..j { runs[i].span.end <= runs[j].span.start }
   }
@@ -20,8 +20,18 @@ spec fn is_tidy(runs: [Run], end: Int) -> Bool {
   are_in_order(runs) and are_joined(runs) and every run in runs { run.span.end <= end }
 }
 
-spec fn has_label(runs: [Run], at: Int, label: Int) -> Bool {
+pub spec fn has_label(runs: [Run], at: Int, label: Int) -> Bool {
   any run in runs { run.span.has(at) and run.label == label }
+}
+
+pub spec fn is_above(runs: [Run], at: Int, above: Int) -> Bool {
+  claim result == any label: Int { label > above and has_label(runs, at, label) } by {
+    prove every run in runs {
+      if run.span.has(at) { has_label(runs, at, run.label) }
+    }
+  }
+
+  any run in runs { run.span.has(at) and run.label > above }
 }
 
 // Returns `runs` with every byte of `targets` given this label, or left with no label if it's none.
@@ -103,7 +113,31 @@ fn add(edit out: List<Run>, run: Run) {
 // Adds the bytes of `window` whose labels are greater than `above` to `found`, which has to end
 // before `runs` begin.
 pub fn collect(edit found: List<Span>, runs: [Run], window: Span, above: Int) {
-  for run in runs {
+  spec fits = are_in_order(runs) and spans.are_apart(old found) and every run in runs {
+    every span in old found { span.start <= run.span.start }
+  }
+
+  claim if fits { spans.are_apart(found) }
+  claim if fits {
+    every at: Int {
+      spans.covers(found, at)
+        == (spans.covers(old found, at) or (window.has(at) and is_above(runs, at, above)))
+    }
+  }
+
+  for done, run in runs {
+    invariant if fits { spans.are_apart(found) }
+    invariant if fits and done < runs.size {
+      every span in found { span.start <= runs[done].span.start }
+    }
+
+    invariant if fits {
+      every at: Int {
+        spans.covers(found, at)
+          == (spans.covers(old found, at) or (window.has(at) and is_above(runs[..done], at, above)))
+      }
+    }
+
     if run.label > above and run.span.overlap(window) is some(span) {
       spans.extend(edit found, span)
     }

@@ -32,6 +32,11 @@ pub spec fn are_apart(spans: [Span]) -> Bool {
   }
 }
 
+// A list of at most `limit` spans is full before it gets to `at`.
+pub spec fn is_full_before(spans: [Span], limit: Int, at: Int) -> Bool {
+  spans.size == limit and every span in spans { span.end < at }
+}
+
 pub fn Span.overlap(self, other: Span) -> Span? {
   between(max(@start, other.start), min(@end, other.end))
 }
@@ -51,6 +56,20 @@ pub fn extend(edit spans: List<Span>, span: Span) {
   } else {
     spans.push(span)
   }
+}
+
+// Drops all but the first `limit` spans.
+pub fn keep_first(edit spans: List<Span>, limit: Int) {
+  claim if are_apart(old spans) { are_apart(spans) and spans.size <= limit }
+  claim if are_apart(old spans) {
+    every at: Int {
+      covers(spans, at) == (covers(old spans, at) and not is_full_before(spans, limit, at))
+    }
+  }
+
+  claim spans == (old spans)[..min(limit, old spans.size)]
+
+  spans.truncate(limit)
 }
 
 // The same bytes in the fewest spans, in order.
