@@ -1,8 +1,10 @@
 // A saved list of runs for each file. The list is cut into pages, so that a small edit rewrites
 // only a page or two, and a sweeping one doesn't touch a row for every run.
+part pages
+
 import server/store
 import ./runs { Run }
-import ./spans { Offset, Span }
+import ./spans { max_length, Offset, Span }
 
 pub type PageSize = Int where 1 <= it <= 4_096
 
@@ -69,7 +71,6 @@ pub fn RangeMap.find(self, file: Str, window: Span, above: Int, limit: Int) -> L
   var found = List<Span>()
   spec var done: Int = window.start
   for row in @pages.all().under(file).after((file, window.start)) {
-    invariant done >= window.start
     invariant every key: (Text, Int) {
       _rest.rows_left().has(key) == (key.0 == file and key.1 > done and @pages.row(key) is not none)
     }
@@ -85,24 +86,9 @@ pub fn RangeMap.find(self, file: Str, window: Span, above: Int, limit: Int) -> L
       }
     }
 
-    spec (end, page) = (row.key().1, row.value())
-    prove @pages.row((file, end)) == some(page) and end > done
-    prove every e: Int {
-      if done < e < end { @pages.row((file, e)) is none }
-    }
-
-    prove if @is_valid() {
-      every at: Int, label: Int {
-        if done <= at < end {
-          @has_label(file, at, label) == runs.has_label(page, at, label)
-        }
-      }
-    }
-
-    prove if @is_valid() {
-      every at: Int {
-        if done <= at < end { @is_above(file, at, above) == runs.is_above(page, at, above) }
-      }
+    prove @pages.row((file, row.key().1)) == some(row.value()) and row.key().1 > done
+    prove every end: Int {
+      if done < end < row.key().1 { @pages.row((file, end)) is none }
     }
 
     runs.collect(edit found, row.value(), window, above)
@@ -151,13 +137,63 @@ pub fn RangeMap.paint(
   label: Int?,
   page_size: PageSize = usual_page_size,
 ) {
+  spec fits = (old self).is_valid() and spans.are_apart(targets)
+  claim if fits { @is_valid() }
+  claim if fits {
+    every id: Text, at: Int, it: Int {
+      @has_label(id, at, it)
+        == if id == file and spans.covers(targets, at) {
+          label == some(it)
+        } else {
+          (old self).has_label(id, at, it)
+        }
+    }
+  }
+
   var done = 0
   while targets.get(done) is some(next) {
+    invariant 0 <= done <= targets.size
+    invariant if fits { @is_valid() }
+    invariant if fits {
+      every id: Text, at: Int, it: Int {
+        @has_label(id, at, it)
+          == if id == file and spans.covers(targets[..done], at) {
+            label == some(it)
+          } else {
+            (old self).has_label(id, at, it)
+          }
+      }
+    }
+
     nearby = @take_pages_around(file, next)
 
     // Later targets share this rewrite, as long as they can't reach a page that wasn't taken.
     count = targets[done..].partition_point(it => nearby.has_last_page or it.end < nearby.end())
-    @put_pages(file, runs.painted(nearby.runs, targets[done..done + count], label), page_size)
+    spec group = targets[done..done + count]
+    spec (start, end) = (nearby.gap_start(next), nearby.gap_end())
+    prove if fits { spans.are_apart(group) }
+
+    prove if fits {
+      every at: Int, it: Int {
+        if spans.covers(group, at) { not @has_label(file, at, it) }
+      }
+    }
+
+    new = runs.painted(nearby.runs, targets[done..done + count], label)
+    prove if fits {
+      every at: Int, it: Int {
+        if runs.has_label(new, at, it) { start <= at < end }
+      }
+    }
+
+    prove if fits {
+      every run in new {
+        runs.has_label(new, run.span.start, run.label)
+          and runs.has_label(new, run.span.end - 1, run.label)
+      }
+    }
+
+    @put_pages(file, new, page_size)
     done += count
   }
 }
@@ -166,64 +202,51 @@ pub fn RangeMap.paint(
 // leaves no more than `keep` runs.
 pub fn RangeMap.erase_lowest(edit self, file: Str, keep: Size) -> Int {
   require keep < @run_count(file)
+  claim if (old self).is_valid() {
+    @is_valid() and any at: Int { (old self).has_label(file, at, result) }
+  }
 
-  var all = List<Run>()
-  for (_, page) in @pages.remove_range(:under(file)) { all.extend(page) }
-  @counts.remove(file)
+  claim if (old self).is_valid() {
+    every id: Text, at: Int, label: Int {
+      @has_label(id, at, label)
+        == ((old self).has_label(id, at, label) and (id != file or label > result))
+    }
+  }
 
+  var all = @take_pages_around(file, spans.everything).runs
+  spec taken = all
   labels = all.map(run => run.label).sorted()
   cutoff = labels[labels.size - keep - 1]
+  prove every run in all { runs.has_label(all, run.span.start, run.label) }
+  prove if (old self).is_valid() {
+    @has_gap(file, 0, max_length) and every at: Int, label: Int { not @has_label(file, at, label) }
+  }
+
   all.retain(run => run.label > cutoff)
+  prove if runs.are_in_order(taken) { runs.are_in_order(all) }
+  prove every at: Int, label: Int {
+    runs.has_label(all, at, label) == (runs.has_label(taken, at, label) and label > cutoff)
+  }
+
   @put_pages(file, all, usual_page_size)
   cutoff
 }
 
 // Removes up to `limit` of the file's pages, and returns how many that was.
 pub fn RangeMap.remove_some(edit self, file: Str, limit: Int) -> Int {
-  removed = @pages.remove_range(:under(file), limit)
-  for (_, page) in removed { @add_to_count(file, -page.size) }
-  removed.size
-}
-
-data Nearby { runs: List<Run>, has_last_page: Bool }
-
-fn Nearby.end(self) -> Offset { (@runs.last() else panic("no page is empty")).span.end }
-
-// Removes the pages with a run that overlaps or meets `span`. The page before them comes too, so
-// that small pages are merged as they're rewritten.
-fn RangeMap.take_pages_around(edit self, file: Str, span: Span) -> Nearby {
-  var pages = @pages.all().under(file).before((file, span.start)).reversed().limit(1).to_list()
-  var has_last_page = true
-  for row in @pages.all().under(file).from((file, span.start)) {
-    pages.push((row.key(), row.value()))
-    if row.key().1 > span.end {
-      has_last_page = false
-      break
+  claim if (old self).is_valid() { @is_valid() }
+  claim every id: Text, at: Int, label: Int {
+    if id != file {
+      @has_label(id, at, label) == (old self).has_label(id, at, label)
     }
   }
 
-  var taken = List<Run>()
-  for (key, page) in pages {
-    @pages.remove(key)
-    taken.extend(page)
+  claim result >= 0
+  claim if result < limit {
+    every at: Int, label: Int { not @has_label(file, at, label) }
   }
 
-  @add_to_count(file, -taken.size)
-  Nearby { runs: taken, has_last_page }
-}
-
-// Saves runs that belong between two pages, in as few pages as will hold them, all about as full.
-fn RangeMap.put_pages(edit self, file: Str, new: [Run], page_size: PageSize) {
-  page_count = new.size.ceil_div(page_size)
-  for i in 0..page_count {
-    page = new[i * new.size / page_count..(i + 1) * new.size / page_count]
-    @pages.insert((file, page[page.size - 1].span.end), page)
-  }
-
-  @add_to_count(file, new.size)
-}
-
-fn RangeMap.add_to_count(edit self, file: Str, more: Int) {
-  count = @run_count(file) + more
-  if count == 0 { @counts.remove(file) } else { @counts.put(file, count) }
+  removed = @pages.remove_range(:under(file), limit)
+  for (_, page) in removed { @add_to_count(file, -page.size) }
+  removed.size
 }

@@ -24,6 +24,10 @@ pub spec fn has_label(runs: [Run], at: Int, label: Int) -> Bool {
   any run in runs { run.span.has(at) and run.label == label }
 }
 
+pub spec fn are_within(runs: [Run], start: Int, end: Int) -> Bool {
+  every run in runs { start <= run.span.start and run.span.end <= end }
+}
+
 pub spec fn is_above(runs: [Run], at: Int, above: Int) -> Bool {
   claim result == any label: Int { label > above and has_label(runs, at, label) } by {
     prove every run in runs {
@@ -126,16 +130,8 @@ pub fn collect(edit found: List<Span>, runs: [Run], window: Span, above: Int) {
   }
 
   for done, run in runs {
-    invariant if fits { spans.are_apart(found) }
     invariant if fits and done < runs.size {
       every span in found { span.start <= runs[done].span.start }
-    }
-
-    invariant if fits {
-      every at: Int {
-        spans.covers(found, at)
-          == (spans.covers(old found, at) or (window.has(at) and is_above(runs[..done], at, above)))
-      }
     }
 
     if run.label > above and run.span.overlap(window) is some(span) {
