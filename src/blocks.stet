@@ -20,18 +20,89 @@ pub Blocks is store.Tables { may edit }
 
 pub fn Blocks.new(block_size: BlockSize = usual_block_size) -> Blocks { Blocks { block_size } }
 
+// Where the block that holds this byte starts.
+spec fn Blocks.start_for(self, at: Int) -> Int { at - at % @block_size }
+
+spec fn Piece.has(self, at: Int) -> Bool { @start <= at < @start + @bytes.size }
+
+// The byte that the pieces have there, or else `otherwise`.
+spec fn byte_in(pieces: [Piece], at: Int, otherwise: u8) -> u8 {
+  claim if every piece in pieces { not piece.has(at) } { result == otherwise }
+
+  last = pieces.last() else return otherwise
+  if last.has(at) {
+    last.bytes[at - last.start]
+  } else {
+    byte_in(pieces[..pieces.size - 1], at, otherwise)
+  }
+}
+
+// What the blocks mean: the byte that's kept for this offset, or 0 if there's none.
+pub spec fn Blocks.byte(self, file: Str, at: Int) -> u8 {
+  if 0 <= at < max_length and @rows.row((file, @start_for(at))) is some(pieces) {
+    byte_in(pieces, at, 0)
+  } else {
+    0
+  }
+}
+
+// No piece reaches outside its block.
+pub spec fn Blocks.is_valid(self) -> Bool {
+  every key: (Text, Int), at: Int {
+    if @rows.row(key) is some(pieces) and any piece in pieces { piece.has(at) } {
+      @start_for(at) == key.1
+    }
+  }
+}
+
+pub spec fn Blocks.is_block(self, block: Span) -> Bool {
+  every at in 0..max_length { block.has(at) == (@start_for(at) == block.start) }
+}
+
 // The block that holds this byte.
 pub fn Blocks.block_at(self, at: Offset) -> Span {
+  claim result.has(at) or at == max_length
+  claim @is_block(result)
+  claim every later in at..max_length { result.start <= @start_for(later) <= later }
+
   start = at - at % @block_size
   Span { start, end: min(start + @block_size, max_length) }
 }
 
 // The bytes that are kept for `window`, with zeros where there are none.
 pub fn Blocks.read(self, file: Str, window: Span) -> List<u8> {
+  claim result.size == window.size()
+  claim if @is_valid() {
+    every at in window.start..window.end { result[at - window.start] == @byte(file, at) }
+  }
+
   var bytes = List.filled(window.size(), u8(0))
   first = @block_at(window.start)
+  spec var done: Int = first.start - 1
   for row in @rows.all().from((file, first.start)).before((file, window.end)) {
-    for piece in row.value() { copy_overlap(piece.bytes, piece.span(), edit bytes, window) }
+    invariant bytes.size == window.size()
+    invariant every key: (Text, Int) {
+      _rest.rows_left().has(key)
+        == (key.0 == file and done < key.1 < window.end and @rows.row(key) is not none)
+    }
+
+    invariant if @is_valid() {
+      every at in window.start..window.end {
+        bytes[at - window.start] == if @start_for(at) <= done { @byte(file, at) } else { 0 }
+      }
+    }
+
+    prove @rows.row((file, row.key().1)) == some(row.value()) and row.key().1 > done
+    prove every start: Int {
+      if done < start < row.key().1 { @rows.row((file, start)) is none }
+    }
+
+    copy_pieces(row.value(), edit bytes, window)
+    spec done = row.key().1
+  }
+
+  prove every start: Int {
+    if done < start < window.end { @rows.row((file, start)) is none }
   }
 
   bytes
@@ -39,47 +110,139 @@ pub fn Blocks.read(self, file: Str, window: Span) -> List<u8> {
 
 pub fn Blocks.write(edit self, file: Str, target: Span, bytes: [u8]) {
   require bytes.size == target.size()
+  claim if (old self).is_valid() { @is_valid() }
+  claim every id: Text, at: Int {
+    @byte(id, at)
+      == if id == file and target.has(at) {
+        bytes[at - target.start]
+      } else {
+        (old self).byte(id, at)
+      }
+  }
 
-  var at = target.start
-  while at < target.end {
-    block = @block_at(at)
-    var whole = List.filled(block.size(), u8(0))
-    var kept: List<Span> = [Span { start: at, end: min(block.end, target.end) }]
-    for piece in @rows.get((file, block.start)) else [] {
-      copy_overlap(piece.bytes, piece.span(), edit whole, block)
-      kept.push(piece.span())
+  var done = target.start
+  while done < target.end {
+    invariant every id: Text, at: Int {
+      @byte(id, at)
+        == if id == file and target.start <= at < done {
+          bytes[at - target.start]
+        } else {
+          (old self).byte(id, at)
+        }
     }
 
+    block = @block_at(done)
+    pieces = @rows.get((file, block.start)) else []
+    var whole = List.filled(block.size(), u8(0))
+    copy_pieces(pieces, edit whole, block)
     copy_overlap(bytes, target, edit whole, block)
-    @rows.put((file, block.start), cut_out(whole, block, spans.joined(kept)))
-    at = block.end
+
+    written = Span { start: max(block.start, target.start), end: min(block.end, target.end) }
+    kept = pieces.map(piece => piece.span()) + [written]
+    @put_block(file, block, whole, spans.joined(kept))
+    done = written.end
   }
 }
 
 // Drops all of a block's bytes but those in `kept`, which have to be in order and inside it.
 pub fn Blocks.keep_only(edit self, file: Str, block: Span, kept: [Span]) {
+  spec fits = (old self).is_valid() and (old self).is_block(block)
+  claim if fits { @is_valid() }
+  claim if fits {
+    every id: Text, at: Int {
+      @byte(id, at)
+        == if id == file and block.has(at) and not spans.covers(kept, at) {
+          0
+        } else {
+          (old self).byte(id, at)
+        }
+    }
+  }
+
   if kept.is_empty() { return @rows.remove((file, block.start)) }
-  pieces = cut_out(@read(file, block), block, kept)
-  @rows.put((file, block.start), pieces)
+  @put_block(file, block, @read(file, block), kept)
 }
 
 // Removes up to `limit` of the file's blocks, and returns how many that was.
 pub fn Blocks.remove_some(edit self, file: Str, limit: Int) -> Int {
+  claim if (old self).is_valid() { @is_valid() }
+  claim every id: Text, at: Int {
+    if id != file { @byte(id, at) == (old self).byte(id, at) }
+  }
+
+  claim result >= 0
+  claim if result < limit {
+    every at: Int { @byte(file, at) == 0 }
+  }
+
   @rows.remove_range(:under(file), limit).size
+}
+
+// Saves the parts of `whole` that are in `kept`.
+fn Blocks.put_block(edit self, file: Str, block: Span, whole: [u8], kept: [Span]) {
+  require whole.size == block.size()
+  claim @block_size == old @block_size
+  claim if (old self).is_block(block) and (old self).is_valid() { @is_valid() }
+  claim if (old self).is_block(block) {
+    every id: Text, at: Int {
+      @byte(id, at)
+        == if id != file or not block.has(at) {
+          (old self).byte(id, at)
+        } else if spans.covers(kept, at) {
+          whole[at - block.start]
+        } else {
+          0
+        }
+    }
+  }
+
+  @rows.put((file, block.start), cut_out(whole, block, kept))
 }
 
 fn Piece.span(self) -> Span { Span { start: @start, end: @start + @bytes.size } }
 
 fn cut_out(whole: [u8], block: Span, kept: [Span]) -> List<Piece> {
-  kept.map(span => Piece {
-    start: span.start,
-    bytes: whole[span.start - block.start..span.end - block.start],
-  })
+  require whole.size == block.size()
+  claim every piece in result {
+    block.start <= piece.start and piece.start + piece.bytes.size <= block.end
+  }
+
+  claim every at in block.start..block.end {
+    byte_in(result, at, 0) == if spans.covers(kept, at) { whole[at - block.start] } else { 0 }
+  }
+
+  var pieces = List<Piece>()
+  for span in kept {
+    pieces.push(Piece {
+      start: span.start,
+      bytes: whole[span.start - block.start..span.end - block.start],
+    })
+  }
+
+  pieces
+}
+
+// `target` holds the bytes of `window`. This copies in those that the pieces have.
+fn copy_pieces(pieces: [Piece], edit target: [u8], window: Span) {
+  require target.size == window.size()
+  claim every at in window.start..window.end {
+    target[at - window.start] == byte_in(pieces, at, (old target)[at - window.start])
+  }
+
+  for piece in pieces { copy_overlap(piece.bytes, piece.span(), edit target, window) }
 }
 
 // `source` and `target` hold two spans of the same file. This copies the bytes that are in both.
 pub fn copy_overlap(source: [u8], source_span: Span, edit target: [u8], target_span: Span) {
   require source.size == source_span.size(), target.size == target_span.size()
+  claim every at in target_span.start..target_span.end {
+    target[at - target_span.start]
+      == if source_span.has(at) {
+        source[at - source_span.start]
+      } else {
+        (old target)[at - target_span.start]
+      }
+  }
 
   both = source_span.overlap(target_span) else return
   target[both.start - target_span.start..both.end - target_span.start].copy_from(

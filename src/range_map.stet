@@ -218,9 +218,6 @@ pub fn RangeMap.erase_lowest(edit self, file: Str, keep: Size) -> Int {
   labels = all.map(run => run.label).sorted()
   cutoff = labels[labels.size - keep - 1]
   prove every run in all { runs.has_label(all, run.span.start, run.label) }
-  prove if (old self).is_valid() {
-    @has_gap(file, 0, max_length) and every at: Int, label: Int { not @has_label(file, at, label) }
-  }
 
   all.retain(run => run.label > cutoff)
   prove if runs.are_in_order(taken) { runs.are_in_order(all) }
