@@ -37,12 +37,18 @@ spec fn would_write(each_edit: Edit, at: Int) -> Bool {
   }
 }
 
-// The bytes that the batch read or would write.
+// Whether the batch read this byte or would write it.
+pub spec fn Batch.touches(self, at: Int) -> Bool {
+  spans.covers(@reads, at) or any it in @edits { would_write(it, at) }
+}
+
+pub spec fn Batch.touches_length(self) -> Bool {
+  @reads_length or any it in @edits { it is :resize(_) }
+}
+
 pub fn Batch.footprint(self) -> List<Span> {
-  claim every at: Int {
-    spans.covers(result, at)
-      == (spans.covers(@reads, at) or any it in @edits { would_write(it, at) })
-  }
+  claim spans.are_apart(result)
+  claim every at: Int { spans.covers(result, at) == @touches(at) }
 
   var touched: List<Span> = copy @reads
   for each_edit in @edits {

@@ -1,4 +1,6 @@
 // What's in each file, and how edits change it. Nothing here knows who is asking.
+part meaning
+
 import error
 import server/store
 import ./batch { Batch, Edit, Revision, Write }
@@ -67,10 +69,16 @@ pub fn Contents.stretches_in(
   window: Span,
   limit: Int = Int.max_value(),
 ) -> List<Span> {
+  claim if @is_valid() {
+    spans.are_first(result, limit, at => window.has(at) and @is_occupied(file, at))
+  }
+
   @stretches.find(file, window, above: present - 1, limit)
 }
 
 pub fn Contents.read(self, file: Str, window: Span) -> List<u8> {
+  claim if @is_valid() { @holds(file, window, result) }
+
   only_occupied(@blocks.read(file, window), window, @stretches_in(file, window))
 }
 
@@ -102,11 +110,69 @@ pub fn Contents.changes_in(
   summary: Summary,
   window: Span,
   since: Revision,
-  limit: Int,
+  limit: Size,
 ) -> List<Span> {
+  claim (fails BadRevision.not_reached) == (since > summary.revision)
+  claim succeeds == summary.knows(since)
+  claim if succeeds and @is_valid() and @agrees_with(file, summary) {
+    spans.are_first(result, limit, at => window.has(at) and @has_changed(file, at, since))
+  }
+
   summary.check_known(since)
   if since == summary.revision { return [] }
   @history.find(file, window, above: since, limit)
+}
+
+// Fails unless the batch can be made on the file as it is now.
+fn Contents.check_batch(self, file: Str, summary: Summary, batch: Batch) {
+  spec is_sound = @is_valid() and @agrees_with(file, summary)
+  claim (fails BadRevision(_)) == not summary.knows(batch.base)
+  claim if succeeds { not summary.is_length_stale(batch) }
+  claim if is_sound and succeeds {
+    every at: Int { not @is_stale(file, batch, at) }
+  }
+
+  claim if is_sound and fails Conflict(conflict) { @is_conflict(file, summary, batch, conflict) }
+
+  summary.check_known(batch.base)
+  footprint = batch.footprint()
+  var ranges = List<Span>()
+  for done, span in footprint {
+    invariant ranges.size <= max_conflict_ranges
+    invariant if is_sound {
+      every it in ranges { done > 0 and it.end <= footprint[done - 1].end }
+    }
+
+    invariant if is_sound {
+      spans.are_first(
+        ranges,
+        max_conflict_ranges,
+        at => spans.covers(footprint[..done], at) and @has_changed(file, at, batch.base),
+      )
+    }
+
+    room = max_conflict_ranges - ranges.size
+    if room == 0 { break }
+    found = @changes_in(file, summary, span, batch.base, room)
+    prove if is_sound {
+      every it in found {
+        spans.covers(found, it.start) and spans.covers(found, it.end - 1)
+      }
+    }
+
+    prove if is_sound {
+      every it in found { span.start <= it.start and it.end <= span.end }
+    }
+
+    prove every at: Int {
+      spans.covers(ranges + found, at) == (spans.covers(ranges, at) or spans.covers(found, at))
+    }
+
+    ranges.append(found)
+  }
+
+  length_changed = batch.depends_on_length() and summary.was_resized_after(batch.base)
+  if length_changed or not ranges.is_empty() { fail Conflict { ranges, length_changed } }
 }
 
 // Makes the batch the file's next revision, unless something that it depends on has changed.
@@ -118,27 +184,22 @@ pub fn Contents.commit(
   batch: Batch,
   limits: Limits = Limits {},
 ) {
-  claim if fails Conflict(_) { identical(self, old self) and summary == old summary }
-  claim if succeeds { summary.revision == old summary.revision + 1 }
-  claim if succeeds {
-    old summary.oldest_base <= batch.base <= old summary.revision
+  spec was = old self
+  spec before = old summary
+  spec is_sound = was.is_valid() and was.agrees_with(file, before)
+
+  // No stale batch is accepted, and no other is called a conflict.
+  claim (fails BadRevision(_)) == not before.knows(batch.base)
+  claim if succeeds { not before.is_length_stale(batch) }
+  claim if is_sound and succeeds {
+    every at: Int { not was.is_stale(file, batch, at) }
   }
 
-  claim if succeeds and (batch.reads_length or batch.edits.any(it => it is :resize(_))) {
-    old summary.resized_in <= batch.base
-  }
+  claim if is_sound and fails Conflict(conflict) { was.is_conflict(file, before, batch, conflict) }
+  claim if fails Conflict(_) { identical(self, was) and summary == before }
+  claim if succeeds { summary.revision == before.revision + 1 }
 
-  summary.check_known(batch.base)
-  var ranges = List<Span>()
-  for span in batch.footprint() {
-    room = max_conflict_ranges - ranges.size
-    if room == 0 { break }
-    ranges.append(@changes_in(file, summary, span, batch.base, room))
-  }
-
-  length_changed = batch.depends_on_length() and summary.was_resized_after(batch.base)
-  if length_changed or not ranges.is_empty() { fail Conflict { ranges, length_changed } }
-
+  @check_batch(file, summary, batch)
   @apply(file, edit summary, batch.edits)
   if @stretches.run_count(file) > limits.stretches { fail TooManyStretches {} }
 

@@ -58,14 +58,8 @@ pub fn RangeMap.run_count(self, file: Str) -> Int { @counts.get(file) else 0 }
 // Returns the first `limit` spans of `window` whose labels are greater than `above`. Spans that
 // meet are joined, whatever their labels.
 pub fn RangeMap.find(self, file: Str, window: Span, above: Int, limit: Int) -> List<Span> {
-  claim if @is_valid() { spans.are_apart(result) and result.size <= limit }
   claim if @is_valid() {
-    every at: Int {
-      spans.covers(result, at)
-        == (window.has(at)
-          and @is_above(file, at, above)
-          and not spans.is_full_before(result, limit, at))
-    }
+    spans.are_first(result, limit, at => window.has(at) and @is_above(file, at, above))
   }
 
   var found = List<Span>()

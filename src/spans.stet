@@ -37,6 +37,13 @@ pub spec fn is_full_before(spans: [Span], limit: Int, at: Int) -> Bool {
   spans.size == limit and every span in spans { span.end < at }
 }
 
+// They're the first `limit` spans of the wanted bytes, in order, and each is as long as it can be.
+pub spec fn are_first(spans: [Span], limit: Int, is_wanted: fn(Int) -> Bool) -> Bool {
+  are_apart(spans) and spans.size <= limit and every at: Int {
+    covers(spans, at) == (is_wanted(at) and not is_full_before(spans, limit, at))
+  }
+}
+
 pub fn Span.overlap(self, other: Span) -> Span? {
   between(max(@start, other.start), min(@end, other.end))
 }

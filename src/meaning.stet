@@ -1,0 +1,60 @@
+// What the tables say about a file, a byte at a time. Claims are written in these terms.
+part of contents
+
+// The pages and blocks are well formed.
+pub spec fn Contents.is_valid(self) -> Bool {
+  @stretches.is_valid() and @blocks.is_valid() and @history.is_valid() and @unswept.is_valid()
+}
+
+pub spec fn Contents.is_occupied(self, file: Str, at: Int) -> Bool {
+  @stretches.is_above(file, at, present - 1)
+}
+
+// It's none in a hole.
+pub spec fn Contents.byte(self, file: Str, at: Int) -> u8? {
+  if @is_occupied(file, at) { @blocks.byte(file, at) } else { none }
+}
+
+// `bytes` is what the file has in `window`, with zeros for its holes.
+pub spec fn Contents.holds(self, file: Str, window: Span, bytes: [u8]) -> Bool {
+  bytes.size == window.end - window.start and every at in window.start..window.end {
+    bytes[at - window.start] == (@byte(file, at) else 0)
+  }
+}
+
+// The history says that this byte has changed after the revision `since`.
+pub spec fn Contents.has_changed(self, file: Str, at: Int, since: Int) -> Bool {
+  @history.is_above(file, at, since)
+}
+
+// The file has had this revision, and hasn't forgotten what changed after it.
+pub spec fn Summary.knows(self, revision: Int) -> Bool { @oldest_base <= revision <= @revision }
+
+// The summary is true of the file.
+pub spec fn Contents.agrees_with(self, file: Str, summary: Summary) -> Bool {
+  every at: Int, revision: Int {
+    if @history.has_label(file, at, revision) { summary.oldest_base < revision <= summary.revision }
+  }
+}
+
+// The batch read this byte or would write it, and it has changed since the batch's base.
+spec fn Contents.is_stale(self, file: Str, batch: Batch, at: Int) -> Bool {
+  batch.touches(at) and @has_changed(file, at, batch.base)
+}
+
+spec fn Summary.is_length_stale(self, batch: Batch) -> Bool {
+  batch.touches_length() and @resized_in > batch.base
+}
+
+// Something is stale, and `conflict` says exactly what, up to the first 100 ranges.
+spec fn Contents.is_conflict(
+  self,
+  file: Str,
+  summary: Summary,
+  batch: Batch,
+  conflict: Conflict,
+) -> Bool {
+  (conflict.length_changed or conflict.ranges.size > 0)
+    and conflict.length_changed == summary.is_length_stale(batch)
+    and spans.are_first(conflict.ranges, 100, at => @is_stale(file, batch, at))
+}
