@@ -29,12 +29,51 @@ pub Edit is Json { tag = :member("op") }
 pub fn Write.span(self) -> Span { Span { start: @at, end: @at + @bytes.size } }
 
 // Setting the length overrides all that's past it.
-spec fn would_write(each_edit: Edit, at: Int) -> Bool {
+pub spec fn would_write(each_edit: Edit, at: Int) -> Bool {
   match each_edit {
     :write(write) => write.at <= at < write.at + write.bytes.size
     :clear(span) => span.start <= at < span.end
     :resize(resize) => resize.length <= at < max_length
   }
+}
+
+// The next three say what edits do to a file, as SPEC.md and NOTES.md have it. `length` and `byte`
+// are what it had before them, and a byte that's none is in a hole.
+
+pub spec fn length_after(edits: [Edit], length: Int) -> Int {
+  last = edits.last() else return length
+  before = length_after(edits[..edits.size - 1], length)
+  match last {
+    :write(write) => max(before, write.at + write.bytes.size)
+    :clear(_) => before
+    :resize(resize) => resize.length
+  }
+}
+
+pub spec fn byte_after(edits: [Edit], at: Int, byte: u8?) -> u8? {
+  last = edits.last() else return byte
+  if not would_write(last, at) { return byte_after(edits[..edits.size - 1], at, byte) }
+  if last is :write(write) { write.bytes[at - write.at] } else { none }
+}
+
+// Whether one of them writes this byte, clears it while it's occupied, or cuts it off.
+pub spec fn changes_byte(edits: [Edit], at: Int, byte: u8?, length: Int) -> Bool {
+  claim if result {
+    any it in edits { would_write(it, at) }
+  }
+
+  claim if not result and (byte is none or at < length <= max_length) {
+    byte_after(edits, at, byte) == byte and (byte is none or at < length_after(edits, length))
+  }
+
+  last = edits.last() else return false
+  earlier = edits[..edits.size - 1]
+  changes_byte(earlier, at, byte, length)
+    or (would_write(last, at) and match last {
+      :write(_) => true
+      :clear(_) => byte_after(earlier, at, byte) is not none
+      :resize(_) => at < length_after(earlier, length)
+    })
 }
 
 // Whether the batch read this byte or would write it.

@@ -1,5 +1,5 @@
 // What's in each file, and how edits change it. Nothing here knows who is asking.
-part meaning
+part edits, meaning
 
 import error
 import server/store
@@ -138,7 +138,6 @@ fn Contents.check_batch(self, file: Str, summary: Summary, batch: Batch) {
   footprint = batch.footprint()
   var ranges = List<Span>()
   for done, span in footprint {
-    invariant ranges.size <= max_conflict_ranges
     invariant if is_sound {
       every it in ranges { done > 0 and it.end <= footprint[done - 1].end }
     }
@@ -158,14 +157,6 @@ fn Contents.check_batch(self, file: Str, summary: Summary, batch: Batch) {
       every it in found {
         spans.covers(found, it.start) and spans.covers(found, it.end - 1)
       }
-    }
-
-    prove if is_sound {
-      every it in found { span.start <= it.start and it.end <= span.end }
-    }
-
-    prove every at: Int {
-      spans.covers(ranges + found, at) == (spans.covers(ranges, at) or spans.covers(found, at))
     }
 
     ranges.append(found)
@@ -199,58 +190,52 @@ pub fn Contents.commit(
   claim if fails Conflict(_) { identical(self, was) and summary == before }
   claim if succeeds { summary.revision == before.revision + 1 }
 
+  // An accepted batch does what it says, to this file alone, and the history shows that.
+  claim if is_sound and succeeds { @is_edited(file, summary, was, before, batch.edits) }
+  claim if is_sound and succeeds { @has_recorded(file, summary, was, before, batch.edits) }
+  claim if is_sound and succeeds { @differs_only_in(was, file) }
+  claim if is_sound and succeeds { @is_valid() and @agrees_with(file, summary) }
+
+  // Nobody's edit is lost: what has changed since the base stays as it is. And nothing becomes
+  // different without the history's saying so.
+  claim if is_sound and succeeds {
+    every at: Int {
+      if @byte(file, at) != was.byte(file, at) {
+        not was.has_changed(file, at, batch.base)
+          and every since in summary.oldest_base..summary.revision { @has_changed(file, at, since) }
+      }
+    }
+  }
+
   @check_batch(file, summary, batch)
   @apply(file, edit summary, batch.edits)
   if @stretches.run_count(file) > limits.stretches { fail TooManyStretches {} }
 
   // This rewrites the whole history, so it waits until half of that can go.
   if @history.run_count(file) > 2 * limits.remembered_ranges {
-    summary.oldest_base = @history.erase_lowest(file, keep: limits.remembered_ranges)
+    @forget_oldest(file, edit summary, keep: limits.remembered_ranges)
   }
 }
 
-fn Contents.apply(edit self, file: Str, edit summary: Summary, edits: [Edit]) {
-  old_length = summary.length
-  var changed = List<Span>()
-  for each_edit in edits {
-    changed.append(match each_edit {
-      :write(write) => @write(file, edit summary, write)
-      :clear(span) => @clear(file, edit summary, span)
-      :resize(resize) => @resize(file, edit summary, resize.length)
-    })
+fn Contents.forget_oldest(edit self, file: Str, edit summary: Summary, keep: Size) {
+  spec was = old self
+  spec is_sound = was.is_valid() and was.agrees_with(file, old summary)
+  claim summary == Summary { ..old summary, oldest_base: summary.oldest_base }
+  claim identical(self, Contents { ..was, history: @history })
+  claim if is_sound {
+    @is_valid() and @agrees_with(file, summary) and @differs_only_in(was, file)
   }
 
-  summary.revision += 1
-  if summary.length != old_length { summary.resized_in = summary.revision }
-  @history.paint(file, spans.joined(changed), summary.revision)
-}
+  claim if is_sound { summary.oldest_base >= old summary.oldest_base }
+  claim if is_sound {
+    every at: Int, since: Int {
+      if since >= summary.oldest_base {
+        @has_changed(file, at, since) == was.has_changed(file, at, since)
+      }
+    }
+  }
 
-// Each of the three edits returns the ranges that it changed.
-
-fn Contents.write(edit self, file: Str, edit summary: Summary, write: Write) -> List<Span> {
-  span = write.span()
-  summary.occupied += span.size() - @stretches_in(file, span).sum(it => it.size())
-  summary.length = max(summary.length, span.end)
-  @stretches.paint(file, [span], present)
-  @blocks.write(file, span, write.bytes)
-  [span]
-}
-
-fn Contents.clear(edit self, file: Str, edit summary: Summary, span: Span) -> List<Span> {
-  freed = @stretches_in(file, span)
-  summary.occupied -= freed.sum(it => it.size())
-  @stretches.paint(file, freed, none)
-  @unswept.paint(file, freed, present)
-  freed
-}
-
-// Holes that are cut off have changed too, or a late write into one would undo the shrinking.
-fn Contents.resize(edit self, file: Str, edit summary: Summary, length: Offset) -> List<Span> {
-  cut_off = spans.between(length, summary.length)
-  summary.length = length
-  tail = cut_off else return []
-  _ = @clear(file, edit summary, tail)
-  [tail]
+  summary.oldest_base = @history.erase_lowest(file, keep)
 }
 
 pub fn Contents.needs_sweep(self, file: Str) -> Bool { @unswept.run_count(file) > 0 }

@@ -32,9 +32,70 @@ pub spec fn Summary.knows(self, revision: Int) -> Bool { @oldest_base <= revisio
 
 // The summary is true of the file.
 pub spec fn Contents.agrees_with(self, file: Str, summary: Summary) -> Bool {
-  every at: Int, revision: Int {
-    if @history.has_label(file, at, revision) { summary.oldest_base < revision <= summary.revision }
+  @measures_up_to(file, summary) and @is_history_within(file, summary)
+}
+
+spec fn Contents.measures_up_to(self, file: Str, summary: Summary) -> Bool {
+  every at: Int {
+    if @is_occupied(file, at) { 0 <= at < summary.length }
   }
+}
+
+spec fn Contents.is_history_within(self, file: Str, summary: Summary) -> Bool {
+  summary.oldest_base <= summary.revision
+    and summary.resized_in <= summary.revision
+    and every at: Int, revision: Int {
+      if @history.has_label(file, at, revision) {
+        summary.oldest_base < revision <= summary.revision
+      }
+    }
+}
+
+// The file has the same bytes, holes and history in both.
+pub spec fn Contents.is_same_for(self, other: Contents, file: Str) -> Bool {
+  (every at: Int { @byte(file, at) == other.byte(file, at) }) and every at: Int, revision: Int {
+    @history.has_label(file, at, revision) == other.history.has_label(file, at, revision)
+  }
+}
+
+pub spec fn Contents.differs_only_in(self, other: Contents, file: Str) -> Bool {
+  every id: Text { id == file or @is_same_for(other, id) }
+}
+
+// The file's bytes and length are what the edits make of those that it had in `was`.
+spec fn Contents.is_edited(
+  self,
+  file: Str,
+  summary: Summary,
+  was: Contents,
+  before: Summary,
+  edits: [Edit],
+) -> Bool {
+  summary.length == batch.length_after(edits, before.length) and every at: Int {
+    @byte(file, at) == batch.byte_after(edits, at, was.byte(file, at))
+  }
+}
+
+// For each earlier revision that's still known, the history has gained just what the edits changed.
+spec fn Contents.has_recorded(
+  self,
+  file: Str,
+  summary: Summary,
+  was: Contents,
+  before: Summary,
+  edits: [Edit],
+) -> Bool {
+  summary.revision == before.revision + 1
+    and summary.oldest_base >= before.oldest_base
+    and summary.resized_in
+      == (if summary.length == before.length { before.resized_in } else { summary.revision })
+    and every since in summary.oldest_base..summary.revision {
+      every at: Int {
+        @has_changed(file, at, since)
+          == (was.has_changed(file, at, since)
+            or batch.changes_byte(edits, at, was.byte(file, at), before.length))
+      }
+    }
 }
 
 // The batch read this byte or would write it, and it has changed since the batch's base.

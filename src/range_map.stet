@@ -44,6 +44,7 @@ spec fn is_page(page: [Run], end: Int) -> Bool {
 
 // What a map means, however it's cut into pages.
 pub spec fn RangeMap.has_label(self, file: Str, at: Int, label: Int) -> Bool {
+  opaque
   any end: Int {
     @pages.row((file, end)) is some(page) and runs.has_label(page, at, label)
   }
@@ -144,6 +145,17 @@ pub fn RangeMap.paint(
     }
   }
 
+  claim if fits {
+    every id: Text, at: Int, above: Int {
+      @is_above(id, at, above)
+        == if id == file and spans.covers(targets, at) {
+          label is some(it) and it > above
+        } else {
+          (old self).is_above(id, at, above)
+        }
+    }
+  }
+
   var done = 0
   while targets.get(done) is some(next) {
     invariant 0 <= done <= targets.size
@@ -165,7 +177,6 @@ pub fn RangeMap.paint(
     count = targets[done..].partition_point(it => nearby.has_last_page or it.end < nearby.end())
     spec group = targets[done..done + count]
     spec (start, end) = (nearby.gap_start(next), nearby.gap_end())
-    prove if fits { spans.are_apart(group) }
 
     prove if fits {
       every at: Int, it: Int {

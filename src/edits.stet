@@ -1,0 +1,132 @@
+// How a batch's edits are made, once it has been checked.
+part of contents
+
+fn Contents.apply(edit self, file: Str, edit summary: Summary, edits: [Edit]) {
+  spec was = old self
+  spec before = old summary
+  spec is_sound = was.is_valid() and was.agrees_with(file, before)
+  claim summary.revision == before.revision + 1
+  claim if is_sound { @is_edited(file, summary, was, before, edits) }
+  claim if is_sound { @has_recorded(file, summary, was, before, edits) }
+  claim if is_sound {
+    @is_valid() and @agrees_with(file, summary) and @differs_only_in(was, file)
+  }
+
+  old_length = summary.length
+  var changed = List<Span>()
+  for done, each_edit in edits {
+    invariant if is_sound { @is_partway(file, summary, was, before) }
+    invariant if is_sound { @is_edited(file, summary, was, before, edits[..done]) }
+    invariant if is_sound {
+      every at: Int {
+        spans.covers(changed, at)
+          == batch.changes_byte(edits[..done], at, was.byte(file, at), before.length)
+      }
+    }
+
+    more = match each_edit {
+      :write(write) => @write(file, edit summary, write)
+      :clear(span) => @clear(file, edit summary, span)
+      :resize(resize) => @resize(file, edit summary, resize.length)
+    }
+
+    prove if is_sound {
+      every at: Int {
+        (spans.covers(changed, at) or spans.covers(more, at))
+          == batch.changes_byte(edits[..done + 1], at, was.byte(file, at), before.length)
+      }
+    }
+
+    changed.append(more)
+  }
+
+  summary.revision += 1
+  if summary.length != old_length { summary.resized_in = summary.revision }
+  @history.paint(file, spans.joined(changed), summary.revision)
+}
+
+// What holds between one edit and the next. The history and the revision come after them all.
+spec fn Contents.is_partway(
+  self,
+  file: Str,
+  summary: Summary,
+  was: Contents,
+  before: Summary,
+) -> Bool {
+  @is_valid()
+    and @measures_up_to(file, summary)
+    and @differs_only_in(was, file)
+    and identical(@history, was.history)
+    and summary == Summary { ..before, length: summary.length, occupied: summary.occupied }
+}
+
+// Each of the three edits returns the ranges that it changed.
+
+fn Contents.write(edit self, file: Str, edit summary: Summary, write: Write) -> List<Span> {
+  spec was = old self
+  spec is_sound = was.is_valid() and was.measures_up_to(file, old summary)
+  claim if is_sound { @is_partway(file, summary, was, old summary) }
+  claim if is_sound {
+    every at: Int {
+      @byte(file, at)
+        == if write.span().has(at) { some(write.bytes[at - write.at]) } else { was.byte(file, at) }
+    }
+  }
+
+  claim summary.length == max(old summary.length, write.span().end)
+  claim every at: Int { spans.covers(result, at) == write.span().has(at) }
+
+  span = write.span()
+  summary.occupied += span.size() - @stretches_in(file, span).sum(it => it.size())
+  summary.length = max(summary.length, span.end)
+  @stretches.paint(file, [span], present)
+  @blocks.write(file, span, write.bytes)
+
+  [span]
+}
+
+fn Contents.clear(edit self, file: Str, edit summary: Summary, span: Span) -> List<Span> {
+  spec was = old self
+  spec is_sound = was.is_valid() and was.measures_up_to(file, old summary)
+  claim if is_sound { @is_partway(file, summary, was, old summary) }
+  claim if is_sound {
+    every at: Int {
+      @byte(file, at) == if span.has(at) { none } else { was.byte(file, at) }
+    }
+  }
+
+  claim if is_sound {
+    every at: Int {
+      spans.covers(result, at) == (span.has(at) and was.is_occupied(file, at))
+    }
+  }
+
+  freed = @stretches_in(file, span)
+  summary.occupied -= freed.sum(it => it.size())
+  @stretches.paint(file, freed, none)
+  @unswept.paint(file, freed, present)
+
+  freed
+}
+
+// Holes that are cut off have changed too, or a late write into one would undo the shrinking.
+fn Contents.resize(edit self, file: Str, edit summary: Summary, length: Offset) -> List<Span> {
+  spec was = old self
+  spec is_sound = was.is_valid() and was.measures_up_to(file, old summary)
+  claim if is_sound { @is_partway(file, summary, was, old summary) }
+  claim if is_sound {
+    every at: Int {
+      @byte(file, at) == if at >= length { none } else { was.byte(file, at) }
+    }
+  }
+
+  claim summary.length == length
+  claim every at: Int {
+    spans.covers(result, at) == (length <= at < old summary.length)
+  }
+
+  cut_off = spans.between(length, summary.length)
+  if cut_off is some(tail) { _ = @clear(file, edit summary, tail) }
+  summary.length = length
+  if cut_off is some(tail) { [tail] } else { [] }
+}
