@@ -1,5 +1,5 @@
 // What's in each file, and how edits change it. Nothing here knows who is asking.
-part edits, meaning
+part edits, meaning, proofs/counting
 
 import error
 import server/store

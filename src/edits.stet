@@ -77,11 +77,13 @@ fn Contents.write(edit self, file: Str, edit summary: Summary, write: Write) -> 
   claim every at: Int { spans.covers(result, at) == write.span().has(at) }
 
   span = write.span()
-  summary.occupied += span.size() - @stretches_in(file, span).sum(it => it.size())
+  replaced = @stretches_in(file, span)
+  summary.occupied += span.size() - replaced.sum(it => it.size())
   summary.length = max(summary.length, span.end)
   @stretches.paint(file, [span], present)
   @blocks.write(file, span, write.bytes)
 
+  proof if is_sound { count_moves(was, self, file, [span], replaced) }
   [span]
 }
 
@@ -106,6 +108,7 @@ fn Contents.clear(edit self, file: Str, edit summary: Summary, span: Span) -> Li
   @stretches.paint(file, freed, none)
   @unswept.paint(file, freed, present)
 
+  proof if is_sound { count_moves(was, self, file, [], freed) }
   freed
 }
 

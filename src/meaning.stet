@@ -10,6 +10,11 @@ pub spec fn Contents.is_occupied(self, file: Str, at: Int) -> Bool {
   @stretches.is_above(file, at, present - 1)
 }
 
+pub spec fn Contents.count_occupied(self, file: Str) -> Int {
+  opaque
+  range_list(0, max_length).count(at => @is_occupied(file, at))
+}
+
 // It's none in a hole.
 pub spec fn Contents.byte(self, file: Str, at: Int) -> u8? {
   if @is_occupied(file, at) { @blocks.byte(file, at) } else { none }
@@ -36,7 +41,7 @@ pub spec fn Contents.agrees_with(self, file: Str, summary: Summary) -> Bool {
 }
 
 spec fn Contents.measures_up_to(self, file: Str, summary: Summary) -> Bool {
-  every at: Int {
+  summary.occupied == @count_occupied(file) and every at: Int {
     if @is_occupied(file, at) { 0 <= at < summary.length }
   }
 }
