@@ -243,6 +243,11 @@ pub fn Contents.needs_sweep(self, file: Str) -> Bool { @unswept.run_count(file) 
 // Drops the cleared bytes from up to `max_blocks` blocks. It goes by the stretches as they are now,
 // since a cleared range may have been written again.
 pub fn Contents.sweep(edit self, file: Str, max_blocks: Int) {
+  // Nothing that a reader or a batch can see is changed.
+  claim if (old self).is_valid() {
+    @is_valid() and every id: Text { @is_same_for(old self, id) }
+  }
+
   var done: Offset = 0
   for _ in 0..max_blocks {
     rest = spans.between(done, max_length) else break
@@ -257,6 +262,10 @@ pub fn Contents.sweep(edit self, file: Str, max_blocks: Int) {
 
 // Removes up to `limit` of a deleted file's rows from each table. Returns false if there were none.
 pub fn Contents.remove_some(edit self, file: Str, limit: Int) -> Bool {
+  claim if (old self).is_valid() { @is_valid() }
+  claim @differs_only_in(old self, file)
+  claim if limit > 0 and not result { @is_blank(file) }
+
   Contents { stretches: _, blocks: _, history: _, unswept: _ } = self  // Add any new table below.
   removed = @stretches.remove_some(file, limit)
     + @blocks.remove_some(file, limit)

@@ -56,6 +56,12 @@ spec fn Contents.is_history_within(self, file: Str, summary: Summary) -> Bool {
     }
 }
 
+// The file has no occupied bytes and no history, like one that has just been created.
+pub spec fn Contents.is_blank(self, file: Str) -> Bool {
+  (every at: Int { not @is_occupied(file, at) })
+    and every at: Int, revision: Int { not @history.has_label(file, at, revision) }
+}
+
 // The file has the same bytes, holes and history in both.
 pub spec fn Contents.is_same_for(self, other: Contents, file: Str) -> Bool {
   (every at: Int { @byte(file, at) == other.byte(file, at) }) and every at: Int, revision: Int {
@@ -65,6 +71,28 @@ pub spec fn Contents.is_same_for(self, other: Contents, file: Str) -> Bool {
 
 pub spec fn Contents.differs_only_in(self, other: Contents, file: Str) -> Bool {
   every id: Text { id == file or @is_same_for(other, id) }
+}
+
+// From `was` to now, the file's bytes only became different in new revisions, and its history has
+// kept every change that a revision which is still known needs to be told of.
+pub spec fn Contents.follows(
+  self,
+  file: Str,
+  summary: Summary,
+  was: Contents,
+  before: Summary,
+) -> Bool {
+  summary.revision >= before.revision
+    and summary.oldest_base >= before.oldest_base
+    and summary.resized_in >= before.resized_in
+    and (summary.length == before.length or summary.resized_in > before.revision)
+    and every since in summary.oldest_base..=before.revision {
+      every at: Int {
+        if was.has_changed(file, at, since) or @byte(file, at) != was.byte(file, at) {
+          @has_changed(file, at, since)
+        }
+      }
+    }
 }
 
 // The file's bytes and length are what the edits make of those that it had in `was`.

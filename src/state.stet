@@ -53,7 +53,7 @@ pub State is saved_state.Stored {
 
   fn rules(before: State, after: State, edit tx: Tx) {
     // A new table won't compile until it's listed here.
-    State { files, roles, usage, contents: _, sweeps: _ } = after
+    State { files, roles, usage, contents, sweeps } = after
 
     owned_by_creator =
       files.all_new_values(before.files, file => file.owner, id => id == tx.user_id)
@@ -96,6 +96,13 @@ pub State is saved_state.Stored {
       tx.keeps_rule("a member is charged for their files' occupied bytes", usage_adds_up)
     proved require kept_usage_adds_up
 
+    is_swept = files.all_changes(before.files, (id, old_file, new_file) => {
+      old_file is none or sweeps.has(id) or (new_file is not none and not contents.needs_sweep(id))
+    })
+
+    kept_is_swept = tx.keeps_rule("cleared and deleted bytes are given to the sweeper", is_swept)
+    proved require kept_is_swept
+
     within_limit = files.all_new_values(
       before.files,
       file => file.owner,
@@ -112,12 +119,54 @@ pub State is saved_state.Stored {
       few_members,
       message: "The file has too many members.",
     )
+
+    // These are about every byte of every file, so they're proved but never run.
+    if not tx.skips_proof {
+      proved require if before.is_valid() { after.is_valid() }
+      proved require if before.is_valid() { after.follows(before) }
+      proved require if before.is_valid() { after.is_same_but_for_writer(before, tx.user_id) }
+    }
+  }
+}
+
+// Each file's summary is true of its contents. An id that's free has no contents and no members, so
+// a new file inherits nothing.
+pub spec fn State.is_valid(self) -> Bool {
+  @contents.is_valid()
+    and (every key: (Text, Text) { @roles.row(key) is none or @files.row(key.1) is not none })
+    and every id: Text {
+      if @files.row(id) is some(file) {
+        @contents.agrees_with(id, file.summary)
+      } else {
+        @sweeps.row(id) is not none or @contents.is_blank(id)
+      }
+    }
+}
+
+pub proof fn new_state_is_valid() { claim State {}.is_valid() }
+
+// No file's history misses a change.
+pub spec fn State.follows(self, before: State) -> Bool {
+  every id: Text {
+    if before.files.row(id) is some(was) and @files.row(id) is some(file) {
+      @contents.follows(id, file.summary, before.contents, was.summary)
+    }
+  }
+}
+
+// Only the files that this member may write have other bytes or another history.
+spec fn State.is_same_but_for_writer(self, before: State, member: Str) -> Bool {
+  every id: Text {
+    if @files.row(id) is not none and before.roles.row((member, id)) is not some(:writer | :owner) {
+      @contents.is_same_for(before.contents, id)
+    }
   }
 }
 
 pub fn State.used_by(self, member: Str) -> Int { @usage.get(member) else 0 }
 
 pub fn State.create(edit self, id: Str, owner: Str, name: FileName) {
+  if @sweeps.has(id) { panic("a deleted file's id is never used again") }
   @files.insert(id, File { owner, name })
   @roles.put((owner, id), :owner)
 }

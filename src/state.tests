@@ -1,5 +1,7 @@
 // These tests break each rule in `State.rules` on purpose. The routes never do, so nothing else
 // would notice if a rule were weakened or removed.
+import ./batch { Batch, Edit, Write }
+import ./spans
 
 // Returns whether the rules let `user_id` make this edit, starting from a State in which Ann has
 // the file "0", which Wim may write and Rae may read.
@@ -44,7 +46,34 @@ test "only a writer can change a file, and only its owner can delete it" {
   may_change =
     is_allowed(user, state => _ = state.files.update("0", file => { file.summary.revision = 1 }))
   expect may_change == (user is "ann" | "wim")
-  expect is_allowed(user, state => state.files.remove("0")) == (user == "ann")
+  may_delete = is_allowed(user, state => {
+    state.files.remove("0")
+    state.sweeps.put("0", Moment.epoch())
+  })
+
+  expect may_delete == (user == "ann")
+}
+
+test "cleared and deleted bytes are given to the sweeper" {
+  (is_deleted, is_scheduled) = (each(true, false), each(true, false))
+  is_kept = is_allowed("ann", state => {
+    if is_deleted {
+      state.files.remove("0")
+    } else {
+      write_and_clear(edit state) catch _ { panic("it fits") }
+    }
+
+    if is_scheduled { state.sweeps.put("0", Moment.epoch()) }
+  })
+
+  expect is_kept == is_scheduled
+}
+
+fn write_and_clear(edit state: State) {
+  var summary = Summary {}
+  edits: List<Edit> = [:write(Write { at: 0, bytes: [1] }), :clear(spans.everything)]
+  state.contents.commit("0", edit summary, Batch { base: 0, edits })
+  state.settle("0", summary, Quota { bytes: 0 })
 }
 
 test "only its owner can share a file" {

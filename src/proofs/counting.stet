@@ -1,4 +1,4 @@
-// Lemmas that tie a count of bytes to the sizes of spans.
+// Lemmas about the count of a file's occupied bytes.
 part of contents
 
 spec fn count_covered(list: [Span], end: Int) -> Int {
@@ -37,5 +37,32 @@ proof fn count_moves(was: Contents, now: Contents, file: Str, added: [Span], rem
   claim now.count_occupied(file) - was.count_occupied(file)
     == added.sum(it => it.size()) - removed.sum(it => it.size())
 
-  sizes_count_bytes(added)
+  // Each list's sizes are a count of bytes, so the four counts can be compared byte by byte.
+  prove count_covered(added, max_length) - count_covered(removed, max_length)
+      == added.sum(it => it.size()) - removed.sum(it => it.size()) by {
+    sizes_count_bytes(added)
+  }
+}
+
+// State's rules use these two for the files that a change leaves alone or creates.
+
+pub proof fn same_file_agrees(was: Contents, now: Contents, file: Str, summary: Summary) {
+  about now.is_same_for(was, file), was.agrees_with(file, summary)
+
+  require now.is_same_for(was, file), was.agrees_with(file, summary)
+
+  claim now.agrees_with(file, summary) and now.follows(file, summary, was, summary)
+
+  prove every at: Int {
+    now.byte(file, at) == was.byte(file, at)
+      and now.is_occupied(file, at) == was.is_occupied(file, at)
+  }
+}
+
+pub proof fn blank_file_agrees(contents: Contents, file: Str) {
+  about contents.is_blank(file)
+
+  require contents.is_blank(file)
+
+  claim contents.agrees_with(file, Summary {})
 }
