@@ -57,6 +57,12 @@ fn download(caller: SignedIn<Text>, edit out: http.Stream, request: Request, id:
 
 // The first part is read along with the revision, so a read of one part can't be interrupted.
 fn open(state: State, member: Str, request: Request, id: Str) -> Opening {
+  claim succeeds == (state.roles.row((member, id)) is not none)
+  claim if succeeds { state.files.row(id)?.summary == some(result.summary) }
+  claim if succeeds and state.is_valid() and result.window is some(window) {
+    state.contents.holds(id, first_part_of(window), result.first_part)
+  }
+
   file = access.file(state, member, id, :see)
   answer = request.check_preconditions(version_of(file.summary))
   window = match answer {
@@ -76,11 +82,33 @@ fn open(state: State, member: Str, request: Request, id: Str) -> Opening {
 
 // Failing here cuts the download short, which is better than mixing two revisions in it.
 fn read_unchanged(state: State, member: Str, id: Str, part: Span, revision: Revision) -> List<u8> {
+  claim if succeeds { state.roles.row((member, id)) is not none }
+  claim if state.is_valid() {
+    succeeds
+      == (state.roles.row((member, id)) is not none
+        and state.files.row(id) is some(file)
+        and file.summary.knows(revision)
+        and every at in part.start..part.end { not state.contents.has_changed(id, at, revision) })
+  }
+
+  claim if succeeds and state.is_valid() { state.contents.holds(id, part, result) }
+
+  // The bytes are those that the file had at `revision`, in any earlier state.
+  claim every earlier: State {
+    if succeeds
+        and state.is_valid()
+        and state.follows(earlier, id)
+        and earlier.files.row(id)?.summary.revision == some(revision) {
+      earlier.contents.holds(id, part, result)
+    }
+  }
+
   summary = access.file(state, member, id, :see).summary
   changes = state.contents.changes_in(id, summary, part, revision, limit: 1) catch bad {
     fail bad.error()
   }
 
+  prove every span in changes { spans.covers(changes, span.start) }
   if not changes.is_empty() {
     fail error.conflict("The range changed while it was being sent.")
   }

@@ -123,7 +123,7 @@ pub State is saved_state.Stored {
     // These are about every byte of every file, so they're proved but never run.
     if not tx.skips_proof {
       proved require if before.is_valid() { after.is_valid() }
-      proved require if before.is_valid() { after.follows(before) }
+      proved require if before.is_valid() { after.misses_no_change(before) }
       proved require if before.is_valid() { after.is_same_but_for_writer(before, tx.user_id) }
     }
   }
@@ -145,13 +145,23 @@ pub spec fn State.is_valid(self) -> Bool {
 
 pub proof fn new_state_is_valid() { claim State {}.is_valid() }
 
-// No file's history misses a change.
-pub spec fn State.follows(self, before: State) -> Bool {
+// The file exists in both, and its history misses none of the changes between them.
+pub spec fn State.follows(self, before: State, id: Str) -> Bool {
+  before.files.row(id) is some(was)
+    and @files.row(id) is some(file)
+    and @contents.follows(id, file.summary, before.contents, was.summary)
+}
+
+spec fn State.misses_no_change(self, before: State) -> Bool {
   every id: Text {
-    if before.files.row(id) is some(was) and @files.row(id) is some(file) {
-      @contents.follows(id, file.summary, before.contents, was.summary)
-    }
+    before.files.row(id) is none or @files.row(id) is none or @follows(before, id)
   }
+}
+
+// So a file follows each of its earlier states, and not just the last one.
+pub proof fn following_adds_up(first: State, second: State, third: State, id: Str) {
+  require second.follows(first, id), third.follows(second, id)
+  claim third.follows(first, id)
 }
 
 // Only the files that this member may write have other bytes or another history.
