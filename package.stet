@@ -8,3 +8,5 @@ limits src/main.stet
   may edit ($DATA or data) including $MORE_DATA
   // The proofs in `State.rules` rely on this.
   nobody may use saved_state.Tx.skip_proof
+  // privacy.stet covers these modules' replies. Give it a proof for any other that's added here.
+  only src/download, src/reading may use src/contents.Contents.read, src/contents.Contents.stretches_in, src/contents.Contents.changes_in

@@ -16,7 +16,7 @@ pub fn add_routes(edit router: http.Router<Text>) {
 const part_size = 1 << 20
 
 // `window` is none if there are no bytes to send.
-data Opening {
+pub data Opening {
   name: Text,
   summary: Summary,
   answer: http.ConditionalResult,
@@ -56,7 +56,7 @@ fn download(caller: SignedIn<Text>, edit out: http.Stream, request: Request, id:
 }
 
 // The first part is read along with the revision, so a read of one part can't be interrupted.
-fn open(state: State, member: Str, request: Request, id: Str) -> Opening {
+pub fn open(state: State, member: Str, request: Request, id: Str) -> Opening {
   claim succeeds == (state.roles.row((member, id)) is not none)
   claim if succeeds { state.files.row(id)?.summary == some(result.summary) }
   claim if succeeds and state.is_valid() and result.window is some(window) {
@@ -81,7 +81,13 @@ fn open(state: State, member: Str, request: Request, id: Str) -> Opening {
 }
 
 // Failing here cuts the download short, which is better than mixing two revisions in it.
-fn read_unchanged(state: State, member: Str, id: Str, part: Span, revision: Revision) -> List<u8> {
+pub fn read_unchanged(
+  state: State,
+  member: Str,
+  id: Str,
+  part: Span,
+  revision: Revision,
+) -> List<u8> {
   claim if succeeds { state.roles.row((member, id)) is not none }
   claim if state.is_valid() {
     succeeds

@@ -15,7 +15,7 @@ pub fn add_routes(edit router: http.Router<Text>) {
   router.read("GET /usage", show_usage)
 }
 
-data FileView is Json {
+pub data FileView is Json {
   id: Text,
   name: Text,
   role: Role,
@@ -24,7 +24,7 @@ data FileView is Json {
   occupied: Int,
 }
 
-fn view(state: State, member: Str, id: Str) -> FileView {
+pub fn view(state: State, member: Str, id: Str) -> FileView {
   file = access.file(state, member, id, :see)
   Summary { revision, length, occupied, .. } = file.summary
   FileView { id, name: file.name, role: access.role(state, member, id), revision, length, occupied }

@@ -12,6 +12,7 @@ import server/saved_state_disk
 import ./accounts
 import ./download
 import ./files
+import ./privacy
 import ./quota
 import ./reading
 import ./sharing

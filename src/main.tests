@@ -4,6 +4,7 @@ import json
 import tasks
 import server/access_test { Customer }
 import server/request_search
+import server/two_worlds
 import server/scenarios {
   Reply, TestClient, anonymous, as_user, kill, power_loss, set_disk_fault, start, wait, write_bytes,
 }
@@ -491,6 +492,25 @@ test "each route keeps customers apart" with scenarios {
     :shared_input("PUT /files/:id/members/:name", "name"),
     :shared_input("DELETE /files/:id/members/:name", "name"),
   ])
+}
+
+// Bo has a file of his own, so that he has replies to compare.
+test "a stranger can't tell what's in a file, or whether it exists" with scenarios {
+  two_worlds.run(with_server, worlds => {
+    (ann, bo, _) = (sign_up("ann"), sign_up("bo"), sign_up("cy"))
+    own = new_file(bo, "own.img")
+    _ = send(bo, own, 0, [write(0, "mine")])
+    _ = worlds.secretly(owner: ann, outsiders: [bo, anonymous()], () => {
+      created = ann.post("/files", `{"name":"secret.img"}`)
+      file = "/files/{created.text_at("id")}"
+      _ = share(ann, file, "cy", "reader")
+      _ = send(ann, file, 0, [write(2, "secret"), clear(3, 4), resize(50)])
+      created
+    })
+
+    _ = send(bo, own, 1, [write(2, "more"), clear(3, 4)])
+    worlds.also_get(["/files?limit=1", "{own}/changes?since=0"])
+  })
 }
 
 test "no sequence of requests breaks a rule" (seed: request_search.Seed) with scenarios {

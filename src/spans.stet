@@ -1,4 +1,6 @@
 // Positions in a file, and ranges of them.
+part proofs/first_spans
+
 import json { Json }
 
 // The largest whole number that every JSON reader keeps exactly. It's 8 PiB, less a byte.
