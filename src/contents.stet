@@ -188,6 +188,7 @@ pub fn Contents.commit(
 
   claim if is_sound and fails Conflict(conflict) { was.is_conflict(file, before, batch, conflict) }
   claim if fails Conflict(_) { identical(self, was) and summary == before }
+  claim if fails TooManyStretches(_) { @stretches.run_count(file) > limits.stretches }
   claim if succeeds { summary.revision == before.revision + 1 }
 
   // An accepted batch does what it says, to this file alone, and the history shows that.
@@ -210,14 +211,12 @@ pub fn Contents.commit(
   @check_batch(file, summary, batch)
   @apply(file, edit summary, batch.edits)
   if @stretches.run_count(file) > limits.stretches { fail TooManyStretches {} }
-
-  // This rewrites the whole history, so it waits until half of that can go.
-  if @history.run_count(file) > 2 * limits.remembered_ranges {
-    @forget_oldest(file, edit summary, keep: limits.remembered_ranges)
-  }
+  @trim_history(file, edit summary, keep: limits.remembered_ranges)
 }
 
-fn Contents.forget_oldest(edit self, file: Str, edit summary: Summary, keep: Size) {
+// Forgets all but the newest `keep` ranges. That rewrites the whole history, so it waits until half
+// of it can go.
+fn Contents.trim_history(edit self, file: Str, edit summary: Summary, keep: Size) {
   spec was = old self
   spec is_sound = was.is_valid() and was.agrees_with(file, old summary)
   claim summary == Summary { ..old summary, oldest_base: summary.oldest_base }
@@ -235,7 +234,8 @@ fn Contents.forget_oldest(edit self, file: Str, edit summary: Summary, keep: Siz
     }
   }
 
-  summary.oldest_base = @history.erase_lowest(file, keep)
+  // allow(slow-guard): the `require` is one lookup in memory, made once for each trim
+  if @history.run_count(file) > 2 * keep { summary.oldest_base = @history.erase_lowest(file, keep) }
 }
 
 pub fn Contents.needs_sweep(self, file: Str) -> Bool { @unswept.run_count(file) > 0 }

@@ -12,6 +12,9 @@ pub fn start(edit router: http.Router<Text>) {
 }
 
 fn step(edit state: State, edit tx: Tx, id: Str) {
+  // A full disk is when this matters most.
+  claim Tx.allow_when_full called
+
   tx.allow_when_full()
   has_more = if state.files.has(id) {
     state.contents.sweep(id, rows_per_step)
