@@ -13,7 +13,8 @@
   that's never trimmed would grow without using any quota. Here a revision gets 410 `too_old`, and not
   a conflict, but only after more than 300,000 separate ranges have changed since.
 - **Who shares a file, and who pays?** Here its owner names its readers and writers, and the owner's
-  quota pays for it, whoever writes.
+  quota pays for it, whoever writes. So by seeing which batches get `over_quota`, a writer can work
+  out the owner's total usage, which includes files that aren't shared with that writer.
 
 ## Rules that must always hold
 1. I read back what was last written. Anything else is zeros, even after the file shrinks and grows.
@@ -33,6 +34,8 @@
 - The quota and the limit on stretches apply to a batch's result, and not to each of its edits.
 - Someone who is over a lowered quota can still send any batch that doesn't raise their usage.
 - Cleared and deleted bytes stop counting at once. Their disk space comes back a little later.
+- When the server's disk is full, a batch gets 507 unless it frees bytes and writes none. Deleting a
+  file and removing a member still work, for as long as the store's reserve lasts.
 - Anyone may join, accounts can't be closed, and a file keeps its owner and its name. Names needn't
   be unique.
 - Sharing needs no consent, and tells the owner whether a member's name exists.

@@ -81,8 +81,8 @@ and on every byte past its new end. A batch that's refused changes nothing:
 ### Reading
 
 A download stops at the end of the file, and is all of one revision. One of over 1 MiB is cut short
-if a part that it hasn't read yet changes. As is usual in HTTP, a `Range` that's malformed or has
-several parts gets the whole file.
+if a part that it hasn't read yet changes, its revision becomes too old, or you lose access to the
+file. As is usual in HTTP, a `Range` that's malformed or has several parts gets the whole file.
 
 For a list's next page, pass its `next` as `from`. Each page is of the revision that it names. To
 keep a copy up to date, ask for the changes since its revision, set its length, fetch what's left of
@@ -97,36 +97,64 @@ one that clears 250,000 stretches holds up other writers for a second or two.
 
 ## What's proved, and what's tested
 
-Proved, taking the store's word for its tables:
-- A read gives zeros outside the stretches that were found for it, whatever the disk still holds.
-- Given a list of ranges in order, adding or clearing some changes exactly those bytes, and leaves
-  the list in order and fully joined. Stretches and history are both edited that way.
-- The ranges that are checked for a batch are exactly the bytes that it read or would write.
-- A conflict changes nothing. An accepted batch adds one revision, and isn't based on a future or
-  forgotten one. If it reads or sets the length, the last recorded change of length isn't after its
-  base.
-- A member's usage moves by exactly as much as their files' counts of occupied bytes. A batch is
-  refused for quota just when it would raise its owner's usage past it.
-- The access check lets in exactly the right roles. No route lets anyone but a writer or the owner
-  change a file's revision, length or size, or anyone but the owner share or delete it.
+The numbers are those of the rules in NOTES.md.
+
+Proved, for files of any size:
+- **Bytes (1).** An accepted batch leaves each byte and the length as its edits say, and changes no
+  other file. Reading a range gives those bytes, with zeros for holes. Sweeping changes none of
+  them.
+- **Conflicts (2, 3).** A batch is never accepted if a byte that it read or would write has changed
+  since its base, or if it depends on the length and that has. It's only called a conflict for one
+  of those reasons, and then it changes nothing and names exactly the first 100 such ranges. Its
+  base is refused just when that's in the future or forgotten.
+- **History (2, 6).** A batch records just the bytes that it wrote, cleared or cut off. No route or
+  job can make a byte different without recording that, and trimming the history loses nothing that
+  a base which is still accepted needs.
+- **Charges (5).** After every route and job, a file's `occupied` is the number of its occupied
+  bytes, and a member's usage has moved by exactly as much as their files' have. A batch is refused
+  for quota just when it would raise its owner's usage past it.
+- **Lists and downloads (6).** A page of stretches or changes is exact and fully joined, and `next`
+  is the first such byte that it leaves out. Each later part of a download is either refused or has
+  the bytes of the revision that it began with. It's refused only if the reader has lost access, the
+  part has changed or that revision is forgotten.
+- **Access (7).** The access check lets in exactly the right roles. No route or job lets anyone but
+  a writer or the owner change a file's bytes, history, revision, length or size, or anyone but the
+  owner share or delete it. A new file inherits no bytes and no members.
+- **Privacy (7).** What a member is told of a file's details, stretches, changes and bytes, refusals
+  included, doesn't depend on the files that aren't shared with them, or on whether those exist.
+- A change that deletes a file, or leaves it with ranges to sweep, schedules a sweep.
+
+Where the proofs stop:
+- They take the store's word for its tables, and are about calls that return. They don't rule out a
+  panic, which fails that request, or say anything of time or memory.
+- Most of them start from a valid store (`State.is_valid`). It's proved that a new one is valid and
+  that every route and job keeps it so, but nothing checks that of a folder that's opened.
+- They're about the functions that the handlers call. That a handler passes on the right caller and
+  inputs, and sends the right status and JSON, is only tested.
 
 Only tested:
-- Saving those lists in pages and finding ranges in them, storing bytes, counting occupied bytes,
-  recording changes and sweeping. So whether a read returns what was written, and whether a batch
-  conflicts, is tested from end to end against a plain model with an item for each byte.
-- That batches are whole and durable, under simulated crashes, power cuts, full disks and races.
-- That a download never mixes revisions, and that each route that reads makes the access check.
-- The longest file, the largest batch and the most stretches, on the built server.
+- That batches are whole and durable (4), under simulated crashes, power cuts, full disks and races.
+- That a download takes the range that was asked for, and sends all of its parts in order.
+- That the lists of files and members, the usage and the routes that write tell a stranger nothing.
+- The count of a file's ranges, and so just when a batch gets `too_fragmented` or `too_old`, and
+  whether a file has ranges to sweep.
+- That swept bytes really leave the disk, and that bytes can be freed when it's full.
+- The longest file, the largest batch, the most stretches and the longest history, on the built
+  server.
 
-The limits on files, members and stretches are checked on every change.
+Files of one page and of several are also tested against a plain model with an item for each byte,
+which is written apart from the claims. The limits on files, members and stretches are checked at
+run time, on every change that could pass them.
 
 ## The code
 
 | In src/ | |
 |-|-|
-| spans, runs, range_map | Ranges, lists of labeled ranges, and those lists saved in pages |
+| spans, runs, range_map, pages | Ranges, lists of labeled ranges, and those lists saved in pages |
 | blocks | The written bytes |
-| batch, contents | A batch, and how it's checked and applied |
+| batch, contents, edits | A batch, and how it's checked and applied |
+| meaning | What the tables say about each byte, in the terms that the claims use |
 | state, access, quota | The tables and their rules, and who may do what |
 | accounts, files, sharing, writing, reading, download | The routes |
 | sweeper | Gives back disk space in the background |
+| privacy, proofs/ | The privacy proofs and some lemmas, none of which runs |
