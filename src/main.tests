@@ -442,6 +442,22 @@ test "a reader reads, a writer writes at the owner's expense, and the owner mana
   })
 }
 
+fn try_to_join(name: Str) -> Reply {
+  anonymous()
+    .post("/join", json.object().put("name", name).put("password", "a long password").finish())
+}
+
+test "an email address is refused as a name, since nothing here can confirm it" with scenarios {
+  with_server(() => {
+    refused = try_to_join("bo@example.com")
+    expect refused.status() == 400 and refused.text_at("error") == "bad_name"
+    expect anonymous()
+        .post("/login", "name=bo@example.com&password=a+long+password", :form)
+        .status()
+      == 401
+  })
+}
+
 test "access ends when a member is removed or leaves, or the file is deleted" with scenarios {
   with_server(() => {
     (ann, bo) = (sign_up("ann"), sign_up("bo"))
