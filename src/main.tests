@@ -458,6 +458,36 @@ test "an email address is refused as a name, since nothing here can confirm it" 
   })
 }
 
+// Each printable ASCII character and a few others, at the start, middle and end of a name.
+fn odd_names() -> List<Text> {
+  characters = List.filled_by(95, i => Char(u8(' ' + i))) + "éİß＠".char_list()
+  characters.flat_map(it => ["{it}bo", "b{it}o.org", "bo{it}"])
+}
+
+test "whoever can join can be given a file by their name, and be removed" with scenarios {
+  with_server(() => {
+    ann = sign_up("ann")
+    file = new_file(ann)
+    var refused = 0
+    for name in odd_names() {
+      joined = try_to_join(name)
+      if joined.status() != 200 {
+        expect joined.text_at("error") is "bad_name" | "taken"
+        refused += 1
+        continue
+      }
+
+      (newcomer, in_path) = (as_user(name).with_login(joined), name.percent_encode())
+      expect share(ann, file, in_path, "reader") == 204 and newcomer.get(file).status() == 200
+      expect ann.delete("{file}/members/{in_path}").status() == 204
+      expect newcomer.get(file).status() == 404
+    }
+
+    // A third or so differ from another only in case.
+    expect refused < odd_names().size / 2
+  })
+}
+
 test "access ends when a member is removed or leaves, or the file is deleted" with scenarios {
   with_server(() => {
     (ann, bo) = (sign_up("ann"), sign_up("bo"))
