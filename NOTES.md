@@ -38,4 +38,6 @@
   file and removing a member still work, for as long as the store's reserve lasts.
 - Anyone may join, accounts can't be closed, and a file keeps its owner and its name. Names needn't
   be unique.
+- A member's name can't be an email address, which here is any name with an @ after its first
+  character. Nothing confirms addresses, so no file could be shared with one.
 - Sharing needs no consent, and tells the owner whether a member's name exists.
