@@ -174,6 +174,23 @@ test "a reader jumps from one stretch to the next" with scenarios {
   })
 }
 
+test "a reader can go on from the last byte of the longest file" with scenarios {
+  with_server(() => {
+    ann = sign_up("ann")
+    file = new_file(ann)
+    _ = send(ann, file, 0, [write((1 << 53) - 2, "z")])
+    end = ann.get("{file}/stretches?limit=1").int_at("stretches.0.end")
+
+    for (route, list) in [("stretches?", "stretches"), ("changes?since=0&", "ranges")] {
+      rest = ann.get("{file}/{route}from={end}")
+      expect rest.status() == 200 and rest.json_at(list) == "[]" and rest.json_at("next") == "null"
+      expect ann.get("{file}/{route}from={end + 1}").status() == 400
+    }
+
+    expect ann.get("{file}/changes?since=2&from={end}").text_at("error") == "unknown_revision"
+  })
+}
+
 test "a reader asks what has changed" with scenarios {
   with_server(() => {
     ann = sign_up("ann")
