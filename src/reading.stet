@@ -12,7 +12,6 @@ pub fn add_routes(edit router: http.Router<Text>) {
   router.read("GET /files/:id/changes", list_changes)
 }
 
-type Start = Int where 0 <= it < max_length
 type PageSize = Int where 1 <= it <= 10_000
 
 // `page` is the first `limit` spans of the wanted bytes, and `next` is the first wanted byte that
@@ -36,7 +35,7 @@ fn page_of(found: [Span], limit: PageSize) -> (List<Span>, Offset?) {
   (found.first_items(limit), found.get(limit)?.start)
 }
 
-pub data WantedStretches is http.Query { from: Start = 0, limit: PageSize = 1_000 }
+pub data WantedStretches is http.Query { from: Offset = 0, limit: PageSize = 1_000 }
 
 pub data Stretches { revision: Int, length: Int, stretches: List<Span>, next: Offset? }
 Stretches is Json { writes_null = true }
@@ -74,7 +73,7 @@ pub fn stretches_for(state: State, member: Str, id: Str, wanted: WantedStretches
   Stretches { revision: summary.revision, length: summary.length, stretches, next }
 }
 
-pub data WantedChanges is http.Query { since: Revision, from: Start = 0, limit: PageSize = 1_000 }
+pub data WantedChanges is http.Query { since: Revision, from: Offset = 0, limit: PageSize = 1_000 }
 
 pub data Changes {
   revision: Int,
