@@ -98,7 +98,7 @@ fn only_occupied(kept: [u8], window: Span, stretches: [Span]) -> List<u8> {
   bytes
 }
 
-fn Summary.check_known(self, revision: Revision) {
+pub fn Summary.check_known(self, revision: Revision) {
   if revision > @revision { fail BadRevision.not_reached }
   if revision < @oldest_base { fail BadRevision.forgotten }
 }

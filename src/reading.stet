@@ -67,8 +67,12 @@ pub fn stretches_for(state: State, member: Str, id: Str, wanted: WantedStretches
   }
 
   summary = access.file(state, member, id, :see).summary
-  window = Span { start: wanted.from, end: max_length }
-  found = state.contents.stretches_in(id, window, wanted.limit + 1)
+  found = if spans.between(wanted.from, max_length) is some(window) {
+    state.contents.stretches_in(id, window, wanted.limit + 1)
+  } else {
+    []
+  }
+
   (stretches, next) = page_of(found, wanted.limit)
   Stretches { revision: summary.revision, length: summary.length, stretches, next }
 }
@@ -116,8 +120,14 @@ pub fn changes_for(state: State, member: Str, id: Str, wanted: WantedChanges) ->
   }
 
   summary = access.file(state, member, id, :see).summary
-  window = Span { start: wanted.from, end: max_length }
-  found = state.contents.changes_in(id, summary, window, wanted.since, wanted.limit + 1) catch bad {
+  found = {
+    summary.check_known(wanted.since)
+    if spans.between(wanted.from, max_length) is some(window) {
+      state.contents.changes_in(id, summary, window, wanted.since, wanted.limit + 1)
+    } else {
+      []
+    }
+  } catch bad {
     fail bad.error()
   }
 
