@@ -5,7 +5,7 @@ import ./spans { max_length, Offset, Span }
 
 pub type BlockSize = Int where 1 <= it <= 1 << 20
 
-const usual_block_size = 16_384
+pub const usual_block_size = 16_384
 
 pub data Piece { start: Offset, bytes: List<u8> }
 
@@ -19,6 +19,8 @@ pub type Blocks {
 pub Blocks is store.Tables { may edit }
 
 pub fn Blocks.new(block_size: BlockSize = usual_block_size) -> Blocks { Blocks { block_size } }
+
+pub fn Blocks.count(self) -> Int { @rows.size() }
 
 // Where the block that holds this byte starts.
 spec fn Blocks.start_for(self, at: Int) -> Int { at - at % @block_size }

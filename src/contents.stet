@@ -238,6 +238,9 @@ fn Contents.trim_history(edit self, file: Str, edit summary: Summary, keep: Size
   if @history.run_count(file) > 2 * keep { summary.oldest_base = @history.erase_lowest(file, keep) }
 }
 
+// How many blocks are on disk, in all files, whether or not their bytes are still occupied.
+pub fn Contents.block_count(self) -> Int { @blocks.count() }
+
 pub fn Contents.needs_sweep(self, file: Str) -> Bool { @unswept.run_count(file) > 0 }
 
 // Drops the cleared bytes from up to `max_blocks` blocks. It goes by the stretches as they are now,

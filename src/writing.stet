@@ -2,13 +2,14 @@
 import error
 import json { Json }
 import server/http { Request, Response, SignedIn }
+import server/saved_state { Tx }
 import server/verbs { Verbs }
 import ./access
 import ./batch { Batch }
 import ./contents { BadRevision, Conflict, Summary, TooManyStretches }
-import ./quota
+import ./quota { Quota }
 import ./spans { Span }
-import ./state { database }
+import ./state { database, State }
 
 pub fn add_routes(edit router: http.Router<Text>) {
   // A short batch can clear every stretch of a file.
@@ -27,31 +28,33 @@ data ConflictReply is Json {
   length_changed: Bool,
 }
 
-// The check and the edits are one change, which is discarded if the response is a refusal.
 fn commit(caller: SignedIn<Text>, request: Request, id: Str, batch: Batch) -> Response {
   allowed = quota.current()
-  database.write(request, caller, (state, tx) => {
-    before = access.file(state, tx.user_id, id, :change).summary
-    var summary = copy before
-    state.contents.commit(id, edit summary, batch) catch e {
-      match e {
-        Conflict(conflict) => return conflict_response(conflict, summary.revision)
-        BadRevision(bad) => fail bad.error()
-        TooManyStretches(_) =>
-          fail error.new(413, "The file would have too many stretches.", code: "too_fragmented")
-      }
+  database.write(request, caller, (state, tx) => make(edit state, edit tx, id, batch, allowed))
+}
+
+// The check and the edits are one change, which is discarded if the response is a refusal.
+fn make(edit state: State, edit tx: Tx, id: Str, batch: Batch, allowed: Quota) -> Response {
+  before = access.file(state, tx.user_id, id, :change).summary
+  var summary = copy before
+  state.contents.commit(id, edit summary, batch) catch e {
+    match e {
+      Conflict(conflict) => return conflict_response(conflict, summary.revision)
+      BadRevision(bad) => fail bad.error()
+      TooManyStretches(_) =>
+        fail error.new(413, "The file would have too many stretches.", code: "too_fragmented")
     }
+  }
 
-    state.settle(id, summary, allowed)
-    if state.contents.needs_sweep(id) and not state.sweeps.has(id) { state.sweeps.put(id, tx.now) }
+  state.settle(id, summary, allowed)
+  if state.contents.needs_sweep(id) and not state.sweeps.has(id) { state.sweeps.put(id, tx.now) }
 
-    // Clearing is how a writer makes room, so it may use the store's reserve.
-    only_frees = summary.occupied < before.occupied and not batch.edits.any(it => it is :write(_))
-    if only_frees { tx.allow_when_full() }
+  // Clearing is how a writer makes room, so it may use the store's reserve.
+  only_frees = summary.occupied < before.occupied and not batch.edits.any(it => it is :write(_))
+  if only_frees { tx.allow_when_full() }
 
-    Summary { revision, length, occupied, .. } = summary
-    http.json_of(200, Committed { revision, length, occupied })
-  })
+  Summary { revision, length, occupied, .. } = summary
+  http.json_of(200, Committed { revision, length, occupied })
 }
 
 fn conflict_response(conflict: Conflict, revision: Int) -> Response {
