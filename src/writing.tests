@@ -3,7 +3,9 @@
 import server/saved_state
 import ./batch { Edit, Write }
 import ./blocks { usual_block_size }
-import ./samples { span }
+import ./model { TinyEdit }
+import ./samples { span, tiny_size }
+import ./spans
 
 fn send(edit state: State, id: Str, edits: [Edit], allowed: Quota) {
   base = access.file(state, "ann", id, :change).summary.revision
@@ -19,5 +21,55 @@ test "writing and clearing in one batch doesn't fill the disk" {
     write = Edit.write(Write { at, bytes: List.filled(size, u8(1)) })
     send(edit state, "f", [write, :clear(span(at, at + size))], Quota { bytes: 0 })
     expect state.contents.block_count() <= 4
+  }
+}
+
+// The blocks that have an occupied byte, and so have to be kept.
+fn needed_blocks(state: State) -> Int {
+  var needed = Set<(Text, Int)>()
+  for id in state.files.all().keys() {
+    for it in state.contents.stretches_in(id, spans.everything) {
+      for block in it.start / usual_block_size..=(it.end - 1) / usual_block_size {
+        needed.add((id, block))
+      }
+    }
+  }
+
+  needed.size
+}
+
+type Slot = Int where 0 <= it <= 1
+type Step = batch(Slot, TinyEdit, TinyEdit?) | delete(Slot)
+type Round = List<Step> where it.size <= 5
+
+// A round of requests is repeated at ever higher offsets, and a deleted file is replaced.
+test "writers can't add to the blocks that are waiting to be swept" (round: Round) {
+  var state = State {}, ids: List<Text> = ["first", "second"], most_needed = 0
+  for id in ids { state.create(id, "ann", "disk.img") }
+
+  // The last batch's own blocks may still be waiting. It has two edits, of at most 7 blocks each.
+  var allowance = 14
+  for lap in 0..12 {
+    for i, step in round {
+      match step {
+        :batch(slot, first, second) => {
+          edits = [some(first), second].filter_map(it => it.map(tiny => tiny.full()))
+          batch = model.spread_out(Batch { base: 0, edits }, at => (lap * tiny_size + at) * 8_000)
+          send(edit state, ids[slot], batch.edits, Quota { bytes: 1 << 30 })
+
+          // A request that writes nothing doesn't sweep, and can leave a block or two more to do.
+          if not edits.any(it => it is :write(_)) { allowance += 2 * edits.size }
+        }
+        :delete(slot) => {
+          state.delete(ids[slot], Moment.epoch())
+          ids[slot] = "{lap}-{i}"
+          state.create(ids[slot], "ann", "disk.img")
+          allowance += 2
+        }
+      }
+
+      most_needed = max(most_needed, needed_blocks(state))
+      expect state.contents.block_count() <= most_needed + allowance
+    }
   }
 }
