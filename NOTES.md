@@ -33,7 +33,9 @@
 - Clearing past the end of a file doesn't make it longer.
 - The quota and the limit on stretches apply to a batch's result, and not to each of its edits.
 - Someone who is over a lowered quota can still send any batch that doesn't raise their usage.
-- Cleared and deleted bytes stop counting at once. Their disk space comes back a little later.
+- Cleared and deleted bytes stop counting at once. Their disk space comes back a little later. While
+  any is waiting, each accepted batch gives some back before it's answered, in proportion to its own
+  size, so that writers can't fill the disk with what they've cleared.
 - When the server's disk is full, a batch gets 507 unless it frees bytes and writes none. Deleting a
   file and removing a member still work, for as long as the store's reserve lasts.
 - Anyone may join, accounts can't be closed, and a file keeps its owner and its name. Names needn't

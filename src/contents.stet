@@ -243,36 +243,37 @@ pub fn Contents.block_count(self) -> Int { @blocks.count() }
 
 pub fn Contents.needs_sweep(self, file: Str) -> Bool { @unswept.run_count(file) > 0 }
 
-// Drops the cleared bytes from up to `max_blocks` blocks. It goes by the stretches as they are now,
-// since a cleared range may have been written again.
-pub fn Contents.sweep(edit self, file: Str, max_blocks: Int) {
+// Drops the cleared bytes from up to `max_blocks` blocks, and returns how many that was. It goes by
+// the stretches as they are now, since a cleared range may have been written again.
+pub fn Contents.sweep(edit self, file: Str, max_blocks: Int) -> Int {
   // Nothing that a reader or a batch can see is changed.
   claim if (old self).is_valid() {
     @is_valid() and every id: Text { @is_same_for(old self, id) }
   }
 
-  var done: Offset = 0
-  for _ in 0..max_blocks {
+  var done: Offset = 0, count = 0
+  while count < max_blocks {
     rest = spans.between(done, max_length) else break
     next = @unswept.find(file, rest, above: present - 1, limit: 1).first() else break
     block = @blocks.block_at(next.start)
     @blocks.keep_only(file, block, @stretches_in(file, block))
     done = block.end
+    count += 1
   }
 
   if spans.between(0, done) is some(swept) { @unswept.paint(file, [swept], none) }
+  count
 }
 
-// Removes up to `limit` of a deleted file's rows from each table. Returns false if there were none.
-pub fn Contents.remove_some(edit self, file: Str, limit: Int) -> Bool {
+// Removes up to `limit` of a deleted file's rows from each table. Returns the most that one lost.
+pub fn Contents.remove_some(edit self, file: Str, limit: Int) -> Int {
   claim if (old self).is_valid() { @is_valid() }
   claim @differs_only_in(old self, file)
-  claim if limit > 0 and not result { @is_blank(file) }
+  claim if limit > 0 and result == 0 { @is_blank(file) }
 
   Contents { stretches: _, blocks: _, history: _, unswept: _ } = self  // Add any new table below.
-  removed = @stretches.remove_some(file, limit)
-    + @blocks.remove_some(file, limit)
-    + @history.remove_some(file, limit)
-    + @unswept.remove_some(file, limit)
-  removed > 0
+  max(
+    max(@stretches.remove_some(file, limit), @blocks.remove_some(file, limit)),
+    max(@history.remove_some(file, limit), @unswept.remove_some(file, limit)),
+  )
 }

@@ -98,7 +98,7 @@ test "a revision that the file hasn't reached is refused" {
 test "sweeping spares what was written again" {
   var file = started_file()
   file.apply([clear(0, 4), write(1, "x")])
-  file.contents.sweep("f", 1)
+  _ = file.contents.sweep("f", 1)
   expect file.contents.blocks.read("f", span(0, 4)) == "\0x\0\0".bytes
   expect not file.contents.needs_sweep("f")
 }
@@ -107,7 +107,7 @@ test "removing a file leaves none of its rows, and all of another's" {
   var file = started_file(), other = Summary {}, steps = 0
   file.apply([write(0, "a".repeat(20)), clear(5, 6)])
   file.contents.commit("g", edit other, Batch { base: 0, edits: [write(0, "kept")] })
-  while file.contents.remove_some("f", 2) { steps += 1 }
+  while file.contents.remove_some("f", 2) > 0 { steps += 1 }
 
   expect steps == 3 and file.contents.blocks.read("f", span(0, 20)) == [0; 20]
   expect file.stretches() == []
@@ -170,7 +170,7 @@ fn Twins.step(edit self, batch: Batch, sweep: Sweep) {
     expect @file.commit(batch) fails Conflict(found) and found == expected
   }
 
-  @file.contents.sweep("f", sweep)
+  _ = @file.contents.sweep("f", sweep)
   expect @file.read() == @plain.read()
   expect @file.stretches() == @plain.stretches()
   expect @file.summary.occupied == @plain.occupied() and @file.summary.revision == @plain.revision()
@@ -180,7 +180,7 @@ fn Twins.finish(edit self) {
   for since in 0..=@plain.revision() { expect @file.changes(since) == @plain.changes(since) }
 
   // Once the sweeper is done, the blocks hold nothing but the occupied bytes.
-  @file.contents.sweep("f", @plain.max_size)
+  _ = @file.contents.sweep("f", @plain.max_size)
   expect not @file.contents.needs_sweep("f")
   expect @file.contents.blocks.read("f", span(0, @plain.max_size))
     == @plain.read() + List.filled(@plain.max_size - @plain.bytes.size, u8(0))

@@ -396,6 +396,40 @@ test "the disk lets go of bytes that are cleared, cut off or deleted" with scena
   })
 }
 
+test "while the sweeper is behind, any batch does some of its work" with scenarios {
+  with_server(() => {
+    (ann, bo) = (sign_up("ann"), sign_up("bo"))
+    (file, other) = (new_file(ann), new_file(bo))
+    _ = send(ann, file, 0, List.filled_by(1_000, i => write(i << 20, "x")))
+    _ = send(ann, file, 1, [write(1 << 40, "no longer wanted")])
+    _ = send(ann, file, 2, [resize(0)])
+    scenarios.move_clock(-240h)  // The sweeper's next step is now days away.
+    expect is_still_on_disk("no longer wanted")
+
+    expect send(bo, other, 0, [each(write(0, "x"), clear(0, 1))]).status() == 200
+    expect not is_still_on_disk("no longer wanted")
+  })
+}
+
+test "writers who sweep at the same time take only cleared bytes" with scenarios {
+  with_server(() => {
+    ann = sign_up("ann")
+    file = new_file(ann)
+    _ = send(ann, file, 0, List.filled_by(600, i => write(i << 14, "ab")))
+    _ = send(ann, file, 1, [clear(1, 599 << 14)])
+    statuses = simulate(only: [], () => tasks.map_index(3, i => {
+      at = (500 + i) << 14
+      send(ann, file, 2, [write(at, "xyz"), clear(at + 1, at + 2)]).status()
+    }))
+
+    wait(1s)
+    expect statuses == [200, 200, 200] and used(ann) == 9
+    for i in 500..503 {
+      expect fetch(ann, file, "{i << 14}-{(i << 14) + 3}").body == "x\0z\0"
+    }
+  })
+}
+
 test "on a full disk, a member can free bytes and end access, but not write" with scenarios {
   with_server(() => {
     (ann, _) = (sign_up("ann"), sign_up("bo"))

@@ -36,5 +36,5 @@ test "the sweeper comes back until a file is swept" {
 test "the sweeper comes back until a deleted file is gone" {
   var state = cleared_state()
   state.files.remove("f")
-  expect finish(edit state) == 3 and not state.contents.remove_some("f", 1)
+  expect finish(edit state) == 3 and state.contents.remove_some("f", 1) == 0
 }

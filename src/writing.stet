@@ -10,6 +10,7 @@ import ./contents { BadRevision, Conflict, Summary, TooManyStretches }
 import ./quota { Quota }
 import ./spans { Span }
 import ./state { database, State }
+import ./sweeper
 
 pub fn add_routes(edit router: http.Router<Text>) {
   // A short batch can clear every stretch of a file.
@@ -30,7 +31,11 @@ data ConflictReply is Json {
 
 fn commit(caller: SignedIn<Text>, request: Request, id: Str, batch: Batch) -> Response {
   allowed = quota.current()
-  database.write(request, caller, (state, tx) => make(edit state, edit tx, id, batch, allowed))
+  was_sweeping = sweeper.is_busy()
+  response =
+    database.write(request, caller, (state, tx) => make(edit state, edit tx, id, batch, allowed))
+  if was_sweeping and response.status == 200 { sweeper.keep_up(batch.edits) }
+  response
 }
 
 // The check and the edits are one change, which is discarded if the response is a refusal.

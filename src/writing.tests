@@ -7,10 +7,13 @@ import ./model { TinyEdit }
 import ./samples { span, tiny_size }
 import ./spans
 
+// Makes the changes that `commit` does.
 fn send(edit state: State, id: Str, edits: [Edit], allowed: Quota) {
   base = access.file(state, "ann", id, :change).summary.revision
   var tx = saved_state.fake_tx("ann", Moment.epoch())
+  var owed = if state.sweeps.size() > 0 { sweeper.share_for(edits) } else { 0 }
   expect make(edit state, edit tx, id, Batch { base, edits }, allowed).status == 200
+  while owed > 0 { owed = sweeper.work_off(edit state, edit tx, owed) }
 }
 
 test "writing and clearing in one batch doesn't fill the disk" {
@@ -56,15 +59,12 @@ test "writers can't add to the blocks that are waiting to be swept" (round: Roun
           edits = [some(first), second].filter_map(it => it.map(tiny => tiny.full()))
           batch = model.spread_out(Batch { base: 0, edits }, at => (lap * tiny_size + at) * 8_000)
           send(edit state, ids[slot], batch.edits, Quota { bytes: 1 << 30 })
-
-          // A request that writes nothing doesn't sweep, and can leave a block or two more to do.
-          if not edits.any(it => it is :write(_)) { allowance += 2 * edits.size }
         }
         :delete(slot) => {
           state.delete(ids[slot], Moment.epoch())
           ids[slot] = "{lap}-{i}"
           state.create(ids[slot], "ann", "disk.img")
-          allowance += 2
+          allowance += 2  // Its last pages and its place in the queue each use up a turn.
         }
       }
 
