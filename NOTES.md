@@ -36,8 +36,9 @@
 - Cleared and deleted bytes stop counting at once. Their disk space comes back a little later. While
   any is waiting, each accepted batch gives some back before it's answered, in proportion to its own
   size, so that writers can't fill the disk with what they've cleared.
-- When the server's disk is full, a batch gets 507 unless it frees bytes and writes none. Deleting a
-  file and removing a member still work, for as long as the store's reserve lasts.
+- When the server's disk is full, a batch gets 507 unless it frees bytes and writes none. It may get
+  507 even then if it clears more than ten or so separate ranges, since recording them takes room.
+  Shrinking or deleting a file and removing a member still work, while the store's reserve lasts.
 - Anyone may join, accounts can't be closed, and a file keeps its owner and its name. Names needn't
   be unique.
 - A member's name can't be an email address, which here is any name with an @ after its first

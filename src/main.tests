@@ -450,6 +450,22 @@ test "on a full disk, a member can free bytes and end access, but not write" wit
   })
 }
 
+test "on a full disk, a member can cut a scattered file off, or clear a few ranges at a time"
+    with scenarios {
+  with_server(() => {
+    ann = sign_up("ann")
+    file = new_file(ann)
+    _ = send(ann, file, 0, [write(0, "x".repeat(100))])
+    _ = send(ann, file, 1, List.filled_by(1_000, i => write((i + 1) << 20, "x")))
+    wait(1m)  // The store sets its reserve aside.
+    scenarios.main_host().edit_disk(disk => { disk.free_bytes = 0 })
+    expect send(ann, file, 2, [write(0, "y")]).status() == 507
+
+    expect send(ann, file, 2, List.filled_by(10, i => clear(2 * i, 2 * i + 1))).status() == 200
+    expect send(ann, file, 3, [resize(0)]).status() == 200 and used(ann) == 0
+  })
+}
+
 fn read_statuses(client: TestClient, file: Str) -> List<Int> {
   ["", "/bytes", "/stretches", "/changes?since=0"].map(
     route => Int(client.get("{file}{route}").status())
