@@ -11,10 +11,19 @@
   a writer who relied on where the file ends has to say so with `reads_length`.
 - **May a very old revision be refused without a real conflict?** The spec says no, but a history
   that's never trimmed would grow without using any quota. Here a revision gets 410 `too_old`, and not
-  a conflict, but only after more than 300,000 separate ranges have changed since.
+  a conflict, but only once the changes since it make up more than 300,000 pieces. A change in the
+  middle of an earlier one adds two pieces, so that can take as few as 150,001 changes, even if they
+  all join into one range. The alternative is to keep it all, and charge for it.
 - **Who shares a file, and who pays?** Here its owner names its readers and writers, and the owner's
   quota pays for it, whoever writes. So by seeing which batches get `over_quota`, a writer can work
-  out the owner's total usage, which includes files that aren't shared with that writer.
+  out the owner's total usage, which includes files that aren't shared with that writer. Twenty
+  batches find it to the byte if under 1 MB is free. A separate allowance for each file would hide it.
+- **Should anyone be able to join, and to share with anyone?** Here they can. Each new account has a
+  whole quota, so quotas don't protect the disk from someone who joins many times. A stranger can
+  also put a file with a familiar name in a member's list, which doesn't show its owner, and read
+  what's written to it by mistake. The alternatives are invitations, and asking before sharing.
+- **Must every clear work on a full disk?** Here a large scattered one may not (see below). Its
+  blocks could be dropped in the same change, but other writers would wait longer for every clear.
 
 ## Rules that must always hold
 1. I read back what was last written. Anything else is zeros, even after the file shrinks and grows.

@@ -32,11 +32,12 @@ api $FILE/batches --json '{"base":0,"edits":[{"op":"clear","start":0,"end":10000
 ## The API
 
 A range in JSON includes its `start` but not its `end`. An error has `error`, which is a code, and
-`message`. A write that repeats an `Idempotency-Key` header gets its first response again.
+`message`. A write that repeats an `Idempotency-Key` header within a day gets its first response
+again, and a member can use 100,000 keys a day.
 
 | Route | What it does |
 |-|-|
-| `POST /join`, `/login` | Take `name` and `password`, and return a bearer `token`, which `POST /logout` ends |
+| `POST /join`, `/login` | Take `name` and `password`, and return a bearer `token`, which `POST /logout` ends. A name can't be an email address |
 | `GET /usage` | Your `used` bytes, and your `quota` |
 | `POST /files` | Takes `name`, and creates an empty file at revision 0 |
 | `GET /files?from&limit` | The files that you own or that are shared with you |
@@ -74,7 +75,7 @@ and on every byte past its new end. A batch that's refused changes nothing:
 |-|-|
 | 409 `conflict` | Something that it read or would write has changed since `base`. The reply has the first 100 such `ranges`, `length_changed` and the current `revision` |
 | 400 `unknown_revision` | The file hasn't reached `base` |
-| 410 `too_old` | More than 300,000 separate ranges have changed since `base`, and it's been forgotten |
+| 410 `too_old` | `base` has been forgotten, which takes more than 150,000 changed ranges since then |
 | 413 `over_quota` | The file's owner doesn't have room |
 | 413 `too_fragmented` | The file would have more than 250,000 stretches |
 
@@ -138,7 +139,9 @@ Only tested:
 - That the lists of files and members, the usage and the routes that write tell a stranger nothing.
 - The count of a file's ranges, and so just when a batch gets `too_fragmented` or `too_old`, and
   whether a file has ranges to sweep.
-- That swept bytes really leave the disk, and that bytes can be freed when it's full.
+- That swept bytes really leave the disk, that writers can't get ahead of the sweeping, and that
+  bytes can be freed when the disk is full.
+- That a file can be shared with anyone who can join.
 - The longest file, the largest batch, the most stretches and the longest history, on the built
   server.
 
@@ -156,5 +159,5 @@ run time, on every change that could pass them.
 | meaning | What the tables say about each byte, in the terms that the claims use |
 | state, access, quota | The tables and their rules, and who may do what |
 | accounts, files, sharing, writing, reading, download | The routes |
-| sweeper | Gives back disk space in the background |
+| sweeper | Gives back disk space in the background, with help from writers when it's busy |
 | privacy, proofs/ | The privacy proofs and some lemmas, none of which runs |

@@ -39,7 +39,8 @@ const max_conflict_ranges = 100
 // that clears everything, which other writers have to wait for.
 pub data Limits {
   stretches: Size = 250_000,
-  // A revision can be built on until more than this many ranges have changed after it.
+  // A revision can be built on until the history has more than this many runs after it. A change
+  // adds one, or two if it splits an earlier one.
   remembered_ranges: Size = 300_000,
 }
 
