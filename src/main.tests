@@ -430,6 +430,22 @@ test "writers who sweep at the same time take only cleared bytes" with scenarios
   })
 }
 
+test "two writers race each other and the sweeper in one block" with scenarios {
+  with_server(() => {
+    ann = sign_up("ann")
+    file = new_file(ann)
+    simulate(only: [], () => {
+      _ = tasks.map_index(2, i => {
+        base = send(ann, file, 0, [write(3 * i, "abc"), clear(3 * i, 3 * i + 2)]).int_at("revision")
+        send(ann, file, base, [write(3 * i, "x")]).status()
+      })
+    })
+
+    wait(1s)
+    expect ann.get("{file}/bytes").body == "x\0cx\0c" and used(ann) == 4
+  })
+}
+
 test "on a full disk, a member can free bytes and end access, but not write" with scenarios {
   with_server(() => {
     (ann, _) = (sign_up("ann"), sign_up("bo"))
