@@ -11,7 +11,13 @@ unless their bytes conflict.
 It listens on `HOST` (127.0.0.1) and `PORT` (8080), and keeps its data in the folder `DATA` (data).
 `QUOTA_BYTES` (10 GiB) is how many occupied bytes each member's files may have between them.
 
-This writes "hello" a terabyte into a new file, and reads it back:
+**Set `JOIN_CODE` whenever people outside the team can reach the server.** Joining then needs that
+text as its `code`. Without it anyone may join, and each account has a whole quota. Anyone who knows
+the code can still join more than once. Wrong guesses aren't limited, so choose a random one, as from
+`openssl rand -hex 16`. If it's set to fewer than 16 bytes, or is empty, the server doesn't start.
+Setting, changing or removing it takes a restart, and does nothing to accounts, tokens or files.
+
+With no code set, this writes "hello" a terabyte into a new file, and reads it back:
 
 ```sh
 URL=127.0.0.1:8080
@@ -37,7 +43,7 @@ again, and a member can use 100,000 keys a day.
 
 | Route | What it does |
 |-|-|
-| `POST /join`, `/login` | Take `name` and `password`, and return a bearer `token`, which `POST /logout` ends. A name can't be an email address |
+| `POST /join`, `/login` | Take `name` and `password`, and return a bearer `token`, which `POST /logout` ends. A name can't be an email address. If `JOIN_CODE` is set, a join also takes `code`, and gets 403 `bad_code` without the right one |
 | `GET /usage` | Your `used` bytes, and your `quota` |
 | `POST /files` | Takes `name`, and creates an empty file at revision 0 |
 | `GET /files?from&limit` | The files that you own or that are shared with you |
@@ -157,7 +163,7 @@ run time, on every change that could pass them.
 | blocks | The written bytes |
 | batch, contents, edits | A batch, and how it's checked and applied |
 | meaning | What the tables say about each byte, in the terms that the claims use |
-| state, access, quota | The tables and their rules, and who may do what |
+| state, access, quota, join_code | The tables and their rules, and who may do what |
 | accounts, files, sharing, writing, reading, download | The routes |
 | sweeper | Gives back disk space in the background, with help from writers when it's busy |
 | privacy, proofs/ | The privacy proofs and some lemmas, none of which runs |

@@ -1,8 +1,10 @@
 // Signing up, and logging in and out.
 import error
+import server/account
 import server/http { Anyone, NoLimit, Request, Response, SignedIn }
 import server/members
 import server/verbs { Verbs }
+import ./join_code
 import ./state { database }
 
 pub fn add_routes(edit router: http.Router<Text>) {
@@ -15,8 +17,10 @@ pub fn add_routes(edit router: http.Router<Text>) {
   })
 }
 
-// server/members limits the rate of these two itself.
+// server/members limits the rate of sign-ups and logins itself. A bad code doesn't reach it, so
+// strangers can't use up the team's sign-ups.
 fn join(_: Anyone<NoLimit>, request: Request) -> Response {
+  join_code.current().check(code_in(request))
   login = members.login_in(request, "name")
   members.sign_up_and_log_in(request, login, database, (_, member) => {
     // Files are shared by name, and an address only names its member once it's been confirmed.
@@ -26,6 +30,11 @@ fn join(_: Anyone<NoLimit>, request: Request) -> Response {
 
     member.to_member().to_response()
   })
+}
+
+// Returns none if the code is missing or isn't text.
+fn code_in(request: Request) -> Text? {
+  account.text_if_sent(request, "code") catch error.Error { status: 400, .. } { none }
 }
 
 fn log_in(_: Anyone<NoLimit>, request: Request) -> Response {

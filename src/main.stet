@@ -12,6 +12,7 @@ import server/saved_state_disk
 import ./accounts
 import ./download
 import ./files
+import ./join_code
 import ./privacy
 import ./quota
 import ./reading
@@ -40,12 +41,14 @@ fn main() {
   host = settings.host("HOST") else "127.0.0.1"
   port = settings.port("PORT") else 8080
   allowed = quota.from_settings()
+  code = join_code.from_settings()
   http_config = http.Config { max_body: 65_536, logged_params: ["id"] }
 
   // Check the settings first, since opening the data may upgrade it, and that can't be undone.
   http_config.validate(host)
   with saved_state.Store = saved_state_disk.open(database),
-      settings.Given = settings.give(allowed) {
+      settings.Given = settings.give(allowed),
+      settings.Given = settings.give(code) {
     cores.each(config.core_count(port), _ => {
       http.serve(
         host,

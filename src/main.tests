@@ -571,6 +571,163 @@ test "whoever can join can be given a file by their name, and be removed" with s
   })
 }
 
+const team_code = "correct horse battery"
+
+fn with_code(scenario: fn()) {
+  scenarios.run(main, settings: ["JOIN_CODE={team_code}"], scenario)
+}
+
+// `code` is in JSON, so it needn't be text.
+fn join_with_json(name: Str, code: Str, password: Str = "a long password") -> Reply {
+  anonymous().post("/join", "\{\"name\":\"{name}\",\"password\":\"{password}\",\"code\":{code}}")
+}
+
+fn join_with(name: Str, code: Str, password: Str = "a long password") -> Reply {
+  join_with_json(name, json.quote(code), password)
+}
+
+fn log_in(name: Str) -> Reply {
+  anonymous().post("/login", "name={name}&password=a+long+password", :form)
+}
+
+fn is_bad_code(reply: Reply) -> Bool {
+  reply.status() == 403 and reply.text_at("error") == "bad_code"
+}
+
+test "with no code set, anyone may join, and a code is ignored" with scenarios {
+  with_server(() => {
+    joined = join_with_json("Ann", each(`"anything"`, `""`, `"\u0000"`, "7", "null", "[]"))
+    expect joined.status() == 200
+      and as_user("Ann").with_login(joined).get("/usage").status() == 200
+  })
+}
+
+test "with a code set, only exactly that text makes an account" with scenarios {
+  with_code(() => {
+    near_misses = [
+      "",
+      "correct horse batter",
+      "correct horse battery ",
+      " correct horse battery",
+      "Correct horse battery",
+      "correct horse battery\n",
+      "correct horse battery\0",
+    ]
+    for code in near_misses { expect is_bad_code(join_with("bo", code)) }
+    for code in ["7", "null", "true", "\{}", `["correct horse battery"]`] {
+      expect is_bad_code(join_with_json("bo", code))
+    }
+
+    expect is_bad_code(try_to_join("bo"))
+    expect log_in("bo").status() == 401 and log_in("bo").body == log_in("nobody").body
+    expect join_with("bo", team_code).status() == 200 and log_in("bo").status() == 200
+  })
+}
+
+test "a number isn't a code, even with the right digits" with scenarios {
+  scenarios.run(main, settings: ["JOIN_CODE=1234567890123456"], () => {
+    expect is_bad_code(join_with_json("bo", "1234567890123456"))
+    expect join_with("bo", "1234567890123456").status() == 200
+  })
+}
+
+test "a form needs the code too" with scenarios {
+  with_code(() => {
+    form = "name=bo&password=a+long+password"
+    for code in ["", "&code=", "&code=wrong", "&code=%ff"] {
+      expect is_bad_code(anonymous().post("/join", form + code, :form))
+    }
+
+    expect anonymous().post("/join", "{form}&code=correct+horse+battery", :form).status() == 200
+  })
+}
+
+test "a bad code is refused before the name or the password is looked at" with scenarios {
+  with_code(() => {
+    _ = join_with("Ann", team_code)
+    refusal = join_with("bo", "wrong").body
+    cases = [
+      ("ann", "a long password", 409, "taken"),
+      ("bo@example.com", "a long password", 400, "bad_name"),
+      ("cy", "x", 400, "bad_password"),
+    ]
+    for (name, password, status, why) in cases {
+      stranger = join_with(name, "wrong", password)
+      expect is_bad_code(stranger) and stranger.body == refusal
+      colleague = join_with(name, team_code, password)
+      expect colleague.status() == status and colleague.text_at("error") == why
+    }
+
+    for body in ["\{}", `{"name":7,"code":"wrong"}`, `{"name":"cy","code":"wrong"}`] {
+      expect anonymous().post("/join", body).body == refusal
+    }
+  })
+}
+
+test "strangers who try at the same time neither get in nor keep a colleague out" with scenarios {
+  with_code(() => {
+    codes = ["wrong", team_code, ""]
+    statuses = simulate(only: [], () => tasks.map_index(3, i => join_with("bo", codes[i]).status()))
+    expect statuses == [403, 200, 403]
+  })
+}
+
+test "setting, changing and removing the code leaves accounts, tokens and files alone"
+    with scenarios {
+  with_server(() => {
+    ann = as_user("Ann").with_login(try_to_join("Ann"))
+    file = new_file(ann)
+    _ = send(ann, file, 0, [write(0, "abc")])
+
+    start(["JOIN_CODE={team_code}"])
+    expect is_bad_code(try_to_join("bo")) and log_in("Ann").status() == 200
+    bo = as_user("bo").with_login(join_with("bo", team_code))
+    expect share(ann, file, "bo", "reader") == 204
+
+    start(["JOIN_CODE=0123456789abcdef"])
+    expect is_bad_code(join_with("dee", team_code))
+    expect join_with("dee", "0123456789abcdef").status() == 200
+    expect bo.get("{file}/bytes").body == "abc"
+
+    start(["JOIN_CODE="])  // In a scene, this unsets it.
+    expect try_to_join("fay").status() == 200 and bo.get("{file}/bytes").body == "abc"
+    for name in ["Ann", "bo", "dee"] { expect log_in(name).status() == 200 }
+  })
+}
+
+test "no code, right or wrong, reaches a reply, the log or the disk" with scenarios {
+  scenarios.run(main, autostart: false, () => {
+    since = scenarios.checkpoint()
+    start(["JOIN_CODE={team_code}"])
+    codes = [team_code, "a mistaken code"]
+    for code in codes {
+      keyed = anonymous().with_header("idempotency-key", "key")
+      body = json.object()
+        .put("name", "colleague")
+        .put("password", "a long password")
+        .put("code", code)
+        .finish()
+      replies = [
+        keyed.post("/join", body),
+        keyed.post("/join", body),
+        keyed.post("/join", body.trim_suffix("}")),
+        join_with("colleague", code),
+        join_with("bo@example.com", code),
+        join_with("cy", code, "x"),
+        join_with_json("cy", "\{\"{code}\":1}"),
+      ]
+      for reply in replies { expect not reply.contains(code) }
+    }
+
+    scenarios.send_sigterm()
+    expect since.was_logged("POST /join") and scenarios.count_writes_containing("colleague") > 0
+    for code in codes {
+      expect since.places_reached(code) == [] and not since.output().contains(code)
+      expect scenarios.count_writes_containing(code) == 0
+    }
+  })
+}
+
 test "access ends when a member is removed or leaves, or the file is deleted" with scenarios {
   with_server(() => {
     (ann, bo) = (sign_up("ann"), sign_up("bo"))
