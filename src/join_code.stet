@@ -9,14 +9,15 @@ const min_bytes = 16
 pub type JoinCode { secret: Secret? }
 
 pub fn from_settings() -> JoinCode {
-  if not settings.has("JOIN_CODE") { return JoinCode { secret: none } }
+  secret = settings.secret("JOIN_CODE")
 
-  // An empty secret reads as none, which mustn't be taken for one that isn't set.
-  if settings.secret("JOIN_CODE") is some(secret) and bytes_of(secret).size >= min_bytes {
-    return JoinCode { secret }
+  // `settings` takes an empty variable for one that isn't set, which would let anyone join.
+  is_empty = secret is none and Env.names().has("JOIN_CODE")
+  if is_empty or (secret is some(code) and bytes_of(code).size < min_bytes) {
+    fail settings.invalid("JOIN_CODE", "must be at least {min_bytes} bytes, or not be set at all")
   }
 
-  fail settings.invalid("JOIN_CODE", "must be at least {min_bytes} bytes, or not be set at all")
+  JoinCode { secret }
 }
 
 pub fn current() -> JoinCode { settings.Given<JoinCode>.get() }
