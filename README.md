@@ -47,7 +47,7 @@ again, and a member can use 100,000 keys a day.
 | `GET /usage` | Your `used` bytes, and your `quota` |
 | `POST /files` | Takes `name`, and creates an empty file at revision 0 |
 | `GET /files?from&limit` | The files that you own or that are shared with you |
-| `GET /files/:id` | Its `name`, `revision`, `length` and `occupied` bytes, and your `role` |
+| `GET /files/:id` | Its `name`, its `owner`'s name, its `revision`, `length` and `occupied` bytes, and your `role`. Creating and listing files give the same details |
 | `DELETE /files/:id` | Deletes it, if you own it |
 | `POST /files/:id/batches` | Makes a batch of edits |
 | `GET /files/:id/bytes` | Its bytes, or one `Range` of them, with the revision in `X-Revision` and `ETag` |

@@ -1,11 +1,12 @@
 // The routes that create, list and delete files.
 import json { Json }
 import server/http { Created, Reply, Request, Response, SignedIn }
+import server/members { Members }
 import server/verbs { Verbs }
 import ./access
 import ./contents { Summary }
 import ./quota
-import ./state { database, FileName, Role, State }
+import ./state { database, File, FileName, Role, State }
 
 pub fn add_routes(edit router: http.Router<Text>) {
   router.write("POST /files", create)
@@ -18,16 +19,25 @@ pub fn add_routes(edit router: http.Router<Text>) {
 pub data FileView is Json {
   id: Text,
   name: Text,
+  owner: Text,
   role: Role,
   revision: Int,
   length: Int,
   occupied: Int,
 }
 
-pub fn view(state: State, member: Str, id: Str) -> FileView {
-  file = access.file(state, member, id, :see)
-  Summary { revision, length, occupied, .. } = file.summary
-  FileView { id, name: file.name, role: access.role(state, member, id), revision, length, occupied }
+// A file as one of its members finds it.
+pub data Entry { id: Text, file: File, role: Role }
+
+pub fn entry(state: State, member: Str, id: Str) -> Entry {
+  Entry { id, file: access.file(state, member, id, :see), role: access.role(state, member, id) }
+}
+
+// Read `accounts` after the entry, or a new owner may not be in them yet.
+pub fn Entry.view(self, accounts: Members) -> FileView {
+  owner = accounts.get(@file.owner) else panic("accounts are never removed")
+  Summary { revision, length, occupied, .. } = @file.summary
+  FileView { id: @id, name: @file.name, owner: owner.name, role: @role, revision, length, occupied }
 }
 
 data NewFile is Json { name: FileName }
@@ -36,7 +46,7 @@ fn create(caller: SignedIn<Text>, request: Request, new: NewFile) -> Response {
   database.write(request, caller, (state, tx) => {
     id = tx.new_id()
     state.create(id, tx.user_id, new.name)
-    Created(view(state, tx.user_id, id)).respond()
+    Created(entry(state, tx.user_id, id).view(tx.members)).respond()
   })
 }
 
@@ -47,15 +57,18 @@ data FileList { files: List<FileView>, next: Text? }
 FileList is Json { writes_null = true }
 
 fn list(caller: SignedIn<Text>, request: Request, wanted: Wanted) -> FileList {
-  database.read(request, state => {
+  page = database.read(request, state => {
     rows = state.roles.all().under(caller.id)
-    page = rows.page(wanted.from, wanted.limit, ((_, id), _) => view(state, caller.id, id))
-    FileList { files: page.items, next: page.next }
+    rows.page(wanted.from, wanted.limit, ((_, id), _) => entry(state, caller.id, id))
   })
+
+  accounts = database.members()
+  FileList { files: page.items.map(it => it.view(accounts)), next: page.next }
 }
 
 fn show(caller: SignedIn<Text>, request: Request, id: Str) -> FileView {
-  database.read(request, state => view(state, caller.id, id))
+  found = database.read(request, state => entry(state, caller.id, id))
+  found.view(database.members())
 }
 
 fn delete(caller: SignedIn<Text>, request: Request, id: Str) -> Response {

@@ -740,6 +740,64 @@ test "access ends when a member is removed or leaves, or the file is deleted" wi
   })
 }
 
+test "a new file names its owner as the list of members does" with scenarios {
+  with_server(() => {
+    _ = join_with("Ann", "anything")
+    ann = as_user("Ann").with_login(log_in(each("Ann", "ann")))
+    created = ann.post("/files", `{"name":"disk.img"}`)
+    id = created.text_at("id")
+    details = `"name":"disk.img","owner":"Ann","role":"owner","revision":0,"length":0,"occupied":0`
+    expect created.body == "\{\"id\":\"{id}\",{details}}"
+    expect ann.get("/files/{id}/members").text_at("members.0.name") == "Ann"
+  })
+}
+
+test "files with the same name are told apart by their owners" with scenarios {
+  with_code(() => {
+    people = ["Ann", "bo", "eve"].map(name => as_user(name).with_login(join_with(name, team_code)))
+    [ann, bo, eve] = people else panic("there are three")
+    owners = Map.of_pairs([(new_file(ann), "Ann"), (new_file(eve), "eve")])
+    [anns, eves] = owners.keys() else panic("there are two")
+    expect share(ann, anns, "bo", "writer") == 204 and share(eve, eves, "bo", "writer") == 204
+    expect send(bo, anns, 0, [write(0, "abc")]).status() == 200  // That doesn't make it his.
+
+    list = bo.get("/files")
+    expect list.int_at("files.size") == 2
+    for i in 0..2 {
+      file = "/files/{list.text_at("files.{i}.id")}"
+      expect list.text_at("files.{i}.owner") == owners.get(file)
+      expect list.text_at("files.{i}.name") == "disk.img"
+        and list.text_at("files.{i}.role") == "writer"
+      expect bo.get(file).body == list.json_at("files.{i}")
+    }
+
+    hidden = eve.get(anns)
+    expect hidden.status() == 404 and hidden.body == eve.get("/files/no-such-id").body
+  })
+}
+
+test "a list that races with a newcomer's share names every owner" with scenarios {
+  with_server(() => {
+    bo = sign_up("bo")
+    _ = new_file(bo)
+    (_, lists) = simulate(
+      only: [],
+      () => tasks.all(
+        () => {
+          eve = sign_up("eve")
+          share(eve, new_file(eve), "bo", "reader")
+        },
+        () => List.filled_by(4, _ => bo.get("/files")),
+      ),
+    )
+
+    for list in lists + [bo.get("/files")] {
+      owners = List.filled_by(list.int_at("files.size"), i => list.text_at("files.{i}.owner"))
+      expect owners.sorted() is ["bo"] | ["bo", "eve"]
+    }
+  })
+}
+
 test "files are listed in pages" with scenarios {
   with_server(() => {
     ann = sign_up("ann")

@@ -2,6 +2,7 @@
 // them, or even on whether those exist. Nothing calls this code.
 import error
 import server/http { Request }
+import server/members { Members }
 import ./batch { Revision }
 import ./download
 import ./files
@@ -25,12 +26,17 @@ inline fn outcome<T>(reply: fn() -> T fails error.Error) -> Outcome<T> {
   :replied(reply() catch refusal { return :refused(refusal) })
 }
 
-pub fn view_is_private(one: State, other: State, member: Str, id: Str) -> ProofOnly<Bool>
-    fails nothing {
+pub fn view_is_private(
+  one: State,
+  other: State,
+  accounts: Members,
+  member: Str,
+  id: Str,
+) -> ProofOnly<Bool> fails nothing {
   claim if look_alike(one, other, member) { result }
 
-  first = outcome(() => files.view(one, member, id))
-  second = outcome(() => files.view(other, member, id))
+  first = outcome(() => files.entry(one, member, id).view(accounts))
+  second = outcome(() => files.entry(other, member, id).view(accounts))
   proof_only(identical(first, second))
 }
 
