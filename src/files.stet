@@ -30,11 +30,16 @@ pub data FileView is Json {
 pub data Entry { id: Text, file: File, role: Role }
 
 pub fn entry(state: State, member: Str, id: Str) -> Entry {
+  claim succeeds == (state.roles.row((member, id)) is not none)
+  claim if succeeds { result.id == id and state.files.row(id) == some(result.file) }
+
   Entry { id, file: access.file(state, member, id, :see), role: access.role(state, member, id) }
 }
 
 // Read `accounts` after the entry, or a new owner may not be in them yet.
 pub fn Entry.view(self, accounts: Members) -> FileView {
+  claim accounts.get(@file.owner)?.name == some(result.owner)
+
   owner = accounts.get(@file.owner) else panic("accounts are never removed")
   Summary { revision, length, occupied, .. } = @file.summary
   FileView { id: @id, name: @file.name, owner: owner.name, role: @role, revision, length, occupied }

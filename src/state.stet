@@ -55,8 +55,10 @@ pub State is saved_state.Stored {
     // A new table won't compile until it's listed here.
     State { files, roles, usage, contents, sweeps } = after
 
-    owned_by_creator =
-      files.all_new_values(before.files, file => file.owner, id => id == tx.user_id)
+    owned_by_creator = files.all_changes(before.files, (_, old_file, new_file) => {
+      new_file is none or new_file?.owner == (old_file?.owner else tx.user_id)
+    })
+
     kept_owned_by_creator =
       tx.keeps_rule("a file belongs to the member who created it", owned_by_creator)
     proved require kept_owned_by_creator

@@ -25,6 +25,12 @@ test "a file belongs to the member who created it" {
   expect not is_allowed("bo", state => put_file(edit state, "ann", 1))
 }
 
+test "a file keeps its owner, whoever tries to take it or give it away" {
+  (user, owner) = (each("ann", "wim"), each("ann", "wim"))
+  is_kept = is_allowed(user, state => _ = state.files.update("0", file => { file.owner = owner }))
+  expect is_kept == (owner == "ann")
+}
+
 test "a member has at most 1,000 files" {
   expect is_allowed("ann", state => for i in 1..1_000 { put_file(edit state, "ann", i) })
   expect not is_allowed("ann", state => for i in 1..1_001 { put_file(edit state, "ann", i) })
