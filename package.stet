@@ -8,5 +8,10 @@ limits src/main.stet
   may edit ($DATA or data) including $MORE_DATA
   // The proofs in `State.rules` rely on this.
   nobody may use saved_state.Tx.skip_proof
+  // The claim in main.stet covers the one way to make an account that's left.
+  nobody may use members.sign_up, members.sign_up_by_name, members.sign_up_with_identity, members.sign_up_as_guest
+  nobody may use members.add_account, members.add_admin_from_env, members.add_admin_from_env_with
+  // The join code stays in one module, which never logs or saves it.
+  only src/join_code may use settings.Secret.expose
   // privacy.stet covers these modules' replies. Give it a proof for any other that's added here.
   only src/download, src/reading may use src/contents.Contents.read, src/contents.Contents.stretches_in, src/contents.Contents.changes_in

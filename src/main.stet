@@ -21,6 +21,14 @@ import ./state { database }
 import ./sweeper
 import ./writing
 
+// An account is only made by a join whose own code has passed the check. package.stet rules out
+// the other ways that server/members has to make one.
+claim before members.sign_up_and_log_in(request, _, _, _) inside accounts.join {
+  any accounts.code_in(source) returned sent {
+    identical(source, request) and join_code.JoinCode.check(_, sent) returned _
+  }
+}
+
 fn add_routes(edit router: http.Router<Text>) {
   accounts.add_routes(edit router)
   download.add_routes(edit router)
