@@ -1,0 +1,1 @@
+МЪ4E²Фщ÷ешubf╤?б_|?│ ╩ФF╡XёокJЫ{
