@@ -32,9 +32,9 @@ fn join(_: Anyone<NoLimit>, request: Request) -> Response {
   })
 }
 
-// Returns none if the code is missing or isn't text.
+// Returns none if the code is missing or isn't text, or the body can't be read.
 fn code_in(request: Request) -> Text? {
-  account.text_if_sent(request, "code") catch error.Error { status: 400, .. } { none }
+  account.text_if_sent(request, "code") catch _ { none }
 }
 
 fn log_in(_: Anyone<NoLimit>, request: Request) -> Response {

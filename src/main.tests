@@ -642,6 +642,17 @@ test "a form needs the code too" with scenarios {
   })
 }
 
+test "a body that has no fields has no code, which only matters if one is set" with scenarios {
+  with_server(() => {
+    (body, kind) = (each("[]", "7", "\{", "", "words"), each(scenarios.BodyType.all))
+    refused = anonymous().post("/join", body, kind)
+    expect refused.status() == 400 and refused.text_at("error") == "bad_name"
+
+    start(["JOIN_CODE={team_code}"])
+    expect is_bad_code(anonymous().post("/join", body, kind))
+  })
+}
+
 test "a bad code is refused before the name or the password is looked at" with scenarios {
   with_code(() => {
     _ = join_with("Ann", team_code)
