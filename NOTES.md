@@ -40,7 +40,8 @@
   its name or password is looked at. When it isn't set, anyone may join, and a `code` is ignored.
 - A `JOIN_CODE` of fewer than 16 bytes, even an empty one, stops the server before it opens its data.
 - A code, right or wrong, never appears in a reply, the log or the data folder.
-- A file's details name its `owner`, spelled as in its list of members.
+- A file's details name its `owner`, spelled as in its list of members. Two members' names can look
+  alike, as when one has a Cyrillic letter.
 - Accounts can't be closed, and a file keeps its owner and its name. Files' names needn't be unique.
 - A member's name can't be an email address, which here is any name with an @ after its first
   character. Nothing confirms addresses, so no file could be shared with one.

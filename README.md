@@ -127,8 +127,13 @@ Proved, for files of any size:
 - **Access (7).** The access check lets in exactly the right roles. No route or job lets anyone but
   a writer or the owner change a file's bytes, history, revision, length or size, or anyone but the
   owner share or delete it. A new file inherits no bytes and no members.
-- **Privacy (7).** What a member is told of a file's details, stretches, changes and bytes, refusals
-  included, doesn't depend on the files that aren't shared with them, or on whether those exist.
+- **Privacy (7, 9).** What a member is told of a file's details, stretches, changes and bytes,
+  refusals included, doesn't depend on the files that aren't shared with them, or on whether those
+  exist.
+- **Joining (8).** A join only makes an account after the code that was read from that request has
+  passed the check. It passes just when the server has no code, or the two are the same bytes.
+- **Owners (9).** A file's owner is the member who created it, and no route or job changes that. The
+  `owner` in its details is the name on that member's account.
 - A change that deletes a file, or leaves it with ranges to sweep, schedules a sweep.
 
 Where the proofs stop:
@@ -148,6 +153,10 @@ Only tested:
 - That swept bytes really leave the disk, that writers can't get ahead of the sweeping, and that
   bytes can be freed when the disk is full.
 - That a file can be shared with anyone who can join.
+- Reading `JOIN_CODE`, refusing to start with a short one, and finding the `code` in a request.
+- That a bad code is refused before the name and password, and that no code reaches a reply, the log
+  or the data folder.
+- That a data folder from before files named their owners opens, and shows the right ones.
 - The longest file, the largest batch, the most stretches and the longest history, on the built
   server.
 
@@ -163,7 +172,7 @@ run time, on every change that could pass them.
 | blocks | The written bytes |
 | batch, contents, edits | A batch, and how it's checked and applied |
 | meaning | What the tables say about each byte, in the terms that the claims use |
-| state, access, quota, join_code | The tables and their rules, and who may do what |
+| state, access, quota, join_code | The tables and their rules, who may do what, and who may join |
 | accounts, files, sharing, writing, reading, download | The routes |
 | sweeper | Gives back disk space in the background, with help from writers when it's busy |
 | privacy, proofs/ | The privacy proofs and some lemmas, none of which runs |
