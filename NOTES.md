@@ -6,13 +6,18 @@
    has changed since its revision.
 3. My batch isn't called a conflict because of bytes that it didn't read or touch.
 4. A batch happens whole or not at all, and once it's acknowledged it survives a crash.
-5. I'm charged for exactly the occupied bytes of my files, and never for a hole.
+5. I'm charged once for each written byte that a file of mine or its snapshots still have, and never
+   for a hole.
 6. The stretches and the changed ranges that I'm told of are exact, and one download never mixes two
    revisions.
-7. Only those whom I've shared a file with can read it, and only its writers can change it.
+7. Only those whom I've shared a file with can read it or its snapshots, and only its writers can
+   change it, or take and restore snapshots. A writer can delete only the snapshots that they took.
 8. While a join code is set, nobody gets an account without it.
 9. The owner that I'm shown is the member who created the file, and I learn nothing of files that
    aren't shared with me. The one exception is their total size, which a writer can work out (below).
+10. A snapshot reads exactly as the file did when it was taken, whatever happens to the file or its
+    other snapshots.
+11. A restore never loses an edit made since its base, and the changes that it reports are exact.
 
 ## Other rules
 - Writing the same bytes again changes them, and so does changing them and changing them back.
@@ -33,9 +38,16 @@
 - Cleared and deleted bytes stop counting at once. Their disk space comes back a little later. While
   any is waiting, each accepted batch gives some back before it's answered, in proportion to its own
   size, so that writers can't fill the disk with what they've cleared.
-- When the server's disk is full, a batch gets 507 unless it frees bytes and writes none. It may get
+- When the server's disk is full, a batch gets 507 unless it clears bytes and writes none. It may get
   507 even then if it clears more than ten or so separate ranges, since recording them takes room.
-  Shrinking or deleting a file and removing a member still work, while the store's reserve lasts.
+  So does taking a snapshot, or a restore that frees nothing. Shrinking or deleting a file, deleting
+  a snapshot and removing a member still work, while the store's reserve lasts.
+- A restore changes a byte unless the file has the very one that the snapshot kept. The same value,
+  written again, is another byte.
+- A caller's role is checked before a snapshot's name is looked up, and that before a restore's base.
+  A name that's in use gets `taken` even if the file has 50 snapshots.
+- A snapshot stays when its taker is removed or made a reader. Only the owner can delete it then.
+- A download of a snapshot that's deleted is cut short, even if another has taken its name.
 - When `JOIN_CODE` is set, a join whose `code` isn't exactly that text gets 403 `bad_code`, before
   its name or password is looked at. When it isn't set, anyone may join, and a `code` is ignored.
 - A `JOIN_CODE` of fewer than 16 bytes, even an empty one, stops the server before it opens its data.
