@@ -54,6 +54,21 @@ pub spec fn RangeMap.is_above(self, file: Str, at: Int, above: Int) -> Bool {
   any label: Int { label > above and @has_label(file, at, label) }
 }
 
+// The label that the map gives this byte, if any.
+pub spec fn RangeMap.label_at(self, file: Str, at: Int) -> Int? {
+  opaque
+
+  claim if @is_valid() {
+    every label: Int { @has_label(file, at, label) == (result == some(label)) }
+  }
+
+  end = try range_list(0, max_length + 1).find_where(end => {
+    @pages.row((file, end)) is some(page) and runs.covers(page, at)
+  })
+
+  runs.label_at(try @pages.row((file, end)), at)
+}
+
 pub fn RangeMap.run_count(self, file: Str) -> Int { @counts.get(file) else 0 }
 
 // Returns the first `limit` spans of `window` whose labels are greater than `above`. Spans that
@@ -123,6 +138,78 @@ pub fn RangeMap.find(self, file: Str, window: Span, above: Int, limit: Int) -> L
   found
 }
 
+// Gives each byte of `targets` the label that `choose` makes of its own and the one that the map
+// has for it. A byte is left out if that's none.
+pub fn RangeMap.relabel(
+  self,
+  file: Str,
+  targets: [Run],
+  choose: fn(Int, Int?) -> Int?,
+) -> List<Run> {
+  spec fits = @is_valid() and runs.are_in_order(targets)
+  claim if fits { runs.are_in_order(result) }
+  claim if fits {
+    every at: Int {
+      runs.label_at(result, at)
+        == if runs.label_at(targets, at) is some(own) {
+          choose(own, @label_at(file, at))
+        } else {
+          none
+        }
+    }
+  }
+
+  runs.relabeled(targets, @runs_near(file, targets), choose)
+}
+
+// The runs of every page that may have a byte of `targets`. The pages between those aren't read.
+fn RangeMap.runs_near(self, file: Str, targets: [Run]) -> List<Run> {
+  spec fits = @is_valid() and runs.are_in_order(targets)
+  claim if fits { runs.are_in_order(result) }
+  claim if fits {
+    every at: Int, label: Int {
+      if runs.covers(targets, at) {
+        runs.has_label(result, at, label) == @has_label(file, at, label)
+      }
+    }
+  }
+
+  var found = List<Run>(), done = 0
+  for i, target in targets {
+    invariant if fits { @is_read_up_to(file, found, done, targets) }
+    invariant i == 0 or targets[i - 1].span.end <= done
+
+    while done < target.span.end {
+      invariant if fits { @is_read_up_to(file, found, done, targets) }
+      invariant i == 0 or targets[i - 1].span.end <= done
+
+      rest = @pages.all().under(file).after((file, max(done, target.span.start)))
+      [((_, end), page)] = rest.limit(1).to_list() else return found
+      prove @pages.row((file, end)) == some(page) and end > max(done, target.span.start)
+      prove every other: Int {
+        if max(done, target.span.start) < other < end { @pages.row((file, other)) is none }
+      }
+
+      found.extend(page)
+      done = end
+    }
+  }
+
+  found
+}
+
+// `found` has the labels of all of the wanted bytes before `done`, which is where a page ends.
+spec fn RangeMap.is_read_up_to(self, file: Str, found: [Run], done: Int, wanted: [Run]) -> Bool {
+  (done == 0 or @pages.row((file, done)) is not none)
+    and runs.are_in_order(found)
+    and runs.are_within(found, 0, done)
+    and every at: Int, label: Int {
+      if at < done and runs.covers(wanted, at) {
+        runs.has_label(found, at, label) == @has_label(file, at, label)
+      }
+    }
+}
+
 // Gives every byte of `targets` this label, or none. They have to be in order, and not overlap or
 // meet.
 pub fn RangeMap.paint(
@@ -156,15 +243,40 @@ pub fn RangeMap.paint(
     }
   }
 
+  blank = if label is none { some(0) } else { none }
+  @paint_runs(file, runs.labeled(targets, label else 0), blank, page_size)
+}
+
+// Gives every byte of `targets` the label that it has there, or none if that's `blank`.
+pub fn RangeMap.paint_runs(
+  edit self,
+  file: Str,
+  targets: [Run],
+  blank: Int?,
+  page_size: PageSize = usual_page_size,
+) {
+  spec fits = (old self).is_valid() and runs.are_in_order(targets)
+  claim if fits { @is_valid() }
+  claim if fits {
+    every id: Text, at: Int, it: Int {
+      @has_label(id, at, it)
+        == if id == file and runs.covers(targets, at) {
+          runs.has_label(targets, at, it) and some(it) != blank
+        } else {
+          (old self).has_label(id, at, it)
+        }
+    }
+  }
+
   var done = 0
-  while targets.get(done) is some(next) {
+  while targets.get(done)?.span is some(next) {
     invariant 0 <= done <= targets.size
     invariant if fits { @is_valid() }
     invariant if fits {
       every id: Text, at: Int, it: Int {
         @has_label(id, at, it)
-          == if id == file and spans.covers(targets[..done], at) {
-            label == some(it)
+          == if id == file and runs.covers(targets[..done], at) {
+            runs.has_label(targets[..done], at, it) and some(it) != blank
           } else {
             (old self).has_label(id, at, it)
           }
@@ -174,17 +286,18 @@ pub fn RangeMap.paint(
     nearby = @take_pages_around(file, next)
 
     // Later targets share this rewrite, as long as they can't reach a page that wasn't taken.
-    count = targets[done..].partition_point(it => nearby.has_last_page or it.end < nearby.end())
+    count =
+      targets[done..].partition_point(it => nearby.has_last_page or it.span.end < nearby.end())
     spec group = targets[done..done + count]
     spec (start, end) = (nearby.gap_start(next), nearby.gap_end())
 
     prove if fits {
       every at: Int, it: Int {
-        if spans.covers(group, at) { not @has_label(file, at, it) }
+        if runs.covers(group, at) { not @has_label(file, at, it) }
       }
     }
 
-    new = runs.painted(nearby.runs, targets[done..done + count], label)
+    new = runs.painted(nearby.runs, targets[done..done + count], blank)
     prove if fits {
       every at: Int, it: Int {
         if runs.has_label(new, at, it) { start <= at < end }

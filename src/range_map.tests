@@ -44,3 +44,43 @@ test "runs join across many pages, and erasing them leaves no rows" {
   map.paint("a", [spans.everything], none)
   expect map.pages.size() == 0 and map.counts.size() == 0
 }
+
+// Labels for the first few bytes, of which some have none.
+type Labels = List<Label?> where it.size <= tiny_size
+
+fn runs_of(labels: [Int?]) -> List<Run> {
+  all = [1, 2, 3].flat_map(label => {
+    runs.labeled(spans_where(labels.size, at => labels[at] == label), label)
+  })
+
+  all.sorted_by(run => run.span.start)
+}
+
+test "runs with many labels are painted, and compared with the map" (
+  page_size: TinyPageSize,
+  steps: List<(Labels, Labels)>,
+) {
+  var map = RangeMap {}, plain = List.filled_by(tiny_size, at => Label.of(2 * (at % 2)))
+  for file in ["a", "b", "bb"] {
+    map.paint_runs(file, runs_of(plain.map(it => it)), 3, page_size)
+  }
+
+  for (painted, wanted) in steps {
+    map.paint_runs("b", runs_of(painted.map(it => it)), blank: 3, page_size)
+    for at, label in painted {
+      if label is not none {
+        plain[at] = if label == 3 { none } else { label }
+      }
+    }
+
+    // Each byte gets the map's label or else its own, and is left out if they're the same.
+    found = map.relabel("b", runs_of(wanted.map(it => it)), (own, other) => {
+      if other == own { none } else { other else own }
+    })
+
+    expect found == runs_of(List.filled_by(wanted.size, at => {
+      own = try wanted[at]
+      if plain[at] == own { none } else { plain[at] else own }
+    }))
+  }
+}

@@ -38,40 +38,102 @@ pub spec fn is_above(runs: [Run], at: Int, above: Int) -> Bool {
   any run in runs { run.span.has(at) and run.label > above }
 }
 
-// Returns `runs` with every byte of `targets` given this label, or left with no label if it's none.
-// `targets` have to be in order, and not overlap or meet.
-pub fn painted(runs: [Run], targets: [Span], label: Int?) -> List<Run> {
-  spec is_valid = are_in_order(runs) and spans.are_apart(targets)
+pub spec fn covers(runs: [Run], at: Int) -> Bool {
+  any run in runs { run.span.has(at) }
+}
+
+// The label that the runs give this byte, if any.
+pub spec fn label_at(runs: [Run], at: Int) -> Int? {
+  opaque
+
+  claim (result is not none) == covers(runs, at)
+  claim if result is some(label) { has_label(runs, at, label) }
+  claim if are_in_order(runs) {
+    every label: Int { has_label(runs, at, label) == (result == some(label)) }
+  }
+
+  runs[try runs.find_where(run => run.span.has(at))].label
+}
+
+pub fn labeled(targets: [Span], label: Int) -> List<Run> {
+  claim if spans.are_apart(targets) { are_in_order(result) }
+  claim every at: Int {
+    label_at(result, at) == if spans.covers(targets, at) { some(label) } else { none }
+  }
+
+  targets.map(span => Run { span, label })
+}
+
+// Returns `runs` with every byte of `targets` given its label there, or left with no label if
+// that's `blank`.
+pub fn painted(runs: [Run], targets: [Run], blank: Int?) -> List<Run> {
+  spec is_valid = are_in_order(runs) and are_in_order(targets)
   claim if is_valid { is_tidy(result, max_length) }
   claim if is_valid {
     every at: Int, it: Int {
       has_label(result, at, it)
-        == if spans.covers(targets, at) { label == some(it) } else { has_label(runs, at, it) }
+        == if covers(targets, at) {
+          has_label(targets, at, it) and some(it) != blank
+        } else {
+          has_label(runs, at, it)
+        }
     }
   }
 
   var out = List<Run>(), done: Offset = 0
   for i, target in targets {
-    invariant done == if i == 0 { 0 } else { targets[i - 1].end }
+    invariant done == if i == 0 { 0 } else { targets[i - 1].span.end }
     invariant if is_valid { is_tidy(out, done) }
     invariant if is_valid {
       every at: Int, it: Int {
         has_label(out, at, it)
           == (at < done
-            and if spans.covers(targets[..i], at) {
-              label == some(it)
+            and if covers(targets[..i], at) {
+              has_label(targets[..i], at, it) and some(it) != blank
             } else {
               has_label(runs, at, it)
             })
       }
     }
 
-    if spans.between(done, target.start) is some(gap) { copy_within(edit out, runs, gap) }
-    if label is some(new) { add(edit out, Run { span: target, label: new }) }
-    done = target.end
+    if spans.between(done, target.span.start) is some(gap) { copy_within(edit out, runs, gap) }
+    if some(target.label) != blank { add(edit out, target) }
+    done = target.span.end
   }
 
   if spans.between(done, max_length) is some(rest) { copy_within(edit out, runs, rest) }
+  out
+}
+
+// Gives each byte of `runs` the label that `choose` makes of its own and the one that it has in
+// `other`. A byte is left out if that's none.
+pub fn relabeled(runs: [Run], other: [Run], choose: fn(Int, Int?) -> Int?) -> List<Run> {
+  spec fits = are_in_order(runs) and are_in_order(other)
+  claim if fits { are_in_order(result) }
+  claim if fits {
+    every at: Int {
+      label_at(result, at)
+        == if label_at(runs, at) is some(own) { choose(own, label_at(other, at)) } else { none }
+    }
+  }
+
+  var out = List<Run>(), passed = 0
+  for run in runs {
+    var done = run.span.start
+    while done < run.span.end {
+      while other.get(passed) is some(it) and it.span.end <= done { passed += 1 }
+      (found, end): (Int?, Offset) = match other.get(passed) {
+        some(next) if next.span.start <= done => (some(next.label), next.span.end)
+        some(next) => (none, next.span.start)
+        none => (none, max_length)
+      }
+
+      span = Span { start: done, end: min(end, run.span.end) }
+      if choose(run.label, found) is some(label) { add(edit out, Run { span, label }) }
+      done = span.end
+    }
+  }
+
   out
 }
 
