@@ -1,17 +1,24 @@
 // The bytes that were written to each file, in aligned blocks on disk. A block keeps only the
-// pieces that were written, so scattered bytes take little room.
+// pieces that were written, so scattered bytes take little room. A file can have several bytes for
+// one offset, each in a different layer.
 import server/store
+import ./runs { Run }
 import ./spans { max_length, Offset, Span }
 
 pub type BlockSize = Int where 1 <= it <= 1 << 20
 
 pub const usual_block_size = 16_384
 
+// A file that has never had a snapshot has no other layer.
+pub const base_layer = 0
+
 pub data Piece { start: Offset, bytes: List<u8> }
 
 pub type Blocks {
-  // By the file's id and the block's first offset. No block is empty.
+  // The base layer, by the file's id and the block's first offset. No block is empty.
   rows: store.Table<(Text, Int), List<Piece>, store.OnDisk> = store.Table(),
+  // The others, by the file's id, the layer and the block's first offset.
+  layered_rows: store.Table<(Text, Int, Int), List<Piece>, store.OnDisk> = store.Table(),
   // This is saved, since the keys depend on it.
   block_size: BlockSize = usual_block_size,
 }
@@ -20,7 +27,34 @@ pub Blocks is store.Tables { may edit }
 
 pub fn Blocks.new(block_size: BlockSize = usual_block_size) -> Blocks { Blocks { block_size } }
 
-pub fn Blocks.count(self) -> Int { @rows.size() }
+pub fn Blocks.count(self) -> Int { @rows.size() + @layered_rows.size() }
+
+spec fn Blocks.row(self, file: Str, layer: Int, start: Int) -> List<Piece>? {
+  if layer == base_layer {
+    @rows.row((file, start))
+  } else {
+    @layered_rows.row((file, layer, start))
+  }
+}
+
+fn Blocks.get(self, file: Str, layer: Int, start: Int) -> List<Piece>? {
+  claim result == @row(file, layer, start)
+
+  if layer == base_layer {
+    @rows.get((file, start))
+  } else {
+    @layered_rows.get((file, layer, start))
+  }
+}
+
+fn Blocks.set(edit self, file: Str, layer: Int, start: Int, take pieces: List<Piece>?) {
+  match take pieces {
+    some(it) if layer == base_layer => @rows.put((file, start), it)
+    some(it) => @layered_rows.put((file, layer, start), it)
+    none if layer == base_layer => @rows.remove((file, start))
+    none => @layered_rows.remove((file, layer, start))
+  }
+}
 
 // Where the block that holds this byte starts.
 spec fn Blocks.start_for(self, at: Int) -> Int { at - at % @block_size }
@@ -40,8 +74,8 @@ spec fn byte_in(pieces: [Piece], at: Int, otherwise: u8) -> u8 {
 }
 
 // What the blocks mean: the byte that's kept for this offset, or 0 if there's none.
-pub spec fn Blocks.byte(self, file: Str, at: Int) -> u8 {
-  if 0 <= at < max_length and @rows.row((file, @start_for(at))) is some(pieces) {
+pub spec fn Blocks.byte(self, file: Str, layer: Int, at: Int) -> u8 {
+  if 0 <= at < max_length and @row(file, layer, @start_for(at)) is some(pieces) {
     byte_in(pieces, at, 0)
   } else {
     0
@@ -50,9 +84,9 @@ pub spec fn Blocks.byte(self, file: Str, at: Int) -> u8 {
 
 // No piece reaches outside its block.
 pub spec fn Blocks.is_valid(self) -> Bool {
-  every key: (Text, Int), at: Int {
-    if @rows.row(key) is some(pieces) and any piece in pieces { piece.has(at) } {
-      @start_for(at) == key.1
+  every file: Text, layer: Int, start: Int, at: Int {
+    if @row(file, layer, start) is some(pieces) and any piece in pieces { piece.has(at) } {
+      @start_for(at) == start
     }
   }
 }
@@ -71,125 +105,133 @@ pub fn Blocks.block_at(self, at: Offset) -> Span {
   Span { start, end: min(start + @block_size, max_length) }
 }
 
-// The bytes that are kept for `window`, with zeros where there are none.
-pub fn Blocks.read(self, file: Str, window: Span) -> List<u8> {
+// The bytes that a layer keeps for `window`, with zeros where there are none.
+pub fn Blocks.read(self, file: Str, layer: Int, window: Span) -> List<u8> {
   claim result.size == window.size()
   claim if @is_valid() {
-    every at in window.start..window.end { result[at - window.start] == @byte(file, at) }
+    every at in window.start..window.end { result[at - window.start] == @byte(file, layer, at) }
   }
 
-  var bytes = List.filled(window.size(), u8(0))
-  first = @block_at(window.start)
-  spec var done: Int = first.start - 1
-  for row in @rows.all().from((file, first.start)).before((file, window.end)) {
-    invariant bytes.size == window.size()
-    invariant every key: (Text, Int) {
-      _rest.rows_left().has(key)
-        == (key.0 == file and done < key.1 < window.end and @rows.row(key) is not none)
-    }
-
-    invariant if @is_valid() {
-      every at in window.start..window.end {
-        bytes[at - window.start] == if @start_for(at) <= done { @byte(file, at) } else { 0 }
-      }
-    }
-
-    prove @rows.row((file, row.key().1)) == some(row.value()) and row.key().1 > done
-    prove every start: Int {
-      if done < start < row.key().1 { @rows.row((file, start)) is none }
-    }
-
-    copy_pieces(row.value(), edit bytes, window)
-    spec done = row.key().1
-  }
-
-  prove every start: Int {
-    if done < start < window.end { @rows.row((file, start)) is none }
+  var bytes = List.filled(window.size(), u8(0)), done = window.start
+  while done < window.end {
+    block = @block_at(done)
+    if @get(file, layer, block.start) is some(pieces) { copy_pieces(pieces, edit bytes, window) }
+    done = block.end
   }
 
   bytes
 }
 
-pub fn Blocks.write(edit self, file: Str, target: Span, bytes: [u8]) {
+// The bytes of `window`, each from the layer that `sources` labels it with, or 0 if it has none.
+pub fn Blocks.gather(self, file: Str, window: Span, sources: [Run]) -> List<u8> {
+  claim result.size == window.size()
+  claim if @is_valid() and runs.are_in_order(sources) {
+    every at in window.start..window.end {
+      result[at - window.start]
+        == if runs.label_at(sources, at) is some(layer) { @byte(file, layer, at) } else { 0 }
+    }
+  }
+
+  // Thousands of runs may share a block, so it's read once for all of those in a layer.
+  var bytes = List.filled(window.size(), u8(0)), loaded: Run? = none, kept = List<u8>()
+  for run in sources.sorted_by(it => it.label) {
+    source = if loaded is some(last) and last.label == run.label and last.span.contains(run.span) {
+      last.span
+    } else {
+      rest_of_block = Span { ..run.span, end: @block_at(run.span.end - 1).end }
+      kept = @read(file, run.label, rest_of_block)
+      loaded = Run { ..run, span: rest_of_block }
+      rest_of_block
+    }
+
+    wanted = kept[run.span.start - source.start..run.span.end - source.start]
+    copy_overlap(wanted, run.span, edit bytes, window)
+  }
+
+  bytes
+}
+
+pub fn Blocks.write(edit self, file: Str, layer: Int, target: Span, bytes: [u8]) {
   require bytes.size == target.size()
   claim if (old self).is_valid() { @is_valid() }
-  claim every id: Text, at: Int {
-    @byte(id, at)
-      == if id == file and target.has(at) {
+  claim every id: Text, it: Int, at: Int {
+    @byte(id, it, at)
+      == if id == file and it == layer and target.has(at) {
         bytes[at - target.start]
       } else {
-        (old self).byte(id, at)
+        (old self).byte(id, it, at)
       }
   }
 
   var done = target.start
   while done < target.end {
-    invariant every id: Text, at: Int {
-      @byte(id, at)
-        == if id == file and target.start <= at < done {
+    invariant every id: Text, it: Int, at: Int {
+      @byte(id, it, at)
+        == if id == file and it == layer and target.start <= at < done {
           bytes[at - target.start]
         } else {
-          (old self).byte(id, at)
+          (old self).byte(id, it, at)
         }
     }
 
     block = @block_at(done)
-    pieces = @rows.get((file, block.start)) else []
+    pieces = @get(file, layer, block.start) else []
     var whole = List.filled(block.size(), u8(0))
     copy_pieces(pieces, edit whole, block)
     copy_overlap(bytes, target, edit whole, block)
 
     written = Span { start: max(block.start, target.start), end: min(block.end, target.end) }
     kept = pieces.map(piece => piece.span()) + [written]
-    @put_block(file, block, whole, spans.joined(kept))
+    @put_block(file, layer, block, whole, spans.joined(kept))
     done = written.end
   }
 }
 
 // Drops all of a block's bytes but those in `kept`, which have to be in order and inside it.
-pub fn Blocks.keep_only(edit self, file: Str, block: Span, kept: [Span]) {
+pub fn Blocks.keep_only(edit self, file: Str, layer: Int, block: Span, kept: [Span]) {
   spec fits = (old self).is_valid() and (old self).is_block(block)
   claim if fits { @is_valid() }
   claim if fits {
-    every id: Text, at: Int {
-      @byte(id, at)
-        == if id == file and block.has(at) and not spans.covers(kept, at) {
+    every id: Text, it: Int, at: Int {
+      @byte(id, it, at)
+        == if id == file and it == layer and block.has(at) and not spans.covers(kept, at) {
           0
         } else {
-          (old self).byte(id, at)
+          (old self).byte(id, it, at)
         }
     }
   }
 
-  if kept.is_empty() { return @rows.remove((file, block.start)) }
-  @put_block(file, block, @read(file, block), kept)
+  if kept.is_empty() { return @set(file, layer, block.start, none) }
+  @put_block(file, layer, block, @read(file, layer, block), kept)
 }
 
 // Removes up to `limit` of the file's blocks, and returns how many that was.
 pub fn Blocks.remove_some(edit self, file: Str, limit: Int) -> Int {
   claim if (old self).is_valid() { @is_valid() }
-  claim every id: Text, at: Int {
-    if id != file { @byte(id, at) == (old self).byte(id, at) }
+  claim every id: Text, layer: Int, at: Int {
+    if id != file { @byte(id, layer, at) == (old self).byte(id, layer, at) }
   }
 
   claim result >= 0
   claim if result < limit {
-    every at: Int { @byte(file, at) == 0 }
+    every layer: Int, at: Int { @byte(file, layer, at) == 0 }
   }
 
-  @rows.remove_range(:under(file), limit).size
+  count = @rows.remove_range(:under(file), limit).size
+  count + @layered_rows.remove_range(:under(file), limit - count).size
 }
 
 // Saves the parts of `whole` that are in `kept`.
-fn Blocks.put_block(edit self, file: Str, block: Span, whole: [u8], kept: [Span]) {
+fn Blocks.put_block(edit self, file: Str, layer: Int, block: Span, whole: [u8], kept: [Span]) {
   require whole.size == block.size()
   claim @block_size == old @block_size
   claim if (old self).is_block(block) and (old self).is_valid() { @is_valid() }
   claim if (old self).is_block(block) {
-    every id: Text, at: Int {
-      @byte(id, at)
-        == if id != file or not block.has(at) {
-          (old self).byte(id, at)
+    every id: Text, it: Int, at: Int {
+      @byte(id, it, at)
+        == if id != file or it != layer or not block.has(at) {
+          (old self).byte(id, it, at)
         } else if spans.covers(kept, at) {
           whole[at - block.start]
         } else {
@@ -198,7 +240,7 @@ fn Blocks.put_block(edit self, file: Str, block: Span, whole: [u8], kept: [Span]
     }
   }
 
-  @rows.put((file, block.start), cut_out(whole, block, kept))
+  @set(file, layer, block.start, cut_out(whole, block, kept))
 }
 
 fn Piece.span(self) -> Span { Span { start: @start, end: @start + @bytes.size } }

@@ -4,8 +4,9 @@ part edits, meaning, proofs/counting
 import error
 import server/store
 import ./batch { Batch, Edit, Revision, Write }
-import ./blocks { Blocks }
+import ./blocks { base_layer, Blocks }
 import ./range_map { RangeMap }
+import ./runs
 import ./spans { max_length, Offset, Span }
 
 // What's known of a file as a whole. Its row holds this, and passes it in with the file's id.
@@ -80,23 +81,7 @@ pub fn Contents.stretches_in(
 pub fn Contents.read(self, file: Str, window: Span) -> List<u8> {
   claim if @is_valid() { @holds(file, window, result) }
 
-  only_occupied(@blocks.read(file, window), window, @stretches_in(file, window))
-}
-
-// Returns the bytes of `window`, with zeros in place of those outside `stretches`.
-fn only_occupied(kept: [u8], window: Span, stretches: [Span]) -> List<u8> {
-  claim result.size == kept.size
-  claim every i in 0..kept.size {
-    result[i] == if spans.covers(stretches, window.start + i) { kept[i] } else { 0 }
-  }
-
-  var bytes = List.filled(kept.size, u8(0))
-  for stretch in stretches {
-    (start, end) = (stretch.start - window.start, stretch.end - window.start)
-    bytes[start..end].copy_from(kept[start..end])
-  }
-
-  bytes
+  @blocks.gather(file, window, runs.labeled(@stretches_in(file, window), base_layer))
 }
 
 pub fn Summary.check_known(self, revision: Revision) {
@@ -257,7 +242,7 @@ pub fn Contents.sweep(edit self, file: Str, max_blocks: Int) -> Int {
     rest = spans.between(done, max_length) else break
     next = @unswept.find(file, rest, above: present - 1, limit: 1).first() else break
     block = @blocks.block_at(next.start)
-    @blocks.keep_only(file, block, @stretches_in(file, block))
+    @blocks.keep_only(file, base_layer, block, @stretches_in(file, block))
     done = block.end
     count += 1
   }

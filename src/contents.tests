@@ -99,7 +99,7 @@ test "sweeping spares what was written again" {
   var file = started_file()
   file.apply([clear(0, 4), write(1, "x")])
   _ = file.contents.sweep("f", 1)
-  expect file.contents.blocks.read("f", span(0, 4)) == "\0x\0\0".bytes
+  expect file.contents.blocks.read("f", base_layer, span(0, 4)) == "\0x\0\0".bytes
   expect not file.contents.needs_sweep("f")
 }
 
@@ -109,7 +109,7 @@ test "removing a file leaves none of its rows, and all of another's" {
   file.contents.commit("g", edit other, Batch { base: 0, edits: [write(0, "kept")] })
   while file.contents.remove_some("f", 2) > 0 { steps += 1 }
 
-  expect steps == 3 and file.contents.blocks.read("f", span(0, 20)) == [0; 20]
+  expect steps == 3 and file.contents.blocks.read("f", base_layer, span(0, 20)) == [0; 20]
   expect file.stretches() == []
     and file.changes(since: 0) == []
     and not file.contents.needs_sweep("f")
@@ -182,7 +182,7 @@ fn Twins.finish(edit self) {
   // Once the sweeper is done, the blocks hold nothing but the occupied bytes.
   _ = @file.contents.sweep("f", @plain.max_size)
   expect not @file.contents.needs_sweep("f")
-  expect @file.contents.blocks.read("f", span(0, @plain.max_size))
+  expect @file.contents.blocks.read("f", base_layer, span(0, @plain.max_size))
     == @plain.read() + List.filled(@plain.max_size - @plain.bytes.size, u8(0))
 }
 

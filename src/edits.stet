@@ -81,7 +81,7 @@ fn Contents.write(edit self, file: Str, edit summary: Summary, write: Write) -> 
   summary.occupied += span.size() - replaced.sum(it => it.size())
   summary.length = max(summary.length, span.end)
   @stretches.paint(file, [span], present)
-  @blocks.write(file, span, write.bytes)
+  @blocks.write(file, base_layer, span, write.bytes)
 
   proof if is_sound { count_moves(was, self, file, [span], replaced) }
   [span]

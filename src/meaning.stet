@@ -17,7 +17,7 @@ pub spec fn Contents.count_occupied(self, file: Str) -> Int {
 
 // It's none in a hole.
 pub spec fn Contents.byte(self, file: Str, at: Int) -> u8? {
-  if @is_occupied(file, at) { @blocks.byte(file, at) } else { none }
+  if @is_occupied(file, at) { @blocks.byte(file, base_layer, at) } else { none }
 }
 
 // `bytes` is what the file has in `window`, with zeros for its holes.

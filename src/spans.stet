@@ -46,6 +46,8 @@ pub spec fn are_first(spans: [Span], limit: Int, is_wanted: fn(Int) -> Bool) -> 
   }
 }
 
+pub fn Span.contains(self, other: Span) -> Bool { @start <= other.start and other.end <= @end }
+
 pub fn Span.overlap(self, other: Span) -> Span? {
   between(max(@start, other.start), min(@end, other.end))
 }
