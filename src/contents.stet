@@ -1,12 +1,12 @@
 // What's in each file, and how edits change it. Nothing here knows who is asking.
-part edits, meaning, proofs/counting
+part edits, meaning, sources, sweeping, versions, proofs/counting
 
 import error
 import server/store
 import ./batch { Batch, Edit, Revision, Write }
 import ./blocks { base_layer, Blocks }
 import ./range_map { RangeMap }
-import ./runs
+import ./runs { Run }
 import ./spans { max_length, Offset, Span }
 
 // What's known of a file as a whole. Its row holds this, and passes it in with the file's id.
@@ -14,9 +14,14 @@ pub data Summary {
   revision: Revision = 0,
   length: Offset = 0,
   occupied: Offset = 0,
-  resized_in: Revision = 0,   // the last revision that changed the length
-  oldest_base: Revision = 0,  // what changed in this revision or before has been forgotten
+  resized_in: Revision = 0,     // the last revision that changed the length
+  oldest_base: Revision = 0,    // what changed in this revision or before has been forgotten
+  kept: Size = 0,               // the bytes that only its snapshots have
+  snapshots_taken: Offset = 0,  // including those that have been deleted
 }
+
+// What its owner is charged for.
+pub fn Summary.used(self) -> Int { @occupied + @kept }
 
 pub fn Summary.was_resized_after(self, revision: Revision) -> Bool { @resized_in > revision }
 
@@ -53,8 +58,15 @@ pub type Contents {
   blocks: Blocks = Blocks(),
   // Labels each byte with the last revision that changed it.
   history: RangeMap = RangeMap(),
-  // The cleared ranges whose bytes may still be in blocks.
+  // For each layer, the ranges whose bytes may still be in blocks, though nothing has them.
   unswept: RangeMap = RangeMap(),
+  // By file, the layers besides the base that have any such ranges.
+  unswept_layers: store.Table<(Text, Int), ()> = store.Table(),
+  // Labels each occupied byte with its layer, unless that's the base.
+  layers: RangeMap = RangeMap(),
+  snapshots: store.Table<Text, List<Snapshot>> = store.Table(),
+  // For each snapshot, its sources where they differ from the next version's.
+  overrides: RangeMap = RangeMap(),
 }
 
 pub Contents is store.Tables { may edit }
@@ -70,18 +82,33 @@ pub fn Contents.stretches_in(
   file: Str,
   window: Span,
   limit: Int = Int.max_value(),
+  number: Int = current,
 ) -> List<Span> {
-  claim if @is_valid() {
+  claim if @is_valid() and number == current {
     spans.are_first(result, limit, at => window.has(at) and @is_occupied(file, at))
   }
 
-  @stretches.find(file, window, above: present - 1, limit)
+  if number == current {
+    return @stretches.find(file, window, above: present - 1, limit)
+  }
+
+  // A snapshot has no list of its own to walk, so this looks at ever larger parts of it.
+  var found = List<Span>(), done = window.start, size = 4_096
+  while done < window.end and found.size <= limit {
+    part = Span { start: done, end: min(done + size, window.end) }
+    runs.collect(edit found, @sources_in(file, number, runs.labeled([part], hole)), part, hole)
+    (done, size) = (part.end, 4 * size)
+  }
+
+  spans.keep_first(edit found, limit)
+  found
 }
 
-pub fn Contents.read(self, file: Str, window: Span) -> List<u8> {
-  claim if @is_valid() { @holds(file, window, result) }
+pub fn Contents.read(self, file: Str, window: Span, number: Int = current) -> List<u8> {
+  claim if @is_valid() and number == current { @holds(file, window, result) }
 
-  @blocks.gather(file, window, runs.labeled(@stretches_in(file, window), base_layer))
+  sources = @sources_in(file, number, runs.labeled([window], hole))
+  @blocks.gather(file, window, without_holes(sources))
 }
 
 pub fn Summary.check_known(self, revision: Revision) {
@@ -222,44 +249,4 @@ fn Contents.trim_history(edit self, file: Str, edit summary: Summary, keep: Size
 
   // allow(slow-guard): the `require` is one lookup in memory, made once for each trim
   if @history.run_count(file) > 2 * keep { summary.oldest_base = @history.erase_lowest(file, keep) }
-}
-
-// How many blocks are on disk, in all files, whether or not their bytes are still occupied.
-pub fn Contents.block_count(self) -> Int { @blocks.count() }
-
-pub fn Contents.needs_sweep(self, file: Str) -> Bool { @unswept.run_count(file) > 0 }
-
-// Drops the cleared bytes from up to `max_blocks` blocks, and returns how many that was. It goes by
-// the stretches as they are now, since a cleared range may have been written again.
-pub fn Contents.sweep(edit self, file: Str, max_blocks: Int) -> Int {
-  // Nothing that a reader or a batch can see is changed.
-  claim if (old self).is_valid() {
-    @is_valid() and every id: Text { @is_same_for(old self, id) }
-  }
-
-  var done: Offset = 0, count = 0
-  while count < max_blocks {
-    rest = spans.between(done, max_length) else break
-    next = @unswept.find(file, rest, above: present - 1, limit: 1).first() else break
-    block = @blocks.block_at(next.start)
-    @blocks.keep_only(file, base_layer, block, @stretches_in(file, block))
-    done = block.end
-    count += 1
-  }
-
-  if spans.between(0, done) is some(swept) { @unswept.paint(file, [swept], none) }
-  count
-}
-
-// Removes up to `limit` of a deleted file's rows from each table. Returns the most that one lost.
-pub fn Contents.remove_some(edit self, file: Str, limit: Int) -> Int {
-  claim if (old self).is_valid() { @is_valid() }
-  claim @differs_only_in(old self, file)
-  claim if limit > 0 and result == 0 { @is_blank(file) }
-
-  Contents { stretches: _, blocks: _, history: _, unswept: _ } = self  // Add any new table below.
-  max(
-    max(@stretches.remove_some(file, limit), @blocks.remove_some(file, limit)),
-    max(@history.remove_some(file, limit), @unswept.remove_some(file, limit)),
-  )
 }

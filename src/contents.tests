@@ -171,19 +171,46 @@ fn Twins.step(edit self, batch: Batch, sweep: Sweep) {
   }
 
   _ = @file.contents.sweep("f", sweep)
+  @compare()
+}
+
+fn Twins.compare(self) {
   expect @file.read() == @plain.read()
   expect @file.stretches() == @plain.stretches()
   expect @file.summary.occupied == @plain.occupied() and @file.summary.revision == @plain.revision()
+  expect @file.summary.kept == @plain.kept()
+
+  snapshots = @file.contents.snapshots_of("f")
+  expect snapshots.map(it => it.name) == @plain.snapshots.map(it => it.name)
+  for i, snapshot in snapshots {
+    Version { number, revision, length, occupied } = snapshot.version
+    plain = @plain.snapshots[i].file()
+    expect revision == @plain.snapshots[i].revision and occupied == plain.occupied()
+    expect (spans.between(0, length).map(it => @file.contents.read("f", it, number)) else [])
+      == plain.read()
+    for limit in [1, 1_000] {
+      expect @file.contents.stretches_in("f", spans.everything, limit, number)
+        == plain.stretches().first_items(limit)
+    }
+  }
 }
 
 fn Twins.finish(edit self) {
   for since in 0..=@plain.revision() { expect @file.changes(since) == @plain.changes(since) }
 
-  // Once the sweeper is done, the blocks hold nothing but the occupied bytes.
-  _ = @file.contents.sweep("f", @plain.max_size)
+  // Once the sweeper is done, the blocks hold nothing but the bytes that are charged for.
+  layers = @file.summary.snapshots_taken + 1
+  _ = @file.contents.sweep("f", layers * @plain.max_size)
   expect not @file.contents.needs_sweep("f")
-  expect @file.contents.blocks.read("f", base_layer, span(0, @plain.max_size))
-    == @plain.read() + List.filled(@plain.max_size - @plain.bytes.size, u8(0))
+  var on_disk = List<(Int, u8)>()
+  for layer in 0..layers {
+    for at, byte in @file.contents.blocks.read("f", layer, span(0, @plain.max_size)) {
+      if byte != 0 { on_disk.push((at, byte)) }
+    }
+  }
+
+  expect on_disk.sorted() == @plain.used_bytes().values().filter(it => it.1 != 0).sorted()
+  @compare()
 }
 
 test "a file agrees with the model" (steps: List<(TinyBatch, Sweep)>) {
@@ -212,4 +239,78 @@ test "a file of many pages agrees with the model" (
   }
 
   twins.finish()
+}
+
+fn TestFile.take_snapshot(edit self, name: Str) -> Version {
+  @contents.take_snapshot("f", edit @summary, name, by: "ann").version
+}
+
+type Action = send(TinyBatch) | take_snapshot
+
+// `place` is as for `model.spread_out`.
+fn Twins.act(edit self, action: Action, sweep: Sweep, place: fn(Int) -> Int) {
+  match action {
+    :send(tiny) => return @step(model.spread_out(tiny.full(@plain.revision()), place), sweep)
+    :take_snapshot => {
+      name = "{@file.summary.snapshots_taken}"
+      if @plain.snapshots.size == 50 {
+        expect @file.take_snapshot(name) fails NotTaken.too_many
+      } else {
+        _ = @file.take_snapshot(name)
+        @plain.take_snapshot(name)
+      }
+    }
+  }
+
+  _ = @file.contents.sweep("f", sweep)
+  @compare()
+}
+
+type Actions = List<(Action, Sweep)> where it.size <= 30
+
+test "a file and its snapshots agree with the model" (actions: Actions) {
+  var twins = Twins {}
+  for (action, sweep) in actions { twins.act(action, sweep, at => at) }
+  twins.finish()
+}
+
+test "a snapshot's stretches are joined and paged, however far apart they are" {
+  var file = TestFile { contents: Contents {} }
+  file.apply([write(4_000, "a".repeat(20_000)), write(1 << 40, "b"), write(max_length - 1, "c")])
+  all = file.stretches()
+  number = file.take_snapshot("one").number
+  file.apply([write(5_000, "x"), write(1 << 30, "y"), resize(1 << 35)])
+  for limit in 1..=4 {
+    expect file.contents.stretches_in("f", spans.everything, limit, number)
+      == all.first_items(limit)
+  }
+
+  expect file.contents.stretches_in("f", span(23_999, max_length), 1, number)
+    == [span(23_999, 24_000)]
+}
+
+test "taking a snapshot copies nothing, and edits that cancel out leave nothing in it" {
+  var file = started_file()
+  _ = file.take_snapshot("one")
+  file.apply([write(9, "x"), clear(9, 10)])
+  expect file.contents.overrides.run_count(key_for("f", 1)) == 0
+  expect file.contents.layers.run_count("f") == 0
+}
+
+test "removing a file removes its snapshots and every layer" {
+  var file = started_file()
+  for name in ["one", "two", "three"] {
+    _ = file.take_snapshot(name)
+    file.apply([write(0, "a".repeat(20)), clear(5, 6)])
+  }
+
+  limit = each(1, 100)
+  while file.contents.remove_some("f", limit) > 0 {}
+  contents = file.contents
+  expect contents.block_count() == 0 and contents.snapshots.size() == 0
+  expect not contents.needs_sweep("f") and contents.layers.run_count("f") == 0
+  for number in 1..=3 {
+    key = key_for("f", number)
+    expect contents.overrides.run_count(key) == 0 and contents.unswept.run_count(key) == 0
+  }
 }

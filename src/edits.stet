@@ -77,13 +77,10 @@ fn Contents.write(edit self, file: Str, edit summary: Summary, write: Write) -> 
   claim every at: Int { spans.covers(result, at) == write.span().has(at) }
 
   span = write.span()
-  replaced = @stretches_in(file, span)
-  summary.occupied += span.size() - replaced.sum(it => it.size())
+  layer = @writable_layer(file)
+  _ = @set_sources(file, edit summary, runs.labeled([span], layer))
+  @blocks.write(file, layer, span, write.bytes)
   summary.length = max(summary.length, span.end)
-  @stretches.paint(file, [span], present)
-  @blocks.write(file, base_layer, span, write.bytes)
-
-  proof if is_sound { count_moves(was, self, file, [span], replaced) }
   [span]
 }
 
@@ -103,13 +100,7 @@ fn Contents.clear(edit self, file: Str, edit summary: Summary, span: Span) -> Li
     }
   }
 
-  freed = @stretches_in(file, span)
-  summary.occupied -= freed.sum(it => it.size())
-  @stretches.paint(file, freed, none)
-  @unswept.paint(file, freed, present)
-
-  proof if is_sound { count_moves(was, self, file, [], freed) }
-  freed
+  @set_sources(file, edit summary, runs.labeled([span], hole))
 }
 
 // Holes that are cut off have changed too, or a late write into one would undo the shrinking.

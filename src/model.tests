@@ -52,9 +52,21 @@ pub fn spread_out(batch: Batch, place: fn(Int) -> Int) -> Batch {
 
 pub data LogEntry { changed: Set<Int>, length_changed: Bool }
 
+// Each byte that's written gets a new `serial`, which stays with it in every copy.
+pub data Byte { value: u8, serial: Int }
+
+// A snapshot is a whole copy of the file.
+pub data FullCopy { name: Text, revision: Int, bytes: List<Byte?> }
+
 // A byte that's none is in a hole. The log has an entry for each batch that was accepted.
 // No edit may reach past `max_size`.
-pub data Model { max_size: Int = tiny_size, bytes: List<u8?> = [], log: List<LogEntry> = [] }
+pub data Model {
+  max_size: Int = tiny_size,
+  bytes: List<Byte?> = [],
+  log: List<LogEntry> = [],
+  snapshots: List<FullCopy> = [],
+  written: Int = 0,
+}
 
 pub fn Model.revision(self) -> Int { @log.size }
 
@@ -65,7 +77,8 @@ pub fn Model.apply(edit self, edits: [Edit]) {
     match each_edit {
       :write(write) => for i, byte in write.bytes {
         while @bytes.size <= write.at + i { @bytes.push(none) }
-        @bytes[write.at + i] = byte
+        @bytes[write.at + i] = Byte { value: byte, serial: @written }
+        @written += 1
         changed.add(write.at + i)
       }
       :clear(span) => for at in span.start..min(span.end, @bytes.size) {
@@ -111,9 +124,30 @@ pub fn Model.has_length_conflict(self, batch: Batch) -> Bool {
   uses_length and @log[batch.base..].any(entry => entry.length_changed)
 }
 
-pub fn Model.read(self) -> List<u8> { @bytes.map(byte => byte else 0) }
+pub fn Model.read(self) -> List<u8> { @bytes.map(byte => byte?.value else 0) }
 pub fn Model.occupied(self) -> Int { @bytes.count(byte => byte is not none) }
 
 pub fn Model.stretches(self) -> List<Span> {
   spans_where(@bytes.size, at => @bytes[at] is not none)
 }
+
+pub fn Model.take_snapshot(edit self, name: Str) {
+  @snapshots.push(FullCopy { name, revision: @revision(), bytes: @bytes })
+}
+
+// A model to read a snapshot from.
+pub fn FullCopy.file(self) -> Model { Model { bytes: @bytes } }
+
+// Each byte that the file or a snapshot has, along with its offset.
+pub fn Model.used_bytes(self) -> Map<Int, (Int, u8)> {
+  var found = Map<Int, (Int, u8)>()
+  for bytes in [copy @bytes] + @snapshots.map(it => it.bytes) {
+    for at, byte in bytes {
+      if byte is some(it) { found[it.serial] = (at, it.value) }
+    }
+  }
+
+  found
+}
+
+pub fn Model.kept(self) -> Int { @used_bytes().size - @occupied() }

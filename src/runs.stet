@@ -176,6 +176,16 @@ fn add(edit out: List<Run>, run: Run) {
   }
 }
 
+// The bytes whose labels are wanted, in the fewest spans.
+pub fn spans_where(runs: [Run], is_wanted: fn(Int) -> Bool) -> List<Span> {
+  var found = List<Span>()
+  for run in runs {
+    if is_wanted(run.label) { spans.extend(edit found, run.span) }
+  }
+
+  found
+}
+
 // Adds the bytes of `window` whose labels are greater than `above` to `found`, which has to end
 // before `runs` begin.
 pub fn collect(edit found: List<Span>, runs: [Run], window: Span, above: Int) {

@@ -1,4 +1,4 @@
-import ./samples { TinySpan, span, spans_where, tiny_size }
+import ./samples { TinySpan, span, tiny_size }
 
 fn run(start: Int, end: Int, label: Int) -> Run { Run { span: span(start, end), label } }
 
@@ -23,7 +23,7 @@ test "painting agrees with a label for each byte" (steps: List<(List<TinySpan>, 
     expect runs.map(it => it.span.start).is_sorted()
     for wanted in 1..=2 {
       found = runs.filter(it => it.label == wanted).map(it => it.span)
-      expect found == spans_where(tiny_size, at => labels[at] == wanted)
+      expect found == samples.spans_where(tiny_size, at => labels[at] == wanted)
     }
   }
 }

@@ -21,6 +21,8 @@ pub fn between(start: Offset, end: Offset) -> Span? {
 
 pub fn Span.size(self) -> Offset { @end - @start }
 
+pub fn total_size(spans: [Span]) -> Int { spans.sum(it => it.size()) }
+
 pub spec fn Span.has(self, at: Int) -> Bool { @start <= at < @end }
 
 pub spec fn covers(spans: [Span], at: Int) -> Bool {

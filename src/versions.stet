@@ -1,0 +1,39 @@
+// A file's snapshots.
+part of contents
+
+// The number of the file as it is now. A snapshot's is lower, and counts up from 1.
+pub const current = 1 << 53
+
+// A file as it is now, or as a snapshot has it.
+pub data Version { number: Int, revision: Revision, length: Offset, occupied: Offset }
+
+pub fn Summary.version(self, number: Int = current) -> Version {
+  Version { number, revision: @revision, length: @length, occupied: @occupied }
+}
+
+// `by` is the id of the member who took it.
+pub data Snapshot { name: Text, by: Text, version: Version }
+
+const max_snapshots = 50
+
+pub type NotTaken = name_in_use | too_many
+
+// They're listed oldest first.
+pub fn Contents.snapshots_of(self, file: Str) -> List<Snapshot> { @snapshots.get(file) else [] }
+
+pub fn Contents.take_snapshot(
+  edit self,
+  file: Str,
+  edit summary: Summary,
+  name: Str,
+  by: Str,
+) -> Snapshot {
+  earlier = @snapshots_of(file)
+  if earlier.any(it => it.name == name) { fail NotTaken.name_in_use }
+  if earlier.size >= max_snapshots { fail NotTaken.too_many }
+
+  summary.snapshots_taken += 1
+  snapshot = Snapshot { name, by, version: summary.version(summary.snapshots_taken) }
+  @snapshots.put(file, earlier + [snapshot])
+  snapshot
+}
