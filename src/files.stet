@@ -24,6 +24,7 @@ pub data FileView is Json {
   revision: Int,
   length: Int,
   occupied: Int,
+  kept: Int,
 }
 
 // A file as one of its members finds it.
@@ -41,8 +42,17 @@ pub fn Entry.view(self, accounts: Members) -> FileView {
   claim accounts.get(@file.owner)?.name == some(result.owner)
 
   owner = accounts.get(@file.owner) else panic("accounts are never removed")
-  Summary { revision, length, occupied, .. } = @file.summary
-  FileView { id: @id, name: @file.name, owner: owner.name, role: @role, revision, length, occupied }
+  Summary { revision, length, occupied, kept, .. } = @file.summary
+  FileView {
+    id: @id,
+    name: @file.name,
+    owner: owner.name,
+    role: @role,
+    revision,
+    length,
+    occupied,
+    kept,
+  }
 }
 
 data NewFile is Json { name: FileName }

@@ -17,6 +17,7 @@ import ./privacy
 import ./quota
 import ./reading
 import ./sharing
+import ./snapshots
 import ./state { database }
 import ./sweeper
 import ./writing
@@ -35,6 +36,7 @@ fn add_routes(edit router: http.Router<Text>) {
   files.add_routes(edit router)
   reading.add_routes(edit router)
   sharing.add_routes(edit router)
+  snapshots.add_routes(edit router)
   writing.add_routes(edit router)
   sweeper.start(edit router)
   router.health("/healthz", () => true)

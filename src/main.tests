@@ -758,7 +758,7 @@ test "a new file names its owner as the list of members does" with scenarios {
     created = ann.post("/files", `{"name":"disk.img"}`)
     id = created.text_at("id")
     details = `"name":"disk.img","owner":"Ann","role":"owner","revision":0,"length":0,"occupied":0`
-    expect created.body == "\{\"id\":\"{id}\",{details}}"
+    expect created.body == "\{\"id\":\"{id}\",{details},\"kept\":0}"
     expect ann.get("/files/{id}/members").text_at("members.0.name") == "Ann"
   })
 }
@@ -820,6 +820,89 @@ test "files are listed in pages" with scenarios {
   })
 }
 
+fn take_snapshot(client: TestClient, file: Str, name: Str) -> Reply {
+  client.post("{file}/snapshots", json.object().put("name", name).finish())
+}
+
+fn snapshot_names(client: TestClient, file: Str) -> List<Text> {
+  list = client.get("{file}/snapshots")
+  List.filled_by(list.int_at("snapshots.size"), i => list.text_at("snapshots.{i}.name"))
+}
+
+fn is_refused(reply: Reply, status: Int, code: Str) -> Bool {
+  reply.status() == status and reply.text_at("error") == code
+}
+
+// Ann owns the file, Bo is its writer, Cy is its reader and Eve is a stranger.
+data Team { ann: TestClient, bo: TestClient, cy: TestClient, eve: TestClient, file: Text }
+
+fn new_team() -> Team {
+  (ann, bo, cy, eve) = (sign_up("ann"), sign_up("bo"), sign_up("cy"), sign_up("eve"))
+  file = new_file(ann)
+  expect share(ann, file, "bo", "writer") == 204 and share(ann, file, "cy", "reader") == 204
+  Team { ann, bo, cy, eve, file }
+}
+
+// The file's `kept`, and Ann's `used`.
+fn Team.cost(self) -> (Int, Int) { (@ann.get(@file).int_at("kept"), used(@ann)) }
+
+test "a file's snapshots are listed oldest first, to every member" with scenarios {
+  with_server(() => {
+    Team { ann, bo, eve, file, .. } = new_team()
+    expect ann.get("{file}/snapshots").body == `{"snapshots":[]}`
+    first = take_snapshot(bo, file, "z")
+    _ = send(ann, file, 0, [write(2, "abc")])
+    second = take_snapshot(ann, file, "Z")
+    expect first.body == `{"name":"z","revision":0,"length":0,"occupied":0,"by":"bo"}`
+    expect second.body == `{"name":"Z","revision":1,"length":5,"occupied":3,"by":"ann"}`
+
+    _ = share(ann, file, "eve", "reader")
+    expect eve.get("{file}/snapshots").json_at("snapshots") == "[{first.body},{second.body}]"
+    expect snapshot_names(ann, new_file(ann)) == []
+  })
+}
+
+test "a snapshot's name is 1 to 64 plain characters" with scenarios {
+  with_server(() => {
+    ann = sign_up("ann")
+    file = new_file(ann)
+    for name in ["", ".a", "-a", "_a", "a b", "a/b", "é", "aé", "a\n", "a\0", "a".repeat(65)] {
+      expect take_snapshot(ann, file, name).status() == 400
+    }
+
+    good: List<Text> = ["7", "a..", "A-b_c.9", "a".repeat(64)]
+    for name in good { expect take_snapshot(ann, file, name).status() == 201 }
+    expect snapshot_names(ann, file) == good
+  })
+}
+
+test "taking a snapshot is free even over quota, but overwriting its bytes isn't" with scenarios {
+  with_server(() => {
+    team = new_team()
+    Team { ann, file, .. } = team
+    _ = send(ann, file, 0, [write(0, "abcd")])
+    start(["QUOTA_BYTES=2"])
+    expect take_snapshot(ann, file, "one").status() == 201 and team.cost() == (0, 4)
+    expect is_refused(send(ann, file, 1, [write(0, "a")]), 413, "over_quota")
+    expect send(ann, file, 1, [resize(1)]).status() == 200 and team.cost() == (3, 4)
+    expect ann.delete(file).status() == 204 and used(ann) == 0
+  })
+}
+
+test "of members who take snapshots at once, only one gets a name, or the last place"
+    with scenarios {
+  with_server(() => {
+    Team { ann, bo, file, .. } = new_team()
+    (earlier, names) = each((0, ["same", "same"]), (49, ["one", "other"]))
+    for i in 0..earlier { _ = take_snapshot(ann, file, "{i}") }
+    statuses = simulate(only: [], () => tasks.map_index(2, i => {
+      take_snapshot(if i == 0 { ann } else { bo }, file, names[i]).status()
+    }))
+
+    expect statuses.sorted() == [201, 409] and snapshot_names(ann, file).size == earlier + 1
+  })
+}
+
 // The next two tests find each route by themselves, starting from this customer. The written bytes
 // leave out the customer's name. They're in base64, so the access test would replay them unchanged
 // on another customer's own file, and take that for a leak.
@@ -829,6 +912,7 @@ fn set_up_customer(name: Str) -> Customer {
   _ = share(owner, file, "{name}2", "writer")
   _ = send(owner, file, 0, [write(2, "abcdef"), clear(3, 4), resize(50)])
   _ = send(colleague, file, 1, [resize(40)])
+  _ = take_snapshot(owner, file, "first")
   _ = send(owner, file, 2, [write(15, "gh")])
   _ = owner.post(
     "{file}/batches",

@@ -1,4 +1,4 @@
-// How many occupied bytes each member's files may have between them.
+// How many bytes each member's files and their snapshots may have between them.
 import settings
 
 const usual_bytes = 10 << 30

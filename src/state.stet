@@ -35,7 +35,7 @@ pub type State {
   pub files: store.Table<Text, File, store.InMemory, FileIndexes> = store.Table(),  // by id
   // By member and file.
   pub roles: store.Table<(Text, Text), Role, store.InMemory, RoleIndexes> = store.Table(),
-  pub usage: store.Table<Text, Int> = store.Table(),  // occupied bytes, by owner
+  pub usage: store.Table<Text, Int> = store.Table(),  // occupied and kept bytes, by owner
   pub contents: Contents = Contents(),
   // When to sweep each file that has disk space to give back.
   pub sweeps: store.Table<Text, Moment, store.InMemory, SweepIndexes> = store.Table(),
@@ -89,13 +89,13 @@ pub State is saved_state.Stored {
     usage_adds_up = files.totals_match(
       before.files,
       key: file => file.owner,
-      amount: file => file.summary.occupied,
+      amount: file => file.summary.used(),
       totals: usage,
       totals_before: before.usage,
       total: total => total,
     )
     kept_usage_adds_up =
-      tx.keeps_rule("a member is charged for their files' occupied bytes", usage_adds_up)
+      tx.keeps_rule("a member is charged for their files' occupied and kept bytes", usage_adds_up)
     proved require kept_usage_adds_up
 
     is_swept = files.all_changes(before.files, (id, old_file, new_file) => {
@@ -183,11 +183,11 @@ pub fn State.create(edit self, id: Str, owner: Str, name: FileName) {
   @roles.put((owner, id), :owner)
 }
 
-// Records what a batch has made of a file, and charges its owner for the difference.
+// Records what a change has made of a file, and charges its owner for the difference.
 pub fn State.settle(edit self, id: Str, summary: Summary, quota: Quota) {
   spec before = old @files.row(id)
   claim if before is some(was) {
-    growth = summary.occupied - was.summary.occupied
+    growth = summary.occupied + summary.kept - was.summary.occupied - was.summary.kept
     fails == (growth > 0 and old @used_by(was.owner) + growth > quota.bytes)
   }
 
@@ -199,7 +199,7 @@ pub fn State.settle(edit self, id: Str, summary: Summary, quota: Quota) {
 
   file = @files.get(id) else panic("the caller has found the file")
   used_before = @used_by(file.owner)
-  used_after = used_before + (summary.occupied - file.summary.occupied)
+  used_after = used_before + (summary.used() - file.summary.used())
   if not quota.allows(used_before, used_after) {
     fail error.new(413, "The file's owner doesn't have enough quota.", code: "over_quota")
   }
@@ -208,11 +208,15 @@ pub fn State.settle(edit self, id: Str, summary: Summary, quota: Quota) {
   @usage.put(file.owner, used_after)
 }
 
+pub fn State.schedule_sweep(edit self, id: Str, now: Moment) {
+  if @contents.needs_sweep(id) and not @sweeps.has(id) { @sweeps.put(id, now) }
+}
+
 // The file is gone at once, and its contents are left to the sweeper.
 pub fn State.delete(edit self, id: Str, now: Moment) {
   file = @files.get(id) else panic("the caller has found the file")
   @files.remove(id)
   for key in @roles.all_with_key(it => it.file, id).keys() { @roles.remove(key) }
-  @usage.put(file.owner, @used_by(file.owner) - file.summary.occupied)
+  @usage.put(file.owner, @used_by(file.owner) - file.summary.used())
   @sweeps.put(id, now)
 }

@@ -36,8 +36,8 @@ test "a member has at most 1,000 files" {
   expect not is_allowed("ann", state => for i in 1..1_001 { put_file(edit state, "ann", i) })
 }
 
-test "a member is charged for their files' occupied bytes" {
-  summary = Summary { length: 9, occupied: 3 }
+test "a member is charged for their files' occupied and kept bytes" {
+  summary = each(Summary { length: 9, occupied: 3 }, Summary { kept: 3 })
   expect is_allowed("ann", state => state.settle("0", summary, Quota { bytes: 3 }) catch _ {
     panic("it fits")
   })

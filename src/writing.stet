@@ -52,7 +52,7 @@ fn make(edit state: State, edit tx: Tx, id: Str, batch: Batch, allowed: Quota) -
   }
 
   state.settle(id, summary, allowed)
-  if state.contents.needs_sweep(id) and not state.sweeps.has(id) { state.sweeps.put(id, tx.now) }
+  state.schedule_sweep(id, tx.now)
 
   // Clearing is how a writer makes room, so it may use the store's reserve.
   only_frees = summary.occupied < before.occupied and not batch.edits.any(it => it is :write(_))

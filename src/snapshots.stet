@@ -1,0 +1,69 @@
+// The routes that take, list and delete a file's snapshots.
+import error
+import json { Json }
+import server/http { Created, Reply, Request, Response, SignedIn }
+import server/members { Members }
+import server/saved_state { Tx }
+import server/verbs { Verbs }
+import ./access
+import ./contents { Snapshot, Version }
+import ./quota { Quota }
+import ./state { database, State }
+
+pub fn add_routes(edit router: http.Router<Text>) {
+  router.write("POST /files/:id/snapshots", create)
+  router.read("GET /files/:id/snapshots", list)
+}
+
+fn is_name(text: Str) -> Bool {
+  1 <= text.size <= 64
+    and (text[0].is_letter() or text[0].is_digit())
+    and text.bytes.all(it => it.is_letter() or it.is_digit() or it is '.' | '-' | '_')
+}
+
+type Name = Text
+  where is_name(it),
+    "must be 1 to 64 ASCII letters, digits, dots, hyphens or underscores, and begin with a letter or digit"
+
+data NewSnapshot is Json { name: Name }
+data SnapshotView is Json { name: Text, revision: Int, length: Int, occupied: Int, by: Text }
+
+fn view(snapshot: Snapshot, accounts: Members) -> SnapshotView {
+  taker = accounts.get(snapshot.by) else panic("accounts are never removed")
+  Version { revision, length, occupied, .. } = snapshot.version
+  SnapshotView { name: snapshot.name, revision, length, occupied, by: taker.name }
+}
+
+fn create(caller: SignedIn<Text>, request: Request, id: Str, new: NewSnapshot) -> Response {
+  allowed = quota.current()
+  database.write(request, caller, (state, tx) => {
+    Created(view(add(edit state, tx, id, new.name, allowed), tx.members)).respond()
+  })
+}
+
+fn add(edit state: State, tx: Tx, id: Str, name: Str, allowed: Quota) -> Snapshot {
+  var summary = access.file(state, tx.user_id, id, :change).summary
+  snapshot = state.contents.take_snapshot(id, edit summary, name, by: tx.user_id) catch refusal {
+    fail match refusal {
+      :name_in_use => error.conflict("The file has a snapshot of that name.", code: "taken")
+      :too_many => error.conflict("The file has too many snapshots.", code: "too_many_snapshots")
+    }
+  }
+
+  state.settle(id, summary, allowed)
+  state.schedule_sweep(id, tx.now)
+  snapshot
+}
+
+data SnapshotList is Json { snapshots: List<SnapshotView> }
+
+fn list(caller: SignedIn<Text>, request: Request, id: Str) -> SnapshotList {
+  found = database.read(request, state => snapshots_for(state, caller.id, id))
+  accounts = database.members()
+  SnapshotList { snapshots: found.map(it => view(it, accounts)) }
+}
+
+pub fn snapshots_for(state: State, member: Str, id: Str) -> List<Snapshot> {
+  _ = access.file(state, member, id, :see)
+  state.contents.snapshots_of(id)
+}
