@@ -1,5 +1,6 @@
 // Who may do what. Handlers find a file only through this module.
 import error
+import ./contents { Snapshot, Version }
 import ./state { File, Role, State }
 
 pub type Action = see | change | manage
@@ -28,4 +29,15 @@ pub fn file(state: State, member: Str, id: Str, action: Action) -> File {
 
   if not may(role(state, member, id), action) { fail error.forbidden(code: "not_allowed") }
   state.files.get(id) else panic("a file's roles are removed with it")
+}
+
+pub fn snapshot(state: State, member: Str, id: Str, name: Str, action: Action) -> Snapshot {
+  _ = file(state, member, id, action)
+  error.found(state.contents.snapshot_named(id, name))
+}
+
+// The snapshot that a reader has named, or else the file as it is now.
+pub fn version(state: State, member: Str, id: Str, name: Text?) -> Version {
+  wanted = name else return file(state, member, id, :see).summary.version()
+  snapshot(state, member, id, wanted, :see).version
 }

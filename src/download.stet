@@ -1,11 +1,11 @@
 // The route that sends a file's bytes. A range may be far larger than memory, so it's read a part
-// at a time. No snapshot is held meanwhile, since a slow client could then stall the store.
+// at a time. No view of the store is held meanwhile, since a slow client could then stall it.
 import error
 import server/http { Request, SignedIn }
 import server/verbs { Verbs }
 import ./access
 import ./batch { Revision }
-import ./contents { Summary }
+import ./contents { current, Version }
 import ./spans { Span }
 import ./state { database, State }
 
@@ -15,19 +15,30 @@ pub fn add_routes(edit router: http.Router<Text>) {
 
 const part_size = 1 << 20
 
+data Wanted { snapshot: Text? = none }
+
+// An empty name isn't taken for none, which would pass the file off as a snapshot.
+Wanted is http.Query { null_is_none = false }
+
 // `window` is none if there are no bytes to send.
 pub data Opening {
   name: Text,
-  summary: Summary,
+  version: Version,
   answer: http.ConditionalResult,
   window: Span?,
   first_part: List<u8>,
 }
 
-fn download(caller: SignedIn<Text>, edit out: http.Stream, request: Request, id: Str) {
-  opening = database.read(request, state => open(state, caller.id, request, id))
-  Summary { revision, length, .. } = opening.summary
-  version = version_of(opening.summary)
+fn download(
+  caller: SignedIn<Text>,
+  edit out: http.Stream,
+  request: Request,
+  id: Str,
+  wanted: Wanted,
+) {
+  opening = database.read(request, state => open(state, caller.id, request, id, wanted.snapshot))
+  Version { number, revision, length, .. } = opening.version
+  version = http_version(opening.version)
   match opening.answer {
     :full | :partial(_, _) => {}
     :unsatisfiable => fail http.range_error(length)
@@ -50,34 +61,44 @@ fn download(caller: SignedIn<Text>, edit out: http.Stream, request: Request, id:
     to.add(opening.first_part)
     for start in window.start + part_size..window.end by part_size {
       part = first_part_of(Span { start, end: window.end })
-      to.add(database.read(request, state => read_unchanged(state, caller.id, id, part, revision)))
+      to.add(database.read(request, state => {
+        if number == current {
+          read_unchanged(state, caller.id, id, part, revision)
+        } else {
+          read_snapshot(state, caller.id, id, part, number)
+        }
+      }))
     }
   })
 }
 
 // The first part is read along with the revision, so a read of one part can't be interrupted.
-pub fn open(state: State, member: Str, request: Request, id: Str) -> Opening {
+pub fn open(state: State, member: Str, request: Request, id: Str, snapshot: Text?) -> Opening {
   claim succeeds == (state.roles.row((member, id)) is not none)
-  claim if succeeds { state.files.row(id)?.summary == some(result.summary) }
+  claim if succeeds {
+    state.files.row(id)?.summary.version() == some(result.version)
+  }
+
   claim if succeeds and state.is_valid() and result.window is some(window) {
     state.contents.holds(id, first_part_of(window), result.first_part)
   }
 
   file = access.file(state, member, id, :see)
-  answer = request.check_preconditions(version_of(file.summary))
+  version = access.version(state, member, id, snapshot)
+  answer = request.check_preconditions(http_version(version))
   window = match answer {
-    :full => spans.between(0, file.summary.length)
+    :full => spans.between(0, version.length)
     :partial(start, end) => spans.between(start, end)
     :not_modified | :precondition_failed | :unsatisfiable => none
   }
 
   first_part = if window is some(wanted) {
-    state.contents.read(id, first_part_of(wanted))
+    state.contents.read(id, first_part_of(wanted), version.number)
   } else {
     []
   }
 
-  Opening { name: file.name, summary: file.summary, answer, window, first_part }
+  Opening { name: file.name, version, answer, window, first_part }
 }
 
 // Failing here cuts the download short, which is better than mixing two revisions in it.
@@ -122,10 +143,17 @@ pub fn read_unchanged(
   state.contents.read(id, part)
 }
 
+// It goes by the snapshot's number, since its name may have been given to another.
+pub fn read_snapshot(state: State, member: Str, id: Str, part: Span, number: Int) -> List<u8> {
+  _ = access.file(state, member, id, :see)
+  if not state.contents.has_snapshot(id, number) { fail error.not_found() }
+  state.contents.read(id, part, number)
+}
+
 fn first_part_of(window: Span) -> Span {
   Span { ..window, end: min(window.start + part_size, window.end) }
 }
 
-fn version_of(summary: Summary) -> http.Version {
-  http.Version { tag: "{summary.revision}", size: summary.length }
+fn http_version(version: Version) -> http.Version {
+  http.Version { tag: "{version.revision}", size: version.length }
 }

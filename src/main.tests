@@ -96,8 +96,9 @@ test "a long download is all of one revision, or it's cut short" with scenarios 
 }
 
 // Bo downloads Ann's file, whose first and last bytes are "<" and ">". He stops reading while she
-// does `meanwhile`. Returns how the download ends, or none if it's cut short.
-fn end_of_stalled_download(meanwhile: fn(TestClient, Str, Int)) -> u8? {
+// does `meanwhile`. Returns how the download ends, or none if it's cut short. Given a name, she
+// first takes a snapshot, and he downloads that.
+fn end_of_stalled_download(snapshot: Str?, meanwhile: fn(TestClient, Str, Int)) -> u8? {
   joined = anonymous().post("/join", "name=bo&password=bo+password", :form)
   (ann, bo) = (sign_up("ann"), as_user("bo").with_login(joined))
   (file, last) = (new_file(ann), 4 << 20)
@@ -105,7 +106,9 @@ fn end_of_stalled_download(meanwhile: fn(TestClient, Str, Int)) -> u8? {
   _ = share(ann, file, "bo", "reader")
 
   headers = "host: 127.0.0.1\r\nauthorization: Bearer {joined.text_at("token")}\r\n"
-  get = "GET {file}/bytes HTTP/1.1\r\n{headers}\r\n"
+  if snapshot is some(name) { _ = take_snapshot(ann, file, name) }
+  query = snapshot.map(name => "?snapshot={name}") else ""
+  get = "GET {file}/bytes{query} HTTP/1.1\r\n{headers}\r\n"
 
   // A test client reads all that's ready, so the download is queued behind a slow save.
   save = "DELETE {new_file(bo)} HTTP/1.1\r\n{headers}\r\n"
@@ -125,7 +128,7 @@ fn end_of_stalled_download(meanwhile: fn(TestClient, Str, Int)) -> u8? {
 test "a long download isn't disturbed by writes to what it has sent, or past its end"
     with scenarios {
   with_server(() => {
-    ending = end_of_stalled_download((ann, file, last) => {
+    ending = end_of_stalled_download(none, (ann, file, last) => {
       expect send(ann, file, 1, [write(0, "x"), write(last + 1, "x")]).status() == 200
     })
 
@@ -135,7 +138,7 @@ test "a long download isn't disturbed by writes to what it has sent, or past its
 
 test "a long download is cut short if the rest of it changes" with scenarios {
   with_server(() => {
-    ending = end_of_stalled_download((ann, file, last) => {
+    ending = end_of_stalled_download(none, (ann, file, last) => {
       expect send(ann, file, 1, [each(write(last, "x"), clear(last, last + 1), resize(9))]).status()
         == 200
     })
@@ -147,7 +150,7 @@ test "a long download is cut short if the rest of it changes" with scenarios {
 test "a long download is cut short if its reader is removed, or the file is deleted"
     with scenarios {
   with_server(() => {
-    ending = end_of_stalled_download((ann, file, _) => {
+    ending = end_of_stalled_download(none, (ann, file, _) => {
       expect ann.delete(each("{file}/members/bo", "{file}")).status() == 204
     })
 
@@ -903,6 +906,70 @@ test "of members who take snapshots at once, only one gets a name, or the last p
   })
 }
 
+test "a snapshot is read as the file would have been, headers included" with scenarios {
+  with_server(() => {
+    Team { ann, cy, file, .. } = new_team()
+    _ = send(ann, file, 0, [write(2, "abcdef"), clear(4, 5), resize(12)])
+    _ = take_snapshot(ann, file, "one")
+    (header, value) = each(
+      ("accept", "*/*"),
+      ("range", "bytes=3-20"),
+      ("range", "bytes=12-"),
+      ("if-none-match", `"1"`),
+      ("if-match", `"2"`),
+    )
+    reader = cy.with_header(header, value)
+    routes = ["bytes?", "stretches?", "stretches?from=3&limit=1&"]
+    before = routes.map(route => reader.get("{file}/{route}"))
+
+    _ = send(ann, file, 1, [write(0, "xyz"), resize(5), write(20, "q")])
+    for i, route in routes {
+      expect without_dates(reader.get("{file}/{route}snapshot=one")) == without_dates(before[i])
+    }
+  })
+}
+
+fn without_dates(reply: Reply) -> (Int, Text, List<u8>) {
+  headers = reply.header_text.lines().filter(it => it.cut(':').0 is not "date" | "x-request-id")
+  (reply.status(), headers.join("\n"), reply.bytes())
+}
+
+test "a snapshot that the file doesn't have isn't read as the file" with scenarios {
+  with_server(() => {
+    ann = sign_up("ann")
+    (file, other) = (new_file(ann), new_file(ann))
+    _ = take_snapshot(ann, file, "one")
+    _ = take_snapshot(ann, other, "two")
+    for query in ["snapshot=One", "snapshot=two", "snapshot=", "snapshot", "snapshot=a+b"] {
+      for route in ["bytes", "stretches"] {
+        expect is_refused(ann.get("{file}/{route}?{query}"), 404, "not_found")
+      }
+    }
+  })
+}
+
+test "a long download of a snapshot isn't disturbed by any edit" with scenarios {
+  with_server(() => {
+    ending = end_of_stalled_download("one", (ann, file, last) => {
+      expect send(ann, file, 1, [each(write(last, "x"), clear(last, last + 1), resize(0))]).status()
+        == 200
+    })
+
+    expect ending == '>'
+  })
+}
+
+test "a long download of a snapshot is cut short if its reader is removed, or the file is deleted"
+    with scenarios {
+  with_server(() => {
+    ending = end_of_stalled_download("one", (ann, file, _) => {
+      expect ann.delete(each("{file}/members/bo", "{file}")).status() == 204
+    })
+
+    expect ending is none
+  })
+}
+
 // The next two tests find each route by themselves, starting from this customer. The written bytes
 // leave out the customer's name. They're in base64, so the access test would replay them unchanged
 // on another customer's own file, and take that for a leak.
@@ -919,6 +986,7 @@ fn set_up_customer(name: Str) -> Customer {
     `{"base":2,"reads":[{"start":0,"end":2},{"start":9,"end":12}],"reads_length":true,"edits":[{"op":"clear","start":20,"end":30}]}`,
   )
   _ = owner.get("{file}/changes?since=0")
+  for route in ["bytes", "stretches"] { _ = owner.get("{file}/{route}?snapshot=first") }
   removal = owner.new_request("DELETE", "{file}/members/{name}2", "")
   Customer { people: [owner], leavers: [(colleague, removal)] }
 }
@@ -944,6 +1012,7 @@ test "a stranger can't tell what's in a file, or whether it exists" with scenari
       file = "/files/{created.text_at("id")}"
       _ = share(ann, file, "cy", "reader")
       _ = send(ann, file, 0, [write(2, "secret"), clear(3, 4), resize(50)])
+      _ = take_snapshot(ann, file, "hidden")
       created
     })
 

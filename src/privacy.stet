@@ -97,11 +97,12 @@ pub fn first_part_is_private(
   member: Str,
   id: Str,
   request: Request,
+  snapshot: Text?,
 ) -> ProofOnly<Bool> fails nothing {
   claim if look_alike(one, other, member) { result }
 
-  first = outcome(() => download.open(one, member, request, id))
-  second = outcome(() => download.open(other, member, request, id))
+  first = outcome(() => download.open(one, member, request, id, snapshot))
+  second = outcome(() => download.open(other, member, request, id, snapshot))
   proof_only(identical(first, second))
 }
 

@@ -35,7 +35,10 @@ fn page_of(found: [Span], limit: PageSize) -> (List<Span>, Offset?) {
   (found.first_items(limit), found.get(limit)?.start)
 }
 
-pub data WantedStretches is http.Query { from: Offset = 0, limit: PageSize = 1_000 }
+pub data WantedStretches { from: Offset = 0, limit: PageSize = 1_000, snapshot: Text? = none }
+
+// An empty name isn't taken for none, which would pass the file off as a snapshot.
+pub WantedStretches is http.Query { null_is_none = false }
 
 pub data Stretches { revision: Int, length: Int, stretches: List<Span>, next: Offset? }
 Stretches is Json { writes_null = true }
@@ -66,15 +69,15 @@ pub fn stretches_for(state: State, member: Str, id: Str, wanted: WantedStretches
     )
   }
 
-  summary = access.file(state, member, id, :see).summary
+  version = access.version(state, member, id, wanted.snapshot)
   found = if spans.between(wanted.from, max_length) is some(window) {
-    state.contents.stretches_in(id, window, wanted.limit + 1)
+    state.contents.stretches_in(id, window, wanted.limit + 1, version.number)
   } else {
     []
   }
 
   (stretches, next) = page_of(found, wanted.limit)
-  Stretches { revision: summary.revision, length: summary.length, stretches, next }
+  Stretches { revision: version.revision, length: version.length, stretches, next }
 }
 
 pub data WantedChanges is http.Query { since: Revision, from: Offset = 0, limit: PageSize = 1_000 }

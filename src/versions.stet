@@ -21,6 +21,14 @@ pub type NotTaken = name_in_use | too_many
 // They're listed oldest first.
 pub fn Contents.snapshots_of(self, file: Str) -> List<Snapshot> { @snapshots.get(file) else [] }
 
+pub fn Contents.snapshot_named(self, file: Str, name: Str) -> Snapshot? {
+  @snapshots_of(file).first_where(it => it.name == name)
+}
+
+pub fn Contents.has_snapshot(self, file: Str, number: Int) -> Bool {
+  @snapshots_of(file).any(it => it.version.number == number)
+}
+
 pub fn Contents.take_snapshot(
   edit self,
   file: Str,
