@@ -36,6 +36,13 @@ pub fn snapshot(state: State, member: Str, id: Str, name: Str, action: Action) -
   error.found(state.contents.snapshot_named(id, name))
 }
 
+// The owner can delete any snapshot, and a writer only their own.
+pub fn snapshot_to_delete(state: State, member: Str, id: Str, name: Str) -> Snapshot {
+  found = snapshot(state, member, id, name, :change)
+  if found.by != member { _ = file(state, member, id, :manage) }
+  found
+}
+
 // The snapshot that a reader has named, or else the file as it is now.
 pub fn version(state: State, member: Str, id: Str, name: Text?) -> Version {
   wanted = name else return file(state, member, id, :see).summary.version()

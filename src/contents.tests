@@ -245,7 +245,10 @@ fn TestFile.take_snapshot(edit self, name: Str) -> Version {
   @contents.take_snapshot("f", edit @summary, name, by: "ann").version
 }
 
-type Action = send(TinyBatch) | take_snapshot
+// Which of the file's snapshots, counting round from the oldest.
+type Choice = Int where 0 <= it <= 5
+
+type Action = send(TinyBatch) | take_snapshot | delete(Choice)
 
 // `place` is as for `model.spread_out`.
 fn Twins.act(edit self, action: Action, sweep: Sweep, place: fn(Int) -> Int) {
@@ -259,6 +262,12 @@ fn Twins.act(edit self, action: Action, sweep: Sweep, place: fn(Int) -> Int) {
         _ = @file.take_snapshot(name)
         @plain.take_snapshot(name)
       }
+    }
+    :delete(choice) => if not @plain.snapshots.is_empty() {
+      index = choice % @plain.snapshots.size
+      number = @file.contents.snapshots_of("f")[index].version.number
+      @file.contents.delete_snapshot("f", edit @file.summary, number)
+      _ = @plain.snapshots.remove(index)
     }
   }
 
@@ -295,6 +304,22 @@ test "taking a snapshot copies nothing, and edits that cancel out leave nothing 
   file.apply([write(9, "x"), clear(9, 10)])
   expect file.contents.overrides.run_count(key_for("f", 1)) == 0
   expect file.contents.layers.run_count("f") == 0
+}
+
+test "a deleted snapshot leaves nothing of itself, even in the one before it" {
+  var file = started_file()
+  _ = file.take_snapshot("one")
+  number = file.take_snapshot("two").number
+  file.apply([write(9, "x")])
+  later = file.take_snapshot("three").number
+  file.apply([clear(9, 10)])
+  for it in each([number, later], [later, number]) {
+    file.contents.delete_snapshot("f", edit file.summary, it)
+  }
+
+  for it in 1..=3 {
+    expect file.contents.overrides.run_count(key_for("f", it)) == 0
+  }
 }
 
 test "removing a file removes its snapshots and every layer" {

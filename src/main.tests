@@ -970,6 +970,80 @@ test "a long download of a snapshot is cut short if its reader is removed, or th
   })
 }
 
+fn delete_snapshot(client: TestClient, file: Str, name: Str) -> Reply {
+  client.delete("{file}/snapshots/{name}")
+}
+
+test "a writer can delete only their own snapshots, and only while they're a writer"
+    with scenarios {
+  with_server(() => {
+    Team { ann, bo, file, .. } = new_team()
+    _ = take_snapshot(ann, file, "anns")
+    for name in ["one", "two"] { _ = take_snapshot(bo, file, name) }
+    expect is_refused(delete_snapshot(bo, file, "anns"), 403, "not_allowed")
+    expect delete_snapshot(bo, file, "one").status() == 204
+    expect is_refused(delete_snapshot(bo, file, "one"), 404, "not_found")
+
+    _ = share(ann, file, "bo", "reader")
+    for name in ["two", "missing"] {
+      expect is_refused(delete_snapshot(bo, file, name), 403, "not_allowed")
+    }
+
+    _ = ann.delete("{file}/members/bo")
+    expect ann.get("{file}/snapshots").text_at("snapshots.1.by") == "bo"
+    expect delete_snapshot(ann, file, "two").status() == 204
+      and snapshot_names(ann, file) == ["anns"]
+  })
+}
+
+test "a long download of a snapshot is cut short if it's deleted, even if its name is used again"
+    with scenarios {
+  with_server(() => {
+    deleted = each("one", "two")
+    ending = end_of_stalled_download("one", (ann, file, last) => {
+      _ = send(ann, file, 1, [write(last, "x")])
+      _ = take_snapshot(ann, file, "two")
+      expect delete_snapshot(ann, file, deleted).status() == 204
+      expect take_snapshot(ann, file, deleted).status() == 201
+    })
+
+    expect if deleted == "one" { ending is none } else { ending == '>' }
+  })
+}
+
+test "the disk keeps a snapshot's bytes until the last one that has them is deleted"
+    with scenarios {
+  with_server(() => {
+    ann = sign_up("ann")
+    file = new_file(ann)
+    if each(true, false) { _ = take_snapshot(ann, file, "empty") }
+    _ = send(ann, file, 0, [write(0, "kept"), write(10, "no longer wanted")])
+    for name in ["one", "two"] { _ = take_snapshot(ann, file, name) }
+    _ = send(ann, file, 1, [each(clear(10, 99), write(10, "x".repeat(20)))])
+    _ = delete_snapshot(ann, file, "two")
+    expect is_still_on_disk("no longer wanted")
+
+    expect ann.delete(each("{file}/snapshots/one", "{file}")).status() == 204
+    expect not is_still_on_disk("no longer wanted")
+  })
+}
+
+test "on a full disk, a member can shrink a file and delete its snapshot, but not take one"
+    with scenarios {
+  with_server(() => {
+    ann = sign_up("ann")
+    file = new_file(ann)
+    _ = send(ann, file, 0, [write(0, "abcdef")])
+    _ = take_snapshot(ann, file, "one")
+    wait(1m)  // The store sets its reserve aside.
+    scenarios.main_host().edit_disk(disk => { disk.free_bytes = 0 })
+
+    expect take_snapshot(ann, file, "two").status() == 507
+    expect send(ann, file, 1, [resize(2)]).status() == 200 and used(ann) == 6
+    expect delete_snapshot(ann, file, "one").status() == 204 and used(ann) == 2
+  })
+}
+
 // The next two tests find each route by themselves, starting from this customer. The written bytes
 // leave out the customer's name. They're in base64, so the access test would replay them unchanged
 // on another customer's own file, and take that for a leak.

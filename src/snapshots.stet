@@ -13,6 +13,11 @@ import ./state { database, State }
 pub fn add_routes(edit router: http.Router<Text>) {
   router.write("POST /files/:id/snapshots", create)
   router.read("GET /files/:id/snapshots", list)
+
+  // A snapshot can differ from its neighbors in very many places.
+  router.with(http.Options { cpu: 10s }, group => {
+    group.write("DELETE /files/:id/snapshots/:name", delete)
+  })
 }
 
 fn is_name(text: Str) -> Bool {
@@ -66,4 +71,21 @@ fn list(caller: SignedIn<Text>, request: Request, id: Str) -> SnapshotList {
 pub fn snapshots_for(state: State, member: Str, id: Str) -> List<Snapshot> {
   _ = access.file(state, member, id, :see)
   state.contents.snapshots_of(id)
+}
+
+fn delete(caller: SignedIn<Text>, request: Request, id: Str, name: Str) -> Response {
+  allowed = quota.current()
+  database.write(request, caller, (state, tx) => {
+    remove(edit state, tx, id, name, allowed)
+    tx.allow_when_full()
+    http.empty(204)
+  })
+}
+
+fn remove(edit state: State, tx: Tx, id: Str, name: Str, allowed: Quota) {
+  number = access.snapshot_to_delete(state, tx.user_id, id, name).version.number
+  var summary = access.file(state, tx.user_id, id, :change).summary
+  state.contents.delete_snapshot(id, edit summary, number)
+  state.settle(id, summary, allowed)
+  state.schedule_sweep(id, tx.now)
 }

@@ -14,7 +14,7 @@ fn key_for(file: Str, number: Int) -> Text { "{number}/{file}" }
 
 // No snapshot has a byte in this layer, so writing there can't disturb one.
 fn Contents.writable_layer(self, file: Str) -> Int {
-  @snapshots_of(file).last()?.version.number else base_layer
+  @snapshot_before(file, current) else base_layer
 }
 
 // Labels each byte of `targets` with a version's source for it, or `inherited` if that's the
@@ -46,7 +46,7 @@ fn Contents.sources_in(self, file: Str, number: Int, targets: [Run]) -> List<Run
 fn Contents.set_sources(edit self, file: Str, edit summary: Summary, wanted: [Run]) -> List<Span> {
   before = runs.relabeled(@sources_in(file, current, wanted), wanted, unless_same)
   after = runs.relabeled(before, wanted, (_, source) => source)
-  if @snapshots_of(file).last()?.version.number is some(newest) {
+  if @snapshot_before(file, current) is some(newest) {
     @set_overrides(file, newest, @sources_in(file, newest, after), after)
   }
 

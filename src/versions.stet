@@ -45,3 +45,26 @@ pub fn Contents.take_snapshot(
   @snapshots.put(file, earlier + [snapshot])
   snapshot
 }
+
+pub fn Contents.delete_snapshot(edit self, file: Str, edit summary: Summary, number: Int) {
+  // Elsewhere it has the next version's bytes, so nothing there is freed or has to be handed on.
+  key = key_for(file, number)
+  own = @overrides.relabel(key, runs.labeled([spans.everything], hole), (_, source) => source)
+  if @snapshot_before(file, number) is some(previous) {
+    @set_overrides(
+      file,
+      previous,
+      @sources_in(file, previous, own),
+      @sources_in(file, number + 1, own),
+    )
+  }
+
+  _ = @overrides.remove_some(key, Int.max_value())
+  @snapshots.put(file, @snapshots_of(file).filter(it => it.version.number != number))
+  summary.kept -= @leave_to_sweeper(file, @unused(file, own))
+}
+
+// The number of the newest snapshot that's older than this version.
+fn Contents.snapshot_before(self, file: Str, number: Int) -> Int? {
+  @snapshots_of(file).last_where(it => it.version.number < number)?.version.number
+}
