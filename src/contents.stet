@@ -3,7 +3,7 @@ part edits, meaning, sources, sweeping, versions, proofs/counting
 
 import error
 import server/store
-import ./batch { Batch, Edit, Revision, Write }
+import ./batch { Batch, Edit, Resize, Revision, Write }
 import ./blocks { base_layer, Blocks }
 import ./range_map { RangeMap }
 import ./runs { Run }
@@ -108,7 +108,7 @@ pub fn Contents.read(self, file: Str, window: Span, number: Int = current) -> Li
   claim if @is_valid() and number == current { @holds(file, window, result) }
 
   sources = @sources_in(file, number, runs.labeled([window], hole))
-  @blocks.gather(file, window, without_holes(sources))
+  @blocks.gather(file, window, without(sources, hole))
 }
 
 pub fn Summary.check_known(self, revision: Revision) {

@@ -1,5 +1,5 @@
 import ./batch { Resize }
-import ./model { Model, TinyBatch }
+import ./model { Age, Model, TinyBatch }
 import ./samples { span, tiny_size }
 
 // One file, in blocks so small that most edits cross several.
@@ -248,7 +248,7 @@ fn TestFile.take_snapshot(edit self, name: Str) -> Version {
 // Which of the file's snapshots, counting round from the oldest.
 type Choice = Int where 0 <= it <= 5
 
-type Action = send(TinyBatch) | take_snapshot | delete(Choice)
+type Action = send(TinyBatch) | take_snapshot | delete(Choice) | restore(Choice, Age?)
 
 // `place` is as for `model.spread_out`.
 fn Twins.act(edit self, action: Action, sweep: Sweep, place: fn(Int) -> Int) {
@@ -269,10 +269,25 @@ fn Twins.act(edit self, action: Action, sweep: Sweep, place: fn(Int) -> Int) {
       @file.contents.delete_snapshot("f", edit @file.summary, number)
       _ = @plain.snapshots.remove(index)
     }
+    :restore(choice, age) => if not @plain.snapshots.is_empty() {
+      @restore(choice % @plain.snapshots.size, base: max(@plain.revision() - (age else 0), 0))
+    }
   }
 
   _ = @file.contents.sweep("f", sweep)
   @compare()
+}
+
+fn Twins.restore(edit self, index: Int, base: Int) {
+  version = @file.contents.snapshots_of("f")[index].version
+  (ranges, length_changed) = @plain.restore_conflict(base)
+  if ranges.is_empty() and not length_changed {
+    @file.contents.restore("f", edit @file.summary, version, base)
+    @plain.restore(index)
+  } else {
+    expect @file.contents.restore("f", edit @file.summary, version, base) fails Conflict(found)
+      and found == Conflict { ranges: ranges.first_items(100), length_changed }
+  }
 }
 
 type Actions = List<(Action, Sweep)> where it.size <= 30
@@ -281,6 +296,38 @@ test "a file and its snapshots agree with the model" (actions: Actions) {
   var twins = Twins {}
   for (action, sweep) in actions { twins.act(action, sweep, at => at) }
   twins.finish()
+}
+
+type FewActions = List<(Action, Sweep)> where it.size <= 8
+
+// It starts as two combs in different layers, so that the layers and overrides fill several pages.
+test "snapshots of many pages agree with the model" (
+  origin: Origin,
+  stride: Stride,
+  actions: FewActions,
+) {
+  teeth = 2 * range_map.usual_page_size
+  var twins = Twins { plain: Model { max_size: max(4 * teeth, origin + stride * tiny_size) } }
+  for base in 0..2 {
+    twins.act(:take_snapshot, sweep: 0, at => at)
+    twins.step(
+      Batch { base, edits: List.filled_by(teeth, i => write((3 + base) * i, "xy")) },
+      sweep: 0,
+    )
+  }
+
+  for (action, sweep) in actions { twins.act(action, sweep, at => origin + stride * at) }
+  twins.finish()
+}
+
+test "a restore writes no blocks, and a long one is forgotten as a batch would be" {
+  var file = started_file()
+  version = file.take_snapshot("one")
+  file.apply([write(0, "x"), write(2, "y"), write(9, "z")])
+  blocks = file.contents.block_count()
+  file.contents.restore("f", edit file.summary, version, base: 2, Limits { remembered_ranges: 1 })
+  expect file.contents.block_count() == blocks and file.read().starts_with("abcd\0")
+  expect file.contents.restore("f", edit file.summary, version, base: 2) fails BadRevision.forgotten
 }
 
 test "a snapshot's stretches are joined and paged, however far apart they are" {

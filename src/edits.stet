@@ -40,6 +40,17 @@ fn Contents.apply(edit self, file: Str, edit summary: Summary, edits: [Edit]) {
     changed.append(more)
   }
 
+  @record(file, edit summary, old_length, changed)
+}
+
+// Ends a revision, in which these ranges changed.
+fn Contents.record(
+  edit self,
+  file: Str,
+  edit summary: Summary,
+  old_length: Offset,
+  changed: [Span],
+) {
   summary.revision += 1
   if summary.length != old_length { summary.resized_in = summary.revision }
   @history.paint(file, spans.joined(changed), summary.revision)

@@ -1044,6 +1044,49 @@ test "on a full disk, a member can shrink a file and delete its snapshot, but no
   })
 }
 
+fn restore(client: TestClient, file: Str, name: Str, base: Int) -> Reply {
+  client.post("{file}/snapshots/{name}/restore", json.object().put("base", base).finish())
+}
+
+test "a restore works over quota, and on a full disk if it frees bytes" with scenarios {
+  with_server(() => {
+    team = new_team()
+    Team { ann, bo, file, .. } = team
+    _ = send(ann, file, 0, [write(0, "abcd")])
+    _ = take_snapshot(ann, file, "one")
+    _ = send(ann, file, 1, [resize(0), write(9, "xy")])
+    start(["QUOTA_BYTES=1"])
+    wait(1m)  // The store sets its reserve aside.
+    scenarios.main_host().edit_disk(disk => { disk.free_bytes = 0 })
+
+    expect restore(bo, file, "one", 2).body == `{"revision":3,"length":4,"occupied":4}`
+    expect team.cost() == (0, 4) and restore(bo, file, "one", 3).status() == 507
+  })
+}
+
+test "a restore that races with an edit doesn't lose it" with scenarios {
+  with_server(() => {
+    Team { ann, bo, file, .. } = new_team()
+    _ = send(ann, file, 0, [write(0, "ab")])
+    _ = take_snapshot(ann, file, "one")
+    _ = send(ann, file, 1, [write(0, "X")])
+    at = each(0, 1)
+    (restored, edited) = simulate(
+      only: [],
+      () => tasks.all(
+        () => restore(ann, file, "one", 2),
+        () => send(bo, file, 2, [write(at, "Y")]),
+      ),
+    )
+
+    outcome = (at, restored.status(), edited.status(), ann.get("{file}/bytes").body)
+    expect outcome is (0, 200, 409, "ab")
+      | (0, 409, 200, "Yb")
+      | (1, 200, 200, "aY")
+      | (1, 409, 200, "XY")
+  })
+}
+
 // The next two tests find each route by themselves, starting from this customer. The written bytes
 // leave out the customer's name. They're in base64, so the access test would replay them unchanged
 // on another customer's own file, and take that for a leak.
@@ -1059,6 +1102,7 @@ fn set_up_customer(name: Str) -> Customer {
     "{file}/batches",
     `{"base":2,"reads":[{"start":0,"end":2},{"start":9,"end":12}],"reads_length":true,"edits":[{"op":"clear","start":20,"end":30}]}`,
   )
+  _ = restore(owner, file, "first", 4)
   _ = owner.get("{file}/changes?since=0")
   for route in ["bytes", "stretches"] { _ = owner.get("{file}/{route}?snapshot=first") }
   removal = owner.new_request("DELETE", "{file}/members/{name}2", "")

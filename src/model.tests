@@ -151,3 +151,20 @@ pub fn Model.used_bytes(self) -> Map<Int, (Int, u8)> {
 }
 
 pub fn Model.kept(self) -> Int { @used_bytes().size - @occupied() }
+
+// What a restore is refused for: each byte that has changed since `base`, and the length.
+pub fn Model.restore_conflict(self, base: Int) -> (List<Span>, Bool) {
+  (@changes(base), @log[base..].any(entry => entry.length_changed))
+}
+
+pub fn Model.restore(edit self, index: Int) {
+  wanted = @snapshots[index].bytes
+  var changed = Set<Int>()
+  for at in 0..max(@bytes.size, wanted.size) {
+    is_cut_off = at >= wanted.size
+    if is_cut_off or (@bytes.get(at) else none) != wanted[at] { changed.add(at) }
+  }
+
+  @log.push(LogEntry { changed, length_changed: @bytes.size != wanted.size })
+  @bytes = wanted
+}

@@ -61,7 +61,9 @@ fn Contents.set_sources(edit self, file: Str, edit summary: Summary, wanted: [Ru
 
   displaced = runs.spans_where(before, source => source != hole)
   dropped = @leave_to_sweeper(file, @in_no_override(file, before))
-  summary.kept += spans.total_size(displaced) - dropped
+  writable = @writable_layer(file)
+  brought_back = runs.spans_where(after, source => source != hole and source != writable)
+  summary.kept += spans.total_size(displaced) - dropped - spans.total_size(brought_back)
   proof if (old self).is_valid() { count_moves(old self, self, file, filled, emptied) }
   runs.spans_where(after, _ => true)
 }
@@ -70,8 +72,8 @@ fn unless_same(source: Int, other: Int?) -> Int? {
   if other == source { none } else { source }
 }
 
-fn without_holes(sources: [Run]) -> List<Run> {
-  runs.relabeled(sources, [], (source, _) => unless_same(source, hole))
+fn without(sources: [Run], unwanted: Int) -> List<Run> {
+  runs.relabeled(sources, [], (source, _) => unless_same(source, unwanted))
 }
 
 // Records a snapshot's `own` sources for some bytes, given the `next` version's for them. Where
@@ -84,7 +86,7 @@ fn Contents.set_overrides(edit self, file: Str, number: Int, own: [Run], next: [
 
 // Those of `sources` that aren't holes, and that no snapshot has as an override.
 fn Contents.in_no_override(self, file: Str, sources: [Run]) -> List<Run> {
-  var left = without_holes(sources)
+  var left = without(sources, hole)
   for snapshot in reverse @snapshots_of(file) {
     left = @overrides.relabel(key_for(file, snapshot.version.number), left, unless_same)
   }

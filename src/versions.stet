@@ -64,6 +64,32 @@ pub fn Contents.delete_snapshot(edit self, file: Str, edit summary: Summary, num
   summary.kept -= @leave_to_sweeper(file, @unused(file, own))
 }
 
+// Makes a snapshot the file's next revision, unless anything has changed since `base`.
+pub fn Contents.restore(
+  edit self,
+  file: Str,
+  edit summary: Summary,
+  version: Version,
+  base: Revision,
+  limits: Limits = Limits {},
+) {
+  resize = Edit.resize(Resize { length: version.length })
+  @check_batch(file, summary, Batch {
+    base,
+    reads: [spans.everything],
+    reads_length: true,
+    edits: [resize],
+  })
+
+  overrides = @overrides_in(file, version.number, runs.labeled([spans.everything], hole))
+  old_length = summary.length
+  var changed = @set_sources(file, edit summary, without(overrides, inherited))
+  if spans.between(version.length, old_length) is some(cut_off) { changed.push(cut_off) }
+  summary.length = version.length
+  @record(file, edit summary, old_length, changed)
+  @trim_history(file, edit summary, keep: limits.remembered_ranges)
+}
+
 // The number of the newest snapshot that's older than this version.
 fn Contents.snapshot_before(self, file: Str, number: Int) -> Int? {
   @snapshots_of(file).last_where(it => it.version.number < number)?.version.number

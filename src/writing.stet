@@ -1,11 +1,11 @@
-// The route that takes a writer's batch.
+// The routes that make a new revision, from a writer's batch or from a snapshot.
 import error
 import json { Json }
 import server/http { Request, Response, SignedIn }
 import server/saved_state { Tx }
 import server/verbs { Verbs }
 import ./access
-import ./batch { Batch }
+import ./batch { Batch, Revision }
 import ./contents { BadRevision, Conflict, Summary, TooManyStretches }
 import ./quota { Quota }
 import ./spans { Span }
@@ -16,6 +16,10 @@ pub fn add_routes(edit router: http.Router<Text>) {
   // A short batch can clear every stretch of a file.
   router.with(http.Options { max_body: 8 << 20, cpu: 10s }, group => {
     group.write("POST /files/:id/batches", commit)
+  })
+
+  router.with(http.Options { cpu: 10s }, group => {
+    group.write("POST /files/:id/snapshots/:name/restore", restore)
   })
 }
 
@@ -51,13 +55,54 @@ fn make(edit state: State, edit tx: Tx, id: Str, batch: Batch, allowed: Quota) -
     }
   }
 
-  state.settle(id, summary, allowed)
-  state.schedule_sweep(id, tx.now)
-
   // Clearing is how a writer makes room, so it may use the store's reserve.
   only_frees = summary.occupied < before.occupied and not batch.edits.any(it => it is :write(_))
   if only_frees { tx.allow_when_full() }
+  accept(edit state, tx, id, summary, allowed)
+}
 
+data Restore is Json { base: Revision }
+
+fn restore(
+  caller: SignedIn<Text>,
+  request: Request,
+  id: Str,
+  name: Str,
+  wanted: Restore,
+) -> Response {
+  allowed = quota.current()
+  database.write(
+    request,
+    caller,
+    (state, tx) => go_back(edit state, edit tx, id, name, wanted.base, allowed),
+  )
+}
+
+fn go_back(
+  edit state: State,
+  edit tx: Tx,
+  id: Str,
+  name: Str,
+  base: Revision,
+  allowed: Quota,
+) -> Response {
+  version = access.snapshot(state, tx.user_id, id, name, :change).version
+  before = access.file(state, tx.user_id, id, :change).summary
+  var summary = copy before
+  state.contents.restore(id, edit summary, version, base) catch e {
+    match e {
+      Conflict(conflict) => return conflict_response(conflict, summary.revision)
+      BadRevision(bad) => fail bad.error()
+    }
+  }
+
+  if summary.used() < before.used() { tx.allow_when_full() }
+  accept(edit state, tx, id, summary, allowed)
+}
+
+fn accept(edit state: State, tx: Tx, id: Str, summary: Summary, allowed: Quota) -> Response {
+  state.settle(id, summary, allowed)
+  state.schedule_sweep(id, tx.now)
   Summary { revision, length, occupied, .. } = summary
   http.json_of(200, Committed { revision, length, occupied })
 }
