@@ -1087,6 +1087,187 @@ test "a restore that races with an edit doesn't lose it" with scenarios {
   })
 }
 
+fn Team.revision(self) -> Int { @ann.get(@file).int_at("revision") }
+
+// Sends a batch whose base is the current revision.
+fn Team.send(self, client: TestClient, edits: [Text]) -> Reply {
+  send(client, @file, @revision(), edits)
+}
+
+fn Team.read(self, snapshot: Str) -> Text { @cy.get("{@file}/bytes?snapshot={snapshot}").body }
+fn Team.bytes(self) -> Text { @cy.get("{@file}/bytes").body }
+
+fn Team.changes(self, since: Int) -> (List<(Int, Int)>, Bool) {
+  reply = @ann.get("{@file}/changes?since={since}")
+  ranges = List.filled_by(reply.int_at("ranges.size"), i => {
+    (reply.int_at("ranges.{i}.start"), reply.int_at("ranges.{i}.end"))
+  })
+
+  (ranges, reply.json_at("length_changed") == "true")
+}
+
+fn zeros(count: Int) -> Text { "\0".repeat(count) }
+fn bytes_of_one() -> Text { zeros(10) + "abcdefgh" }
+fn bytes_of_two() -> Text { zeros(10) + "abXYef" + zeros(14) + "Z" }
+
+fn Team.take_and_edit(self) {
+  _ = @send(@ann, [write(10, "abcdefgh")])
+  taken = take_snapshot(@bo, @file, "one")
+  expect taken.status() == 201
+  expect taken.body == `{"name":"one","revision":1,"length":18,"occupied":8,"by":"bo"}`
+  expect @revision() == 1 and @cost() == (0, 8)
+
+  edited = @send(@bo, [write(12, "XY"), clear(16, 18), write(30, "Z")])
+  expect edited.body == `{"revision":2,"length":31,"occupied":7}`
+  expect @cost() == (4, 11) and used(@bo) == 0
+
+  download = @cy.get("{@file}/bytes?snapshot=one")
+  expect download.body == bytes_of_one() and download.header("x-revision") == "1"
+  expect @cy.get("{@file}/stretches?snapshot=one").json_at("stretches") == `[{"start":10,"end":18}]`
+  expect @cy.with_header("range", "bytes=18-").get("{@file}/bytes?snapshot=one").status() == 416
+}
+
+fn Team.reach_the_quota(self) {
+  expect take_snapshot(@ann, @file, "two").int_at("revision") == 2
+  for revision in [3, 4] {
+    expect @send(@ann, [write(12, "xyz")]).int_at("revision") == revision and @cost() == (7, 14)
+  }
+
+  expect @send(@ann, [write(40, "123456")]).int_at("revision") == 5 and used(@ann) == 20
+  expect is_refused(@send(@ann, [write(10, "a")]), 413, "over_quota")
+  expect @send(@ann, [write(12, "q")]).int_at("revision") == 6
+  expect @send(@ann, [clear(10, 12)]).body == `{"revision":7,"length":46,"occupied":11}`
+  expect @cost() == (9, 20)
+}
+
+fn Team.restore_one(self) {
+  stale = restore(@bo, @file, "one", 6)
+  expect is_refused(stale, 409, "conflict") and stale.json_at("ranges") == `[{"start":10,"end":12}]`
+  expect stale.json_at("length_changed") == "false" and stale.int_at("revision") == 7
+  expect is_refused(restore(@bo, @file, "one", 8), 400, "unknown_revision")
+
+  restored = restore(@bo, @file, "one", 7)
+  expect restored.status() == 200 and restored.body == `{"revision":8,"length":18,"occupied":8}`
+  expect @bytes() == bytes_of_one() and @cost() == (3, 11)
+  expect @changes(since: 7) == ([(10, 15), (16, 46)], true)
+  expect send(@ann, @file, 7, [write(14, "E")]).status() == 409
+  expect send(@ann, @file, 7, [write(15, "F")]).int_at("revision") == 9 and used(@ann) == 12
+}
+
+fn Team.restore_two(self) {
+  expect restore(@ann, @file, "two", 9).body == `{"revision":10,"length":31,"occupied":7}`
+  expect @cost() == (4, 11) and @bytes() == bytes_of_two()
+  expect @changes(since: 9) == ([(12, 14), (15, 18), (30, 31)], true)
+  expect restore(@ann, @file, "two", 10).int_at("revision") == 11
+  expect @changes(since: 10) == ([], false)
+
+  kill()
+  start([])
+  expect snapshot_names(@ann, @file) == ["one", "two"]
+  expect @read("one") == bytes_of_one() and @read("two") == bytes_of_two()
+}
+
+fn snapshot_replies(client: TestClient, file: Str) -> List<(Int, Text)> {
+  replies = [
+    take_snapshot(client, file, "three"),
+    restore(client, file, "one", 11),
+    delete_snapshot(client, file, "one"),
+    client.get("{file}/snapshots"),
+    client.get("{file}/bytes?snapshot=one"),
+    client.get("{file}/stretches?snapshot=one"),
+  ]
+  replies.map(it => (it.status(), copy it.body))
+}
+
+fn Team.be_refused(self) {
+  expect snapshot_replies(@cy, @file).map(it => it.0) == [403, 403, 403, 200, 200, 200]
+  expect is_refused(delete_snapshot(@bo, @file, "two"), 403, "not_allowed")
+  hidden = snapshot_replies(@eve, @file)
+  expect hidden.all(it => it.0 == 404) and hidden == snapshot_replies(@eve, "/files/no-such-id")
+
+  expect is_refused(take_snapshot(@ann, @file, "one"), 409, "taken")
+  for name in ["", ".a", "a b", "a".repeat(65)] {
+    expect take_snapshot(@ann, @file, name).status() == 400
+  }
+
+  missing = [
+    @ann.get("{@file}/bytes?snapshot=One"),
+    @ann.get("{@file}/bytes?snapshot="),
+    restore(@ann, @file, "three", 11),
+    delete_snapshot(@ann, @file, "three"),
+  ]
+  for reply in missing { expect is_refused(reply, 404, "not_found") }
+
+  expect delete_snapshot(@bo, @file, "one").status() == 204 and @cost() == (0, 7)
+  expect @bytes() == bytes_of_two() and @read("two") == bytes_of_two()
+}
+
+fn Team.take_the_most(self) {
+  expect @send(@ann, [clear(0, 31)]).int_at("occupied") == 0 and @cost() == (7, 7)
+  expect take_snapshot(@ann, @file, "one").status() == 201 and @read("one") == zeros(31)
+  expect @ann.get("{@file}/stretches?snapshot=one").json_at("stretches") == "[]"
+  for i in 0..48 { expect take_snapshot(@ann, @file, "{i}").status() == 201 }
+  expect is_refused(take_snapshot(@ann, @file, "more"), 409, "too_many_snapshots")
+  expect is_refused(take_snapshot(@ann, @file, "one"), 409, "taken")
+
+  expect @ann.delete(@file).status() == 204 and used(@ann) == 0
+  expect @ann.get("{@file}/bytes?snapshot=two").status() == 404
+}
+
+test "a team takes, restores and deletes snapshots within a small quota" with scenarios {
+  scenarios.run(main, settings: ["QUOTA_BYTES=20"], () => {
+    team = new_team()
+    team.take_and_edit()
+    team.reach_the_quota()
+    team.restore_one()
+    team.restore_two()
+    team.be_refused()
+    team.take_the_most()
+  })
+}
+
+test "whatever fails, taking, restoring and deleting are kept once acknowledged, and can be retried"
+    with scenarios {
+  with_server(() => {
+    ann = sign_up("ann")
+    file = new_file(ann)
+    _ = send(ann, file, 0, [write(0, "abc")])
+    _ = take_snapshot(ann, file, "one")
+    _ = send(ann, file, 1, [write(1, "XYZ")])
+    before = snapshot_outcome(ann, file)
+
+    keyed = ann.with_header("idempotency-key", "key")
+    (request, status, after) = each(
+      (SnapshotRequest.take_two, 201, "aXYZ, 6 used, one and two"),
+      (SnapshotRequest.restore_one, 200, "abc, 3 used, one"),
+      (SnapshotRequest.delete_one, 204, "aXYZ, 4 used, "),
+    )
+    reply = simulate(() => request.send(keyed, file))
+    power_loss()
+    start([])
+    outcome = snapshot_outcome(ann, file)
+    expect outcome == after or (outcome == before and reply.end != :status(status))
+
+    for _ in 0..2 { expect request.send(keyed, file).status() == status }
+    expect snapshot_outcome(ann, file) == after
+  })
+}
+
+type SnapshotRequest = take_two | restore_one | delete_one
+
+fn SnapshotRequest.send(self, client: TestClient, file: Str) -> Reply {
+  match self {
+    :take_two => take_snapshot(client, file, "two")
+    :restore_one => restore(client, file, "one", 2)
+    :delete_one => delete_snapshot(client, file, "one")
+  }
+}
+
+fn snapshot_outcome(client: TestClient, file: Str) -> Text {
+  names = snapshot_names(client, file).join(" and ")
+  "{client.get("{file}/bytes").body}, {used(client)} used, {names}"
+}
+
 // The next two tests find each route by themselves, starting from this customer. The written bytes
 // leave out the customer's name. They're in base64, so the access test would replay them unchanged
 // on another customer's own file, and take that for a leak.
