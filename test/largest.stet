@@ -3,53 +3,18 @@
 // address in URL.
 import exec
 import json { Json }
-import settings
 import web
 import /src/batch { Batch, Edit, Resize, Write }
 import /src/spans { max_length, Span }
+import ./driver {
+  check, commit, fetch, fill_with_stretches, join, new_file, start, Stretches, write_byte,
+}
 
-data Joined is Json { token: Text }
-data Created is Json { id: Text }
-data Summary is Json { revision: Int, length: Int, occupied: Int }
-data Stretches is Json { stretches: List<Span>, next: Int? }
 data Changes is Json { ranges: List<Span> }
-
-fn check(holds: Bool, what: Str) {
-  if not holds { panic("expected that {what}") }
-}
-
-// Starts the server, and waits until it says that it's ready.
-fn start() -> exec.Child {
-  program = settings.program("PROGRAM") else panic("PROGRAM isn't set")
-  options = exec.Start { output: :pipe, error: :inherit, overrides: exec.any_environment() }
-  :started(server) = exec.start(program, options) else panic("the server didn't start")
-  check(Exec.stream(server, :output)?.next() is not none, "the server starts")
-  server
-}
-
-fn new_file(api: web.Client) -> Text { api.post_json<Created>("/files", `{"name":"disk.img"}`).id }
-
-fn commit(api: web.Client, id: Str, base: Int, edits: List<Edit>) -> Summary {
-  api.post_json<Summary>("/files/{id}/batches", json.encode(Batch { base, edits }))
-}
 
 fn status_of(api: web.Client, id: Str, batch: Batch) -> u16? {
   request = web.Request { method: "POST", body: :json(json.encode(batch)) }
   api.send("/files/{id}/batches", request).status()
-}
-
-fn write_byte(at: Int) -> Edit { :write(Write { at, bytes: [1] }) }
-
-fn fetch(api: web.Client, id: Str, range: Str) -> List<u8> {
-  request = web.Request { headers: [("range", "bytes={range}")], max_body: 1 << 30 }
-  api.request("/files/{id}/bytes", request).body
-}
-
-fn fill_with_stretches(api: web.Client, id: Str) {
-  for revision in 0..250 {
-    edits = List.filled_by(1_000, i => write_byte((revision * 1_000 + i) << 30))
-    _ = commit(api, id, revision, edits)
-  }
 }
 
 fn try_most_stretches(api: web.Client) {
@@ -91,10 +56,8 @@ fn try_longest_history(api: web.Client) {
 }
 
 fn main() {
-  url = settings.url("URL") else panic("URL isn't set")
-  var api = web.Client { site: web.site(url) }, server = start()
-  token = api.post_json<Joined>("/join", `{"name":"ann","password":"a long password"}`).token
-  api.auth = web.bearer_from_secret(copy token, url)
+  var server = start()
+  api = join()
 
   // As base64, these bytes all but fill a request.
   bytes = List.filled_by(6_290_000, i => u8(1 + i % 251))

@@ -1,26 +1,33 @@
-// Runs the built server on a data folder from before a file's details named its owner. In it, Ann
-// and eve have each made bo a writer of a "disk.img", and he has written "hello" in eve's.
+// Runs the built server on data folders that earlier programs wrote. Each is as that program left
+// it, without the two files that only set disk space aside.
+import error
 import exec
 import io
 import json { Json }
 import settings
 import web
 
-// The folder as that program left it, without the two files that only set disk space aside.
-const old_files = embed "before_owners/"
+// Ann and eve have each made bo a writer of a "disk.img", and he has written "hello" in eve's.
+const before_owners = embed "before_owners/"
+
+// Ann wrote "abcdefgh" at 10 and "far" at 20,000. She then cleared 12 to 14 and cut off the last
+// byte, and in revision 3 she wrote "F" at 15.
+const before_snapshots = embed "before_snapshots/"
 
 data LoggedIn is Json { token: Text }
-data Details is Json { id: Text, name: Text, owner: Text, role: Text }
+data Details is Json { id: Text, name: Text, owner: Text, role: Text, revision: Int, kept: Int }
 data FileList is Json { files: List<Details> }
+data Usage is Json { used: Int }
 
 fn check(holds: Bool, what: Str) {
   if not holds { panic("expected that {what}") }
 }
 
-fn main() {
+// Starts the server on a copy of the files, and calls `visit` as this member.
+fn with_old_data(files: [(Str, [u8])], member: Str, visit: fn(web.Client) fails error.Error) {
   folder = io.Folder.open_or_create("data")
   folder.make_folders("store")
-  for (name, bytes) in old_files { folder.save(name, bytes) }
+  for (name, bytes) in files { folder.save(name, bytes) }
 
   program = settings.program("PROGRAM") else panic("PROGRAM isn't set")
   options = exec.Start { output: :pipe, error: :inherit, overrides: exec.any_environment() }
@@ -29,9 +36,14 @@ fn main() {
 
   url = settings.url("URL") else panic("URL isn't set")
   var api = web.Client { site: web.site(url) }
-  token = api.post_json<LoggedIn>("/login", `{"name":"bo","password":"a long password"}`).token
-  api.auth = web.bearer_from_secret(copy token, url)
+  login = json.object().put("name", member).put("password", "a long password").finish()
+  api.auth = web.bearer_from_secret(api.post_json<LoggedIn>("/login", login).token, url)
+  visit(api)
+  check(exec.stop(server, :term, 10s) is :exited(0), "the server stops cleanly")
+  io.remove_tree("data")
+}
 
+fn check_owners(api: web.Client) {
   [anns, eves] = api.get_json<FileList>("/files").files else panic("bo should have two files")
   check(anns.owner == "Ann" and eves.owner == "eve", "each file names its owner")
   for file in [anns, eves] {
@@ -40,5 +52,43 @@ fn main() {
   }
 
   check(api.request("/files/{eves.id}/bytes", web.Request {}).body == "hello", "its bytes are kept")
-  check(exec.stop(server, :term, 10s) is :exited(0), "the server stops cleanly")
+}
+
+fn check_snapshots(api: web.Client) {
+  [file] = api.get_json<FileList>("/files").files else panic("ann should have one file")
+  id = file.id
+  check(file.revision == 3 and file.kept == 0, "its revision is kept")
+  check(api.get_json<Usage>("/usage").used == 8, "her usage is kept")
+  check(
+    api.request("/files/{id}/snapshots", web.Request {}).body == `{"snapshots":[]}`,
+    "it has no snapshots",
+  )
+
+  changes = `"ranges":[{"start":12,"end":14},{"start":15,"end":16},{"start":20002,"end":20003}]`
+  check(
+    api.request("/files/{id}/changes?since=1", web.Request {}).body.contains(changes),
+    "its changes are kept",
+  )
+  old_bytes = "{"\0".repeat(10)}ab\0\0eFgh{"\0".repeat(19_982)}fa"
+  check(api.request("/files/{id}/bytes", web.Request {}).body == old_bytes, "its bytes are kept")
+
+  _ = api.post_json<json.RawJson>("/files/{id}/snapshots", `{"name":"old"}`)
+  _ = api.post_json<json.RawJson>(
+    "/files/{id}/batches",
+    `{"base":3,"edits":[{"op":"write","at":11,"bytes":"Qg=="}]}`,
+  )
+  check(api.get_json<Details>("/files/{id}").kept == 1, "one byte is kept")
+  check(
+    api.request("/files/{id}/bytes", web.Request {}).body == old_bytes.replace("b", "B"),
+    "the file has the new byte",
+  )
+  check(
+    api.request("/files/{id}/bytes?snapshot=old", web.Request {}).body == old_bytes,
+    "the snapshot has the old one",
+  )
+}
+
+fn main() {
+  with_old_data(before_owners, "bo", check_owners)
+  with_old_data(before_snapshots, "ann", check_snapshots)
 }

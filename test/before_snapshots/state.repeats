@@ -1,0 +1,1 @@
+ÿ[#τμΣN”β|a3ΒΰΌ•ω¤}Ή-!q1-.
