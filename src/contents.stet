@@ -1,9 +1,9 @@
 // What's in each file, and how edits change it. Nothing here knows who is asking.
-part edits, meaning, sources, sweeping, versions, proofs/counting
+part edits, meaning, sources, sweeping, versions, proofs/counting, proofs/overriding
 
 import error
 import server/store
-import ./batch { Batch, Edit, Resize, Revision, Write }
+import ./batch { Batch, changes_byte, Edit, Resize, Revision, Write }
 import ./blocks { base_layer, Blocks }
 import ./range_map { RangeMap }
 import ./runs { Run }
@@ -84,8 +84,8 @@ pub fn Contents.stretches_in(
   limit: Int = Int.max_value(),
   number: Int = current,
 ) -> List<Span> {
-  claim if @is_valid() and number == current {
-    spans.are_first(result, limit, at => window.has(at) and @is_occupied(file, at))
+  claim if @is_valid() {
+    spans.are_first(result, limit, at => window.has(at) and @byte_of(file, number, at) is not none)
   }
 
   if number == current {
@@ -95,9 +95,42 @@ pub fn Contents.stretches_in(
   // A snapshot has no list of its own to walk, so this looks at ever larger parts of it.
   var found = List<Span>(), done = window.start, size = 4_096
   while done < window.end and found.size <= limit {
+    invariant window.start <= done <= window.end and size > 0
+    invariant if @is_valid() {
+      spans.are_apart(found) and every span in found { span.start < done }
+    }
+
+    invariant if @is_valid() {
+      every at: Int {
+        spans.covers(found, at) == (window.start <= at < done and @source(file, number, at) != hole)
+      }
+    }
+
     part = Span { start: done, end: min(done + size, window.end) }
-    runs.collect(edit found, @sources_in(file, number, runs.labeled([part], hole)), part, hole)
+    sources = @sources_in(file, number, runs.labeled([part], hole))
+    prove every run in sources {
+      if @is_valid() { done <= run.span.start }
+    } by {
+      prove runs.covers(sources, run.span.start)
+        and runs.label_at(sources, run.span.start) is not none
+    }
+
+    runs.collect(edit found, sources, part, above: hole)
     (done, size) = (part.end, 4 * size)
+    prove if @is_valid() {
+      every span in found { spans.covers(found, span.start) and span.start < done }
+    }
+  }
+
+  spec all = found
+  prove if @is_valid() and all.size > limit >= 0 {
+    spans.covers(all, all[limit].start) and all[limit].start < done
+  }
+
+  prove if @is_valid() and all.size > limit >= 0 {
+    every at: Int {
+      spans.is_full_before(all[..limit], limit, at) or at < all[limit].start
+    }
   }
 
   spans.keep_first(edit found, limit)
@@ -105,7 +138,7 @@ pub fn Contents.stretches_in(
 }
 
 pub fn Contents.read(self, file: Str, window: Span, number: Int = current) -> List<u8> {
-  claim if @is_valid() and number == current { @holds(file, window, result) }
+  claim if @is_valid() { @holds(file, number, window, result) }
 
   sources = @sources_in(file, number, runs.labeled([window], hole))
   @blocks.gather(file, window, without(sources, hole))
@@ -206,7 +239,16 @@ pub fn Contents.commit(
 
   // An accepted batch does what it says, to this file alone, and the history shows that.
   claim if is_sound and succeeds { @is_edited(file, summary, was, before, batch.edits) }
-  claim if is_sound and succeeds { @has_recorded(file, summary, was, before, batch.edits) }
+  claim if is_sound and succeeds {
+    @has_recorded(
+      file,
+      summary,
+      was,
+      before,
+      at => changes_byte(batch.edits, at, was.byte(file, at), before.length),
+    )
+  }
+
   claim if is_sound and succeeds { @differs_only_in(was, file) }
   claim if is_sound and succeeds { @is_valid() and @agrees_with(file, summary) }
 
@@ -238,6 +280,7 @@ fn Contents.trim_history(edit self, file: Str, edit summary: Summary, keep: Size
     @is_valid() and @agrees_with(file, summary) and @differs_only_in(was, file)
   }
 
+  claim @has_same_bytes(was, file)
   claim if is_sound { summary.oldest_base >= old summary.oldest_base }
   claim if is_sound {
     every at: Int, since: Int {
@@ -249,4 +292,5 @@ fn Contents.trim_history(edit self, file: Str, edit summary: Summary, keep: Size
 
   // allow(slow-guard): the `require` is one lookup in memory, made once for each trim
   if @history.run_count(file) > 2 * keep { summary.oldest_base = @history.erase_lowest(file, keep) }
+  prove every id: Text { @has_same_sources(was, id) }
 }

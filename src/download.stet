@@ -80,7 +80,7 @@ pub fn open(state: State, member: Str, request: Request, id: Str, snapshot: Text
   }
 
   claim if succeeds and state.is_valid() and result.window is some(window) {
-    state.contents.holds(id, first_part_of(window), result.first_part)
+    state.contents.holds(id, result.version.number, first_part_of(window), result.first_part)
   }
 
   file = access.file(state, member, id, :see)
@@ -118,7 +118,7 @@ pub fn read_unchanged(
         and every at in part.start..part.end { not state.contents.has_changed(id, at, revision) })
   }
 
-  claim if succeeds and state.is_valid() { state.contents.holds(id, part, result) }
+  claim if succeeds and state.is_valid() { state.contents.holds(id, current, part, result) }
 
   // The bytes are those that the file had at `revision`, in any earlier state.
   claim every earlier: State {
@@ -126,7 +126,7 @@ pub fn read_unchanged(
         and state.is_valid()
         and state.follows(earlier, id)
         and earlier.files.row(id)?.summary.revision == some(revision) {
-      earlier.contents.holds(id, part, result)
+      earlier.contents.holds(id, current, part, result)
     }
   }
 

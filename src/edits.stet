@@ -7,7 +7,16 @@ fn Contents.apply(edit self, file: Str, edit summary: Summary, edits: [Edit]) {
   spec is_sound = was.is_valid() and was.agrees_with(file, before)
   claim summary.revision == before.revision + 1
   claim if is_sound { @is_edited(file, summary, was, before, edits) }
-  claim if is_sound { @has_recorded(file, summary, was, before, edits) }
+  claim if is_sound {
+    @has_recorded(
+      file,
+      summary,
+      was,
+      before,
+      at => batch.changes_byte(edits, at, was.byte(file, at), before.length),
+    )
+  }
+
   claim if is_sound {
     @is_valid() and @agrees_with(file, summary) and @differs_only_in(was, file)
   }
@@ -51,9 +60,40 @@ fn Contents.record(
   old_length: Offset,
   changed: [Span],
 ) {
+  spec was = old self
+  spec is_sound = was.is_valid()
+    and was.measures_up_to(file, old summary)
+    and was.is_history_within(file, old summary)
+  claim identical(self, Contents { ..was, history: @history })
+  claim summary == Summary {
+    ..old summary,
+    revision: summary.revision,
+    resized_in: if summary.length == old_length {
+      old summary.resized_in
+    } else {
+      summary.revision
+    },
+  }
+
+  claim summary.revision == old summary.revision + 1
+  claim if is_sound {
+    @is_valid() and @agrees_with(file, summary) and @differs_only_in(was, file)
+  }
+
+  claim if is_sound { @has_same_bytes(was, file) }
+  claim if is_sound {
+    every at: Int, since: Int {
+      if since < summary.revision {
+        @has_changed(file, at, since)
+          == (was.has_changed(file, at, since) or spans.covers(changed, at))
+      }
+    }
+  }
+
   summary.revision += 1
   if summary.length != old_length { summary.resized_in = summary.revision }
   @history.paint(file, spans.joined(changed), summary.revision)
+  prove every id: Text { @has_same_sources(was, id) }
 }
 
 // What holds between one edit and the next. The history and the revision come after them all.
@@ -67,8 +107,14 @@ spec fn Contents.is_partway(
   @is_valid()
     and @measures_up_to(file, summary)
     and @differs_only_in(was, file)
+    and @has_same_snapshots(was, file)
     and identical(@history, was.history)
-    and summary == Summary { ..before, length: summary.length, occupied: summary.occupied }
+    and summary == Summary {
+      ..before,
+      length: summary.length,
+      occupied: summary.occupied,
+      kept: summary.kept,
+    }
 }
 
 // Each of the three edits returns the ranges that it changed.
@@ -90,8 +136,32 @@ fn Contents.write(edit self, file: Str, edit summary: Summary, write: Write) -> 
   span = write.span()
   layer = @writable_layer(file)
   _ = @set_sources(file, edit summary, runs.labeled([span], layer))
+  spec moved = self
   @blocks.write(file, layer, span, write.bytes)
   summary.length = max(summary.length, span.end)
+
+  proof if is_sound {
+    prove was.is_writable(file, layer) and was.may_take(file, runs.labeled([span], layer))
+    prove every id: Text { @has_same_sources(moved, id) }
+    prove every id: Text {
+      if id != file { @has_same_bytes(was, id) }
+    } by {
+      used_bytes_agree(was, self, id)
+    }
+
+    prove @is_valid() and @differs_only_in(was, file)
+    prove every number: Int, at: Int {
+      if was.is_snapshot(file, number) {
+        @source(file, number, at) == was.source(file, number, at)
+          and was.source(file, number, at) < layer
+      }
+    }
+
+    prove @has_same_snapshots(was, file)
+    prove @adds_up_to(file, summary)
+    prove every at: Int { @is_occupied(file, at) == (@own_source(file, at) != hole) }
+  }
+
   [span]
 }
 

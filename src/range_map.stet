@@ -58,6 +58,8 @@ pub spec fn RangeMap.is_above(self, file: Str, at: Int, above: Int) -> Bool {
 pub spec fn RangeMap.label_at(self, file: Str, at: Int) -> Int? {
   opaque
 
+  claim result is none or 0 <= at < max_length
+
   claim if @is_valid() {
     every label: Int { @has_label(file, at, label) == (result == some(label)) }
   }
@@ -184,7 +186,14 @@ fn RangeMap.runs_near(self, file: Str, targets: [Run]) -> List<Run> {
       invariant i == 0 or targets[i - 1].span.end <= done
 
       rest = @pages.all().under(file).after((file, max(done, target.span.start)))
-      [((_, end), page)] = rest.limit(1).to_list() else return found
+      [((_, end), page)] = rest.limit(1).to_list() else {
+        prove every other: Int {
+          if max(done, target.span.start) < other { @pages.row((file, other)) is none }
+        }
+
+        return found
+      }
+
       prove @pages.row((file, end)) == some(page) and end > max(done, target.span.start)
       prove every other: Int {
         if max(done, target.span.start) < other < end { @pages.row((file, other)) is none }
@@ -264,6 +273,17 @@ pub fn RangeMap.paint_runs(
           runs.has_label(targets, at, it) and some(it) != blank
         } else {
           (old self).has_label(id, at, it)
+        }
+    }
+  }
+
+  claim if fits {
+    every id: Text, at: Int {
+      @label_at(id, at)
+        == if id == file and runs.label_at(targets, at) is some(it) {
+          if some(it) == blank { none } else { some(it) }
+        } else {
+          (old self).label_at(id, at)
         }
     }
   }
@@ -356,7 +376,22 @@ pub fn RangeMap.remove_some(edit self, file: Str, limit: Int) -> Int {
     }
   }
 
-  claim result >= 0
+  claim every at: Int, label: Int {
+    if @has_label(file, at, label) { (old self).has_label(file, at, label) }
+  }
+
+  claim if (old self).is_valid() {
+    every id: Text, at: Int {
+      if id == file {
+        @label_at(id, at) is none
+          or (result >= limit and @label_at(id, at) == (old self).label_at(id, at))
+      } else {
+        @label_at(id, at) == (old self).label_at(id, at)
+      }
+    }
+  }
+
+  claim 0 <= result <= 1 << 56
   claim if result < limit {
     every at: Int, label: Int { not @has_label(file, at, label) }
   }

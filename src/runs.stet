@@ -47,7 +47,7 @@ pub spec fn label_at(runs: [Run], at: Int) -> Int? {
   opaque
 
   claim (result is not none) == covers(runs, at)
-  claim if result is some(label) { has_label(runs, at, label) }
+  claim if result is some(label) { has_label(runs, at, label) and 0 <= at < max_length }
   claim if are_in_order(runs) {
     every label: Int { has_label(runs, at, label) == (result == some(label)) }
   }
@@ -118,9 +118,36 @@ pub fn relabeled(runs: [Run], other: [Run], choose: fn(Int, Int?) -> Int?) -> Li
   }
 
   var out = List<Run>(), passed = 0
-  for run in runs {
+  for i, run in runs {
+    spec reached = if i == 0 { 0 } else { runs[i - 1].span.end }
+
+    invariant 0 <= passed <= other.size
+    invariant if fits {
+      is_tidy(out, reached) and are_within(other[..passed], 0, reached)
+    }
+
+    invariant if fits {
+      every at: Int, it: Int {
+        has_label(out, at, it)
+          == (at < reached
+            and label_at(runs, at) is some(own)
+            and choose(own, label_at(other, at)) == some(it))
+      }
+    }
+
     var done = run.span.start
     while done < run.span.end {
+      invariant 0 <= passed <= other.size and run.span.start <= done <= run.span.end
+      invariant if fits { is_tidy(out, done) and are_within(other[..passed], 0, done) }
+      invariant if fits {
+        every at: Int, it: Int {
+          has_label(out, at, it)
+            == (at < done
+              and label_at(runs, at) is some(own)
+              and choose(own, label_at(other, at)) == some(it))
+        }
+      }
+
       while other.get(passed) is some(it) and it.span.end <= done { passed += 1 }
       (found, end): (Int?, Offset) = match other.get(passed) {
         some(next) if next.span.start <= done => (some(next.label), next.span.end)
@@ -129,8 +156,21 @@ pub fn relabeled(runs: [Run], other: [Run], choose: fn(Int, Int?) -> Int?) -> Li
       }
 
       span = Span { start: done, end: min(end, run.span.end) }
+      prove if fits {
+        every at in span.start..span.end {
+          label_at(runs, at) == some(run.label) and label_at(other, at) == found
+        }
+      }
+
       if choose(run.label, found) is some(label) { add(edit out, Run { span, label }) }
       done = span.end
+    }
+  }
+
+  prove if fits {
+    every at: Int, it: Int {
+      (label_at(out, at) == some(it))
+        == (label_at(runs, at) is some(own) and choose(own, label_at(other, at)) == some(it))
     }
   }
 
@@ -178,8 +218,26 @@ fn add(edit out: List<Run>, run: Run) {
 
 // The bytes whose labels are wanted, in the fewest spans.
 pub fn spans_where(runs: [Run], is_wanted: fn(Int) -> Bool) -> List<Span> {
+  claim if are_in_order(runs) { spans.are_apart(result) }
+  claim if are_in_order(runs) {
+    every at: Int {
+      spans.covers(result, at) == (label_at(runs, at) is some(label) and is_wanted(label))
+    }
+  }
+
   var found = List<Span>()
-  for run in runs {
+  for done, run in runs {
+    invariant if are_in_order(runs) and done < runs.size {
+      every span in found { span.start <= runs[done].span.start }
+    }
+
+    invariant if are_in_order(runs) {
+      spans.are_apart(found) and every at: Int {
+        spans.covers(found, at)
+          == any it in runs[..done] { it.span.has(at) and is_wanted(it.label) }
+      }
+    }
+
     if is_wanted(run.label) { spans.extend(edit found, run.span) }
   }
 

@@ -36,6 +36,37 @@ pub fn Contents.take_snapshot(
   name: Str,
   by: Str,
 ) -> Snapshot {
+  spec was = old self
+  spec before = old summary
+  spec is_sound = was.is_valid() and was.agrees_with(file, before)
+  claim (fails NotTaken.name_in_use) == any it in was.listed(file) { it.name == name }
+  claim succeeds
+    == (was.listed(file).size < 50 and every it in was.listed(file) { it.name != name })
+  claim if succeeds {
+    summary == Summary { ..before, snapshots_taken: summary.snapshots_taken }
+      and summary.snapshots_taken == before.snapshots_taken + 1
+      and @listed(file) == was.listed(file) + [result]
+      and result.name == name
+      and result.by == by
+      and result.version == before.version(summary.snapshots_taken)
+  }
+
+  // The snapshot has the file's bytes and holes, and nothing else changes.
+  claim if is_sound and succeeds {
+    every at: Int {
+      @byte_of(file, result.version.number, at) == was.byte(file, at)
+    }
+  }
+
+  claim identical(self, Contents { ..was, snapshots: @snapshots })
+  claim if is_sound and succeeds {
+    every number: Int, at: Int { @byte_of(file, number, at) == was.byte_of(file, number, at) }
+  }
+
+  claim if is_sound and succeeds {
+    @is_valid() and @agrees_with(file, summary) and @differs_only_in(was, file)
+  }
+
   earlier = @snapshots_of(file)
   if earlier.any(it => it.name == name) { fail NotTaken.name_in_use }
   if earlier.size >= max_snapshots { fail NotTaken.too_many }
@@ -43,14 +74,118 @@ pub fn Contents.take_snapshot(
   summary.snapshots_taken += 1
   snapshot = Snapshot { name, by, version: summary.version(summary.snapshots_taken) }
   @snapshots.put(file, earlier + [snapshot])
+
+  proof if is_sound {
+    prove @is_valid()
+    prove every id: Text { id == file or @has_same_sources(was, id) }
+    older_sources_agree(was, self, file, current)
+    gap_has_no_overrides(was, file, summary.snapshots_taken, current)
+    overrides_are_held(was, file)
+    overrides_are_held(self, file)
+    prove every at: Int { @count_kept_at(file, at) == was.count_kept_at(file, at) } by {
+      two_layers_move(was, self, file, at, hole, hole)
+    }
+
+    prove @count_kept(file) == was.count_kept(file)
+      and @count_occupied(file) == was.count_occupied(file)
+  }
+
   snapshot
 }
 
 pub fn Contents.delete_snapshot(edit self, file: Str, edit summary: Summary, number: Int) {
+  spec was = old self
+  spec is_sound =
+    was.is_valid() and was.agrees_with(file, old summary) and was.is_snapshot(file, number)
+  claim summary == Summary { ..old summary, kept: summary.kept }
+    and summary.kept <= old summary.kept
+  claim @listed(file) == was.listed(file).filter(it => it.version.number != number)
+
+  // The file and its other snapshots are left as they were.
+  claim identical(@history, was.history)
+  claim if is_sound {
+    @reads_as_before(was, file, current) and every at: Int { @byte(file, at) == was.byte(file, at) }
+  }
+
+  claim if is_sound {
+    @is_valid() and @agrees_with(file, summary) and @differs_only_in(was, file)
+  }
+
   // Elsewhere it has the next version's bytes, so nothing there is freed or has to be handed on.
-  key = key_for(file, number)
-  own = @overrides.relabel(key, runs.labeled([spans.everything], hole), (_, source) => source)
-  if @snapshot_before(file, number) is some(previous) {
+  everything = runs.labeled([spans.everything], hole)
+  own = @overrides.relabel(key_for(file, number), everything, (_, source) => source)
+  prove if is_sound {
+    runs.are_in_order(own)
+      and every at: Int { runs.label_at(own, at) == was.override_at(file, number, at) }
+  }
+
+  @unlink(file, number, own)
+  spec unlinked = self
+  dropped = @unused(file, own)
+  freed = runs.spans_where(dropped, _ => true)
+  summary.kept -= spans.total_size(freed)
+
+  proof if is_sound {
+    overrides_are_held(was, file)
+    gap_has_no_overrides(was, file, number, number)
+    prove every at: Int {
+      @count_kept_at(file, at) - was.count_kept_at(file, at) == -Int(spans.covers(freed, at))
+    } by {
+      prove was.override_at(file, number, at) is none
+        or was.source(file, number, at) == was.override_at(file, number, at)
+      prove every layer: Int {
+        layer == (was.override_at(file, number, at) else hole)
+          or was.is_kept(file, layer, at) == @is_kept(file, layer, at)
+      }
+
+      two_layers_move(was, self, file, at, was.override_at(file, number, at) else hole, hole)
+    }
+
+    kept_count_moves(was, self, file, [], freed, [])
+    prove @count_occupied(file) == was.count_occupied(file)
+    prove @agrees_with(file, summary)
+  }
+
+  @leave_to_sweeper(file, dropped)
+  prove every id: Text { @has_same_sources(unlinked, id) }
+}
+
+// Takes a snapshot off the list. The one before it can no longer inherit its `own` overrides.
+fn Contents.unlink(edit self, file: Str, number: Int, own: [Run]) {
+  spec was = old self
+  spec fits = was.is_valid()
+    and was.is_snapshot(file, number)
+    and runs.are_in_order(own)
+    and every at: Int { runs.label_at(own, at) == was.override_at(file, number, at) }
+  claim identical(self, Contents { ..was, snapshots: @snapshots, overrides: @overrides })
+  claim @listed(file) == was.listed(file).filter(it => it.version.number != number)
+  claim if fits {
+    @is_valid() and every id: Text { id == file or @has_same_sources(was, id) }
+  }
+
+  claim if fits {
+    every it: Int {
+      @is_snapshot(file, it) == (was.is_snapshot(file, it) and it != number)
+    }
+  }
+
+  claim if fits {
+    every it: Int, at: Int {
+      if @is_snapshot(file, it) { @source(file, it, at) == was.source(file, it, at) }
+    }
+  }
+
+  // What it inherited, it shared with the next version.
+  claim if fits {
+    every at: Int {
+      was.override_at(file, number, at) is not none
+        or was.source(file, number, at) == was.own_source(file, at)
+        or @is_held(file, was.source(file, number, at), at)
+    }
+  }
+
+  older = @snapshot_before(file, number)
+  if older is some(previous) {
     @set_overrides(
       file,
       previous,
@@ -59,9 +194,45 @@ pub fn Contents.delete_snapshot(edit self, file: Str, edit summary: Summary, num
     )
   }
 
-  _ = @overrides.remove_some(key, Int.max_value())
+  _ = @remove_overrides(file, number, Int.max_value())
   @snapshots.put(file, @snapshots_of(file).filter(it => it.version.number != number))
-  summary.kept -= @leave_to_sweeper(file, @unused(file, own))
+
+  proof if fits {
+    prove every it: Int {
+      @is_snapshot(file, it) == (was.is_snapshot(file, it) and it != number)
+    }
+
+    prove are_oldest_first(@listed(file))
+    prove @has_valid_sources()
+    prove every it: Int, at: Int {
+      if number < it <= current { @source(file, it, at) == was.source(file, it, at) }
+    } by {
+      sources_agree_from(was, self, file, it, current, at)
+    }
+
+    if older is some(previous) {
+      gap_has_no_overrides(was, file, previous + 1, number)
+      gap_has_no_overrides(self, file, previous + 1, number + 1)
+      prove every at: Int {
+        @source(file, previous, at) == was.source(file, previous, at)
+      } by {
+        prove was.source(file, number, at)
+          == (was.override_at(file, number, at) else was.source(file, number + 1, at))
+        prove was.source(file, previous, at)
+          == (was.override_at(file, previous, at) else was.source(file, number, at))
+        prove @source(file, previous, at)
+          == (@override_at(file, previous, at) else was.source(file, number + 1, at))
+      }
+
+      older_sources_agree(was, self, file, previous)
+    }
+
+    overrides_are_held(self, file)
+    prove every at: Int {
+      was.override_at(file, number, at) is not none
+        or was.source(file, number, at) == @source(file, number + 1, at)
+    }
+  }
 }
 
 // Makes a snapshot the file's next revision, unless anything has changed since `base`.
@@ -73,6 +244,57 @@ pub fn Contents.restore(
   base: Revision,
   limits: Limits = Limits {},
 ) {
+  spec was = old self
+  spec before = old summary
+  spec is_sound = was.is_valid()
+    and was.agrees_with(file, before)
+    and any it in was.listed(file) { it.version == version }
+
+  // No edit since the base is lost, and only such an edit is called a conflict.
+  claim (fails BadRevision(_)) == not before.knows(base)
+  claim if is_sound and succeeds {
+    before.resized_in <= base and every at in 0..max_length { not was.has_changed(file, at, base) }
+  }
+
+  claim if is_sound and fails Conflict(conflict) {
+    (conflict.length_changed or conflict.ranges.size > 0)
+      and conflict.length_changed == (before.resized_in > base)
+      and spans.are_first(
+        conflict.ranges,
+        100,
+        at => 0 <= at < max_length and was.has_changed(file, at, base),
+      )
+  }
+
+  claim if fails { identical(self, was) and summary == before }
+
+  // The file gets the snapshot's bytes, holes and length at no cost, and the history shows that.
+  claim if is_sound and succeeds {
+    summary.length == version.length
+      and every at: Int { @byte(file, at) == was.byte_of(file, version.number, at) }
+  }
+
+  claim if is_sound and succeeds { summary.used() <= before.used() }
+  claim if is_sound and succeeds {
+    @has_recorded(
+      file,
+      summary,
+      was,
+      before,
+      at => was.restoring_changes(file, version, before.length, at),
+    )
+  }
+
+  claim if is_sound and succeeds {
+    @has_same_snapshots(was, file) and summary.snapshots_taken == before.snapshots_taken
+  }
+
+  claim if is_sound and succeeds {
+    @is_valid() and @agrees_with(file, summary) and @differs_only_in(was, file)
+  }
+
+  claim if is_sound and succeeds { @follows(file, summary, was, before) }
+
   resize = Edit.resize(Resize { length: version.length })
   @check_batch(file, summary, Batch {
     base,
@@ -81,16 +303,85 @@ pub fn Contents.restore(
     edits: [resize],
   })
 
+  @bring_back(file, edit summary, version)
+  @trim_history(file, edit summary, keep: limits.remembered_ranges)
+}
+
+fn Contents.bring_back(edit self, file: Str, edit summary: Summary, version: Version) {
+  spec was = old self
+  spec before = old summary
+  spec is_sound = was.is_valid()
+    and was.agrees_with(file, before)
+    and any it in was.listed(file) { it.version == version }
+  claim summary.length == version.length and summary.snapshots_taken == before.snapshots_taken
+  claim if is_sound {
+    every at: Int { @byte(file, at) == was.byte_of(file, version.number, at) }
+  }
+
+  claim if is_sound {
+    summary.used() <= before.used() and @has_same_snapshots(was, file)
+  }
+
+  claim if is_sound {
+    @has_recorded(
+      file,
+      summary,
+      was,
+      before,
+      at => was.restoring_changes(file, version, before.length, at),
+    )
+  }
+
+  claim if is_sound {
+    @is_valid() and @agrees_with(file, summary) and @differs_only_in(was, file)
+  }
+
   overrides = @overrides_in(file, version.number, runs.labeled([spans.everything], hole))
   old_length = summary.length
-  var changed = @set_sources(file, edit summary, without(overrides, inherited))
+  wanted = without(overrides, inherited)
+  prove if is_sound {
+    every at: Int {
+      (runs.label_at(wanted, at) else was.own_source(file, at))
+        == was.source(file, version.number, at)
+    }
+  }
+
+  prove if is_sound { was.may_take(file, wanted) }
+  var changed = @set_sources(file, edit summary, wanted)
   if spans.between(version.length, old_length) is some(cut_off) { changed.push(cut_off) }
   summary.length = version.length
+  prove if is_sound {
+    @measures_up_to(file, summary)
+      and @differs_only_in(was, file)
+      and @has_same_snapshots(was, file)
+  }
+
+  prove if is_sound {
+    every at: Int {
+      spans.covers(changed, at) == was.restoring_changes(file, version, old_length, at)
+    }
+  }
+
+  prove if is_sound { @is_valid() and @is_history_within(file, summary) }
+  spec moved = self
   @record(file, edit summary, old_length, changed)
-  @trim_history(file, edit summary, keep: limits.remembered_ranges)
+  proof if is_sound {
+    prove every id: Text {
+      id == file or (@is_same_for(moved, id) and moved.is_same_for(was, id))
+    }
+
+    prove @differs_only_in(was, file)
+  }
 }
 
 // The number of the newest snapshot that's older than this version.
 fn Contents.snapshot_before(self, file: Str, number: Int) -> Int? {
+  claim if result is some(found) { found < number and @is_snapshot(file, found) }
+  claim if are_oldest_first(@listed(file)) {
+    every other: Int {
+      if other < number and @is_snapshot(file, other) { result is some(found) and other <= found }
+    }
+  }
+
   @snapshots_of(file).last_where(it => it.version.number < number)?.version.number
 }

@@ -1,4 +1,4 @@
-// Lemmas about the count of a file's occupied bytes.
+// Lemmas about the counts of a file's occupied and kept bytes.
 part of contents
 
 spec fn count_covered(list: [Span], end: Int) -> Int {
@@ -41,6 +41,90 @@ proof fn count_moves(was: Contents, now: Contents, file: Str, added: [Span], rem
   prove count_covered(added, max_length) - count_covered(removed, max_length)
       == added.sum(it => it.size()) - removed.sum(it => it.size()) by {
     sizes_count_bytes(added)
+  }
+}
+
+proof fn two_items_move(was: fn(Int) -> Bool, now: fn(Int) -> Bool, a: Int, b: Int, end: Int) {
+  require end >= 0, every item: Int { item == a or item == b or was(item) == now(item) }
+  claim range_list(0, end).count(item => now(item)) - range_list(0, end).count(item => was(item))
+    == (if 0 <= a < end { Int(now(a)) - Int(was(a)) } else { 0 })
+      + (if 0 <= b < end and b != a { Int(now(b)) - Int(was(b)) } else { 0 })
+  decreases end
+
+  if end > 0 { two_items_move(was, now, a, b, end - 1) }
+}
+
+// At this offset, only the layers `a` and `b` may have begun or ceased to be kept.
+proof fn two_layers_move(was: Contents, now: Contents, file: Str, at: Int, a: Int, b: Int) {
+  require every layer: Int {
+    layer == a or layer == b or was.is_kept(file, layer, at) == now.is_kept(file, layer, at)
+  }
+
+  claim now.count_kept_at(file, at) - was.count_kept_at(file, at)
+    == (if 0 <= a < current {
+      Int(now.is_kept(file, a, at)) - Int(was.is_kept(file, a, at))
+    } else {
+      0
+    })
+      + (if 0 <= b < current and b != a {
+        Int(now.is_kept(file, b, at)) - Int(was.is_kept(file, b, at))
+      } else {
+        0
+      })
+
+  two_items_move(it => was.is_kept(file, it, at), it => now.is_kept(file, it, at), a, b, current)
+}
+
+proof fn kept_count_moves(
+  was: Contents,
+  now: Contents,
+  file: Str,
+  added: [Span],
+  freed: [Span],
+  returned: [Span],
+) {
+  require spans.are_apart(added), spans.are_apart(freed), spans.are_apart(returned)
+  require every at: Int {
+    now.count_kept_at(file, at) - was.count_kept_at(file, at)
+      == Int(spans.covers(added, at))
+        - Int(spans.covers(freed, at))
+        - Int(spans.covers(returned, at))
+  }
+
+  claim now.count_kept(file) - was.count_kept(file)
+    == added.sum(it => it.size()) - freed.sum(it => it.size()) - returned.sum(it => it.size())
+
+  sizes_count_bytes(added)
+  sizes_count_bytes(freed)
+  sizes_count_bytes(returned)
+  prove now.count_kept(file) - was.count_kept(file)
+    == count_covered(added, max_length)
+      - count_covered(freed, max_length)
+      - count_covered(returned, max_length)
+}
+
+proof fn no_offset_costs_more(was: Contents, now: Contents, file: Str) {
+  require every at: Int {
+    Int(now.is_occupied(file, at)) + now.count_kept_at(file, at)
+      <= Int(was.is_occupied(file, at)) + was.count_kept_at(file, at)
+  }
+
+  claim now.count_occupied(file) + now.count_kept(file)
+    <= was.count_occupied(file) + was.count_kept(file)
+}
+
+proof fn same_sources_agree(was: Contents, now: Contents, file: Str) {
+  about now.has_same_sources(was, file)
+
+  require now.has_same_sources(was, file)
+
+  claim every number: Int, at: Int { now.source(file, number, at) == was.source(file, number, at) }
+  claim now.count_occupied(file) == was.count_occupied(file)
+    and now.count_kept(file) == was.count_kept(file)
+
+  older_sources_agree(was, now, file, current)
+  prove every at: Int { now.count_kept_at(file, at) == was.count_kept_at(file, at) } by {
+    two_layers_move(was, now, file, at, hole, hole)
   }
 }
 
