@@ -114,6 +114,21 @@ pub fn Blocks.read(self, file: Str, layer: Int, window: Span) -> List<u8> {
 
   var bytes = List.filled(window.size(), u8(0)), done = window.start
   while done < window.end {
+    invariant bytes.size == window.size() and window.start <= done
+    invariant if @is_valid() {
+      every at in window.start..window.end {
+        if at < done {
+          bytes[at - window.start] == @byte(file, layer, at)
+        } else {
+          bytes[at - window.start] == 0
+        }
+      }
+    }
+
+    invariant done == window.start or every at in 0..max_length {
+      if at < done { @start_for(at) < @start_for(done) or done == max_length }
+    }
+
     block = @block_at(done)
     if @get(file, layer, block.start) is some(pieces) { copy_pieces(pieces, edit bytes, window) }
     done = block.end
@@ -134,7 +149,34 @@ pub fn Blocks.gather(self, file: Str, window: Span, sources: [Run]) -> List<u8> 
 
   // Thousands of runs may share a block, so it's read once for all of those in a layer.
   var bytes = List.filled(window.size(), u8(0)), loaded: Run? = none, kept = List<u8>()
-  for run in sources.sorted_by(it => it.label) {
+  by_layer = sources.sorted_by(it => it.label)
+  for done, run in by_layer {
+    invariant bytes.size == window.size()
+    invariant if loaded is some(last) {
+      kept.size == last.span.size()
+        and if @is_valid() {
+          every at in last.span.start..last.span.end {
+            kept[at - last.span.start] == @byte(file, last.label, at)
+          }
+        }
+    }
+
+    invariant if @is_valid() and runs.are_in_order(sources) {
+      every at in window.start..window.end {
+        bytes[at - window.start]
+          == if runs.covers(by_layer[..done], at) and runs.label_at(sources, at) is some(layer) {
+            @byte(file, layer, at)
+          } else {
+            0
+          }
+      }
+    }
+
+    prove sources.has(run)
+    prove if runs.are_in_order(sources) {
+      every at in run.span.start..run.span.end { runs.label_at(sources, at) == some(run.label) }
+    }
+
     source = if loaded is some(last) and last.label == run.label and last.span.contains(run.span) {
       last.span
     } else {
@@ -148,6 +190,7 @@ pub fn Blocks.gather(self, file: Str, window: Span, sources: [Run]) -> List<u8> 
     copy_overlap(wanted, run.span, edit bytes, window)
   }
 
+  prove every at: Int { runs.covers(by_layer, at) == runs.covers(sources, at) }
   bytes
 }
 

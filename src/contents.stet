@@ -250,6 +250,8 @@ pub fn Contents.commit(
   }
 
   claim if is_sound and succeeds { @differs_only_in(was, file) }
+  claim if is_sound and succeeds { @keeps_snapshots(file, summary, was, before) }
+  claim if is_sound and succeeds { @follows(file, summary, was, before) }
   claim if is_sound and succeeds { @is_valid() and @agrees_with(file, summary) }
 
   // Nobody's edit is lost: what has changed since the base stays as it is. And nothing becomes

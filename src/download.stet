@@ -74,10 +74,8 @@ fn download(
 
 // The first part is read along with the revision, so a read of one part can't be interrupted.
 pub fn open(state: State, member: Str, request: Request, id: Str, snapshot: Text?) -> Opening {
-  claim succeeds == (state.roles.row((member, id)) is not none)
-  claim if succeeds {
-    state.files.row(id)?.summary.version() == some(result.version)
-  }
+  claim succeeds == access.may_read(state, member, id, snapshot)
+  claim if succeeds { access.is_named(state, id, snapshot, result.version) }
 
   claim if succeeds and state.is_valid() and result.window is some(window) {
     state.contents.holds(id, result.version.number, first_part_of(window), result.first_part)
@@ -145,6 +143,21 @@ pub fn read_unchanged(
 
 // It goes by the snapshot's number, since its name may have been given to another.
 pub fn read_snapshot(state: State, member: Str, id: Str, part: Span, number: Int) -> List<u8> {
+  claim succeeds
+    == (state.roles.row((member, id)) is not none and state.contents.is_snapshot(id, number))
+  claim if succeeds and state.is_valid() { state.contents.holds(id, number, part, result) }
+
+  // The bytes are those that the snapshot had in any earlier state.
+  claim every earlier: State {
+    if succeeds
+        and state.is_valid()
+        and earlier.is_valid()
+        and state.keeps_snapshots(earlier, id)
+        and earlier.contents.is_snapshot(id, number) {
+      earlier.contents.holds(id, number, part, result)
+    }
+  }
+
   _ = access.file(state, member, id, :see)
   if not state.contents.has_snapshot(id, number) { fail error.not_found() }
   state.contents.read(id, part, number)

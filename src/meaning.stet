@@ -11,6 +11,7 @@ pub spec fn Contents.is_valid(self) -> Bool {
 }
 
 spec fn Contents.has_valid_sources(self) -> Bool {
+  opaque
   @layers.is_valid()
     and @overrides.is_valid()
     and (every file: Text { are_oldest_first(@listed(file)) })
@@ -35,6 +36,10 @@ pub spec fn Contents.is_snapshot(self, file: Str, number: Int) -> Bool {
   any snapshot in @listed(file) { snapshot.version.number == number }
 }
 
+pub spec fn Contents.has_name(self, file: Str, name: Str) -> Bool {
+  any snapshot in @listed(file) { snapshot.name == name }
+}
+
 spec fn Contents.override_at(self, file: Str, number: Int, at: Int) -> Int? {
   @overrides.label_at(try key_of(file, number), at)
 }
@@ -43,7 +48,7 @@ spec fn Contents.override_at(self, file: Str, number: Int, at: Int) -> Int? {
 spec fn Contents.first_override(self, file: Str, number: Int, at: Int) -> Int? {
   opaque
 
-  claim if result is some(source) { @is_override(file, source, at) }
+  claim if number >= Int.min_value() and result is some(source) { @is_override(file, source, at) }
   decreases current - number
 
   if number >= current { return none }
@@ -132,6 +137,7 @@ spec fn Contents.measures_up_to(self, file: Str, summary: Summary) -> Bool {
 // The counts are right, no version has a layer that began after it, and no snapshot has a byte past
 // its end.
 spec fn Contents.adds_up_to(self, file: Str, summary: Summary) -> Bool {
+  opaque
   summary.occupied == @count_occupied(file)
     and summary.kept == @count_kept(file)
     and @has_layers_up_to(file, summary.snapshots_taken)
@@ -180,6 +186,7 @@ spec fn Contents.has_same_sources(self, other: Contents, file: Str) -> Bool {
 }
 
 spec fn Contents.has_same_bytes(self, other: Contents, file: Str) -> Bool {
+  opaque
   @has_same_sources(other, file) and every number: Int, at: Int {
     @byte_of(file, number, at) == other.byte_of(file, number, at)
   }
@@ -231,6 +238,32 @@ pub spec fn Contents.follows(
         }
       }
     }
+}
+
+// From `was` to now, old snapshots are as they were, and a new one is the file as it was.
+pub spec fn Contents.keeps_snapshots(
+  self,
+  file: Str,
+  summary: Summary,
+  was: Contents,
+  before: Summary,
+) -> Bool {
+  opaque
+  summary.snapshots_taken >= before.snapshots_taken
+    and @reads_as_before(was, file, before.snapshots_taken)
+    and every snapshot in @listed(file) {
+      number = snapshot.version.number
+      number <= before.snapshots_taken
+        or (snapshot.version == before.version(number)
+          and every at: Int { @byte_of(file, number, at) == was.byte(file, at) })
+    }
+}
+
+// A new snapshot names this member as its taker. One that's gone was theirs, or else the file is.
+pub spec fn Contents.is_fair(self, file: Str, was: Contents, member: Str, is_owner: Bool) -> Bool {
+  opaque
+  (every it in @listed(file) { was.listed(file).has(it) or it.by == member })
+    and every it in was.listed(file) { @listed(file).has(it) or it.by == member or is_owner }
 }
 
 // The file's bytes and length are what the edits make of those that it had in `was`.

@@ -3,10 +3,13 @@
 import error
 import server/http { Request }
 import server/members { Members }
+import ./access
 import ./batch { Revision }
+import ./contents { current }
 import ./download
 import ./files
 import ./reading { WantedChanges, WantedStretches }
+import ./snapshots
 import ./spans { max_length, Span }
 import ./state { State }
 
@@ -51,17 +54,22 @@ pub fn stretches_are_private(
 
   first = outcome(() => reading.stretches_for(one, member, id, wanted))
   second = outcome(() => reading.stretches_for(other, member, id, wanted))
+  number = access.version(one, member, id, wanted.snapshot).number catch _ { current }
   proof if look_alike(one, other, member) and first is :replied(a) and second is :replied(b) {
     prove every at: Int {
-      one.contents.byte(id, at) == other.contents.byte(id, at)
-        and one.contents.is_occupied(id, at) == other.contents.is_occupied(id, at)
+      one.contents.byte_of(id, number, at) == other.contents.byte_of(id, number, at)
     }
 
+    prove spans.are_first(
+      a.stretches,
+      wanted.limit,
+      at => at >= wanted.from and one.contents.byte_of(id, number, at) is not none,
+    )
     spans.first_spans_are_unique(
       a.stretches,
       b.stretches,
       wanted.limit,
-      at => at >= wanted.from and one.contents.is_occupied(id, at),
+      at => at >= wanted.from and one.contents.byte_of(id, number, at) is not none,
     )
   }
 
@@ -118,5 +126,29 @@ pub fn later_part_is_private(
 
   first = outcome(() => download.read_unchanged(one, member, id, part, revision))
   second = outcome(() => download.read_unchanged(other, member, id, part, revision))
+  proof_only(identical(first, second))
+}
+
+pub fn snapshots_are_private(one: State, other: State, member: Str, id: Str) -> ProofOnly<Bool>
+    fails nothing {
+  claim if look_alike(one, other, member) { result }
+
+  first = outcome(() => snapshots.snapshots_for(one, member, id))
+  second = outcome(() => snapshots.snapshots_for(other, member, id))
+  proof_only(identical(first, second))
+}
+
+pub fn part_of_snapshot_is_private(
+  one: State,
+  other: State,
+  member: Str,
+  id: Str,
+  part: Span,
+  number: Int,
+) -> ProofOnly<Bool> fails nothing {
+  claim if look_alike(one, other, member) { result }
+
+  first = outcome(() => download.read_snapshot(one, member, id, part, number))
+  second = outcome(() => download.read_snapshot(other, member, id, part, number))
   proof_only(identical(first, second))
 }

@@ -4,6 +4,7 @@ import server/http { Request, SignedIn }
 import server/verbs { Verbs }
 import ./access
 import ./batch { Revision }
+import ./contents { Version }
 import ./spans { max_length, Offset, Span }
 import ./state { database, State }
 
@@ -53,20 +54,20 @@ fn list_stretches(
 }
 
 pub fn stretches_for(state: State, member: Str, id: Str, wanted: WantedStretches) -> Stretches {
-  claim succeeds == (state.roles.row((member, id)) is not none)
+  claim succeeds == access.may_read(state, member, id, wanted.snapshot)
   claim if succeeds {
-    state.files.row(id) is some(file)
-      and result.revision == file.summary.revision
-      and result.length == file.summary.length
-  }
-
-  claim if succeeds and state.is_valid() {
-    is_page(
-      result.stretches,
-      result.next,
-      wanted.limit,
-      at => at >= wanted.from and state.contents.is_occupied(id, at),
-    )
+    any it: Version {
+      access.is_named(state, id, wanted.snapshot, it)
+        and result.revision == it.revision
+        and result.length == it.length
+        and (not state.is_valid()
+          or is_page(
+            result.stretches,
+            result.next,
+            wanted.limit,
+            at => at >= wanted.from and state.contents.byte_of(id, it.number, at) is not none,
+          ))
+    }
   }
 
   version = access.version(state, member, id, wanted.snapshot)

@@ -69,6 +69,9 @@ fn list(caller: SignedIn<Text>, request: Request, id: Str) -> SnapshotList {
 }
 
 pub fn snapshots_for(state: State, member: Str, id: Str) -> List<Snapshot> {
+  claim succeeds == (state.roles.row((member, id)) is not none)
+  claim if succeeds { result == state.contents.listed(id) }
+
   _ = access.file(state, member, id, :see)
   state.contents.snapshots_of(id)
 }

@@ -10,10 +10,11 @@ const hole = -1
 const inherited = -2
 
 // The key of a map that belongs to one of a file's snapshots or layers.
-fn key_for(file: Str, number: Int) -> Text { "{number}/{file}" }
+fn key_for(file: Str, number: Int) -> Text {
+  claim key_of(file, number) == some(result)
 
-// To a proof, this is none for an id so long that its key wouldn't fit in memory.
-fn known_key(file: Str, number: Int) -> Text? { key_for(file, number) }
+  "{number}/{file}"
+}
 
 // No snapshot has a byte in this layer, so writing there can't disturb one.
 fn Contents.writable_layer(self, file: Str) -> Int {
@@ -224,13 +225,8 @@ fn Contents.move_sources(edit self, file: Str, edit summary: Summary, before: [R
 
   @set_own_sources(file, edit summary, before, after)
   proof if is_sound and newest is some(number) {
-    gap_has_no_overrides(was, file, number + 1, current)
-    gap_has_no_overrides(self, file, number + 1, current)
-    prove every at: Int { @source(file, number, at) == was.source(file, number, at) } by {
-      prove was.first_override(file, number, at) == was.override_at(file, number, at)
-      prove @first_override(file, number, at) == @override_at(file, number, at)
-    }
-
+    inherits_from(was, file, number, current)
+    inherits_from(self, file, number, current)
     older_sources_agree(was, self, file, number)
   }
 }

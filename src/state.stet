@@ -126,6 +126,7 @@ pub State is saved_state.Stored {
     if not tx.skips_proof {
       proved require if before.is_valid() { after.is_valid() }
       proved require if before.is_valid() { after.misses_no_change(before) }
+      proved require if before.is_valid() { after.has_true_snapshots(before, tx.user_id) }
       proved require if before.is_valid() { after.is_same_but_for_writer(before, tx.user_id) }
     }
   }
@@ -166,7 +167,32 @@ pub proof fn following_adds_up(first: State, second: State, third: State, id: St
   claim third.follows(first, id)
 }
 
-// Only the files that this member may write have other bytes or another history.
+// The file exists in both, and any of its snapshots that had been taken by then is as it was. So a
+// deleted one's number is never used again.
+pub spec fn State.keeps_snapshots(self, before: State, id: Str) -> Bool {
+  before.files.row(id) is some(was)
+    and @files.row(id) is some(file)
+    and file.summary.snapshots_taken >= was.summary.snapshots_taken
+    and @contents.reads_as_before(before.contents, id, was.summary.snapshots_taken)
+}
+
+// That holds for each of a file's earlier states, and not just the last one.
+pub proof fn keeping_adds_up(first: State, second: State, third: State, id: Str) {
+  require second.keeps_snapshots(first, id), third.keeps_snapshots(second, id)
+  claim third.keeps_snapshots(first, id)
+}
+
+spec fn State.has_true_snapshots(self, before: State, member: Str) -> Bool {
+  every id: Text {
+    if before.files.row(id) is some(was) and @files.row(id) is some(file) {
+      is_owner = before.roles.row((member, id)) is some(:owner)
+      @contents.keeps_snapshots(id, file.summary, before.contents, was.summary)
+        and @contents.is_fair(id, before.contents, member, is_owner)
+    }
+  }
+}
+
+// Only the files that this member may write have other bytes, history or snapshots.
 spec fn State.is_same_but_for_writer(self, before: State, member: Str) -> Bool {
   every id: Text {
     if @files.row(id) is not none and before.roles.row((member, id)) is not some(:writer | :owner) {
@@ -214,9 +240,21 @@ pub fn State.schedule_sweep(edit self, id: Str, now: Moment) {
 
 // The file is gone at once, and its contents are left to the sweeper.
 pub fn State.delete(edit self, id: Str, now: Moment) {
+  claim every key: (Text, Text) {
+    @roles.row(key) == if key.1 == id { none } else { (old @roles).row(key) }
+  }
+
   file = @files.get(id) else panic("the caller has found the file")
   @files.remove(id)
-  for key in @roles.all_with_key(it => it.file, id).keys() { @roles.remove(key) }
+  keys = @roles.all_with_key(it => it.file, id).keys()
+  for done, key in keys {
+    invariant every it: (Text, Text) {
+      @roles.row(it) == if keys[..done].has(it) { none } else { (old @roles).row(it) }
+    }
+
+    @roles.remove(key)
+  }
+
   @usage.put(file.owner, @used_by(file.owner) - file.summary.used())
   @sweeps.put(id, now)
 }

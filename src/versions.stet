@@ -67,6 +67,14 @@ pub fn Contents.take_snapshot(
     @is_valid() and @agrees_with(file, summary) and @differs_only_in(was, file)
   }
 
+  claim if is_sound and succeeds {
+    @follows(file, summary, was, before) and @keeps_snapshots(file, summary, was, before)
+  }
+
+  claim if succeeds {
+    every is_owner: Bool { @is_fair(file, was, by, is_owner) }
+  }
+
   earlier = @snapshots_of(file)
   if earlier.any(it => it.name == name) { fail NotTaken.name_in_use }
   if earlier.size >= max_snapshots { fail NotTaken.too_many }
@@ -109,6 +117,18 @@ pub fn Contents.delete_snapshot(edit self, file: Str, edit summary: Summary, num
 
   claim if is_sound {
     @is_valid() and @agrees_with(file, summary) and @differs_only_in(was, file)
+  }
+
+  claim if is_sound {
+    @follows(file, summary, was, old summary) and @keeps_snapshots(file, summary, was, old summary)
+  }
+
+  claim every it in was.listed(file) {
+    if is_sound and it.version.number == number {
+      every member: Text, is_owner: Bool {
+        @is_fair(file, was, member, is_owner) == (it.by == member or is_owner)
+      }
+    }
   }
 
   // Elsewhere it has the next version's bytes, so nothing there is freed or has to be handed on.
@@ -194,7 +214,20 @@ fn Contents.unlink(edit self, file: Str, number: Int, own: [Run]) {
     )
   }
 
+  spec merged = self
+  prove if fits {
+    merged.is_valid() and every it: Int, at: Int {
+      merged.override_at(file, it, at)
+        == if older == some(it) and was.override_at(file, number, at) is not none {
+          unless_same(was.source(file, it, at), was.source(file, number + 1, at))
+        } else {
+          was.override_at(file, it, at)
+        }
+    }
+  }
+
   _ = @remove_overrides(file, number, Int.max_value())
+  spec emptied = self
   @snapshots.put(file, @snapshots_of(file).filter(it => it.version.number != number))
 
   proof if fits {
@@ -202,6 +235,16 @@ fn Contents.unlink(edit self, file: Str, number: Int, own: [Run]) {
       @is_snapshot(file, it) == (was.is_snapshot(file, it) and it != number)
     }
 
+    prove every it: Int, at: Int {
+      @override_at(file, it, at) == emptied.override_at(file, it, at)
+    }
+
+    prove every it: Int, at: Int {
+      @override_at(file, it, at)
+        == if it == number { none } else { merged.override_at(file, it, at) }
+    }
+
+    prove every at: Int { @own_source(file, at) == was.own_source(file, at) }
     prove are_oldest_first(@listed(file))
     prove @has_valid_sources()
     prove every it: Int, at: Int {
@@ -210,20 +253,10 @@ fn Contents.unlink(edit self, file: Str, number: Int, own: [Run]) {
       sources_agree_from(was, self, file, it, current, at)
     }
 
+    inherits_from(was, file, number, number + 1)
     if older is some(previous) {
-      gap_has_no_overrides(was, file, previous + 1, number)
-      gap_has_no_overrides(self, file, previous + 1, number + 1)
-      prove every at: Int {
-        @source(file, previous, at) == was.source(file, previous, at)
-      } by {
-        prove was.source(file, number, at)
-          == (was.override_at(file, number, at) else was.source(file, number + 1, at))
-        prove was.source(file, previous, at)
-          == (was.override_at(file, previous, at) else was.source(file, number, at))
-        prove @source(file, previous, at)
-          == (@override_at(file, previous, at) else was.source(file, number + 1, at))
-      }
-
+      inherits_from(was, file, previous, number)
+      inherits_from(self, file, previous, number + 1)
       older_sources_agree(was, self, file, previous)
     }
 
@@ -294,6 +327,7 @@ pub fn Contents.restore(
   }
 
   claim if is_sound and succeeds { @follows(file, summary, was, before) }
+  claim if is_sound and succeeds { @keeps_snapshots(file, summary, was, before) }
 
   resize = Edit.resize(Resize { length: version.length })
   @check_batch(file, summary, Batch {

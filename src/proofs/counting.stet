@@ -128,7 +128,7 @@ proof fn same_sources_agree(was: Contents, now: Contents, file: Str) {
   }
 }
 
-// State's rules use these two for the files that a change leaves alone or creates.
+// State's rules use these for the files that a change leaves alone or creates.
 
 pub proof fn same_file_agrees(was: Contents, now: Contents, file: Str, summary: Summary) {
   about now.is_same_for(was, file), was.agrees_with(file, summary)
@@ -136,6 +136,7 @@ pub proof fn same_file_agrees(was: Contents, now: Contents, file: Str, summary: 
   require now.is_same_for(was, file), was.agrees_with(file, summary)
 
   claim now.agrees_with(file, summary) and now.follows(file, summary, was, summary)
+  claim now.keeps_snapshots(file, summary, was, summary) and now.listed(file) == was.listed(file)
 
   prove every at: Int {
     now.byte(file, at) == was.byte(file, at)
@@ -149,4 +150,32 @@ pub proof fn blank_file_agrees(contents: Contents, file: Str) {
   require contents.is_blank(file)
 
   claim contents.agrees_with(file, Summary {})
+
+  prove every at: Int { contents.count_kept_at(file, at) == 0 }
+}
+
+pub proof fn same_list_is_fair(
+  was: Contents,
+  now: Contents,
+  file: Str,
+  member: Str,
+  is_owner: Bool,
+) {
+  about now.is_fair(file, was, member, is_owner)
+
+  claim if now.listed(file) == was.listed(file) { now.is_fair(file, was, member, is_owner) }
+}
+
+pub proof fn file_is_same_as_itself(contents: Contents, file: Str) {
+  about contents.is_same_for(contents, file)
+
+  claim contents.is_same_for(contents, file)
+}
+
+pub proof fn same_file_is_blank(was: Contents, now: Contents, file: Str) {
+  about now.is_same_for(was, file), was.is_blank(file)
+
+  require now.is_same_for(was, file), was.is_blank(file)
+
+  claim now.is_blank(file)
 }

@@ -14,9 +14,11 @@ spec fn Contents.is_kept_by(self, blocks: Blocks, file: Str) -> Bool {
   }
 }
 
+// It's none for an id so long that no text could hold its key.
 spec fn key_of(file: Str, number: Int) -> Text? {
   opaque
-  known_key(file, number)
+  key = signed_decimal(number) + ['/'] + file.bytes
+  if key.size <= 1 << 48 and is_utf8(key) { key } else { none }
 }
 
 proof fn keys_differ(file: Str, number: Int, other_file: Str, other_number: Int) {
@@ -28,7 +30,7 @@ proof fn keys_differ(file: Str, number: Int, other_file: Str, other_number: Int)
 }
 
 proof fn gap_has_no_overrides(contents: Contents, file: Str, start: Int, end: Int) {
-  require contents.has_valid_sources(), start <= end
+  require contents.has_valid_sources(), Int.min_value() <= start <= end <= Int.max_value()
   require every number: Int {
     if start <= number < end { not contents.is_snapshot(file, number) }
   }
@@ -42,6 +44,21 @@ proof fn gap_has_no_overrides(contents: Contents, file: Str, start: Int, end: In
   if start < end { gap_has_no_overrides(contents, file, start + 1, end) }
 }
 
+// Where a snapshot has no override, it has the next version's source.
+proof fn inherits_from(contents: Contents, file: Str, number: Int, next: Int) {
+  require contents.has_valid_sources(), 0 <= number < next <= current
+  require every it: Int {
+    if number < it < next { not contents.is_snapshot(file, it) }
+  }
+
+  claim every at: Int {
+    contents.source(file, number, at)
+      == (contents.override_at(file, number, at) else contents.source(file, next, at))
+  }
+
+  gap_has_no_overrides(contents, file, number + 1, next)
+}
+
 proof fn sources_agree_from(
   was: Contents,
   now: Contents,
@@ -50,7 +67,8 @@ proof fn sources_agree_from(
   end: Int,
   at: Int,
 ) {
-  require start <= end <= current, now.source(file, end, at) == was.source(file, end, at)
+  require Int.min_value() <= start <= end <= current,
+    now.source(file, end, at) == was.source(file, end, at)
   require every number: Int {
     if start <= number < end {
       now.override_at(file, number, at) == was.override_at(file, number, at)
