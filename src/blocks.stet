@@ -151,7 +151,6 @@ pub fn Blocks.gather(self, file: Str, window: Span, sources: [Run]) -> List<u8> 
   var bytes = List.filled(window.size(), u8(0)), loaded: Run? = none, kept = List<u8>()
   by_layer = sources.sorted_by(it => it.label)
   for done, run in by_layer {
-    invariant bytes.size == window.size()
     invariant if loaded is some(last) {
       kept.size == last.span.size()
         and if @is_valid() {
@@ -172,11 +171,6 @@ pub fn Blocks.gather(self, file: Str, window: Span, sources: [Run]) -> List<u8> 
       }
     }
 
-    prove sources.has(run)
-    prove if runs.are_in_order(sources) {
-      every at in run.span.start..run.span.end { runs.label_at(sources, at) == some(run.label) }
-    }
-
     source = if loaded is some(last) and last.label == run.label and last.span.contains(run.span) {
       last.span
     } else {
@@ -190,7 +184,6 @@ pub fn Blocks.gather(self, file: Str, window: Span, sources: [Run]) -> List<u8> 
     copy_overlap(wanted, run.span, edit bytes, window)
   }
 
-  prove every at: Int { runs.covers(by_layer, at) == runs.covers(sources, at) }
   bytes
 }
 

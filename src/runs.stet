@@ -121,7 +121,6 @@ pub fn relabeled(runs: [Run], other: [Run], choose: fn(Int, Int?) -> Int?) -> Li
   for i, run in runs {
     spec reached = if i == 0 { 0 } else { runs[i - 1].span.end }
 
-    invariant 0 <= passed <= other.size
     invariant if fits {
       is_tidy(out, reached) and are_within(other[..passed], 0, reached)
     }

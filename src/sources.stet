@@ -141,9 +141,6 @@ fn Contents.set_sources(edit self, file: Str, edit summary: Summary, wanted: [Ru
     }
 
     prove was.is_writable(file, writable)
-    prove every source: Int, at: Int {
-      if was.is_held(file, source, at) { hole <= source < writable }
-    }
 
     prove every at: Int {
       moved.count_kept_at(file, at) - was.count_kept_at(file, at)

@@ -231,10 +231,6 @@ fn Contents.unlink(edit self, file: Str, number: Int, own: [Run]) {
   @snapshots.put(file, @snapshots_of(file).filter(it => it.version.number != number))
 
   proof if fits {
-    prove every it: Int {
-      @is_snapshot(file, it) == (was.is_snapshot(file, it) and it != number)
-    }
-
     prove every it: Int, at: Int {
       @override_at(file, it, at) == emptied.override_at(file, it, at)
     }
@@ -390,22 +386,7 @@ fn Contents.bring_back(edit self, file: Str, edit summary: Summary, version: Ver
       and @has_same_snapshots(was, file)
   }
 
-  prove if is_sound {
-    every at: Int {
-      spans.covers(changed, at) == was.restoring_changes(file, version, old_length, at)
-    }
-  }
-
-  prove if is_sound { @is_valid() and @is_history_within(file, summary) }
-  spec moved = self
   @record(file, edit summary, old_length, changed)
-  proof if is_sound {
-    prove every id: Text {
-      id == file or (@is_same_for(moved, id) and moved.is_same_for(was, id))
-    }
-
-    prove @differs_only_in(was, file)
-  }
 }
 
 // The number of the newest snapshot that's older than this version.

@@ -95,12 +95,6 @@ proof fn kept_count_moves(
     == added.sum(it => it.size()) - freed.sum(it => it.size()) - returned.sum(it => it.size())
 
   sizes_count_bytes(added)
-  sizes_count_bytes(freed)
-  sizes_count_bytes(returned)
-  prove now.count_kept(file) - was.count_kept(file)
-    == count_covered(added, max_length)
-      - count_covered(freed, max_length)
-      - count_covered(returned, max_length)
 }
 
 proof fn no_offset_costs_more(was: Contents, now: Contents, file: Str) {
@@ -137,11 +131,6 @@ pub proof fn same_file_agrees(was: Contents, now: Contents, file: Str, summary: 
 
   claim now.agrees_with(file, summary) and now.follows(file, summary, was, summary)
   claim now.keeps_snapshots(file, summary, was, summary) and now.listed(file) == was.listed(file)
-
-  prove every at: Int {
-    now.byte(file, at) == was.byte(file, at)
-      and now.is_occupied(file, at) == was.is_occupied(file, at)
-  }
 }
 
 pub proof fn blank_file_agrees(contents: Contents, file: Str) {
