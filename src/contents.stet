@@ -1,5 +1,14 @@
 // What's in each file, and how edits change it. Nothing here knows who is asking.
-part edits, meaning, sources, sweeping, versions, proofs/counting, proofs/overriding
+part edits
+part meaning
+part moving
+part restoring
+part sources
+part sweeping
+part versions
+part proofs/counting
+part proofs/keeping
+part proofs/overriding
 
 import error
 import server/store

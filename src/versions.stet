@@ -1,4 +1,4 @@
-// A file's snapshots.
+// A file's snapshots, and how they're taken and deleted.
 part of contents
 
 // The number of the file as it is now. A snapshot's is lower, and counts up from 1.
@@ -86,16 +86,7 @@ pub fn Contents.take_snapshot(
   proof if is_sound {
     prove @is_valid()
     prove every id: Text { id == file or @has_same_sources(was, id) }
-    older_sources_agree(was, self, file, current)
-    gap_has_no_overrides(was, file, summary.snapshots_taken, current)
-    overrides_are_held(was, file)
-    overrides_are_held(self, file)
-    prove every at: Int { @count_kept_at(file, at) == was.count_kept_at(file, at) } by {
-      two_layers_move(was, self, file, at, hole, hole)
-    }
-
-    prove @count_kept(file) == was.count_kept(file)
-      and @count_occupied(file) == was.count_occupied(file)
+    taking_changes_no_source(was, self, file, summary.snapshots_taken)
   }
 
   snapshot
@@ -146,23 +137,7 @@ pub fn Contents.delete_snapshot(edit self, file: Str, edit summary: Summary, num
   summary.kept -= spans.total_size(freed)
 
   proof if is_sound {
-    overrides_are_held(was, file)
-    gap_has_no_overrides(was, file, number, number)
-    prove every at: Int {
-      @count_kept_at(file, at) - was.count_kept_at(file, at) == -Int(spans.covers(freed, at))
-    } by {
-      prove was.override_at(file, number, at) is none
-        or was.source(file, number, at) == was.override_at(file, number, at)
-      prove every layer: Int {
-        layer == (was.override_at(file, number, at) else hole)
-          or was.is_kept(file, layer, at) == @is_kept(file, layer, at)
-      }
-
-      two_layers_move(was, self, file, at, was.override_at(file, number, at) else hole, hole)
-    }
-
-    kept_count_moves(was, self, file, [], freed, [])
-    prove @count_occupied(file) == was.count_occupied(file)
+    deleting_frees_overrides(was, self, file, number, freed)
     prove @agrees_with(file, summary)
   }
 
@@ -183,26 +158,7 @@ fn Contents.unlink(edit self, file: Str, number: Int, own: [Run]) {
     @is_valid() and every id: Text { id == file or @has_same_sources(was, id) }
   }
 
-  claim if fits {
-    every it: Int {
-      @is_snapshot(file, it) == (was.is_snapshot(file, it) and it != number)
-    }
-  }
-
-  claim if fits {
-    every it: Int, at: Int {
-      if @is_snapshot(file, it) { @source(file, it, at) == was.source(file, it, at) }
-    }
-  }
-
-  // What it inherited, it shared with the next version.
-  claim if fits {
-    every at: Int {
-      was.override_at(file, number, at) is not none
-        or was.source(file, number, at) == was.own_source(file, at)
-        or @is_held(file, was.source(file, number, at), at)
-    }
-  }
+  claim if fits { @has_unlinked(was, file, number) }
 
   older = @snapshot_before(file, number)
   if older is some(previous) {
@@ -216,14 +172,7 @@ fn Contents.unlink(edit self, file: Str, number: Int, own: [Run]) {
 
   spec merged = self
   prove if fits {
-    merged.is_valid() and every it: Int, at: Int {
-      merged.override_at(file, it, at)
-        == if older == some(it) and was.override_at(file, number, at) is not none {
-          unless_same(was.source(file, it, at), was.source(file, number + 1, at))
-        } else {
-          was.override_at(file, it, at)
-        }
-    }
+    merged.is_valid() and merged.has_handed_on(was, file, number, older)
   }
 
   _ = @remove_overrides(file, number, Int.max_value())
@@ -243,150 +192,8 @@ fn Contents.unlink(edit self, file: Str, number: Int, own: [Run]) {
     prove every at: Int { @own_source(file, at) == was.own_source(file, at) }
     prove are_oldest_first(@listed(file))
     prove @has_valid_sources()
-    prove every it: Int, at: Int {
-      if number < it <= current { @source(file, it, at) == was.source(file, it, at) }
-    } by {
-      sources_agree_from(was, self, file, it, current, at)
-    }
-
-    inherits_from(was, file, number, number + 1)
-    if older is some(previous) {
-      inherits_from(was, file, previous, number)
-      inherits_from(self, file, previous, number + 1)
-      older_sources_agree(was, self, file, previous)
-    }
-
-    overrides_are_held(self, file)
-    prove every at: Int {
-      was.override_at(file, number, at) is not none
-        or was.source(file, number, at) == @source(file, number + 1, at)
-    }
+    unlinking_changes_no_source(was, merged, self, file, number, older)
   }
-}
-
-// Makes a snapshot the file's next revision, unless anything has changed since `base`.
-pub fn Contents.restore(
-  edit self,
-  file: Str,
-  edit summary: Summary,
-  version: Version,
-  base: Revision,
-  limits: Limits = Limits {},
-) {
-  spec was = old self
-  spec before = old summary
-  spec is_sound = was.is_valid()
-    and was.agrees_with(file, before)
-    and any it in was.listed(file) { it.version == version }
-
-  // No edit since the base is lost, and only such an edit is called a conflict.
-  claim (fails BadRevision(_)) == not before.knows(base)
-  claim if is_sound and succeeds {
-    before.resized_in <= base and every at in 0..max_length { not was.has_changed(file, at, base) }
-  }
-
-  claim if is_sound and fails Conflict(conflict) {
-    (conflict.length_changed or conflict.ranges.size > 0)
-      and conflict.length_changed == (before.resized_in > base)
-      and spans.are_first(
-        conflict.ranges,
-        100,
-        at => 0 <= at < max_length and was.has_changed(file, at, base),
-      )
-  }
-
-  claim if fails { identical(self, was) and summary == before }
-
-  // The file gets the snapshot's bytes, holes and length at no cost, and the history shows that.
-  claim if is_sound and succeeds {
-    summary.length == version.length
-      and every at: Int { @byte(file, at) == was.byte_of(file, version.number, at) }
-  }
-
-  claim if is_sound and succeeds { summary.used() <= before.used() }
-  claim if is_sound and succeeds {
-    @has_recorded(
-      file,
-      summary,
-      was,
-      before,
-      at => was.restoring_changes(file, version, before.length, at),
-    )
-  }
-
-  claim if is_sound and succeeds {
-    @has_same_snapshots(was, file) and summary.snapshots_taken == before.snapshots_taken
-  }
-
-  claim if is_sound and succeeds {
-    @is_valid() and @agrees_with(file, summary) and @differs_only_in(was, file)
-  }
-
-  claim if is_sound and succeeds { @follows(file, summary, was, before) }
-  claim if is_sound and succeeds { @keeps_snapshots(file, summary, was, before) }
-
-  resize = Edit.resize(Resize { length: version.length })
-  @check_batch(file, summary, Batch {
-    base,
-    reads: [spans.everything],
-    reads_length: true,
-    edits: [resize],
-  })
-
-  @bring_back(file, edit summary, version)
-  @trim_history(file, edit summary, keep: limits.remembered_ranges)
-}
-
-fn Contents.bring_back(edit self, file: Str, edit summary: Summary, version: Version) {
-  spec was = old self
-  spec before = old summary
-  spec is_sound = was.is_valid()
-    and was.agrees_with(file, before)
-    and any it in was.listed(file) { it.version == version }
-  claim summary.length == version.length and summary.snapshots_taken == before.snapshots_taken
-  claim if is_sound {
-    every at: Int { @byte(file, at) == was.byte_of(file, version.number, at) }
-  }
-
-  claim if is_sound {
-    summary.used() <= before.used() and @has_same_snapshots(was, file)
-  }
-
-  claim if is_sound {
-    @has_recorded(
-      file,
-      summary,
-      was,
-      before,
-      at => was.restoring_changes(file, version, before.length, at),
-    )
-  }
-
-  claim if is_sound {
-    @is_valid() and @agrees_with(file, summary) and @differs_only_in(was, file)
-  }
-
-  overrides = @overrides_in(file, version.number, runs.labeled([spans.everything], hole))
-  old_length = summary.length
-  wanted = without(overrides, inherited)
-  prove if is_sound {
-    every at: Int {
-      (runs.label_at(wanted, at) else was.own_source(file, at))
-        == was.source(file, version.number, at)
-    }
-  }
-
-  prove if is_sound { was.may_take(file, wanted) }
-  var changed = @set_sources(file, edit summary, wanted)
-  if spans.between(version.length, old_length) is some(cut_off) { changed.push(cut_off) }
-  summary.length = version.length
-  prove if is_sound {
-    @measures_up_to(file, summary)
-      and @differs_only_in(was, file)
-      and @has_same_snapshots(was, file)
-  }
-
-  @record(file, edit summary, old_length, changed)
 }
 
 // The number of the newest snapshot that's older than this version.
