@@ -40,8 +40,10 @@
   size, so that writers can't fill the disk with what they've cleared.
 - When the server's disk is full, a batch gets 507 unless it clears bytes and writes none. It may get
   507 even then if it clears more than ten or so separate ranges, since recording them takes room.
-  So does taking a snapshot, or a restore that frees nothing. Shrinking or deleting a file, deleting
-  a snapshot and removing a member still work, while the store's reserve lasts.
+  Shrinking or deleting a file and removing a member still work, while the store's reserve lasts.
+- On a full disk, taking a snapshot gets 507, and so does a restore that frees nothing. Any other
+  restore, or deleting a snapshot, is treated as a clear: it may get 507 if it has many separate
+  ranges to record.
 - A restore changes a byte unless the file has the very one that the snapshot kept. The same value,
   written again, is another byte.
 - A caller's role is checked before a snapshot's name is looked up, and that before a restore's base.

@@ -1044,6 +1044,36 @@ test "on a full disk, a member can shrink a file and delete its snapshot, but no
   })
 }
 
+test "on a full disk, a member can cut off a scattered file that has snapshots, and free its bytes"
+    with scenarios {
+  with_server(() => {
+    ann = sign_up("ann")
+    file = new_file(ann)
+    for base, name in ["one", "two"] {
+      _ = send(ann, file, base, List.filled_by(1_000, i => write((i << 20) + 2 * base, "x")))
+      _ = take_snapshot(ann, file, name)
+    }
+
+    wait(1m)  // The store sets its reserve aside.
+    scenarios.main_host().edit_disk(disk => { disk.free_bytes = 0 })
+    expect send(ann, file, 2, [write(9, "y")]).status() == 507
+
+    expect send(ann, file, 2, [resize(0)]).status() == 200 and used(ann) == 2_000
+
+    if each(true, false) {
+      for name in ["one", "two"] { expect delete_snapshot(ann, file, name).status() == 204 }
+    } else {
+      // After this one the store takes only changes that remove more than they add. The next would
+      // swap 1,000 overrides for 1,000 ranges to sweep, so it's the file that has to go.
+      expect delete_snapshot(ann, file, "two").status() == 204
+      expect delete_snapshot(ann, file, "one").status() == 507 and used(ann) == 1_000
+      expect ann.delete(file).status() == 204
+    }
+
+    expect used(ann) == 0
+  })
+}
+
 fn restore(client: TestClient, file: Str, name: Str, base: Int) -> Reply {
   client.post("{file}/snapshots/{name}/restore", json.object().put("base", base).finish())
 }
@@ -1084,6 +1114,31 @@ test "a restore that races with an edit doesn't lose it" with scenarios {
       | (0, 409, 200, "Yb")
       | (1, 200, 200, "aY")
       | (1, 409, 200, "XY")
+  })
+}
+
+test "a snapshot that's taken while a writer and the sweeper are busy is of one revision"
+    with scenarios {
+  with_server(() => {
+    team = new_team()
+    Team { ann, bo, file, .. } = team
+    _ = send(ann, file, 0, [write(0, "abcd")])
+    _ = take_snapshot(ann, file, "old")
+    (taken, _) = simulate(
+      only: [],
+      () => tasks.all(
+        () => {
+          _ = delete_snapshot(ann, file, "old")
+          take_snapshot(ann, file, "new")
+        },
+        () => (send(bo, file, 1, [write(0, "XY")]), send(bo, file, 2, [clear(1, 3)])),
+      ),
+    )
+
+    wait(1s)
+    outcome = (taken.int_at("revision"), team.read("new"), used(ann))
+    expect outcome is (1, "abcd", 5) | (2, "XYcd", 4) | (3, "X\0\0d", 2)
+    expect team.bytes() == "X\0\0d"
   })
 }
 

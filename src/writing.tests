@@ -73,3 +73,26 @@ test "writers can't add to the blocks that are waiting to be swept" (round: Roun
     }
   }
 }
+
+test "overwriting a file between one snapshot and the next doesn't fill the disk" {
+  var state = State {}
+  state.create("f", "ann", "disk.img")
+  (size, allowed) = (4 * usual_block_size, Quota { bytes: 8 * usual_block_size })
+  is_restored = each(true, false)
+  for _ in 0..20 {
+    var summary = access.file(state, "ann", "f", :change).summary
+    version = state.contents.take_snapshot("f", edit summary, "nightly", by: "ann").version
+    state.settle("f", summary, allowed)
+    send(edit state, "f", [:write(Write { at: 0, bytes: List.filled(size, u8(1)) })], allowed)
+
+    summary = access.file(state, "ann", "f", :change).summary
+    if is_restored {
+      state.contents.restore("f", edit summary, version, copy summary.revision)
+    }
+
+    state.contents.delete_snapshot("f", edit summary, version.number)
+    state.settle("f", summary, allowed)
+    state.schedule_sweep("f", Moment.epoch())
+    expect state.contents.block_count() <= 8
+  }
+}
