@@ -9,13 +9,12 @@ import ./access
 import ./contents { Snapshot, Version }
 import ./quota { Quota }
 import ./state { database, State }
+import ./writing
 
 pub fn add_routes(edit router: http.Router<Text>) {
   router.write("POST /files/:id/snapshots", create)
   router.read("GET /files/:id/snapshots", list)
-
-  // A snapshot can differ from its neighbors in very many places.
-  router.with(http.Options { cpu: 10s }, group => {
+  router.with(writing.whole_file, group => {
     group.write("DELETE /files/:id/snapshots/:name", delete)
   })
 }

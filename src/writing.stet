@@ -12,13 +12,15 @@ import ./spans { Span }
 import ./state { database, State }
 import ./sweeper
 
-pub fn add_routes(edit router: http.Router<Text>) {
-  // A short batch can clear every stretch of a file.
-  router.with(http.Options { max_body: 8 << 20, cpu: 10s }, group => {
-    group.write("POST /files/:id/batches", commit)
-  })
+// A short request can clear every stretch of a file, or undo millions of edits.
+pub const whole_file = http.Options { cpu: 10s, memory: 1 << 30 }
 
-  router.with(http.Options { cpu: 10s }, group => {
+pub fn add_routes(edit router: http.Router<Text>) {
+  router.with(whole_file, group => {
+    group.with(
+      http.Options { max_body: 8 << 20 },
+      large => large.write("POST /files/:id/batches", commit),
+    )
     group.write("POST /files/:id/snapshots/:name/restore", restore)
   })
 }
