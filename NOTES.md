@@ -1,5 +1,13 @@
 # Notes
 
+## Open question
+- Should there be a limit on how finely snapshots can divide a file? Each separate place that's
+  edited while a file has a snapshot adds to its maps, which the quota doesn't count. It stays there
+  until it's cleared, restored, or overwritten once there are no snapshots. The ticket gives no
+  limit, so there's none. But at about two million such places, clearing them all in one batch gets
+  413, and by three million a restore or a snapshot's deletion may get 413 or 422. Nothing is lost
+  then, and the file can still be read, edited, cleared in parts or deleted.
+
 ## Rules that must always hold
 1. I read back what was last written. Anything else is zeros, even after the file shrinks and grows.
 2. Nobody's edit is lost to a stale one: a batch is refused if anything that it read or would write

@@ -9,7 +9,8 @@ unless their bytes conflict.
     stet build && tmp/main
 
 It listens on `HOST` (127.0.0.1) and `PORT` (8080), and keeps its data in the folder `DATA` (data).
-`QUOTA_BYTES` (10 GiB) is how many occupied bytes each member's files may have between them.
+`QUOTA_BYTES` (10 GiB) is how many bytes each member's files and their snapshots may have between
+them.
 
 **Set `JOIN_CODE` whenever people outside the team can reach the server.** Joining then needs that
 text as its `code`. Without it anyone may join, and each account has a whole quota. Anyone who knows
@@ -47,12 +48,16 @@ again, and a member can use 100,000 keys a day.
 | `GET /usage` | Your `used` bytes, and your `quota` |
 | `POST /files` | Takes `name`, and creates an empty file at revision 0 |
 | `GET /files?from&limit` | The files that you own or that are shared with you |
-| `GET /files/:id` | Its `name`, its `owner`'s name, its `revision`, `length` and `occupied` bytes, and your `role`. Creating and listing files give the same details |
-| `DELETE /files/:id` | Deletes it, if you own it |
+| `GET /files/:id` | Its `name`, its `owner`'s name, its `revision`, `length` and `occupied` bytes, the bytes `kept` only by its snapshots, and your `role`. Creating and listing files give the same details |
+| `DELETE /files/:id` | Deletes it and its snapshots, if you own it |
 | `POST /files/:id/batches` | Makes a batch of edits |
-| `GET /files/:id/bytes` | Its bytes, or one `Range` of them, with the revision in `X-Revision` and `ETag` |
-| `GET /files/:id/stretches?from&limit` | The occupied stretches from that offset on. `limit=1` jumps to the next |
+| `GET /files/:id/bytes?snapshot` | Its bytes, or one `Range` of them, with the revision in `X-Revision` and `ETag` |
+| `GET /files/:id/stretches?from&limit&snapshot` | The occupied stretches from that offset on. `limit=1` jumps to the next |
 | `GET /files/:id/changes?since&from&limit` | The ranges that changed after a revision, and whether the length did |
+| `POST /files/:id/snapshots` | Lets a writer or the owner keep the file as it is now, under a `name`. Returns that, its `revision`, `length` and `occupied` bytes, and who it's `by` |
+| `GET /files/:id/snapshots` | Those details for all of its `snapshots`, oldest first |
+| `POST /files/:id/snapshots/:name/restore` | Takes `base`, and makes the snapshot the file's next revision |
+| `DELETE /files/:id/snapshots/:name` | Lets the owner delete any snapshot, or a writer their own |
 | `GET /files/:id/members` | Who has access to it |
 | `PUT /files/:id/members/:name` | Lets the owner give a member the `role` of `reader` or `writer` |
 | `DELETE /files/:id/members/:name` | Lets the owner remove a member, or a member leave |
@@ -96,11 +101,41 @@ keep a copy up to date, ask for the changes since its revision, set its length, 
 those ranges, and remember the first page's revision. A changed range may lie past the end, if it
 was cut off.
 
+### Snapshots
+
+To back up a file while others edit it, download a snapshot. That's cut short only if the snapshot
+is deleted or you lose access. With `api` as above, and a `FILE` that's short enough to download:
+
+```sh
+api $FILE/snapshots --json '{"name":"nightly"}'
+api "$FILE/bytes?snapshot=nightly" --fail -o backup.img && api -X DELETE $FILE/snapshots/nightly
+```
+
+If the file is mostly holes, list `stretches?snapshot=nightly` and fetch only those ranges.
+
+**Bytes that you clear, cut off or overwrite stay readable in any snapshot that has them,** to every
+member of the file, even one who's added later. To be rid of them, delete those snapshots too.
+
+A name is 1 to 64 ASCII letters, digits, dots, hyphens or underscores, and begins with a letter or a
+digit. Case matters. Taking one that's in use gets 409 `taken`, and asking for one that the file
+doesn't have gets 404.
+
+The owner is charged once for each written byte, while the file or any snapshot has it, so `used`
+adds up `occupied` and `kept`. Taking a snapshot copies nothing, and is free. Clearing a byte that a
+snapshot has frees nothing, and overwriting it costs one more, even with the same value.
+
+A restore gives the file the snapshot's bytes, holes and length, and leaves every snapshot in place.
+It's answered and refused like a batch that read every byte and the length, and never raises usage.
+It changes only the bytes that it brings back, turns into holes or cuts off, so colleagues who are
+working elsewhere get no conflict.
+
 ### Limits
 
 A file can be 2^53 - 1 bytes long. A batch can have 1,000 edits, 1,000 reads and 8 MiB of JSON. A
-member can own 1,000 files, and a file can have 1,000 members. Batches are saved one at a time, so
-one that clears 250,000 stretches holds up other writers for a second or two.
+member can own 1,000 files, and a file can have 1,000 members and 50 snapshots, after which taking
+one gets 409 `too_many_snapshots`. Batches are saved one at a time, so one that clears 250,000
+stretches holds up other writers for a second or two. So does restoring or deleting a snapshot after
+a million scattered edits. NOTES.md says what happens after several million.
 
 ## What's proved, and what's tested
 
@@ -118,18 +153,29 @@ Proved, for files of any size:
   job can make a byte different without recording that, and trimming the history loses nothing that
   a base which is still accepted needs.
 - **Charges (5).** After every route and job, a file's `occupied` is the number of its occupied
-  bytes, and a member's usage has moved by exactly as much as their files' have. A batch is refused
-  for quota just when it would raise its owner's usage past it.
+  bytes, `kept` counts once each stored byte that only its snapshots have, and a member's usage has
+  moved by exactly as much as those have. A batch is refused for quota just when it would raise its
+  owner's usage past it.
+- **Snapshots (10).** A new snapshot has the file's bytes, holes, length and revision, and no route
+  or job changes one while the file has it. Taking one changes no byte, revision or charge, and is
+  refused if the name is in use or the file has 50. Deleting one leaves the file's bytes and history
+  as they were.
+- **Restores (11).** A restore is never accepted if a byte or the length has changed since its base,
+  and is only called a conflict then. It gives the file the snapshot's bytes, holes and length, and
+  never raises usage. It records just the bytes that it cuts off, and those where the two had
+  neither the same stored byte nor both a hole.
 - **Lists and downloads (6).** A page of stretches or changes is exact and fully joined, and `next`
   is the first such byte that it leaves out. Each later part of a download is either refused or has
   the bytes of the revision that it began with. It's refused only if the reader has lost access, the
-  part has changed or that revision is forgotten.
+  part has changed or that revision is forgotten. A part of a snapshot is refused just when the
+  reader has lost access or the snapshot is gone.
 - **Access (7).** The access check lets in exactly the right roles. No route or job lets anyone but
-  a writer or the owner change a file's bytes, history, revision, length or size, or anyone but the
-  owner share or delete it. A new file inherits no bytes and no members.
-- **Privacy (7, 9).** What a member is told of a file's details, stretches, changes and bytes,
-  refusals included, doesn't depend on the files that aren't shared with them, or on whether those
-  exist.
+  a writer or the owner change a file's bytes, history, revision, length, size or snapshots, or
+  anyone but the owner share or delete it, or delete another's snapshot. A new file inherits no
+  bytes, snapshots or members.
+- **Privacy (7, 9).** What a member is told of a file's details, stretches, changes, bytes and
+  snapshots, refusals included, doesn't depend on the files that aren't shared with them, or on
+  whether those exist.
 - **Joining (8).** A join only makes an account after the code that was read from that request has
   passed the check. It passes just when the server has no code, or the two are the same bytes.
 - **Owners (9).** A file's owner is the member who created it, and no route or job changes that. The
@@ -146,6 +192,10 @@ Where the proofs stop:
 
 Only tested:
 - That batches are whole and durable (4), under simulated crashes, power cuts, full disks and races.
+  The same goes for taking, restoring and deleting a snapshot.
+- Which names a snapshot can have, and that taking or restoring one copies no bytes.
+- That two versions have the same stored byte just when it came from the same write, so that writing
+  an equal value again is charged for, and is a change to a restore.
 - That a download takes the range that was asked for, and sends all of its parts in order.
 - That the lists of files and members, the usage and the routes that write tell a stranger nothing.
 - The count of a file's ranges, and so just when a batch gets `too_fragmented` or `too_old`, and
@@ -156,23 +206,26 @@ Only tested:
 - Reading `JOIN_CODE`, refusing to start with a short one, and finding the `code` in a request.
 - That a bad code is refused before the name and password, and that no code reaches a reply, the log
   or the data folder.
-- That a data folder from before files named their owners opens, and shows the right ones.
-- The longest file, the largest batch, the most stretches and the longest history, on the built
-  server.
+- That data folders from before files named their owners, and from before snapshots, open as they
+  were.
+- The longest file, the largest batch, the most stretches, the longest history, the most snapshots
+  and a backup of a busy file, on the built server.
 
-Files of one page and of several are also tested against a plain model with an item for each byte,
-which is written apart from the claims. The limits on files, members and stretches are checked at
-run time, on every change that could pass them.
+Files of one page and of several are also tested against a plain model with an item for each byte
+and a whole copy for each snapshot, which is written apart from the claims. The limits on files,
+members and stretches are checked at run time, on every change that could pass them.
 
 ## The code
 
 | In src/ | |
 |-|-|
 | spans, runs, range_map, pages | Ranges, lists of labeled ranges, and those lists saved in pages |
-| blocks | The written bytes |
+| blocks | The written bytes, in layers, so that an offset can have several |
 | batch, contents, edits | A batch, and how it's checked and applied |
+| sources, moving | Which layer the file and each snapshot have a byte from, and how that changes |
+| versions, restoring | Taking, deleting and restoring a snapshot |
 | meaning | What the tables say about each byte, in the terms that the claims use |
 | state, access, quota, join_code | The tables and their rules, who may do what, and who may join |
-| accounts, files, sharing, writing, reading, download | The routes |
-| sweeper | Gives back disk space in the background, with help from writers when it's busy |
+| accounts, files, sharing, writing, reading, download, snapshots | The routes |
+| sweeping, sweeper | Give back disk space in the background, with help from writers when it's busy |
 | privacy, proofs/ | The privacy proofs and some lemmas, none of which runs |
