@@ -189,7 +189,6 @@ fn Contents.unlink(edit self, file: Str, number: Int, own: [Run]) {
         == if it == number { none } else { merged.override_at(file, it, at) }
     }
 
-    prove every at: Int { @own_source(file, at) == was.own_source(file, at) }
     prove are_oldest_first(@listed(file))
     prove @has_valid_sources()
     unlinking_changes_no_source(was, merged, self, file, number, older)

@@ -171,11 +171,6 @@ proof fn deleting_frees_overrides(
   prove every at: Int {
     now.count_kept_at(file, at) - was.count_kept_at(file, at) == -Int(spans.covers(freed, at))
   } by {
-    prove every layer: Int {
-      layer == (was.override_at(file, number, at) else hole)
-        or was.is_kept(file, layer, at) == now.is_kept(file, layer, at)
-    }
-
     two_layers_move(was, now, file, at, was.override_at(file, number, at) else hole, hole)
   }
 
