@@ -69,7 +69,7 @@ pub spec fn may_read(state: State, member: Str, id: Str, name: Text?) -> Bool {
 // `found` is the snapshot with this name, or with no name, the file as it is now.
 pub spec fn is_named(state: State, id: Str, name: Text?, found: Version) -> Bool {
   if name is some(wanted) {
-    any it in state.contents.listed(id) { it.name == wanted and it.version == found }
+    state.contents.listed(id).first_where(it => it.name == wanted)?.version == some(found)
   } else {
     state.files.row(id) is some(it)
       and found == Version {

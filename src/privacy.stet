@@ -5,7 +5,7 @@ import server/http { Request }
 import server/members { Members }
 import ./access
 import ./batch { Revision }
-import ./contents { current }
+import ./contents { current, Version }
 import ./download
 import ./files
 import ./reading { WantedChanges, WantedStretches }
@@ -60,11 +60,14 @@ pub fn stretches_are_private(
       one.contents.byte_of(id, number, at) == other.contents.byte_of(id, number, at)
     }
 
-    prove spans.are_first(
-      a.stretches,
-      wanted.limit,
-      at => at >= wanted.from and one.contents.byte_of(id, number, at) is not none,
-    )
+    // Both replies are of the same version, and this keeps the search short.
+    prove every it: Version {
+      if access.is_named(one, id, wanted.snapshot, it)
+          or access.is_named(other, id, wanted.snapshot, it) {
+        it.number == number
+      }
+    }
+
     spans.first_spans_are_unique(
       a.stretches,
       b.stretches,
