@@ -1,12 +1,10 @@
 # Notes
 
 ## Open question
-- Should there be a limit on how finely snapshots can divide a file? Each separate place that's
-  edited while a file has a snapshot adds to its maps, which the quota doesn't count. It stays there
-  until it's cleared, restored, or overwritten once there are no snapshots. The ticket gives no
-  limit, so there's none. But at about two million such places, clearing them all in one batch gets
-  413, and by three million a restore or a snapshot's deletion may get 413 or 422. Nothing is lost
-  then, and the file can still be read, edited, cleared in parts or deleted.
+- What should a sparse write do where a block that it skips already has bytes? The ticket's cases
+  only skip holes, and it says that a skipped block doesn't show up in the changes. But leaving the
+  old bytes would break rule 1, and removing them silently would break rules 2 and 6. So they're
+  cleared: the block reads as zeros, is a hole and is free, and just those bytes show up as changed.
 
 ## Rules that must always hold
 1. I read back what was last written. Anything else is zeros, even after the file shrinks and grows.
@@ -26,11 +24,17 @@
 10. A snapshot reads exactly as the file did when it was taken, whatever happens to the file or its
     other snapshots.
 11. A restore never loses an edit made since its base, and the changes that it reports are exact.
+12. I'm never charged for a block that a sparse write skips.
+13. A write without `sparse` stores every byte, zeros included.
 
 ## Other rules
 - Writing the same bytes again changes them, and so does changing them and changing them back.
   Clearing a hole changes nothing.
-- Written zeros are occupied. Only clearing them or cutting them off makes a hole.
+- Written zeros are occupied, unless a sparse write skips them. It skips each block of 4,096 bytes,
+  at a multiple of 4,096 in the file, that lies wholly within it and for which it has only zeros.
+- Skipping a block is the same as clearing it, except that the file still grows to the write's end.
+  So a sparse write conflicts with a change anywhere in its range, and old bytes that a snapshot has
+  are still charged for, as `kept`.
 - Shrinking changes every byte that it cuts off, holes too, and growing changes none. So two writes
   past the end both succeed, and a writer who relied on where the file ends has to send
   `reads_length`.
@@ -42,6 +46,7 @@
 - A batch that ends at the length it began with hasn't changed the length.
 - Clearing past the end of a file doesn't make it longer.
 - The quota and the limit on stretches apply to a batch's result, and not to each of its edits.
+- There's no limit on how finely edits under a snapshot may divide a file.
 - Someone who is over a lowered quota can still send any batch that doesn't raise their usage.
 - Cleared and deleted bytes stop counting at once. Their disk space comes back a little later. While
   any is waiting, each accepted batch gives some back before it's answered, in proportion to its own

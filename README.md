@@ -135,7 +135,14 @@ A file can be 2^53 - 1 bytes long. A batch can have 1,000 edits, 1,000 reads and
 member can own 1,000 files, and a file can have 1,000 members and 50 snapshots, after which taking
 one gets 409 `too_many_snapshots`. Batches are saved one at a time, so one that clears 250,000
 stretches holds up other writers for a second or two. So does restoring or deleting a snapshot after
-a million scattered edits. NOTES.md says what happens after several million.
+a million scattered edits.
+
+Nothing limits how finely edits under a snapshot may divide a file. Each separate place that's edited
+while a file has a snapshot adds to its maps, which the quota doesn't count. It stays there until
+it's cleared, restored, or overwritten once there are no snapshots. At about two million such places,
+clearing them all in one batch gets 413, and by three million a restore or a snapshot's deletion may
+get 413 or 422. Nothing is lost then, and the file can still be read, edited, cleared in parts or
+deleted.
 
 ## What's proved, and what's tested
 
