@@ -6,6 +6,9 @@ pub type Revision = Int where it >= 0
 
 const max_items = 1_000
 
+// This is part of the API, and has nothing to do with the blocks that bytes are saved in.
+const sparse_block_size = 4_096
+
 pub type Reads = List<Span> where it.size <= max_items, "can have at most 1,000 ranges"
 pub type Edits = List<Edit> where 1 <= it.size <= max_items, "must have 1 to 1,000 edits"
 
@@ -18,7 +21,8 @@ pub data Batch is Json {
   edits: Edits,
 }
 
-pub data Write { at: Offset, bytes: List<u8> }
+// A sparse write leaves a hole for each whole block of zeros, and stores the rest.
+pub data Write { at: Offset, bytes: List<u8>, sparse: Bool = false }
   where 1 <= bytes.size <= max_length - at, "must have some bytes, and end within the longest file"
 
 pub data Resize { length: Offset }
@@ -27,6 +31,37 @@ pub type Edit = write(Write) | clear(Span) | resize(Resize)
 pub Edit is Json { tag = :member("op") }
 
 pub fn Write.span(self) -> Span { Span { start: @at, end: @at + @bytes.size } }
+
+// The byte's block lies wholly within this sparse write, which has only zeros for it.
+pub spec fn Write.skips(self, at: Int) -> Bool {
+  first = at - at % 4_096 - @at
+  @sparse
+    and at >= 0
+    and 0 <= first <= @bytes.size - 4_096
+    and every i in first..first + 4_096 { @bytes[i] == 0 }
+}
+
+// The parts of its span that it doesn't skip.
+pub fn Write.stored(self) -> List<Span> {
+  claim spans.are_apart(result)
+  claim every at: Int {
+    spans.covers(result, at) == (@span().has(at) and not @skips(at))
+  }
+
+  whole = @span()
+  if not @sparse { return [whole] }
+
+  var found = List<Span>(), done = whole.start
+  while done < whole.end {
+    end = min(done - done % sparse_block_size + sparse_block_size, whole.end)
+    part = @bytes[done - @at..end - @at]
+    is_skipped = part.size == sparse_block_size and part.all(byte => byte == 0)
+    if not is_skipped { spans.extend(edit found, Span { start: done, end }) }
+    done = end
+  }
+
+  found
+}
 
 // Setting the length overrides all that's past it.
 pub spec fn would_write(each_edit: Edit, at: Int) -> Bool {
@@ -53,10 +88,10 @@ pub spec fn length_after(edits: [Edit], length: Int) -> Int {
 pub spec fn byte_after(edits: [Edit], at: Int, byte: u8?) -> u8? {
   last = edits.last() else return byte
   if not would_write(last, at) { return byte_after(edits[..edits.size - 1], at, byte) }
-  if last is :write(write) { write.bytes[at - write.at] } else { none }
+  if last is :write(write) and not write.skips(at) { write.bytes[at - write.at] } else { none }
 }
 
-// Whether one of them writes this byte, clears it while it's occupied, or cuts it off.
+// Whether one of them stores this byte, clears or skips it while it's occupied, or cuts it off.
 pub spec fn changes_byte(edits: [Edit], at: Int, byte: u8?, length: Int) -> Bool {
   claim if result {
     any it in edits { would_write(it, at) }
@@ -70,7 +105,7 @@ pub spec fn changes_byte(edits: [Edit], at: Int, byte: u8?, length: Int) -> Bool
   earlier = edits[..edits.size - 1]
   changes_byte(earlier, at, byte, length)
     or (would_write(last, at) and match last {
-      :write(_) => true
+      :write(write) => not write.skips(at) or byte_after(earlier, at, byte) is not none
       :clear(_) => byte_after(earlier, at, byte) is not none
       :resize(_) => at < length_after(earlier, length)
     })

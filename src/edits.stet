@@ -119,6 +119,7 @@ spec fn Contents.is_partway(
 
 // Each of the three edits returns the ranges that it changed.
 
+// What a write skips becomes a hole, so that it reads as zeros whatever was there.
 fn Contents.write(edit self, file: Str, edit summary: Summary, write: Write) -> List<Span> {
   spec was = old self
   spec is_sound = was.is_valid() and was.measures_up_to(file, old summary)
@@ -126,22 +127,38 @@ fn Contents.write(edit self, file: Str, edit summary: Summary, write: Write) -> 
   claim if is_sound {
     every at: Int {
       @byte(file, at)
-        == if write.span().has(at) { some(write.bytes[at - write.at]) } else { was.byte(file, at) }
+        == if not write.span().has(at) {
+          was.byte(file, at)
+        } else if write.skips(at) {
+          none
+        } else {
+          some(write.bytes[at - write.at])
+        }
     }
   }
 
   claim summary.length == max(old summary.length, write.span().end)
-  claim every at: Int { spans.covers(result, at) == write.span().has(at) }
+  claim if is_sound {
+    every at: Int {
+      spans.covers(result, at)
+        == (write.span().has(at) and (not write.skips(at) or was.is_occupied(file, at)))
+    }
+  }
 
   span = write.span()
   layer = @writable_layer(file)
-  _ = @set_sources(file, edit summary, runs.labeled([span], layer))
+  stored = write.stored()
+  wanted = runs.painted(runs.labeled([span], hole), runs.labeled(stored, layer), none)
+  replaced = @set_sources(file, edit summary, wanted)
   spec moved = self
-  @blocks.write(file, layer, span, write.bytes)
+  for part in stored {
+    @blocks.write(file, layer, part, write.bytes[part.start - write.at..part.end - write.at])
+  }
+
   summary.length = max(summary.length, span.end)
 
   proof if is_sound {
-    prove was.is_writable(file, layer) and was.may_take(file, runs.labeled([span], layer))
+    prove was.is_writable(file, layer) and was.may_take(file, wanted)
     prove every id: Text { @has_same_sources(moved, id) }
     prove every id: Text {
       if id != file { @has_same_bytes(was, id) }
@@ -162,7 +179,7 @@ fn Contents.write(edit self, file: Str, edit summary: Summary, write: Write) -> 
     prove every at: Int { @is_occupied(file, at) == (@own_source(file, at) != hole) }
   }
 
-  [span]
+  spans.joined(stored + replaced)
 }
 
 fn Contents.clear(edit self, file: Str, edit summary: Summary, span: Span) -> List<Span> {

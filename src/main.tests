@@ -8,6 +8,7 @@ import server/two_worlds
 import server/scenarios {
   Reply, TestClient, anonymous, as_user, kill, power_loss, set_disk_fault, start, wait, write_bytes,
 }
+import ./spans { Span }
 
 fn with_server(scenario: fn()) { scenarios.run(main, scenario) }
 
@@ -1333,7 +1334,7 @@ fn set_up_customer(name: Str) -> Customer {
   _ = send(owner, file, 0, [write(2, "abcdef"), clear(3, 4), resize(50)])
   _ = send(colleague, file, 1, [resize(40)])
   _ = take_snapshot(owner, file, "first")
-  _ = send(owner, file, 2, [write(15, "gh")])
+  _ = send(owner, file, 2, [write(15, "gh"), sparse_write(17, "i")])
   _ = owner.post(
     "{file}/batches",
     `{"base":2,"reads":[{"start":0,"end":2},{"start":9,"end":12}],"reads_length":true,"edits":[{"op":"clear","start":20,"end":30}]}`,
@@ -1377,4 +1378,130 @@ test "a stranger can't tell what's in a file, or whether it exists" with scenari
 
 test "no sequence of requests breaks a rule" (seed: request_search.Seed) with scenarios {
   request_search.run(with_server, seed, set_up_customer)
+}
+
+// `sparse` is JSON.
+fn with_sparse(one_edit: Str, sparse: Str) -> Text {
+  "{one_edit.trim_suffix("}")},\"sparse\":{sparse}}"
+}
+
+fn sparse_write(at: Int, text: Str) -> Text { with_sparse(write(at, text), "true") }
+fn image() -> Text { zeros(4_096) + "A" + zeros(12_287) }
+
+fn Team.stretches(self) -> List<(Int, Int)> {
+  reply = @ann.get("{@file}/stretches?limit=10000")
+  json.decode<List<Span>>(reply.json_at("stretches")).map(it => (it.start, it.end))
+}
+
+test "a sparse write stores only the blocks that aren't all zeros" with scenarios {
+  with_server(() => {
+    team = new_team()
+    expect team.send(team.ann, [sparse_write(0, image())]).body
+      == `{"revision":1,"length":16384,"occupied":4096}`
+    expect used(team.ann) == 4_096 and team.stretches() == [(4_096, 8_192)]
+    expect team.changes(since: 0) == ([(4_096, 8_192)], true) and team.bytes() == image()
+
+    kill()
+    start([])
+    expect team.bytes() == image()
+  })
+}
+
+test "a sparse write stores a part of a block, even if another write has the rest" with scenarios {
+  with_server(() => {
+    team = new_team()
+    expect team.send(team.ann, [sparse_write(1_000, zeros(10_000))]).body
+      == `{"revision":1,"length":11000,"occupied":5904}`
+    expect team.stretches() == [(1_000, 4_096), (8_192, 11_000)]
+
+    halves = [sparse_write(16_384, zeros(2_048)), sparse_write(18_432, zeros(2_048))]
+    expect team.send(team.ann, halves).body == `{"revision":2,"length":20480,"occupied":10000}`
+  })
+}
+
+test "a sparse write that skips every block changes only the length" with scenarios {
+  with_server(() => {
+    team = new_team()
+    empty = sparse_write(1_099_511_627_776, zeros(8_192))
+    expect team.send(team.ann, [empty]).body == `{"revision":1,"length":1099511635968,"occupied":0}`
+    expect team.stretches() == [] and team.changes(since: 0) == ([], true)
+    expect team.send(team.ann, [empty]).int_at("revision") == 2
+    expect team.changes(since: 1) == ([], false)
+    expect send(team.bo, team.file, 0, [write(1_099_511_627_776, "x")]).body
+      == `{"revision":3,"length":1099511635968,"occupied":1}`
+  })
+}
+
+test "only the blocks that a sparse write stores count toward the quota" with scenarios {
+  scenarios.run(main, settings: ["QUOTA_BYTES=5000"], () => {
+    team = new_team()
+    for plain in [write(0, image()), with_sparse(write(0, image()), "false")] {
+      expect is_refused(team.send(team.ann, [plain]), 413, "over_quota")
+    }
+
+    expect team.send(team.ann, [sparse_write(0, image())]).status() == 200
+    expect used(team.ann) == 4_096
+    expect is_refused(team.send(team.ann, [sparse_write(16_384, image())]), 413, "over_quota")
+    expect team.revision() == 1 and team.ann.get(team.file).int_at("length") == 16_384
+  })
+}
+
+test "a sparse write is one edit, however many blocks it skips" with scenarios {
+  with_server(() => {
+    team = new_team()
+    striped = sparse_write(0, ("A".repeat(4_096) + zeros(4_096)).repeat(512))
+    edits = [striped] + List.filled_by(999, i => write(8_000_000 + 2 * i, "x"))
+    expect team.send(team.ann, edits).body == `{"revision":1,"length":8001997,"occupied":2098151}`
+    expect team.stretches().size == 1_511
+  })
+}
+
+test "a sparse write leaves a snapshot as it was" with scenarios {
+  with_server(() => {
+    team = new_team()
+    _ = team.send(team.ann, [sparse_write(0, image())])
+    _ = take_snapshot(team.ann, team.file, "s")
+    written = team.send(team.bo, [sparse_write(4_096, "B".repeat(4_096) + zeros(4_096))])
+    expect written.int_at("occupied") == 4_096 and team.cost() == (4_096, 8_192)
+    expect team.changes(since: 1) == ([(4_096, 8_192)], false) and team.read("s") == image()
+  })
+}
+
+test "only a write can be sparse, and that's true or false" with scenarios {
+  with_server(() => {
+    team = new_team()
+    for value in ["1", `"true"`, "null"] {
+      expect team.send(team.ann, [with_sparse(write(0, "x"), value)]).status() == 400
+    }
+
+    for value in ["true", "false", "null"] {
+      for other in [clear(0, 1), resize(1)] {
+        expect team.send(team.ann, [with_sparse(other, value)]).status() == 400
+      }
+    }
+
+    expect team.revision() == 0
+  })
+}
+
+test "a skipped block loses the bytes that it had, and just those have changed" with scenarios {
+  with_server(() => {
+    team = new_team()
+    _ = team.send(team.ann, [write(10, "no longer wanted"), write(9_000, "\0\0")])
+    expect team.send(team.bo, [sparse_write(0, image())]).int_at("occupied") == 4_096
+    expect team.bytes() == image() and team.stretches() == [(4_096, 8_192)]
+    expect team.changes(since: 1) == ([(10, 26), (4_096, 8_192), (9_000, 9_002)], true)
+    expect team.cost() == (0, 4_096) and not is_still_on_disk("no longer wanted")
+    expect is_refused(send(team.ann, team.file, 1, [write(10, "x")]), 409, "conflict")
+  })
+}
+
+test "a late sparse write can't wipe out an edit in a block that it would skip" with scenarios {
+  with_server(() => {
+    team = new_team()
+    _ = team.send(team.bo, [write(10, "x")])
+    refused = send(team.ann, team.file, 0, [sparse_write(0, image())])
+    expect refused.status() == 409 and refused.json_at("ranges") == `[{"start":10,"end":11}]`
+    expect team.bytes() == zeros(10) + "x"
+  })
 }

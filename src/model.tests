@@ -70,16 +70,34 @@ pub data Model {
 
 pub fn Model.revision(self) -> Int { @log.size }
 
+// The numbers of the blocks for which a sparse write has 4,096 zeros.
+fn skipped_blocks(each_edit: Edit) -> Set<Int> {
+  var zeros = Map<Int, Int>()
+  if each_edit is :write(write) and write.sparse {
+    for i, byte in write.bytes {
+      if byte == 0 { zeros.increment((write.at + i) / 4_096) }
+    }
+  }
+
+  Set.of(zeros.keys().filter(block => zeros.get(block) == 4_096))
+}
+
 pub fn Model.apply(edit self, edits: [Edit]) {
   old_length = @bytes.size
   var changed = Set<Int>()
   for each_edit in edits {
+    skipped = skipped_blocks(each_edit)
     match each_edit {
       :write(write) => for i, byte in write.bytes {
         while @bytes.size <= write.at + i { @bytes.push(none) }
-        @bytes[write.at + i] = Byte { value: byte, serial: @written }
-        @written += 1
-        changed.add(write.at + i)
+        if skipped.has((write.at + i) / 4_096) {
+          if @bytes[write.at + i] is not none { changed.add(write.at + i) }
+          @bytes[write.at + i] = none
+        } else {
+          @bytes[write.at + i] = Byte { value: byte, serial: @written }
+          @written += 1
+          changed.add(write.at + i)
+        }
       }
       :clear(span) => for at in span.start..min(span.end, @bytes.size) {
         if @bytes[at] is not none { changed.add(at) }
