@@ -386,3 +386,64 @@ test "removing a file removes its snapshots and every layer" {
     expect contents.overrides.run_count(key) == 0 and contents.unswept.run_count(key) == 0
   }
 }
+
+// Four places in each of five blocks of 4,096 bytes, so that edits begin and end on a block's edge,
+// or just miss it. The last block is saved apart from the others.
+type Place = Int where 0 <= it <= 20
+
+fn near_an_edge(place: Int) -> Int { place / 4 * 4_096 + [0, 1, 2_000, 4_095][place % 4] }
+
+// A write of zeros, with a 1 at each of the `marks` that it reaches.
+data Upload { start: Place, end: Place, marks: (Place?, Place?), is_plain: Bool }
+
+fn Upload.full(self) -> Edit {
+  (at, end) = (near_an_edge(min(@start, @end)), near_an_edge(max(@start, @end) + 1))
+  marks = [@marks.0, @marks.1].filter_map(it => it.map(place => near_an_edge(place)))
+  bytes = List.filled_by(end - at, i => if marks.has(at + i) { u8(1) } else { u8(0) })
+  :write(Write { at, bytes, sparse: not @is_plain })
+}
+
+type UploadStep = upload(Age, Upload, Upload?) | other(Action)
+type UploadSteps = List<(UploadStep, Sweep)> where it.size <= 5
+
+test "sparse writes agree with the model" (first: Upload, steps: UploadSteps) {
+  set_time_limit(120s)
+  var twins = Twins {
+    file: TestFile { contents: Contents {} },
+    plain: Model { max_size: near_an_edge(21) },
+  }
+
+  twins.step(Batch { base: 0, edits: [first.full()] }, sweep: 0)
+  for (step, sweep) in steps {
+    match step {
+      :upload(age, one, another) => {
+        edits = [some(one), another].filter_map(it => it.map(upload => upload.full()))
+        twins.step(Batch { base: max(twins.plain.revision() - age, 0), edits }, sweep)
+      }
+      :other(action) => twins.act(action, sweep, at => at * 512)
+    }
+  }
+
+  twins.finish()
+}
+
+test "one byte anywhere in a block is enough to store all of it" {
+  var file = TestFile { contents: Contents {} }, bytes = List.filled(3 * 4_096, u8(0))
+  bytes[each(4_096, 4_097, 6_000, 8_191)] = each(u8(1), 128)
+  file.apply([:write(Write { at: 0, bytes, sparse: true })])
+  expect file.stretches() == [span(4_096, 8_192)] and file.read() == bytes
+}
+
+test "the longest file's last block is a byte short, so it's never skipped" {
+  var file = TestFile { contents: Contents {} }
+  file.apply([:write(Write { at: max_length - 8_191, bytes: [0; 8_191], sparse: true })])
+  expect file.stretches() == [span(max_length - 4_095, max_length)]
+}
+
+test "the limit on stretches applies to what a sparse write leaves" {
+  var file = TestFile { contents: Contents {}, limits: Limits { stretches: 2 } }
+  stripes = ("a".repeat(4_096) + "\0".repeat(4_096)).repeat(3)
+  striped = Edit.write(Write { at: 0, bytes: stripes.bytes, sparse: true })
+  file.apply([striped, clear(0, 4_096)])
+  expect file.apply([striped]) fails TooManyStretches {}
+}

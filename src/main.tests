@@ -1505,3 +1505,46 @@ test "a late sparse write can't wipe out an edit in a block that it would skip" 
     expect team.bytes() == zeros(10) + "x"
   })
 }
+
+test "skipping bytes that a snapshot has costs nothing more, even over quota" with scenarios {
+  with_server(() => {
+    team = new_team()
+    _ = team.send(team.ann, [write(0, image())])
+    _ = take_snapshot(team.ann, team.file, "s")
+    kill()
+    start(["QUOTA_BYTES=1"])
+    expect team.send(team.bo, [sparse_write(0, zeros(20_480))]).int_at("occupied") == 0
+    expect team.cost() == (16_384, 16_384) and team.read("s") == image()
+    expect delete_snapshot(team.ann, team.file, "s").status() == 204 and used(team.ann) == 0
+  })
+}
+
+test "of a sparse write and a write to a block that it skips, neither is lost" with scenarios {
+  with_server(() => {
+    team = new_team()
+    (upload, small) = simulate(
+      only: [],
+      () => tasks.all(
+        () => send(team.ann, team.file, 0, [sparse_write(0, image())]).status(),
+        () => send(team.bo, team.file, 0, [write(0, "x")]).status(),
+      ),
+    )
+
+    expect small == 200 and (upload == 200 or upload == 409)
+    expect team.bytes() == if upload == 200 { "x" + image()[1..] } else { "x" }
+  })
+}
+
+test "whatever fails, a sparse write is whole, and is kept once acknowledged" with scenarios {
+  with_server(() => {
+    ann = sign_up("ann")
+    file = new_file(ann)
+    _ = send(ann, file, 0, [write(0, "old")])
+    reply = simulate(() => send(ann, file, 1, [sparse_write(0, image())]))
+    power_loss()
+    start([])
+
+    found = (ann.get("{file}/bytes").body, used(ann))
+    expect found == (image(), 4_096) or (found == ("old", 3) and reply.end is not :status(200))
+  })
+}
