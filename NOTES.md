@@ -54,6 +54,7 @@
 - When the server's disk is full, a batch gets 507 unless it clears bytes and writes none. It may get
   507 even then if it clears more than ten or so separate ranges, since recording them takes room.
   Shrinking or deleting a file and removing a member still work, while the store's reserve lasts.
+  A sparse write that skips all of its bytes counts as a clear.
 - On a full disk, taking a snapshot gets 507, and so does a restore that frees nothing. Any other
   restore, or deleting a snapshot, is treated as a clear: it may get 507 if it has many separate
   ranges to record.

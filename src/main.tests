@@ -1548,3 +1548,20 @@ test "whatever fails, a sparse write is whole, and is kept once acknowledged" wi
     expect found == (image(), 4_096) or (found == ("old", 3) and reply.end is not :status(200))
   })
 }
+
+test "on a full disk, a sparse write works only if it frees bytes and stores none" with scenarios {
+  with_server(() => {
+    ann = sign_up("ann")
+    file = new_file(ann)
+    _ = send(ann, file, 0, [write(0, image())])
+    wait(1m)  // The store sets its reserve aside.
+    scenarios.main_host().edit_disk(disk => { disk.free_bytes = 0 })
+
+    for refused in [sparse_write(0, zeros(8_193)), sparse_write(16_384, zeros(4_096))] {
+      expect send(ann, file, 1, [refused]).status() == 507
+    }
+
+    expect send(ann, file, 1, [sparse_write(0, zeros(8_192))]).status() == 200
+    expect used(ann) == 8_192
+  })
+}

@@ -58,7 +58,8 @@ fn make(edit state: State, edit tx: Tx, id: Str, batch: Batch, allowed: Quota) -
   }
 
   // Clearing is how a writer makes room, so it may use the store's reserve.
-  only_frees = summary.occupied < before.occupied and not batch.edits.any(it => it is :write(_))
+  only_frees = summary.occupied < before.occupied
+    and not batch.edits.any(it => it is :write(write) and not write.stored().is_empty())
   if only_frees { tx.allow_when_full() }
   accept(edit state, tx, id, summary, allowed)
 }
