@@ -53,9 +53,17 @@ pub fn Write.stored(self) -> List<Span> {
 
   var found = List<Span>(), done = whole.start
   while done < whole.end {
+    invariant whole.start <= done <= whole.end
+    invariant done == whole.start or done == whole.end or done % sparse_block_size == 0
+    invariant spans.are_apart(found) and every it in found { it.start <= done }
+    invariant every at: Int {
+      spans.covers(found, at) == (whole.start <= at < done and not @skips(at))
+    }
+
     end = min(done - done % sparse_block_size + sparse_block_size, whole.end)
     part = @bytes[done - @at..end - @at]
     is_skipped = part.size == sparse_block_size and part.all(byte => byte == 0)
+    prove every at in done..end { @skips(at) == is_skipped }
     if not is_skipped { spans.extend(edit found, Span { start: done, end }) }
     done = end
   }
@@ -89,6 +97,23 @@ pub spec fn byte_after(edits: [Edit], at: Int, byte: u8?) -> u8? {
   last = edits.last() else return byte
   if not would_write(last, at) { return byte_after(edits[..edits.size - 1], at, byte) }
   if last is :write(write) and not write.skips(at) { write.bytes[at - write.at] } else { none }
+}
+
+// Whatever was there before, a write reads back as it was sent. Only a sparse one leaves holes.
+pub proof fn write_reads_back(edits: [Edit], at: Int, byte: u8?) {
+  claim if edits.last() is some(:write(write)) and write.span().has(at) {
+    (byte_after(edits, at, byte) else 0) == write.bytes[at - write.at]
+      and (write.sparse or byte_after(edits, at, byte) is not none)
+  }
+}
+
+// How many of its bytes it doesn't skip.
+pub spec fn Write.count_stored(self) -> Int {
+  range_list(0, max_length).count(at => @span().has(at) and not @skips(at))
+}
+
+pub spec fn count_stored(edits: [Edit]) -> Int {
+  edits.sum(it => if it is :write(write) { write.count_stored() } else { 0 })
 }
 
 // Whether one of them stores this byte, clears or skips it while it's occupied, or cuts it off.

@@ -12,7 +12,7 @@ part proofs/overriding
 
 import error
 import server/store
-import ./batch { Batch, changes_byte, Edit, Resize, Revision, Write }
+import ./batch { Batch, changes_byte, count_stored, Edit, Resize, Revision, Write }
 import ./blocks { base_layer, Blocks }
 import ./range_map { RangeMap }
 import ./runs { Run }
@@ -262,6 +262,9 @@ pub fn Contents.commit(
   claim if is_sound and succeeds { @keeps_snapshots(file, summary, was, before) }
   claim if is_sound and succeeds { @follows(file, summary, was, before) }
   claim if is_sound and succeeds { @is_valid() and @agrees_with(file, summary) }
+
+  // Nothing is charged for what a write skips.
+  claim if is_sound and succeeds { summary.used() <= before.used() + count_stored(batch.edits) }
 
   // Nobody's edit is lost: what has changed since the base stays as it is. And nothing becomes
   // different without the history's saying so.

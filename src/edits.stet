@@ -21,11 +21,17 @@ fn Contents.apply(edit self, file: Str, edit summary: Summary, edits: [Edit]) {
     @is_valid() and @agrees_with(file, summary) and @differs_only_in(was, file)
   }
 
+  claim if is_sound { summary.used() <= before.used() + count_stored(edits) }
+
   old_length = summary.length
   var changed = List<Span>()
   for done, each_edit in edits {
     invariant if is_sound { @is_partway(file, summary, was, before) }
     invariant if is_sound { @is_edited(file, summary, was, before, edits[..done]) }
+    invariant if is_sound {
+      summary.used() <= before.used() + count_stored(edits[..done])
+    }
+
     invariant if is_sound {
       every at: Int {
         spans.covers(changed, at)
@@ -137,6 +143,10 @@ fn Contents.write(edit self, file: Str, edit summary: Summary, write: Write) -> 
     }
   }
 
+  claim if is_sound {
+    summary.used() <= (old summary).used() + write.count_stored()
+  }
+
   claim summary.length == max(old summary.length, write.span().end)
   claim if is_sound {
     every at: Int {
@@ -149,9 +159,26 @@ fn Contents.write(edit self, file: Str, edit summary: Summary, write: Write) -> 
   layer = @writable_layer(file)
   stored = write.stored()
   wanted = runs.painted(runs.labeled([span], hole), runs.labeled(stored, layer), none)
+  prove every at: Int {
+    runs.label_at(wanted, at)
+      == if not span.has(at) { none } else if write.skips(at) { some(hole) } else { some(layer) }
+  }
+
   replaced = @set_sources(file, edit summary, wanted)
   spec moved = self
-  for part in stored {
+  for done, part in stored {
+    invariant identical(self, Contents { ..moved, blocks: @blocks })
+    invariant if is_sound { @blocks.is_valid() }
+    invariant every id: Text, it: Int, at: Int {
+      @blocks.byte(id, it, at)
+        == if id == file and it == layer and spans.covers(stored[..done], at) {
+          write.bytes[at - write.at]
+        } else {
+          was.blocks.byte(id, it, at)
+        }
+    }
+
+    prove spans.covers(stored, part.start) and spans.covers(stored, part.end - 1)
     @blocks.write(file, layer, part, write.bytes[part.start - write.at..part.end - write.at])
   }
 
@@ -198,6 +225,8 @@ fn Contents.clear(edit self, file: Str, edit summary: Summary, span: Span) -> Li
     }
   }
 
+  claim if is_sound { summary.used() <= (old summary).used() }
+
   @set_sources(file, edit summary, runs.labeled([span], hole))
 }
 
@@ -212,6 +241,7 @@ fn Contents.resize(edit self, file: Str, edit summary: Summary, length: Offset) 
     }
   }
 
+  claim if is_sound { summary.used() <= (old summary).used() }
   claim summary.length == length
   claim every at: Int {
     spans.covers(result, at) == (length <= at < old summary.length)

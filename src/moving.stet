@@ -21,6 +21,10 @@ fn Contents.set_sources(edit self, file: Str, edit summary: Summary, wanted: [Ru
   }
 
   claim if is_sound {
+    summary.used() <= (old summary).used() + count_filled(wanted)
+  }
+
+  claim if is_sound {
     every at: Int {
       spans.covers(result, at) == (@own_source(file, at) != was.own_source(file, at))
     }
@@ -54,6 +58,7 @@ fn Contents.set_sources(edit self, file: Str, edit summary: Summary, wanted: [Ru
     moving_keeps_what_is_held(was, moved, file, old summary, writable)
     kept_count_moves(was, moved, file, displaced, freed, brought_back)
     prove moved.adds_up_to(file, summary) and moved.has_moved(was, file, wanted)
+    only_filled_offsets_cost_more(was, moved, file, wanted)
     if every at: Int { runs.label_at(wanted, at) != some(writable) } {
       no_offset_costs_more(was, moved, file)
     }
@@ -62,6 +67,11 @@ fn Contents.set_sources(edit self, file: Str, edit summary: Summary, wanted: [Ru
   @leave_to_sweeper(file, dropped)
   proof if is_sound { same_sources_agree(moved, self, file) }
   runs.spans_where(after, _ => true)
+}
+
+// How many bytes these sources have that aren't holes.
+spec fn count_filled(sources: [Run]) -> Int {
+  range_list(0, max_length).count(at => (runs.label_at(sources, at) else hole) != hole)
 }
 
 spec fn Contents.may_take(self, file: Str, wanted: [Run]) -> Bool {

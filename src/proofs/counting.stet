@@ -107,6 +107,18 @@ proof fn no_offset_costs_more(was: Contents, now: Contents, file: Str) {
     <= was.count_occupied(file) + was.count_kept(file)
 }
 
+proof fn only_filled_offsets_cost_more(was: Contents, now: Contents, file: Str, wanted: [Run]) {
+  require every at: Int {
+    Int(now.is_occupied(file, at)) + now.count_kept_at(file, at)
+      <= Int(was.is_occupied(file, at))
+        + was.count_kept_at(file, at)
+        + Int((runs.label_at(wanted, at) else hole) != hole)
+  }
+
+  claim now.count_occupied(file) + now.count_kept(file)
+    <= was.count_occupied(file) + was.count_kept(file) + count_filled(wanted)
+}
+
 proof fn same_sources_agree(was: Contents, now: Contents, file: Str) {
   about now.has_same_sources(was, file)
 
