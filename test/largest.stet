@@ -55,6 +55,18 @@ fn try_longest_history(api: web.Client) {
   check(forgotten.status() == 410, "its changes are forgotten")
 }
 
+// The largest sparse write has every other block empty. It's made over one with the opposite
+// blocks.
+fn try_largest_sparse_write(api: web.Client) {
+  (id, count) = (new_file(api), 1_535)
+  for turn in 0..2 {
+    bytes = List.filled_by(count * 4_096, i => u8((i / 4_096 + turn) % 2))
+    summary = commit(api, id, turn, [:write(Write { at: 0, bytes, sparse: true })])
+    check(summary.occupied == (count + turn) / 2 * 4_096, "only the blocks of ones are stored")
+    check(fetch(api, id, "0-") == bytes, "it reads back")
+  }
+}
+
 fn main() {
   var server = start()
   api = join()
@@ -85,6 +97,7 @@ fn main() {
     "it grows back as zeros",
   )
 
+  try_largest_sparse_write(api)
   try_most_stretches(api)
   try_longest_history(api)
   check(exec.stop(server, :term, 10s) is :exited(0), "the server stops cleanly")
