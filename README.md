@@ -90,6 +90,34 @@ and on every byte past its new end. A batch that's refused changes nothing:
 | 413 `over_quota` | The file's owner doesn't have room |
 | 413 `too_fragmented` | The file would have more than 250,000 stretches |
 
+### Uploading a disk image
+
+A write with `"sparse": true` skips its empty blocks. A block is 4,096 bytes that start at a multiple
+of 4,096 in the file, and it's skipped if it lies wholly within the write and is all zeros there. A
+skipped block is a hole, so it's free. The rest is stored, zeros included, and the file still grows
+to the write's end. It counts as one edit. `sparse` can only be `true` or `false`, and only on a write.
+
+With `api` as above, this uploads disk.img to a new file. Each piece has to fit in a batch, and
+should be a multiple of 4,096 bytes, since a block that's split between two writes is stored.
+
+```sh
+FILE=$URL/files/$(api $URL/files --json '{"name":"disk.img"}' | cut -d'"' -f4)
+PIECE=4194304 SIZE=$(wc -c < disk.img) AT=0
+while [ $AT -lt $SIZE ]; do
+  {
+    printf '{"base":0,"edits":[{"op":"write","sparse":true,"at":%s,"bytes":"' $AT
+    dd if=disk.img bs=$PIECE skip=$((AT / PIECE)) count=1 2>/dev/null | base64 | tr -d '\n'
+    printf '"}]}'
+  } | api $FILE/batches --fail-with-body --json @- || break
+  AT=$((AT + PIECE))
+done
+```
+
+The pieces don't overlap, so they can all have the same `base`. To upload over a file that's in use,
+give the revision that you last read. A sparse write still reads back as you sent it: any bytes that
+a skipped block had are cleared, and show up in the changes. So it conflicts with a change anywhere
+in its range, as any write does.
+
 ### Reading
 
 A download stops at the end of the file, and is all of one revision. One of over 1 MiB is cut short
@@ -156,13 +184,16 @@ Proved, for files of any size:
   since its base, or if it depends on the length and that has. It's only called a conflict for one
   of those reasons, and then it changes nothing and names exactly the first 100 such ranges. Its
   base is refused just when that's in the future or forgotten.
-- **History (2, 6).** A batch records just the bytes that it wrote, cleared or cut off. No route or
-  job can make a byte different without recording that, and trimming the history loses nothing that
-  a base which is still accepted needs.
+- **History (2, 6).** A batch records just the bytes that it stored or cut off, and the occupied
+  ones that it cleared or skipped. No route or job can make a byte different without recording that,
+  and trimming the history loses nothing that a base which is still accepted needs.
 - **Charges (5).** After every route and job, a file's `occupied` is the number of its occupied
   bytes, `kept` counts once each stored byte that only its snapshots have, and a member's usage has
   moved by exactly as much as those have. A batch is refused for quota just when it would raise its
   owner's usage past it.
+- **Sparse writes (1, 12, 13).** A write leaves a hole in just the blocks that it should skip, and
+  stores its other bytes. Without `sparse` it stores them all, and either way it reads back as it was
+  sent. A batch raises usage by no more than the number of bytes that its writes don't skip.
 - **Snapshots (10).** A new snapshot has the file's bytes, holes, length and revision, and no route
   or job changes one while the file has it. Taking one changes no byte, revision or charge, and is
   refused if the name is in use or the file has 50. Deleting one leaves the file's bytes and history
@@ -200,6 +231,7 @@ Where the proofs stop:
 Only tested:
 - That batches are whole and durable (4), under simulated crashes, power cuts, full disks and races.
   The same goes for taking, restoring and deleting a snapshot.
+- Reading `sparse` from a request, and refusing a bad one.
 - Which names a snapshot can have, and that taking or restoring one copies no bytes.
 - That two versions have the same stored byte just when it came from the same write, so that writing
   an equal value again is charged for, and is a change to a restore.
@@ -215,8 +247,8 @@ Only tested:
   or the data folder.
 - That data folders from before files named their owners, and from before snapshots, open as they
   were.
-- The longest file, the largest batch, the most stretches, the longest history, the most snapshots
-  and a backup of a busy file, on the built server.
+- The longest file, the largest batch, the largest sparse write, the most stretches, the longest
+  history, the most snapshots and a backup of a busy file, on the built server.
 
 Files of one page and of several are also tested against a plain model with an item for each byte
 and a whole copy for each snapshot, which is written apart from the claims. The limits on files,
