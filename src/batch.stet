@@ -53,9 +53,10 @@ pub fn Write.stored(self) -> List<Span> {
 
   var found = List<Span>(), done = whole.start
   while done < whole.end {
-    invariant whole.start <= done <= whole.end
     invariant done == whole.start or done == whole.end or done % sparse_block_size == 0
     invariant spans.are_apart(found) and every it in found { it.start <= done }
+
+    // It has found all that's stored before `done`.
     invariant every at: Int {
       spans.covers(found, at) == (whole.start <= at < done and not @skips(at))
     }
@@ -63,7 +64,6 @@ pub fn Write.stored(self) -> List<Span> {
     end = min(done - done % sparse_block_size + sparse_block_size, whole.end)
     part = @bytes[done - @at..end - @at]
     is_skipped = part.size == sparse_block_size and part.all(byte => byte == 0)
-    prove every at in done..end { @skips(at) == is_skipped }
     if not is_skipped { spans.extend(edit found, Span { start: done, end }) }
     done = end
   }

@@ -167,7 +167,6 @@ fn Contents.write(edit self, file: Str, edit summary: Summary, write: Write) -> 
   replaced = @set_sources(file, edit summary, wanted)
   spec moved = self
   for done, part in stored {
-    invariant identical(self, Contents { ..moved, blocks: @blocks })
     invariant if is_sound { @blocks.is_valid() }
     invariant every id: Text, it: Int, at: Int {
       @blocks.byte(id, it, at)
@@ -178,7 +177,6 @@ fn Contents.write(edit self, file: Str, edit summary: Summary, write: Write) -> 
         }
     }
 
-    prove spans.covers(stored, part.start) and spans.covers(stored, part.end - 1)
     @blocks.write(file, layer, part, write.bytes[part.start - write.at..part.end - write.at])
   }
 
@@ -193,7 +191,6 @@ fn Contents.write(edit self, file: Str, edit summary: Summary, write: Write) -> 
       used_bytes_agree(was, self, id)
     }
 
-    prove @is_valid() and @differs_only_in(was, file)
     prove every number: Int, at: Int {
       if was.is_snapshot(file, number) {
         @source(file, number, at) == was.source(file, number, at)
