@@ -188,9 +188,9 @@ Proved, for files of any size:
   ones that it cleared or skipped. No route or job can make a byte different without recording that,
   and trimming the history loses nothing that a base which is still accepted needs.
 - **Charges (5).** After every route and job, a file's `occupied` is the number of its occupied
-  bytes, `kept` counts once each stored byte that only its snapshots have, and a member's usage has
-  moved by exactly as much as those have. A batch is refused for quota just when it would raise its
-  owner's usage past it.
+  bytes, and `kept` is the number of stored bytes that only its snapshots have. Its owner's usage
+  rises and falls by exactly as much as those two do. A batch is refused for quota just when it would
+  raise that usage past the quota.
 - **Sparse writes (1, 12, 13).** A write leaves a hole in just the blocks that it should skip, and
   stores its other bytes. Without `sparse` it stores them all, and either way it reads back as it was
   sent. A batch raises usage by no more than the number of bytes that its writes don't skip.
@@ -200,20 +200,21 @@ Proved, for files of any size:
   as they were.
 - **Restores (11).** A restore is never accepted if a byte or the length has changed since its base,
   and is only called a conflict then. It gives the file the snapshot's bytes, holes and length, and
-  never raises usage. It records just the bytes that it cuts off, and those where the two had
-  neither the same stored byte nor both a hole.
+  never raises usage. It records as changed just the bytes that it brings back, turns into holes or
+  cuts off.
 - **Lists and downloads (6).** A page of stretches or changes is exact and fully joined, and `next`
   is the first such byte that it leaves out. Each later part of a download is either refused or has
   the bytes of the revision that it began with. It's refused only if the reader has lost access, the
   part has changed or that revision is forgotten. A part of a snapshot is refused just when the
-  reader has lost access or the snapshot is gone.
+  reader has lost access or the snapshot is gone. But either can run out of time (below).
 - **Access (7).** The access check lets in exactly the right roles. No route or job lets anyone but
   a writer or the owner change a file's bytes, history, revision, length, size or snapshots, or
   anyone but the owner share or delete it, or delete another's snapshot. A new file inherits no
-  bytes, snapshots or members.
-- **Privacy (7, 9).** What a member is told of a file's details, stretches, changes, bytes and
-  snapshots, refusals included, doesn't depend on the files that aren't shared with them, or on
-  whether those exist.
+  bytes, snapshots or members. All of this goes by the roles that are saved. That the right members
+  have those roles is only tested.
+- **Privacy (7, 9).** Reading a file's details, stretches, changes, bytes or snapshots tells a member
+  nothing of the files that aren't shared with them, not even whether those exist. That includes
+  refusals. Writing isn't covered: from `over_quota`, a writer can work out the owner's total usage.
 - **Joining (8).** A join only makes an account after the code that was read from that request has
   passed the check. It passes just when the server has no code, or the two are the same bytes.
 - **Owners (9).** A file's owner is the member who created it, and no route or job changes that. The
@@ -221,12 +222,14 @@ Proved, for files of any size:
 - A change that deletes a file, or leaves it with ranges to sweep, schedules a sweep.
 
 Where the proofs stop:
-- They take the store's word for its tables, and are about calls that return. They don't rule out a
-  panic, which fails that request, or say anything of time or memory.
+- They don't say that a request finishes. One that panics, or runs out of time or memory, gets an
+  error, or is cut short if it's a download, even where a rule above gives no reason to refuse it.
+  That has been seen with snapshots of very finely edited files (REVIEWS.md).
+- They trust the store to give back what was saved in it.
 - Most of them start from a valid store (`State.is_valid`). It's proved that a new one is valid and
   that every route and job keeps it so, but nothing checks that of a folder that's opened.
-- They're about the functions that the handlers call. That a handler passes on the right caller and
-  inputs, and sends the right status and JSON, is only tested.
+- They're about the functions that the handlers call. That a handler calls them, with the right
+  caller and inputs, and sends the right status and JSON, is only tested.
 
 Only tested:
 - That batches are whole and durable (4), under simulated crashes, power cuts, full disks and races.
@@ -241,7 +244,8 @@ Only tested:
   whether a file has ranges to sweep.
 - That swept bytes really leave the disk, that writers can't get ahead of the sweeping, and that
   bytes can be freed when the disk is full.
-- That a file can be shared with anyone who can join.
+- That a file can be shared with anyone who can join, that sharing gives just the role that was asked
+  for, that removing a member takes it away, and that only a file's creator has the owner's role.
 - Reading `JOIN_CODE`, refusing to start with a short one, and finding the `code` in a request.
 - That a bad code is refused before the name and password, and that no code reaches a reply, the log
   or the data folder.
