@@ -72,3 +72,68 @@ README.md or NOTES.md allows each of these. All were tried, and could hurt a use
   rejects edits "only when their bytes really conflict".
 - Nothing checks a folder that's opened. With its journal cut in half, the server logged that and
   started from what was left.
+
+## 2027-01-09, of 252a38b
+
+The code is the same as above, so those bugs are still open. This looked where that review didn't:
+- A full disk, on the simulated one: filling it by uploading, then clearing, shrinking, deleting,
+  restarting and writing again. A real one wasn't filled.
+- Each of the data folder's files removed, halved or with bits flipped, an upgrade from before
+  snapshots with sweeps waiting, and going back. The server gave the right bytes, cut the download
+  short or didn't start.
+- 150 downloads at once, 48 uploads at once in as little as 256 MB, nine writers churning under a
+  small quota, and 50 snapshots with 10,000 edits after each.
+- The sweeper after two million edits under 50 snapshots, README's way to keep a copy up to date
+  while writers and restores race, 1,000 files, HEAD, `If-` headers, tokens and odd join codes.
+- README's scripts when the server stops under them.
+
+The server lost no acknowledged batch, and gave no wrong byte. The limit of 1,000 members wasn't tried.
+
+### Bugs, worst first
+
+1. **README's upload script stops partway, reports no error, and succeeds.**
+   - Input: run the script under "Uploading a disk image" on 256 MiB of random bytes. While it runs,
+     stop the server with SIGTERM and start it again.
+   - Right: the whole image is stored, or the script fails. Someone may delete their copy next.
+   - Seen: it prints only accepted batches, and exits with 0, even under `bash -e -o pipefail`. The
+     file had 212 of the 256 MiB. With the server down from the start, it prints nothing and exits
+     with 0. After 413 `over_quota` it prints that, but still exits with 0.
+
+2. **Uploading over a longer file, as README says to, leaves the end of the old image on the new.**
+   - Input: write 16,384 bytes of "OLD!". Run the script's loop on that file, with base 1 and a
+     disk.img of 4,096 bytes of "new!".
+   - Right: a download gives disk.img, or README says that the file has to be resized too. It says
+     only to "give the revision that you last read".
+   - Seen: exit 0. The download has 16,384 bytes, of which the last 12,288 are the old image's, and
+     those are still charged for.
+
+3. **On a full disk, a file can't be shrunk if only holes are cut off.** The words may be what's wrong.
+   - Input: write "abcdef" and resize to 1,000. Fill the simulated disk, and resize to 500.
+   - Right: 200. NOTES.md says that shrinking still works while the store's reserve lasts.
+   - Seen: 507 `full`. The reserve was there, since a clear and a delete then worked.
+
+4. **An accepted join isn't repeated for its `Idempotency-Key`.** The words may be what's wrong.
+   - Input: send the same `POST /join` twice, with one key.
+   - Right: the first response again, as README says of any write.
+   - Seen: 200, and then 409 `taken`, as if someone else had the name. Logging in works. A repeated
+     logout gets 401.
+
+### For the owner to decide
+Nothing rules these out. All but the last were tried, and each could hurt a user.
+- `DELETE /files/:id?snapshot=s` deletes the whole file and all of its snapshots, with 204. That's
+  how reads name a snapshot, but unknown parameters are ignored. So too, `bytes?snapshots=s` gives
+  the file as it is now.
+- README's backup script downloads straight over backup.img. When the server was killed, it failed,
+  but had replaced the last good backup with 1.3 GB of 2.1.
+- A restore goes by name, and its `base` doesn't cover that. Ann listed "s", Bo deleted it and took
+  another "s", and Ann's restore got 200 and Bo's new one.
+- A member's 21st login ends their least recently used token. That cut short a snapshot's download
+  that was using it. README mentions neither that nor the 30 days that a token lasts.
+- A member with no quota can still use up the disk. With `QUOTA_BYTES=0`, 20,000 batches of resizes
+  on 20 files grew the folder from 51 to 406 MB in two minutes. A member can have 1,000 files.
+- On a full disk, making a writer a reader gets 507.
+- Cleared bytes' space comes back "a little later", but that can be many hours on a quiet server.
+  After 50 MiB was cleared from a full simulated disk, about 10 MB had come back in an hour, and the
+  rest in 31. More writing hurried it: 43 MiB fitted within a quarter of an hour.
+- No route changes a password. A leaked one works for good, and a forgotten one loses every file
+  that wasn't shared.
