@@ -1,11 +1,5 @@
 # Notes
 
-## Open question
-- What should a sparse write do where a block that it skips already has bytes? The ticket's cases
-  only skip holes, and it says that a skipped block doesn't show up in the changes. But leaving the
-  old bytes would break rule 1, and removing them silently would break rules 2 and 6. So they're
-  cleared: the block reads as zeros, is a hole and is free, and just those bytes show up as changed.
-
 ## Rules that must always hold
 1. I read back what was last written. Anything else is zeros, even after the file shrinks and grows.
 2. Nobody's edit is lost to a stale one: a batch is refused if anything that it read or would write
@@ -33,8 +27,8 @@
 - Written zeros are occupied, unless a sparse write skips them. It skips each block of 4,096 bytes,
   at a multiple of 4,096 in the file, that lies wholly within it and for which it has only zeros.
 - Skipping a block is the same as clearing it, except that the file still grows to the write's end.
-  So a sparse write conflicts with a change anywhere in its range, and old bytes that a snapshot has
-  are still charged for, as `kept`.
+  So just the bytes that it had show up as changed, a sparse write conflicts with a change anywhere
+  in its range, and old bytes that a snapshot has are still charged for, as `kept`.
 - Shrinking changes every byte that it cuts off, holes too, and growing changes none. So two writes
   past the end both succeed, and a writer who relied on where the file ends has to send
   `reads_length`.
