@@ -1565,3 +1565,51 @@ test "on a full disk, a sparse write works only if it frees bytes and stores non
     expect used(ann) == 8_192
   })
 }
+
+// The file reads "new", and its snapshot "s" reads "old".
+fn team_with_snapshot() -> Team {
+  team = new_team()
+  _ = team.send(team.ann, [write(0, "old")])
+  _ = take_snapshot(team.ann, team.file, "s")
+  _ = team.send(team.ann, [write(0, "new")])
+  team
+}
+
+test "naming a snapshot where a route doesn't take one is refused, and loses nothing"
+    with scenarios {
+  with_server(() => {
+    team = team_with_snapshot()
+    Team { ann, file, .. } = team
+    for query in ["snapshot=s", "snapshot="] { expect ann.delete("{file}?{query}").status() == 400 }
+    for target in ["bytes?snapshots=s", "bytes?Snapshot=s", "changes?since=0&snapshot=s"] {
+      expect ann.get("{file}/{target}").status() == 400
+    }
+
+    batch = "\{\"base\":2,\"edits\":[{write(0, "bad")}]}"
+    expect ann.post("{file}/batches?snapshot=s", batch).status() == 400
+    expect team.revision() == 2 and team.bytes() == "new" and team.read("s") == "old"
+    expect used(ann) == 6
+  })
+}
+
+test "a route's own parameters work together, and another tells a stranger nothing" with scenarios {
+  with_server(() => {
+    team = team_with_snapshot()
+    Team { ann, eve, file, .. } = team
+    stretches = ann.get("{file}/stretches?from=1&limit=1&snapshot=s")
+    expect stretches.int_at("revision") == 1
+      and stretches.json_at("stretches") == `[{"start":1,"end":3}]`
+    expect ann.get("{file}/changes?since=1&from=0&limit=5").json_at("ranges")
+      == `[{"start":0,"end":3}]`
+    for query in ["%73napshot=s", "&snapshot=s&"] {
+      expect ann.get("{file}/bytes?{query}").body == "old"
+    }
+
+    real = eve.delete("{file}?snapshot=s")
+    made_up = eve.delete("/files/{"0".repeat(32)}?snapshot=s")
+    expect real.status() == 400 and made_up.status() == 400 and real.body == made_up.body
+    expect anonymous().delete("{file}?snapshot=s").status() == 401
+
+    expect delete_snapshot(ann, file, "s").status() == 204 and team.bytes() == "new"
+  })
+}
