@@ -44,7 +44,7 @@ again, and a member can use 100,000 keys a day.
 
 | Route | What it does |
 |-|-|
-| `POST /join`, `/login` | Take `name` and `password`, and return a bearer `token`, which `POST /logout` ends. A name can't be an email address. If `JOIN_CODE` is set, a join also takes `code`, and gets 403 `bad_code` without the right one |
+| `POST /join`, `POST /login` | Take `name` and `password`, and return a bearer `token`, which `POST /logout` ends. A name can't be an email address. If `JOIN_CODE` is set, a join also takes `code`, and gets 403 `bad_code` without the right one |
 | `GET /usage` | Your `used` bytes, and your `quota` |
 | `POST /files` | Takes `name`, and creates an empty file at revision 0 |
 | `GET /files?from&limit` | The files that you own or that are shared with you |

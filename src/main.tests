@@ -1613,3 +1613,79 @@ test "a route's own parameters work together, and another tells a stranger nothi
     expect delete_snapshot(ann, file, "s").status() == 204 and team.bytes() == "new"
   })
 }
+
+const readme: [u8] = embed "../README.md"
+
+// Each route in README.md's table, with the names after its `?`.
+fn documented_routes() -> List<(Text, List<Text>)> {
+  var found = List<(Text, List<Text>)>()
+  for row in readme.utf8_lossy().lines() {
+    if not row.starts_with("| `") { continue }
+    for quoted in row.split('`') {
+      if not ["GET /", "POST /", "PUT /", "DELETE /"].any(it => quoted.starts_with(it)) { continue }
+      (route, query) = quoted.cut('?')
+      found.push((route, query.map(it => it.split('&').map(name => copy name)) else []))
+    }
+  }
+
+  found
+}
+
+// A body with which the route would work, on the file of `team_with_snapshot`.
+fn good_body(route: Str) -> Text {
+  match route {
+    "POST /join" => `{"name":"dee","password":"a long password"}`
+    "POST /login" => `{"name":"ann","password":"ann password"}`
+    "POST /files" | "POST /files/:id/snapshots" => `{"name":"other"}`
+    "POST /files/:id/batches" => "\{\"base\":2,\"edits\":[{write(0, "bad")}]}"
+    "POST /files/:id/snapshots/:name/restore" => `{"base":2}`
+    "PUT /files/:id/members/:name" => `{"role":"writer"}`
+    else => ""
+  }
+}
+
+// Ann's request to a route, which is as README.md has it.
+fn Team.call(self, route: Str, query: Str) -> Reply {
+  (method, pattern) = route.cut(' ')
+  path = (pattern else panic("a route has a path"))
+    .replace("/files/:id", @file)
+    .replace("snapshots/:name", "snapshots/s")
+    .replace("members/:name", "members/cy")
+  @ann.call(method, "{path}?{query}", good_body(route))
+}
+
+// All that Ann can see, and whether Dee has joined.
+fn Team.outlook(self) -> List<Text> {
+  of_file = ["bytes", "snapshots", "members"].map(it => @ann.get("{@file}/{it}").body)
+  of_file + [@ann.get("/files").body, @ann.get("/usage").body, log_in("dee").body]
+}
+
+test "each route takes the parameters in README.md's table, and any other changes nothing"
+    with scenarios {
+  routes = documented_routes()
+  expect routes.size == 19
+  (route, taken) = routes[each(0..routes.size)]
+  others = Set.of(routes.flat_map(it => it.1)).keys().filter(it => not taken.has(it))
+  near_misses = taken.flat_map(it => [it.upper_ascii(), "{it}s", "{it}+", "{it}[]", "x;{it}"])
+  good = taken
+    .map(it => match it {
+      "snapshot" => "snapshot=s"
+      "from" if route == "GET /files" => "from="
+      else => "{it}=1"
+    })
+    .join("&")
+
+  with_server(() => {
+    team = team_with_snapshot()
+    before = team.outlook()
+    for name in others + near_misses + ["id", "name", "code", "base", "%zz", "%ff", "?", "=hush"] {
+      for query in ["{name}=hush&{good}", "{good}&{name}=", "{good}&{name}"] {
+        refusal = team.call(route, query)
+        expect is_refused(refusal, 400, "unknown_parameter") and not refusal.contains("hush")
+      }
+    }
+
+    expect team.outlook() == before
+    expect team.call(route, good).status() is 200 | 201 | 204
+  })
+}
