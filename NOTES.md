@@ -20,6 +20,7 @@
 11. A restore never loses an edit made since its base, and the changes that it reports are exact.
 12. I'm never charged for a block that a sparse write skips.
 13. A write without `sparse` stores every byte, zeros included.
+14. A request with a parameter that the server doesn't take changes nothing.
 
 ## Other rules
 - Writing the same bytes again changes them, and so does changing them and changing them back.
@@ -54,6 +55,9 @@
   ranges to record.
 - A restore changes a byte unless the file has the very one that the snapshot kept. The same value,
   written again, is another byte.
+- A query parameter that the route doesn't take is refused after 401, and before the body, a join's
+  code or the file is looked at. The reply has neither its name nor its value. `/healthz` ignores
+  its query.
 - A caller's role is checked before a snapshot's name is looked up, and that before a restore's base.
   A name that's in use gets `taken` even if the file has 50 snapshots.
 - A snapshot stays when its taker is removed or made a reader. Only the owner can delete it then.

@@ -40,7 +40,9 @@ api $FILE/batches --json '{"base":0,"edits":[{"op":"clear","start":0,"end":10000
 
 A range in JSON includes its `start` but not its `end`. An error has `error`, which is a code, and
 `message`. A write that repeats an `Idempotency-Key` header within a day gets its first response
-again, and a member can use 100,000 keys a day.
+again, and a member can use 100,000 keys a day. A route takes just the query parameters that are
+listed here, in lower case. Any other gets 400 `unknown_parameter`, even with an empty value, and
+nothing is changed.
 
 | Route | What it does |
 |-|-|
@@ -234,6 +236,7 @@ Where the proofs stop:
 Only tested:
 - That batches are whole and durable (4), under simulated crashes, power cuts, full disks and races.
   The same goes for taking, restoring and deleting a snapshot.
+- That each route takes just the parameters in the table above, and any other changes nothing (14).
 - Reading `sparse` from a request, and refusing a bad one.
 - Which names a snapshot can have, and that taking or restoring one copies no bytes.
 - That two versions have the same stored byte just when it came from the same write, so that writing
@@ -270,5 +273,6 @@ members and stretches are checked at run time, on every change that could pass t
 | meaning | What the tables say about each byte, in the terms that the claims use |
 | state, access, quota, join_code | The tables and their rules, who may do what, and who may join |
 | accounts, files, sharing, writing, reading, download, snapshots | The routes |
+| parameters | Which query parameters each route takes |
 | sweeping, sweeper | Give back disk space in the background, with help from writers when it's busy |
 | privacy, proofs/ | The privacy proofs and some lemmas, none of which runs |

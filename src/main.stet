@@ -13,6 +13,7 @@ import ./accounts
 import ./download
 import ./files
 import ./join_code
+import ./parameters
 import ./privacy
 import ./quota
 import ./reading
@@ -68,6 +69,7 @@ fn main() {
         http.coded_errors,
         add_routes,
         store: database.upkeep(),
+        order: parameters.KnownOnly {},
       )
     })
   }

@@ -1605,6 +1605,10 @@ test "a route's own parameters work together, and another tells a stranger nothi
       expect ann.get("{file}/bytes?{query}").body == "old"
     }
 
+    expect ann.call("HEAD", "{file}/bytes?snapshot=s", "").header("x-revision") == "1"
+    expect ann.call("HEAD", "{file}/bytes?snapshots=s", "").status() == 400
+    expect anonymous().get("/healthz?probe=1").status() == 200
+
     real = eve.delete("{file}?snapshot=s")
     made_up = eve.delete("/files/{"0".repeat(32)}?snapshot=s")
     expect real.status() == 400 and made_up.status() == 400 and real.body == made_up.body
