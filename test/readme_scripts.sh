@@ -1,0 +1,81 @@
+#!/bin/sh
+# Runs README.md's scripts, as it prints them, against the built server.
+README=$(dirname "$0")/../README.md
+MIB=1048576
+
+check() {
+  what=$1 && shift
+  "$@" || { echo "expected that $what" >&2; cat errors >&2; exit 1; }
+}
+
+# The first script under a heading.
+script() {
+  awk -v heading="$1" '$0 == heading { found = 1 } copying && /^```/ { exit } copying { print }
+    found && /^```sh/ { copying = 1 }' "$README"
+}
+
+start() {
+  : > ready
+  env "$@" "$PROGRAM" > ready 2> server.log &
+  export SERVER=$!
+  until [ -s ready ]; do check "the server starts" kill -0 $SERVER; sleep 0.05; done
+}
+
+stop() { kill -9 $SERVER 2> /dev/null; wait $SERVER 2> /dev/null; }
+trap stop EXIT
+
+join() { curl -s $URL/join --json "{\"name\":\"$1\",\"password\":\"a long password\"}" | field token; }
+field() { sed "s/.*\"$1\":\"\{0,1\}\([^\",}]*\).*/\1/"; }
+fill() { head -c $1 /dev/zero | tr '\0' "$2"; }
+new_file() { export FILE=$URL/files/$(api $URL/files --json '{"name":"disk.img"}' | field id); }
+newest_file() { FILE=$URL/files/$(api "$URL/files?limit=1000" | field id); }
+revision() { api $FILE | field revision; }
+edit() { api $FILE/batches --fail -o /dev/null --json "{\"base\":$(revision),\"edits\":[$1]}"; }
+write() { edit "{\"op\":\"write\",\"at\":0,\"bytes\":\"$(printf %s "$1" | base64 -w0)\"}"; }
+
+# Runs a script in a shell of its own, which has `api` and the code in $2.
+run() { sh -c "$API; ${2:-:}; $1" > output 2> errors; }
+
+API=$(script '## Running it' | grep '^api()')
+eval "$API"
+UPLOAD=$(script '### Uploading a disk image')
+
+# As README.md says, this has another first line.
+upload_over() { echo "FILE=$FILE BASE=$(revision)"; printf '%s\n' "$UPLOAD" | sed 1d; }
+is_uploaded() { api $FILE/bytes --fail | cmp -s - disk.img; }
+upload_fails() { ! run "$UPLOAD" "$1" && grep -q incomplete errors; }
+
+try_uploads() {
+  { fill $((4 * MIB)) x; fill $((4 * MIB)) '\0'; printf end; } > disk.img
+  check "an upload works" run "$UPLOAD"
+  newest_file
+  check "it's sparse" [ "$(api $FILE | field length) $(api $FILE | field occupied)" = "8388611 4194307" ]
+  check "a download is the image" is_uploaded
+
+  check "it fails if the server stops after the first piece" upload_fails \
+    'dd() { case "$*" in *skip=1*) kill -9 $SERVER; sleep 0.5;; esac; command dd "$@"; }'
+  stop
+  check "it fails if the server is down" upload_fails
+
+  start QUOTA_BYTES=5000000
+  fill $((8 * MIB)) x > disk.img
+  (TOKEN=$(join cy) && check "it fails over quota" upload_fails) || exit
+  stop && start
+
+  for size in 4096 0 5000; do
+    fill $size n > disk.img
+    check "$size bytes are uploaded over another length" run "$(upload_over)"
+    check "nothing is left of the old image" is_uploaded
+  done
+
+  stale=$(upload_over)
+  write edited
+  check "an edit since the base is kept" [ "$(run "$stale" || api $FILE/bytes -r 0-5)" = edited ]
+
+  rm disk.img
+  check "it fails with no image" upload_fails
+}
+
+start
+export TOKEN=$(join ann)
+try_uploads
