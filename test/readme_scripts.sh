@@ -76,6 +76,54 @@ try_uploads() {
   check "it fails with no image" upload_fails
 }
 
+# Code for `run` that breaks a tool from its call number $2 to number $3. Such a call fails, either
+# `before` it does anything, or `after` it has done its work, or when it's `halfway` through its
+# output. That leaves the file `broke`.
+breaking() {
+  echo 0 > calls && rm -f broke
+  cat <<END
+$1() {
+  echo \$((\$(cat calls) + 1)) > calls
+  if [ \$(cat calls) -lt $2 ] || [ \$(cat calls) -gt $3 ]; then command $1 "\$@"; return; fi
+  : > broke
+  case $4 in
+    after) command $1 "\$@" > /dev/null ;;
+    halfway) command $1 "\$@" | head -c 4 ;;
+  esac
+  return 1
+}
+END
+}
+
+# Calls $1 with each way in which one of the tools that follow can break, once or for good.
+try_every_fault() {
+  try=$1 && shift
+  for tool in "$@"; do
+    for how in before after halfway; do
+      for lasting in 0 99; do
+        call=1
+        while $try "$(breaking $tool $call $((call + lasting)) $how)"; [ -e broke ]; do
+          call=$((call + 1))
+        done
+      done
+    done
+  done
+}
+
+# The file begins longer than the image, and with other bytes.
+try_broken_upload() {
+  new_file
+  edit '{"op":"write","at":0,"bytes":"b2xk"},{"op":"write","at":5000000,"bytes":"b2xk"}'
+  if run "$(upload_over)" "$1"; then
+    check "an upload that succeeds is whole, despite $1" is_uploaded
+  else
+    check "an upload that fails says so, after $1" grep -q incomplete errors
+    check "only a fault stops an upload" [ -e broke ]
+  fi
+}
+
 start
 export TOKEN=$(join ann)
+{ printf begins; fill $((4 * MIB)) '\0'; printf ends; } > disk.img
+try_every_fault try_broken_upload curl wc dd base64
 try_uploads
