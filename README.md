@@ -99,26 +99,36 @@ of 4,096 in the file, and it's skipped if it lies wholly within the write and is
 skipped block is a hole, so it's free. The rest is stored, zeros included, and the file still grows
 to the write's end. It counts as one edit. `sparse` can only be `true` or `false`, and only on a write.
 
-With `api` as above, this uploads disk.img to a new file. Each piece has to fit in a batch, and
-should be a multiple of 4,096 bytes, since a block that's split between two writes is stored.
+With `api` as above, this uploads disk.img to a new file, and then reads it back. It exits with 0
+only if that gives exactly the image. Each piece has to fit in a batch, and should be a multiple of
+4,096 bytes, since a block that's split between two writes is stored.
 
 ```sh
-FILE=$URL/files/$(api $URL/files --json '{"name":"disk.img"}' | cut -d'"' -f4)
-PIECE=4194304 SIZE=$(wc -c < disk.img) AT=0
-while [ $AT -lt $SIZE ]; do
-  {
-    printf '{"base":0,"edits":[{"op":"write","sparse":true,"at":%s,"bytes":"' $AT
-    dd if=disk.img bs=$PIECE skip=$((AT / PIECE)) count=1 2>/dev/null | base64 | tr -d '\n'
-    printf '"}]}'
-  } | api $FILE/batches --fail-with-body --json @- || break
-  AT=$((AT + PIECE))
-done
+FILE=$URL/files/$(api $URL/files --json '{"name":"disk.img"}' | cut -d'"' -f4) BASE=0
+(
+  send() { api $FILE/batches -S --fail-with-body --json @-; }
+  PIECE=4194304 AT=0
+  SIZE=$(wc -c < disk.img) || exit
+  printf '{"base":%s,"edits":[{"op":"resize","length":%s}]}' $BASE $SIZE | send || exit
+  while [ $AT -lt $SIZE ]; do
+    {
+      printf '{"base":%s,"edits":[{"op":"write","sparse":true,"at":%s,"bytes":"' $BASE $AT
+      dd if=disk.img bs=$PIECE skip=$((AT / PIECE)) count=1 2>/dev/null | base64 | tr -d '\n'
+      printf '"}]}'
+    } | send || exit
+    AT=$((AT + PIECE))
+  done
+  api $FILE/bytes -S --fail | cmp - disk.img >&2
+) || { echo "The upload of disk.img is incomplete." >&2; false; }
 ```
 
-The pieces don't overlap, so they can all have the same `base`. To upload over a file that's in use,
-give the revision that you last read. A sparse write still reads back as you sent it: any bytes that
-a skipped block had are cleared, and show up in the changes. So it conflicts with a change anywhere
-in its range, as any write does.
+To upload over a file that's in use, change the first line to set `FILE` to that file, and `BASE` to
+the revision that you last read. The batches don't overlap, so they can all have that `base`. The
+file gets the image's length, and the script fails if someone else's edit makes it differ from the
+image. An upload that fails leaves what it had sent, so upload over that file or delete it.
+
+A sparse write still reads back as you sent it: any bytes that a skipped block had are cleared, and
+show up in the changes. So it conflicts with a change anywhere in its range, as any write does.
 
 ### Reading
 

@@ -60,7 +60,8 @@ try_uploads() {
   start QUOTA_BYTES=5000000
   fill $((8 * MIB)) x > disk.img
   (TOKEN=$(join cy) && check "it fails over quota" upload_fails) || exit
-  stop && start
+  stop
+  start
 
   for size in 4096 0 5000; do
     fill $size n > disk.img
