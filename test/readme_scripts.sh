@@ -39,6 +39,7 @@ run() { sh -c "$API; ${2:-:}; $1" > output 2> errors; }
 API=$(script '## Running it' | grep '^api()')
 eval "$API"
 UPLOAD=$(script '### Uploading a disk image')
+BACKUP=$(script '### Snapshots')
 
 # As README.md says, this has another first line.
 upload_over() { echo "FILE=$FILE BASE=$(revision)"; printf '%s\n' "$UPLOAD" | sed 1d; }
@@ -75,6 +76,37 @@ try_uploads() {
 
   rm disk.img
   check "it fails with no image" upload_fails
+}
+
+snapshot_count() { api $FILE/snapshots | grep -o '"by":' | wc -l; }
+has_backup() { printf %s "$1" | cmp -s - backup.img; }
+backs_up() { run "$BACKUP" && has_backup "$1"; }
+backup_fails() { ! run "$BACKUP" "$1" && grep -q 'backup failed' errors; }
+
+try_backups() {
+  new_file
+  check "an empty file is backed up" backs_up ''
+  write monday
+  rm backup.img && mkdir backup.img
+  run "$BACKUP"
+  check "it fails if backup.img can't be written" [ $? != 0 ]
+  rmdir backup.img
+  write tuesday
+  check "the next run is up to date" backs_up tuesday
+  check "it leaves no snapshot" [ $(snapshot_count) = 0 ]
+
+  new_file
+  write monday
+  check "a backup works" backs_up monday
+  edit '{"op":"resize","length":8589934592}'
+  check "it fails if the server is killed during the download" backup_fails \
+    '{ until [ $(cat backup* | head -c 9999 | wc -c) = 9999 ]; do sleep 0.01; done; kill -9 $SERVER; } & :'
+  check "the last good backup is kept" has_backup monday
+  stop
+  start
+  edit '{"op":"resize","length":3}'
+  check "the next run works" backs_up mon
+  check "it removes the failed run's snapshot" [ $(snapshot_count) = 0 ]
 }
 
 # Code for `run` that breaks a tool from its call number $2 to number $3. Such a call fails, either
@@ -128,3 +160,4 @@ export TOKEN=$(join ann)
 { printf begins; fill $((4 * MIB)) '\0'; printf ends; } > disk.img
 try_every_fault try_broken_upload curl wc dd base64
 try_uploads
+try_backups
