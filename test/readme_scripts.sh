@@ -155,9 +155,58 @@ try_broken_upload() {
   fi
 }
 
+# The same fault strikes two runs, and the file is different for each.
+try_broken_backup() {
+  for turn in 1 2; do
+    last=$(cat backup.img) now="revision $(revision) of the file"
+    write "$now"
+    echo 0 > calls
+    if run "$BACKUP" "$1"; then
+      check "a backup that succeeds is whole and current, despite $1" has_backup "$now"
+    else
+      check "a backup that fails leaves the last one, after $1" has_backup "$last"
+      check "a backup that fails says so, after $1" grep -q 'backup failed' errors
+      check "only a fault stops a backup" [ -e broke ]
+    fi
+
+    check "snapshots don't pile up, after $1" [ $(snapshot_count) -le 1 ]
+  done
+
+  check "the next run works, after $1" backs_up "$now"
+  check "nothing is left over, after $1" [ "$(snapshot_count) $(ls -d backup*)" = "0 backup.img" ]
+}
+
+# Ann owns the file, and Bo and Di are its writers. Each has a run that ends as if it were killed
+# after the download, and so leaves a snapshot like that of a run that's still going.
+try_backups_by_colleagues() {
+  new_file
+  write shared
+  tokens="$(join bo) $TOKEN $(join di)"
+  for name in bo di; do api -X PUT $FILE/members/$name --json '{"role":"writer"}'; done
+  api $FILE/snapshots -o /dev/null --json '{"name":"nightly"}'
+  for TOKEN in $tokens; do
+    run "$BACKUP" 'curl() { [ ! -e cut ] && command curl "$@" && case "$*" in */bytes*) : > cut; esac; }'
+    rm cut
+  done
+
+  left=4
+  for TOKEN in $tokens; do
+    check "a run deletes no snapshot but its member's own" [ $(snapshot_count) = $left ]
+    check "a colleague's run isn't in the way" backs_up shared
+    left=$((left - 1))
+  done
+
+  check "a snapshot that someone took by hand is kept" [ $(snapshot_count) = 1 ]
+}
+
 start
 export TOKEN=$(join ann)
 { printf begins; fill $((4 * MIB)) '\0'; printf ends; } > disk.img
 try_every_fault try_broken_upload curl wc dd base64
 try_uploads
+new_file
+printf 'an old backup' > backup.img
+try_every_fault try_broken_backup curl mktemp sync
+try_broken_backup "$(breaking mv 1 1 before)"  # A rename can't be partly done.
 try_backups
+try_backups_by_colleagues
