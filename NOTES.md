@@ -21,6 +21,8 @@
 12. I'm never charged for a block that a sparse write skips.
 13. A write without `sparse` stores every byte, zeros included.
 14. A request with a parameter that the server doesn't take changes nothing.
+15. When README.md's upload or backup script succeeds, my copy is whole and current, and a failed
+    backup never costs me the last good one.
 
 ## Other rules
 - Writing the same bytes again changes them, and so does changing them and changing them back.

@@ -147,11 +147,31 @@ To back up a file while others edit it, download a snapshot. That's cut short on
 is deleted or you lose access. With `api` as above, and a `FILE` that's short enough to download:
 
 ```sh
-api $FILE/snapshots --json '{"name":"nightly"}'
-api "$FILE/bytes?snapshot=nightly" --fail -o backup.img && api -X DELETE $FILE/snapshots/nightly
+(
+  DETAILS=$(api $FILE -S --fail) && SNAPSHOTS=$(api $FILE/snapshots -S --fail) || exit
+  PREFIX=backup-in-progress.$(printf %s "$DETAILS" | sed 's/.*"role":"\([a-z]*\)".*/\1/')
+
+  # Remove what your failed runs have left. Another writer's snapshot gets 403, and stays.
+  rm -f $PREFIX.*
+  for OLD in $(printf %s "$SNAPSHOTS" | grep -o "\"name\":\"$PREFIX\.[^\"]*" | cut -d'"' -f4); do
+    api -X DELETE $FILE/snapshots/$OLD -o /dev/null -w '%{http_code}' | grep -Eq '204|403|404' || exit
+  done
+
+  NAME=$(mktemp $PREFIX.XXXXXX) || exit
+  trap 'rm -f $NAME; api -X DELETE $FILE/snapshots/$NAME -o /dev/null || true' EXIT
+  api $FILE/snapshots -S --fail-with-body --json "{\"name\":\"$NAME\"}" &&
+    api "$FILE/bytes?snapshot=$NAME" -S --fail -o $NAME &&
+    sync $NAME && [ ! -d backup.img ] && mv $NAME backup.img
+) || { echo "The backup failed, and backup.img is as it was." >&2; false; }
 ```
 
-If the file is mostly holes, list `stretches?snapshot=nightly` and fetch only those ranges.
+It exits with 0 only if backup.img is the whole file as it was during that run. The download goes to
+a new file, which only you can read, and replaces backup.img once it's whole, so you need room for
+both. A run that can't delete its snapshot leaves that to your next, so don't start one while your
+last is still going.
+
+If the file is mostly holes, list `stretches?snapshot=` with a snapshot's name, and fetch only those
+ranges.
 
 **Bytes that you clear, cut off or overwrite stay readable in any snapshot that has them,** to every
 member of the file, even one who's added later. To be rid of them, delete those snapshots too.
@@ -264,6 +284,8 @@ Only tested:
   or the data folder.
 - That data folders from before files named their owners, and from before snapshots, open as they
   were.
+- That the upload and backup scripts above succeed only with a whole and current copy, and that a
+  failed backup keeps the last one (15). They're run as printed, with each request failing in turn.
 - The longest file, the largest batch, the largest sparse write, the most stretches, the longest
   history, the most snapshots and a backup of a busy file, on the built server.
 
