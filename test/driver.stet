@@ -3,11 +3,13 @@ import exec
 import json { Json }
 import settings
 import web
-import /src/batch { Batch, Edit, Write }
+import /src/batch { Batch, Edit, Resize, Write }
 import /src/spans { Span }
 
 data Joined is Json { token: Text }
 data Created is Json { id: Text }
+data Usage is Json { used: Int }
+pub data Details is Json { revision: Int, kept: Int }
 pub data Summary is Json { revision: Int, length: Int, occupied: Int }
 pub data Stretches is Json { stretches: List<Span>, next: Int? }
 
@@ -26,7 +28,7 @@ pub fn start() -> exec.Child {
 
 pub fn join() -> web.Client {
   url = settings.url("URL") else panic("URL isn't set")
-  var api = web.Client { site: web.site(url) }
+  var api = web.Client { site: web.site(url), timeout: 2m }
   token = api.post_json<Joined>("/join", `{"name":"ann","password":"a long password"}`).token
   api.auth = web.bearer_from_secret(copy token, url)
   api
@@ -52,4 +54,50 @@ pub fn fill_with_stretches(api: web.Client, id: Str) {
     edits = List.filled_by(1_000, i => write_byte((revision * 1_000 + i) << 30))
     _ = commit(api, id, revision, edits)
   }
+}
+
+pub fn take_snapshot(api: web.Client, id: Str, name: Str) {
+  _ = api.post_json<Summary>("/files/{id}/snapshots", json.object().put("name", name).finish())
+}
+
+pub fn delete_snapshot(api: web.Client, id: Str, name: Str) {
+  _ = api.request("/files/{id}/snapshots/{name}", web.Request { method: "DELETE" })
+}
+
+pub fn details(api: web.Client, id: Str) -> Details { api.get_json<Details>("/files/{id}") }
+
+pub fn restore(api: web.Client, id: Str, name: Str) -> Summary {
+  body = json.object().put("base", details(api, id).revision).finish()
+  api.post_json<Summary>("/files/{id}/snapshots/{name}/restore", body)
+}
+
+pub fn change(api: web.Client, id: Str, edits: List<Edit>) {
+  _ = commit(api, id, details(api, id).revision, edits)
+}
+
+pub fn used(api: web.Client) -> Int { api.get_json<Usage>("/usage").used }
+
+pub const emptying = Edit.resize(Resize { length: 0 })
+
+// Writes `size` bytes of "a" from `start` on.
+pub fn fill(api: web.Client, id: Str, start: Int, size: Int) {
+  for done in 0..size by 4 << 20 {
+    bytes = List.filled(min(4 << 20, size - done), u8('a'))
+    change(api, id, [:write(Write { at: start + done, bytes })])
+  }
+}
+
+// Writes "b" at `count` places, which is a multiple of 1,000.
+pub fn scatter(api: web.Client, id: Str, start: Int, stride: Int, count: Int) {
+  for done in 0..count by 1_000 {
+    edits = List.filled_by(1_000, i => {
+      Edit.write(Write { at: start + stride * (done + i), bytes: ['b'] })
+    })
+
+    change(api, id, edits)
+  }
+}
+
+pub fn download(api: web.Client, id: Str, snapshot: Str) -> List<u8> {
+  api.request("/files/{id}/bytes?snapshot={snapshot}", web.Request {}).body
 }

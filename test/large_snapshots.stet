@@ -1,38 +1,12 @@
 // Runs the built server with the most snapshots, and backs up a large file while it's edited.
 import exec
-import json { Json }
 import web
-import /src/batch { Edit, Resize, Write }
+import /src/batch { Write }
 import /src/spans { Span }
 import ./driver {
-  check, commit, fetch, fill_with_stretches, join, new_file, start, Stretches, Summary, write_byte,
+  change, check, delete_snapshot, details, emptying, fetch, fill_with_stretches, join, new_file,
+  restore, start, Stretches, take_snapshot, used, write_byte,
 }
-
-data Details is Json { revision: Int, kept: Int }
-data Usage is Json { used: Int }
-
-fn take_snapshot(api: web.Client, id: Str, name: Str) {
-  _ = api.post_json<Summary>("/files/{id}/snapshots", json.object().put("name", name).finish())
-}
-
-fn delete_snapshot(api: web.Client, id: Str, name: Str) {
-  _ = api.request("/files/{id}/snapshots/{name}", web.Request { method: "DELETE" })
-}
-
-fn details(api: web.Client, id: Str) -> Details { api.get_json<Details>("/files/{id}") }
-
-fn restore(api: web.Client, id: Str, name: Str) -> Summary {
-  body = json.object().put("base", details(api, id).revision).finish()
-  api.post_json<Summary>("/files/{id}/snapshots/{name}/restore", body)
-}
-
-fn change(api: web.Client, id: Str, edits: List<Edit>) {
-  _ = commit(api, id, details(api, id).revision, edits)
-}
-
-fn used(api: web.Client) -> Int { api.get_json<Usage>("/usage").used }
-
-const emptying = Edit.resize(Resize { length: 0 })
 
 // A file with the most stretches has 1,000 of them overwritten after each of 50 snapshots.
 fn try_most_snapshots(api: web.Client) {
