@@ -1,6 +1,7 @@
 // Downloads snapshots after half a million edits within one MiB. README.md says how to run this.
 import exec
 import web
+import /test/by_turns
 import /test/driver { check, download, fill, join, new_file, scatter, start, take_snapshot }
 
 const mib = 1 << 20
@@ -26,5 +27,7 @@ fn main() {
   _ = exec.stop(server, :term, 10s)
   server = start()
   try_downloads(api, id)
+
+  by_turns.try_downloads(api, stride: 2, count: 524_000)
   check(exec.stop(server, :term, 10s) is :exited(0), "the server stops cleanly")
 }
