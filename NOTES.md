@@ -23,6 +23,7 @@
 14. A request with a parameter that the server doesn't take changes nothing.
 15. When README.md's upload or backup script succeeds, my copy is whole and current, and a failed
     backup never costs me the last good one.
+16. Others' edits never stop me from downloading a snapshot.
 
 ## Other rules
 - Writing the same bytes again changes them, and so does changing them and changing them back.

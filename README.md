@@ -286,12 +286,20 @@ Only tested:
   were.
 - That the upload and backup scripts above succeed only with a whole and current copy, and that a
   failed backup keeps the last one (15). They're run as printed, with each request failing in turn.
+- That edits don't stop a download (16), even with every other byte of a MiB different from each of
+  50 snapshots to the next.
 - The longest file, the largest batch, the largest sparse write, the most stretches, the longest
   history, the most snapshots and a backup of a busy file, on the built server.
 
 Files of one page and of several are also tested against a plain model with an item for each byte
 and a whole copy for each snapshot, which is written apart from the claims. The limits on files,
 members and stretches are checked at run time, on every change that could pass them.
+
+The scripts in slow/ take minutes each, so `stet test --scripts` leaves them out. To run one:
+
+    stet build && stet build slow/dense_edits.stet -o tmp/slow
+    PROGRAM=$PWD/tmp/main SCRIPT=$PWD/tmp/slow
+    (cd "$(mktemp -d)" && PROGRAM=$PROGRAM PORT=8099 URL=http://127.0.0.1:8099 $SCRIPT)
 
 ## The code
 

@@ -149,8 +149,21 @@ pub fn Contents.stretches_in(
 pub fn Contents.read(self, file: Str, window: Span, number: Int = current) -> List<u8> {
   claim if @is_valid() { @holds(file, number, window, result) }
 
-  sources = @sources_in(file, number, runs.labeled([window], hole))
-  @blocks.gather(file, window, without(sources, hole))
+  var bytes = List<u8>()
+  while bytes.size < window.size() {
+    invariant bytes.size <= window.size()
+    invariant if @is_valid() {
+      every at in window.start..window.start + bytes.size {
+        bytes[at - window.start] == (@byte_of(file, number, at) else 0)
+      }
+    }
+
+    part = @first_part(file, number, Span { ..window, start: window.start + bytes.size })
+    sources = @sources_in(file, number, runs.labeled([part], hole))
+    bytes.append(@blocks.gather(file, part, without(sources, hole)))
+  }
+
+  bytes
 }
 
 pub fn Summary.check_known(self, revision: Revision) {

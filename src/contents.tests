@@ -447,3 +447,29 @@ test "the limit on stretches applies to what a sparse write leaves" {
   file.apply([striped, clear(0, 4_096)])
   expect file.apply([striped]) fails TooManyStretches {}
 }
+
+test "versions with too many runs to hold at once are read in parts" {
+  var file = TestFile { contents: Contents {} }
+  (teeth, size) = (9_000, 45_000)
+  file.apply([write(0, "a".repeat(size))])
+  first = file.take_snapshot("first").number
+  for done in 0..teeth by 1_000 {
+    file.apply(List.filled_by(1_000, i => clear(5 * (done + i) + 1, 5 * (done + i) + 2)))
+  }
+
+  second = file.take_snapshot("second").number
+  for done in 0..teeth by 1_000 {
+    file.apply(List.filled_by(1_000, i => write(5 * (done + i) + 3, "b")))
+  }
+
+  for (number, tooth) in [(first, "aaaaa"), (second, "a\0aaa"), (current, "a\0aba")] {
+    expect file.contents.first_part("f", number, span(0, size)).end < size
+    for start in [0, 3] {
+      expect file.contents.read("f", span(start, size), number)
+        == tooth.repeat(teeth).bytes[start..]
+    }
+
+    expect file.contents.stretches_in("f", spans.everything, 10_000, number)
+      == if number == first { [span(0, size)] } else { file.stretches() }
+  }
+}

@@ -9,8 +9,12 @@ import ./contents { current, Version }
 import ./spans { Span }
 import ./state { database, State }
 
+// The limit is for each part, and other requests run meanwhile. A part takes a few seconds if all
+// of its bytes have been edited one by one under every snapshot, and no edits can make it slower.
+const each_part = http.Options { cpu: 60s }
+
 pub fn add_routes(edit router: http.Router<Text>) {
-  router.stream("GET /files/:id/bytes", download)
+  router.with(each_part, group => group.stream("GET /files/:id/bytes", download))
 }
 
 const part_size = 1 << 20

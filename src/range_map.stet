@@ -19,6 +19,9 @@ pub RangeMap is store.Tables { may edit }
 // The most runs in a page. Pages of any size can be read, so this is free to change.
 pub const usual_page_size = 64
 
+// Enough that finding the first of them is little of the work.
+const pages_at_once = 128
+
 pub fn RangeMap.new() -> RangeMap { RangeMap {} }
 
 // Each page is in order and is saved under its end, and a file's pages don't overlap.
@@ -138,6 +141,16 @@ pub fn RangeMap.find(self, file: Str, window: Span, above: Int, limit: Int) -> L
 
   spans.keep_first(edit found, limit)
   found
+}
+
+// The start of `window`, up to where its runs would be too many to hold at once.
+pub fn RangeMap.first_part(self, file: Str, window: Span) -> Span {
+  claim result.start == window.start and result.end <= window.end
+
+  if min(window.size(), @run_count(file)) <= pages_at_once * usual_page_size { return window }
+  inside = @pages.all().under(file).after((file, window.start)).before((file, window.end))
+  (_, end) = inside.limit(pages_at_once).keys().get(pages_at_once - 1) else return window
+  Span { ..window, end }
 }
 
 // Gives each byte of `targets` the label that `choose` makes of its own and the one that the map
