@@ -3,11 +3,14 @@
 import error
 import exec
 import io
+import system { Setting }
+import tasks
 import web
+import /src/batch { Resize, Write }
 import /src/spans { Span }
 import /test/driver {
   change, check, delete_snapshot, details, emptying, fetch, fill, join, new_file, restore, scatter,
-  start, Stretches, take_snapshot, used,
+  start, Stretches, take_snapshot, used, write_byte,
 }
 
 const edited = Span { start: 1 << 40, end: (1 << 40) + 384_000_000 }
@@ -17,11 +20,17 @@ fn stop(server: exec.Child) {
   check(exec.stop(server, :term, 60s) is :exited(0), "the server stops cleanly")
 }
 
-// Calls `job` with a server on a new copy of the folder "edited".
-fn on_a_copy(job: fn() fails error.Error) {
+// Calls `job` with a server on a new copy of the folder "edited". What it did has to outlast a
+// kill.
+fn on_a_copy(api: web.Client, id: Str, memory: Setting, job: fn() fails error.Error) {
   _ = exec.output("cp -R edited data", timeout: 5m)
-  server = start()
+  var server = start([exec.EnvVar { name: "STET_MEMORY", value: memory }])
   job()
+  done = details(api, id)
+
+  _ = exec.stop(server, :kill, 0s)
+  server = start()
+  check(details(api, id) == done, "it survives a kill")
   stop(server)
   io.remove_tree("data")
 }
@@ -40,25 +49,96 @@ fn check_listed(api: web.Client, id: Str, name: Str) {
 }
 
 fn try_each_job(api: web.Client, id: Str) {
-  on_a_copy(() => {
+  on_a_copy(api, id, memory: "2G", () => {
     check_listed(api, id, "s")
     delete_snapshot(api, id, "s")
     check_cost(api, id, kept: 0, total: edited.size())
     check_begins(api, id, "ba")
   })
 
-  on_a_copy(() => {
+  on_a_copy(api, id, memory: "2G", () => {
     _ = restore(api, id, "s")
     check_cost(api, id, kept: 0, total: edited.size())
     check_begins(api, id, "aa")
   })
 
-  on_a_copy(() => {
+  on_a_copy(api, id, memory: "2G", () => {
     change(api, id, [emptying])
     check_cost(api, id, kept: edited.size(), total: edited.size())
     delete_snapshot(api, id, "s")
     check_cost(api, id, kept: 0, total: 0)
   })
+}
+
+// A snapshot from after the edits is itself finely divided, so emptying the file saves twice as
+// much.
+fn try_with_later_snapshot(api: web.Client, id: Str) {
+  on_a_copy(api, id, memory: "4G", () => {
+    take_snapshot(api, id, "t")
+    change(api, id, [emptying])
+    for name in ["s", "t"] { check_listed(api, id, name) }
+    for (name, text) in [("t", "ba"), ("s", "aa")] {
+      _ = restore(api, id, name)
+      check_begins(api, id, text)
+    }
+
+    change(api, id, [emptying])
+    delete_snapshot(api, id, "t")
+    check_cost(api, id, kept: edited.size(), total: edited.size())
+  })
+}
+
+// The store treats a long change differently once others are waiting for it.
+fn try_beside_a_writer(api: web.Client, id: Str) {
+  on_a_copy(api, id, memory: "2G", () => {
+    other = new_file(api)
+    _ = tasks.all(
+      () => restore(api, id, "s"),
+      () => {
+        while details(api, id).kept > 0 { change(api, other, [write_byte(0)]) }
+      },
+    )
+
+    check_begins(api, id, "aa")
+  })
+}
+
+// README.md's steps, on a server with too little memory to do these jobs at once.
+fn try_in_parts(api: web.Client, id: Str) {
+  part = edited.size() / 30
+  on_a_copy(api, id, memory: "256M", () => {
+    before = details(api, id)
+    check(is_refused(() => delete_snapshot(api, id, "s")), "the deletion is refused")
+    check(is_refused(() => { _ = restore(api, id, "s") }), "the restore is refused")
+    check(is_refused(() => change(api, id, [emptying])), "the resize is refused")
+    check(details(api, id) == before, "they change nothing")
+    check_listed(api, id, "s")
+
+    for done in 1..=30 {
+      change(api, id, [:resize(Resize { length: edited.end - done * part })])
+    }
+
+    change(api, id, [emptying])
+    _ = restore(api, id, "s")
+    check_cost(api, id, kept: 0, total: edited.size())
+    check_begins(api, id, "aa")
+  })
+
+  on_a_copy(api, id, memory: "256M", () => {
+    for at in edited.start..edited.end by 4 << 20 {
+      bytes = fetch(api, id, "{at}-{at + (4 << 20) - 1}")
+      change(api, id, [:write(Write { at, bytes })])
+    }
+
+    delete_snapshot(api, id, "s")
+    check_cost(api, id, kept: 0, total: edited.size())
+    check_begins(api, id, "ba")
+  })
+}
+
+fn is_refused(job: fn() fails error.Error) -> Bool {
+  job() catch _ { return true }
+  false
 }
 
 fn main() {
@@ -73,4 +153,7 @@ fn main() {
   io.rename("data", "edited")
 
   try_each_job(api, id)
+  try_with_later_snapshot(api, id)
+  try_beside_a_writer(api, id)
+  try_in_parts(api, id)
 }

@@ -473,3 +473,18 @@ test "versions with too many runs to hold at once are read in parts" {
       == if number == first { [span(0, size)] } else { file.stretches() }
   }
 }
+
+// What one change may save is limited, and other writers wait for it.
+test "what's left to the sweeper grows with the blocks, and not with the edits in them" {
+  var file = TestFile { contents: Contents {} }
+  file.apply([write(0, "a".repeat(2_000))])
+  version = file.take_snapshot("one")
+  file.apply(List.filled_by(1_000, i => write(2 * i, "b")))
+  if each(true, false) {
+    file.contents.delete_snapshot("f", edit file.summary, version.number)
+  } else {
+    file.contents.restore("f", edit file.summary, version, base: 2)
+  }
+
+  expect [0, 1].sum(layer => file.contents.unswept.run_count(unswept_key("f", layer))) == 1
+}

@@ -18,9 +18,15 @@ pub fn check(holds: Bool, what: Str) {
 }
 
 // Starts the server, and waits until it says that it's ready.
-pub fn start() -> exec.Child {
+pub fn start(variables: List<exec.EnvVar> = []) -> exec.Child {
   program = settings.program("PROGRAM") else panic("PROGRAM isn't set")
-  options = exec.Start { output: :pipe, error: :inherit, overrides: exec.any_environment() }
+  options = exec.Start {
+    output: :pipe,
+    error: :inherit,
+    overrides: exec.any_environment(),
+    settings: variables,
+  }
+
   :started(server) = exec.start(program, options) else panic("the server didn't start")
   check(Exec.stream(server, :output)?.next() is not none, "the server starts")
   server
