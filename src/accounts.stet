@@ -5,13 +5,13 @@ import server/http { Anyone, NoLimit, Request, Response, SignedIn }
 import server/members
 import server/verbs { Verbs }
 import ./join_code
-import ./state { database }
+import ./state { database, longest_wait }
 
 pub fn add_routes(edit router: http.Router<Text>) {
   router.write("POST /logout", log_out)
 
-  // These hash a password, so they get a longer time limit.
-  router.with(members.slow, group => {
+  // These hash a password, and save a session.
+  router.with(http.Options { ..members.slow, time_limit: longest_wait }, group => {
     group.write("POST /join", join)
     group.write("POST /login", log_in)
   })

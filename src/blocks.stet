@@ -105,6 +105,11 @@ pub fn Blocks.block_at(self, at: Offset) -> Span {
   Span { start, end: min(start + @block_size, max_length) }
 }
 
+// The blocks that hold any of these bytes.
+pub fn Blocks.whole_blocks(self, span: Span) -> Span {
+  Span { start: @block_at(span.start).start, end: @block_at(span.end - 1).end }
+}
+
 // The bytes that a layer keeps for `window`, with zeros where there are none.
 pub fn Blocks.read(self, file: Str, layer: Int, window: Span) -> List<u8> {
   claim result.size == window.size()

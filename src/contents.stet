@@ -115,7 +115,7 @@ pub fn Contents.stretches_in(
       }
     }
 
-    part = Span { start: done, end: min(done + size, window.end) }
+    part = @first_part(file, number, Span { start: done, end: min(done + size, window.end) })
     sources = @sources_in(file, number, runs.labeled([part], hole))
     prove every run in sources {
       if @is_valid() { done <= run.span.start }
@@ -125,7 +125,7 @@ pub fn Contents.stretches_in(
     }
 
     runs.collect(edit found, sources, part, above: hole)
-    (done, size) = (part.end, 4 * size)
+    (done, size) = (part.end, 4 * part.size())
     prove if @is_valid() {
       every span in found { spans.covers(found, span.start) and span.start < done }
     }

@@ -1045,33 +1045,48 @@ test "on a full disk, a member can shrink a file and delete its snapshot, but no
   })
 }
 
+// Returns a file that has been cut off on a full disk. Its snapshots "one" and "two" each added a
+// byte at `count` places.
+fn cut_off_on_full_disk(ann: TestClient, count: Int) -> Text {
+  file = new_file(ann)
+  for turn, name in ["one", "two"] {
+    edits = List.filled_by(count, i => write((i << 20) + 2 * turn, "x"))
+    for part in edits.chunks(1_000) { _ = send(ann, file, 0, part) }
+    _ = take_snapshot(ann, file, name)
+  }
+
+  wait(1m)  // The store sets its reserve aside.
+  scenarios.main_host().edit_disk(disk => { disk.free_bytes = 0 })
+  base = ann.get(file).int_at("revision")
+  expect send(ann, file, base, [write(9, "y")]).status() == 507
+  expect send(ann, file, base, [resize(0)]).status() == 200 and used(ann) == 2 * count
+  file
+}
+
 test "on a full disk, a member can cut off a scattered file that has snapshots, and free its bytes"
     with scenarios {
   with_server(() => {
     ann = sign_up("ann")
-    file = new_file(ann)
-    for base, name in ["one", "two"] {
-      _ = send(ann, file, base, List.filled_by(1_000, i => write((i << 20) + 2 * base, "x")))
-      _ = take_snapshot(ann, file, name)
-    }
-
-    wait(1m)  // The store sets its reserve aside.
-    scenarios.main_host().edit_disk(disk => { disk.free_bytes = 0 })
-    expect send(ann, file, 2, [write(9, "y")]).status() == 507
-
-    expect send(ann, file, 2, [resize(0)]).status() == 200 and used(ann) == 2_000
-
-    if each(true, false) {
-      for name in ["one", "two"] { expect delete_snapshot(ann, file, name).status() == 204 }
-    } else {
-      // After this one the store takes only changes that remove more than they add. The next would
-      // swap 1,000 overrides for 1,000 ranges to sweep, so it's the file that has to go.
-      expect delete_snapshot(ann, file, "two").status() == 204
-      expect delete_snapshot(ann, file, "one").status() == 507 and used(ann) == 1_000
-      expect ann.delete(file).status() == 204
+    file = cut_off_on_full_disk(ann, 1_000)
+    for name in each(["one", "two"], ["two", "one"]) {
+      expect delete_snapshot(ann, file, name).status() == 204
     }
 
     expect used(ann) == 0
+  })
+}
+
+test "on a full disk, a file can be deleted when there's no room to delete its snapshot"
+    with scenarios {
+  with_server(() => {
+    ann = sign_up("ann")
+    file = cut_off_on_full_disk(ann, 2_000)
+
+    // After this one the store takes only changes that remove more than they add. The next would
+    // swap 4,000 overrides for 4,000 ranges to sweep, so it's the file that has to go.
+    expect delete_snapshot(ann, file, "one").status() == 204
+    expect delete_snapshot(ann, file, "two").status() == 507 and used(ann) == 4_000
+    expect ann.delete(file).status() == 204 and used(ann) == 0
   })
 }
 

@@ -32,8 +32,9 @@ spec fn Nearby.gap_end(self) -> Int {
 }
 
 // Removes the pages with a run that overlaps or meets `span`. The page before them comes too, so
-// that small pages are merged as they're rewritten.
-fn RangeMap.take_pages_around(edit self, file: Str, span: Span) -> Nearby {
+// that small pages are merged as they're rewritten. If that's fewer than `at_least`, so do the
+// next.
+fn RangeMap.take_pages_around(edit self, file: Str, span: Span, at_least: Int = 0) -> Nearby {
   spec was_valid = (old self).is_valid()
   claim if was_valid { @is_valid() and runs.are_in_order(result.runs) }
   claim if was_valid { (old self).is_union(self, file, result.runs) }
@@ -46,7 +47,7 @@ fn RangeMap.take_pages_around(edit self, file: Str, span: Span) -> Nearby {
     result.has_last_page or (result.runs.size > 0 and span.end < result.gap_end())
   }
 
-  (pages, has_last_page) = @pages_around(file, span)
+  (pages, has_last_page) = @pages_around(file, span, at_least)
   taken = @remove_pages(file, pages)
   @add_to_count(file, -taken.size)
   Nearby { runs: taken, has_last_page }
@@ -67,7 +68,7 @@ spec fn has_end(pages: [Page], end: Int) -> Bool {
 }
 
 // The pages for `take_pages_around`, and whether they go on to the end of the file's list.
-fn RangeMap.pages_around(self, file: Str, span: Span) -> (List<Page>, Bool) {
+fn RangeMap.pages_around(self, file: Str, span: Span, at_least: Int) -> (List<Page>, Bool) {
   claim @has_pages(file, result.0)
   claim result.1 or (result.0.size > 0 and result.0[result.0.size - 1].0.1 > span.end)
   claim every end: Int {
@@ -100,7 +101,7 @@ fn RangeMap.pages_around(self, file: Str, span: Span) -> (List<Page>, Bool) {
 
     pages.push((row.key(), row.value()))
     spec done = row.key().1
-    if row.key().1 > span.end { return (pages, false) }
+    if row.key().1 > span.end and pages.size >= at_least { return (pages, false) }
   }
 
   (pages, true)

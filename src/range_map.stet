@@ -301,7 +301,7 @@ pub fn RangeMap.paint_runs(
     }
   }
 
-  var done = 0
+  var done = 0, at_least = 0
   while targets.get(done)?.span is some(next) {
     invariant 0 <= done <= targets.size
     invariant if fits { @is_valid() }
@@ -316,7 +316,7 @@ pub fn RangeMap.paint_runs(
       }
     }
 
-    nearby = @take_pages_around(file, next)
+    nearby = @take_pages_around(file, next, at_least)
 
     // Later targets share this rewrite, as long as they can't reach a page that wasn't taken.
     count =
@@ -346,6 +346,10 @@ pub fn RangeMap.paint_runs(
 
     @put_pages(file, new, page_size)
     done += count
+
+    // Finding a page costs far more than going on to the next, so while the targets are dense, each
+    // rewrite takes more of them.
+    at_least = min(min(count, targets.size - done) / 8, pages_at_once)
   }
 }
 

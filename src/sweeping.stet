@@ -12,13 +12,15 @@ fn unswept_key(file: Str, layer: Int) -> Text {
   if layer == base_layer { file } else { key_for(file, layer) }
 }
 
-// Notes that these bytes can be swept from their layers.
+// Notes that these bytes can be swept from their layers. It goes by whole blocks, as the sweeper
+// does, so millions of scattered bytes take few ranges.
 fn Contents.leave_to_sweeper(edit self, file: Str, unused: [Run]) {
   claim identical(self, Contents { ..old self, unswept: @unswept, unswept_layers: @unswept_layers })
   claim if (old @unswept).is_valid() { @unswept.is_valid() }
 
   for layer, in_layer in unused.group_by(run => run.label) {
-    @unswept.paint(unswept_key(file, layer), spans.joined(in_layer.map(run => run.span)), present)
+    targets = spans.joined(in_layer.map(run => @blocks.whole_blocks(run.span)))
+    @unswept.paint(unswept_key(file, layer), targets, present)
     if layer != base_layer { @unswept_layers.put((file, layer), ()) }
   }
 }

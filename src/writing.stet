@@ -12,8 +12,9 @@ import ./spans { Span }
 import ./state { database, State }
 import ./sweeper
 
-// A short request can clear every stretch of a file, or undo millions of edits.
-pub const whole_file = http.Options { cpu: 10s, memory: 1 << 30 }
+// A short request can clear every stretch of a file, or undo millions of edits. The store gives a
+// change a minute at most, and only one runs at a time.
+pub const whole_file = http.Options { cpu: 60s, memory: 8 << 30 }
 
 pub fn add_routes(edit router: http.Router<Text>) {
   router.with(whole_file, group => {
