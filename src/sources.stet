@@ -88,11 +88,11 @@ fn Contents.sources_in(self, file: Str, number: Int, targets: [Run]) -> List<Run
 }
 
 // The start of `window`, cut so that a version's sources for it take little memory, however finely
-// the file has been edited.
+// the file has been edited. Its stretches have a limit of their own.
 fn Contents.first_part(self, file: Str, number: Int, window: Span) -> Span {
   claim result.start == window.start and result.end <= window.end
 
-  var part = @stretches.first_part(file, @layers.first_part(file, window))
+  var part = @layers.first_part(file, window)
   for snapshot in @snapshots_of(file) {
     if snapshot.version.number >= number {
       part = @overrides.first_part(key_for(file, snapshot.version.number), part)
