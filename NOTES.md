@@ -1,5 +1,12 @@
 # Notes
 
+## Open question
+- How should a snapshot be deleted if it's past the limit in README.md, and was already that finely
+  divided when it was taken? That takes over 20 million scattered edits under an earlier snapshot,
+  and then clearing or rewriting them all under this one. README.md's steps can't join its places up,
+  and the store gives one change a minute, so today only deleting the file frees it. Either taking
+  such a snapshot could be refused, or a deletion could free its bytes a little at a time.
+
 ## Rules that must always hold
 1. I read back what was last written. Anything else is zeros, even after the file shrinks and grows.
 2. Nobody's edit is lost to a stale one: a batch is refused if anything that it read or would write

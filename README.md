@@ -194,15 +194,47 @@ working elsewhere get no conflict.
 A file can be 2^53 - 1 bytes long. A batch can have 1,000 edits, 1,000 reads and 8 MiB of JSON. A
 member can own 1,000 files, and a file can have 1,000 members and 50 snapshots, after which taking
 one gets 409 `too_many_snapshots`. Batches are saved one at a time, so one that clears 250,000
-stretches holds up other writers for a second or two. So does restoring or deleting a snapshot after
-a million scattered edits.
+stretches holds up other writers for a second or two.
+
+### After millions of edits under a snapshot
 
 Nothing limits how finely edits under a snapshot may divide a file. Each separate place that's edited
 while a file has a snapshot adds to its maps, which the quota doesn't count. It stays there until
-it's cleared, restored, or overwritten once there are no snapshots. At about two million such places,
-clearing them all in one batch gets 413, and by three million a restore or a snapshot's deletion may
-get 413 or 422. Nothing is lost then, and the file can still be read, edited, cleared in parts or
-deleted.
+it's cleared, restored, or overwritten once there are no snapshots.
+
+Downloads and small batches work however many there are, though a MiB can take 5 seconds to send. The
+jobs below go through all of them. These times were measured on 4 cores, with one snapshot, and edits
+under its later ones count too. **Every other writer, of any file, waits for as long as a deletion,
+a resize or a restore takes,** and so does a login. Readers don't wait.
+
+| Places edited | 3 million | 16 million | 20 million |
+|-|-|-|-|
+| Listing the snapshot's stretches | 2 s | 15 s | 20 s |
+| Deleting the snapshot | 3 to 4 s | 20 s | 27 s |
+| Resizing the file to 0, or clearing it | 6 to 8 s | 42 s | 58 s |
+| Restoring the snapshot | 8 to 12 s | 59 s | Refused after 60 s |
+
+A change has a minute, so the limit there is about 16 million places for a restore and 20 million for
+a resize, and at that rate 45 million for a deletion. It also has 8 GiB of memory, or what the server
+can spare: three million need a `STET_MEMORY` of 2G. Past a limit it gets 413, 422, 503 or 507, and
+nothing is changed. Then do the job in parts. A million places at a time takes about 4 seconds, and
+100,000 fit a server with 256M. If a part is refused, halve it.
+
+- **To resize or clear,** shrink the file a part at a time, or clear a part in each batch.
+- **To restore,** shrink the file to 0 in that way, and then restore. If that's still refused, as it
+  can be when the file has other finely edited snapshots, download the snapshot's ranges and write
+  them to the file. That's charged for as any write is.
+- **To delete,** first delete the newer snapshots, newest first. Then read the file's edited
+  stretches a few MiB at a time, and write each back as it is, with the revision that you read as
+  `base`. That joins the places up, so the snapshot can be deleted. Until it is, the bytes are charged
+  for twice. If there's no quota for that, download the file, shrink it to 0 in parts, delete the
+  snapshot and upload the file again.
+- **To list,** which has an hour and needs little memory, ask for a smaller `limit`, and go on from
+  `next`. If one stretch is too much, download it by `Range`, and go on `from` a later offset.
+
+Those steps can't join up places that were already divided when a snapshot was taken. So if a file
+has had tens of millions of edits under an older snapshot, delete the newer one before you shrink or
+rewrite the file, or it may become too large to delete.
 
 ## What's proved, and what's tested
 
@@ -238,7 +270,7 @@ Proved, for files of any size:
   is the first such byte that it leaves out. Each later part of a download is either refused or has
   the bytes of the revision that it began with. It's refused only if the reader has lost access, the
   part has changed or that revision is forgotten. A part of a snapshot is refused just when the
-  reader has lost access or the snapshot is gone. But either can run out of time (below).
+  reader has lost access or the snapshot is gone. That a part is read in time is only tested.
 - **Access (7).** The access check lets in exactly the right roles. No route or job lets anyone but
   a writer or the owner change a file's bytes, history, revision, length, size or snapshots, or
   anyone but the owner share or delete it, or delete another's snapshot. A new file inherits no
@@ -256,7 +288,7 @@ Proved, for files of any size:
 Where the proofs stop:
 - They don't say that a request finishes. One that panics, or runs out of time or memory, gets an
   error, or is cut short if it's a download, even where a rule above gives no reason to refuse it.
-  That has been seen with snapshots of very finely edited files (REVIEWS.md).
+  The limits that were measured are under "After millions of edits under a snapshot".
 - They trust the store to give back what was saved in it.
 - Most of them start from a valid store (`State.is_valid`). It's proved that a new one is valid and
   that every route and job keeps it so, but nothing checks that of a folder that's opened.
@@ -288,6 +320,8 @@ Only tested:
   failed backup keeps the last one (15). They're run as printed, with each request failing in turn.
 - That edits don't stop a download (16), even with every other byte of a MiB different from each of
   50 snapshots to the next.
+- That a snapshot can be listed, restored, deleted or cut off after three million edits, and that a
+  server with too little memory refuses the last three with nothing changed, and does them in parts.
 - The longest file, the largest batch, the largest sparse write, the most stretches, the longest
   history, the most snapshots and a backup of a busy file, on the built server.
 
