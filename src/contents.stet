@@ -151,7 +151,6 @@ pub fn Contents.read(self, file: Str, window: Span, number: Int = current) -> Li
 
   var bytes = List<u8>()
   while bytes.size < window.size() {
-    invariant bytes.size <= window.size()
     invariant if @is_valid() {
       every at in window.start..window.start + bytes.size {
         bytes[at - window.start] == (@byte_of(file, number, at) else 0)
