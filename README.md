@@ -104,7 +104,7 @@ only if that gives exactly the image. Each piece has to fit in a batch, and shou
 4,096 bytes, since a block that's split between two writes is stored.
 
 ```sh
-FILE=$URL/files/$(api $URL/files --json '{"name":"disk.img"}' | cut -d'"' -f4) BASE=0
+FILE=$URL/files/$(api $URL/files -S --json '{"name":"disk.img"}' | cut -d'"' -f4) BASE=0
 (
   send() { api $FILE/batches -S --fail-with-body --json @-; }
   PIECE=4194304 AT=0
