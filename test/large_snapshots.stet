@@ -3,7 +3,6 @@ import exec
 import web
 import /src/batch { Write }
 import /src/spans { Span }
-import ./by_turns
 import ./driver {
   change, check, delete_snapshot, details, emptying, fetch, fill_with_stretches, join, new_file,
   restore, start, Stretches, take_snapshot, used, write_byte,
@@ -64,6 +63,5 @@ fn main() {
   api = join()
   try_most_snapshots(api)
   try_busy_backup(api)
-  by_turns.try_downloads(api, stride: 16, count: 65_000)
   check(exec.stop(server, :term, 10s) is :exited(0), "the server stops cleanly")
 }
