@@ -88,9 +88,18 @@ and on every byte past its new end. A batch that's refused changes nothing:
 |-|-|
 | 409 `conflict` | Something that it read or would write has changed since `base`. The reply has the first 100 such `ranges`, `length_changed` and the current `revision` |
 | 400 `unknown_revision` | The file hasn't reached `base` |
-| 410 `too_old` | `base` has been forgotten, which takes more than 150,000 changed ranges since then |
+| 410 `too_old` | `base` has been forgotten, even if nothing conflicts. That takes more than 150,000 changed ranges since then, though they may all join into one |
 | 413 `over_quota` | The file's owner doesn't have room |
 | 413 `too_fragmented` | The file would have more than 250,000 stretches |
+
+### Quota and disk space
+
+A file's owner pays for it, whoever writes. So by seeing which batches get `over_quota`, a writer can
+work out the owner's total usage, which includes files that aren't shared with that writer. Written
+zeros are occupied like any other bytes, unless a sparse write skips them.
+
+Bytes that are cleared, cut off or deleted stop counting at once, unless a snapshot has them. The
+server gives their disk space back later, in the background, which is called *sweeping*.
 
 ### Uploading a disk image
 
@@ -232,9 +241,11 @@ nothing is changed. Then do the job in parts. A million places at a time takes a
 - **To list,** which has an hour and needs little memory, ask for a smaller `limit`, and go on from
   `next`. If one stretch is too much, download it by `Range`, and go on `from` a later offset.
 
-Those steps can't join up places that were already divided when a snapshot was taken. So if a file
-has had tens of millions of edits under an older snapshot, delete the newer one before you shrink or
-rewrite the file, or it may become too large to delete.
+Those steps can't join up places that were already divided when a snapshot was taken. So a snapshot
+may become too large to delete if it's taken after more than about 20 million scattered edits under
+an older one, and they're then all cleared or rewritten. **Only deleting the file frees such a
+snapshot.** That limit was estimated from the times above, and wasn't measured. To stay clear of it,
+delete the newer snapshot before you shrink or rewrite the file.
 
 ## What's proved, and what's tested
 
@@ -255,14 +266,14 @@ Proved, for files of any size:
   bytes, and `kept` is the number of stored bytes that only its snapshots have. Its owner's usage
   rises and falls by exactly as much as those two do. A batch is refused for quota just when it would
   raise that usage past the quota.
-- **Sparse writes (1, 12, 13).** A write leaves a hole in just the blocks that it should skip, and
+- **Sparse writes (1, 5).** A write leaves a hole in just the blocks that it should skip, and
   stores its other bytes. Without `sparse` it stores them all, and either way it reads back as it was
   sent. A batch raises usage by no more than the number of bytes that its writes don't skip.
 - **Snapshots (10).** A new snapshot has the file's bytes, holes, length and revision, and no route
   or job changes one while the file has it. Taking one changes no byte, revision or charge, and is
   refused if the name is in use or the file has 50. Deleting one leaves the file's bytes and history
   as they were.
-- **Restores (11).** A restore is never accepted if a byte or the length has changed since its base,
+- **Restores (2, 6).** A restore is never accepted if a byte or the length has changed since its base,
   and is only called a conflict then. It gives the file the snapshot's bytes, holes and length, and
   never raises usage. It records as changed just the bytes that it brings back, turns into holes or
   cuts off.
@@ -276,7 +287,7 @@ Proved, for files of any size:
   anyone but the owner share or delete it, or delete another's snapshot. A new file inherits no
   bytes, snapshots or members. All of this goes by the roles that are saved. That the right members
   have those roles is only tested.
-- **Privacy (7, 9).** Reading a file's details, stretches, changes, bytes or snapshots tells a member
+- **Privacy (7).** Reading a file's details, stretches, changes, bytes or snapshots tells a member
   nothing of the files that aren't shared with them, not even whether those exist. That includes
   refusals. Writing isn't covered: from `over_quota`, a writer can work out the owner's total usage.
 - **Joining (8).** A join only makes an account after the code that was read from that request has
@@ -298,7 +309,7 @@ Where the proofs stop:
 Only tested:
 - That batches are whole and durable (4), under simulated crashes, power cuts, full disks and races.
   The same goes for taking, restoring and deleting a snapshot.
-- That each route takes just the parameters in the table above, and any other changes nothing (14).
+- That each route takes just the parameters in the table above, and any other changes nothing (11).
 - Reading `sparse` from a request, and refusing a bad one.
 - Which names a snapshot can have, and that taking or restoring one copies no bytes.
 - That two versions have the same stored byte just when it came from the same write, so that writing
@@ -317,8 +328,8 @@ Only tested:
 - That data folders from before files named their owners, and from before snapshots, open as they
   were.
 - That the upload and backup scripts above succeed only with a whole and current copy, and that a
-  failed backup keeps the last one (15). They're run as printed, with each request failing in turn.
-- That edits don't stop a download (16), even with every other byte of a MiB different from each of
+  failed backup keeps the last one (12). They're run as printed, with each request failing in turn.
+- That edits don't stop a download (10), even with every other byte of a MiB different from each of
   50 snapshots to the next.
 - That a snapshot can be listed, restored, deleted or cut off after three million edits, and that a
   server with too little memory refuses the last three with nothing changed, and does them in parts.
