@@ -40,9 +40,11 @@ These are the ones that neither SPEC.md nor README.md gives.
 - While any disk space is waiting to be swept, each accepted batch gives some back before it's
   answered, in proportion to its own size, so that writers can't fill the disk with what they've
   cleared.
-- When the server's disk is full, a batch gets 507 unless it clears bytes and writes none. A sparse
-  write that skips all of its bytes counts as a clear. Shrinking or deleting a file and removing a
-  member still work, while the store's reserve lasts.
+- When the server's disk is full, a batch gets 507 unless it clears or cuts off occupied bytes, and
+  writes none. So a shrink that cuts off only holes gets 507. A sparse write that skips all of its
+  bytes counts as a clear.
+- On a full disk, deleting a file and removing a member still work, as clearing does, while the
+  store's reserve lasts. Making a writer a reader gets 507.
 - On a full disk, taking a snapshot gets 507, and so does a restore that frees nothing. Any other
   restore, or deleting a snapshot, is treated as a clear. A clear may get 507 too if it has more
   than ten or so separate ranges, since recording them takes room.

@@ -39,10 +39,8 @@ api $FILE/batches --json '{"base":0,"edits":[{"op":"clear","start":0,"end":10000
 ## The API
 
 A range in JSON includes its `start` but not its `end`. An error has `error`, which is a code, and
-`message`. A write that repeats an `Idempotency-Key` header within a day gets its first response
-again, and a member can use 100,000 keys a day. A route takes just the query parameters that are
-listed here, in lower case. Any other gets 400 `unknown_parameter`, even with an empty value, and
-nothing is changed.
+`message`. A route takes just the query parameters that are listed here, in lower case. Any other
+gets 400 `unknown_parameter`, even with an empty value, and nothing is changed.
 
 | Route | What it does |
 |-|-|
@@ -63,6 +61,13 @@ nothing is changed.
 | `GET /files/:id/members` | Who has access to it |
 | `PUT /files/:id/members/:name` | Lets the owner give a member the `role` of `reader` or `writer` |
 | `DELETE /files/:id/members/:name` | Lets the owner remove a member, or a member leave |
+
+A token lasts 30 days, and a member's 21st login ends their least recently used one. No route changes
+a password.
+
+If an accepted write had an `Idempotency-Key` header, sending it again within a day gets the same
+response, and does nothing more. A write that was refused is tried afresh, and so is a join, a login
+or a logout. A member can use 100,000 keys a day.
 
 ### Writing
 
@@ -98,8 +103,13 @@ A file's owner pays for it, whoever writes. So by seeing which batches get `over
 work out the owner's total usage, which includes files that aren't shared with that writer. Written
 zeros are occupied like any other bytes, unless a sparse write skips them.
 
+A writer can fill the owner's quota with snapshots, or take all 50 of the file's places for them,
+until the owner deletes them. The quota doesn't count a file's *history*, which is its record of the
+ranges that each revision changed, so even a member with no quota can use up disk space.
+
 Bytes that are cleared, cut off or deleted stop counting at once, unless a snapshot has them. The
-server gives their disk space back later, in the background, which is called *sweeping*.
+server gives their disk space back later, in the background, which is called *sweeping*. On a quiet
+server, the space can take a day or more to come back.
 
 ### Uploading a disk image
 
@@ -138,6 +148,9 @@ image. An upload that fails leaves what it had sent, so upload over that file or
 
 A sparse write still reads back as you sent it: any bytes that a skipped block had are cleared, and
 show up in the changes. So it conflicts with a change anywhere in its range, as any write does.
+
+The holes can take a file past its limit on stretches. An image whose blocks are by turns full and
+empty gets `too_fragmented` at 1.9 GiB, so upload such an image without `sparse`.
 
 ### Reading
 
@@ -196,7 +209,8 @@ snapshot has frees nothing, and overwriting it costs one more, even with the sam
 A restore gives the file the snapshot's bytes, holes and length, and leaves every snapshot in place.
 It's answered and refused like a batch that read every byte and the length, and never raises usage.
 It changes only the bytes that it brings back, turns into holes or cuts off, so colleagues who are
-working elsewhere get no conflict.
+working elsewhere get no conflict. It takes whichever snapshot has the name by then, and its `base`
+doesn't tell you if someone has deleted the one that you meant and taken another.
 
 ### Limits
 
