@@ -1,5 +1,4 @@
 // These tests run the real server on a simulated network, disk and clock.
-import codec
 import json
 import tasks
 import server/access_test { Customer }
@@ -8,43 +7,20 @@ import server/two_worlds
 import server/scenarios {
   Reply, TestClient, anonymous, as_user, kill, power_loss, set_disk_fault, start, wait, write_bytes,
 }
-import ./spans { Span }
-
-fn with_server(scenario: fn()) { scenarios.run(main, scenario) }
-
-fn sign_up(name: Str) -> TestClient {
-  as_user(name).with_login(anonymous().post("/join", "name={name}&password={name}+password", :form))
+import ./scenes/helpers {
+  Team, batch, bytes_of, changes, clear, cost, credentials, delete_snapshot, fetch, fill_disk,
+  is_refused, is_still_on_disk, join, log_in, new_file, new_member, new_team, read_statuses, resize,
+  restore, revision, send, share, snapshot_names, sparse_write, stretches, take_snapshot, used,
+  with_field, write, zeros,
 }
 
-// Returns the new file's path.
-fn new_file(client: TestClient, name: Str = "disk.img") -> Text {
-  "/files/{client.post("/files", "\{\"name\":\"{name}\"}").text_at("id")}"
-}
-
-fn write(at: Int, text: Str) -> Text {
-  json.object().put("op", "write").put("at", at).put("bytes", codec.base64(text)).finish()
-}
-
-fn clear(start: Int, end: Int) -> Text {
-  json.object().put("op", "clear").put("start", start).put("end", end).finish()
-}
-
-fn resize(length: Int) -> Text {
-  json.object().put("op", "resize").put("length", length).finish()
-}
-
-fn send(client: TestClient, file: Str, base: Int, edits: [Text]) -> Reply {
-  client.post("{file}/batches", "\{\"base\":{base},\"edits\":[{edits.join(",")}]}")
-}
-
-// `range` is as in a Range header, so it includes its last byte.
-fn fetch(client: TestClient, file: Str, range: Str) -> Reply {
-  client.with_header("range", "bytes={range}").get("{file}/bytes")
+pub fn with_server(settings: [Str] = [], scene: fn()) {
+  scenarios.run(main, settings: settings, scene)
 }
 
 test "a member creates a file, which needs a name" with scenarios {
   with_server(() => {
-    ann = sign_up("ann")
+    ann = new_member("ann")
     created = ann.post("/files", `{"name":"disk.img"}`)
     expect created.status() == 201 and created.text_at("name") == "disk.img"
     expect ann.post("/files", `{"name":""}`).status() == 400
@@ -54,13 +30,13 @@ test "a member creates a file, which needs a name" with scenarios {
 
 test "a reader fetches a whole file, or any range of it" with scenarios {
   with_server(() => {
-    ann = sign_up("ann")
+    ann = new_member("ann")
     file = new_file(ann)
     empty = ann.get("{file}/bytes")
     expect empty.status() == 200 and empty.body == "" and empty.header("x-revision") == "0"
 
     _ = send(ann, file, 0, [write(2, "abcd"), clear(3, 4)])
-    expect ann.get("{file}/bytes").body == "\0\0a\0cd"
+    expect bytes_of(ann, file) == "\0\0a\0cd"
     expect ann.with_header("if-none-match", `"1"`).get("{file}/bytes").status() == 304
 
     _ = send(ann, file, 1, [resize(5), write(1_000_000_000_000, "xyz")])
@@ -75,7 +51,7 @@ test "a reader fetches a whole file, or any range of it" with scenarios {
 
 test "a long download is all of one revision, or it's cut short" with scenarios {
   with_server(() => {
-    ann = sign_up("ann")
+    ann = new_member("ann")
     file = new_file(ann)
     last = 2 << 20
     _ = send(ann, file, 0, [write(0, "1"), write(last, "1")])
@@ -88,11 +64,11 @@ test "a long download is all of one revision, or it's cut short" with scenarios 
     )
 
     if reply.end is :status(200) {
-      revision = reply.header("x-revision")
-      expect reply.body == revision + "\0".repeat(last - 1) + revision
+      digit = reply.header("x-revision")
+      expect reply.body == digit + zeros(last - 1) + digit
     }
 
-    expect ann.get("{file}/bytes").body == "2" + "\0".repeat(last - 1) + "2"
+    expect bytes_of(ann, file) == "2" + "\0".repeat(last - 1) + "2"
   })
 }
 
@@ -100,8 +76,8 @@ test "a long download is all of one revision, or it's cut short" with scenarios 
 // does `meanwhile`. Returns how the download ends, or none if it's cut short. Given a name, she
 // first takes a snapshot, and he downloads that.
 fn end_of_stalled_download(snapshot: Str?, meanwhile: fn(TestClient, Str, Int)) -> u8? {
-  joined = anonymous().post("/join", "name=bo&password=bo+password", :form)
-  (ann, bo) = (sign_up("ann"), as_user("bo").with_login(joined))
+  joined = join("bo")
+  (ann, bo) = (new_member("ann"), as_user("bo").with_login(joined))
   (file, last) = (new_file(ann), 4 << 20)
   _ = send(ann, file, 0, [write(0, "<"), write(last, ">")])
   _ = share(ann, file, "bo", "reader")
@@ -161,7 +137,7 @@ test "a long download is cut short if its reader is removed, or the file is dele
 
 test "a reader jumps from one stretch to the next" with scenarios {
   with_server(() => {
-    ann = sign_up("ann")
+    ann = new_member("ann")
     file = new_file(ann)
     done = send(ann, file, 0, [write(10, "abc"), write(13, "de"), write(1_000_000_000_000, "z")])
     expect done.body == `{"revision":1,"length":1000000000001,"occupied":6}`
@@ -180,7 +156,7 @@ test "a reader jumps from one stretch to the next" with scenarios {
 
 test "a reader can go on from the last byte of the longest file" with scenarios {
   with_server(() => {
-    ann = sign_up("ann")
+    ann = new_member("ann")
     file = new_file(ann)
     _ = send(ann, file, 0, [write((1 << 53) - 2, "z")])
     end = ann.get("{file}/stretches?limit=1").int_at("stretches.0.end")
@@ -197,15 +173,15 @@ test "a reader can go on from the last byte of the longest file" with scenarios 
 
 test "a reader asks what has changed" with scenarios {
   with_server(() => {
-    ann = sign_up("ann")
+    ann = new_member("ann")
     file = new_file(ann)
     _ = send(ann, file, 0, [write(0, "abcdef"), resize(100)])
     _ = send(ann, file, 1, [clear(4, 50), resize(90)])
     _ = send(ann, file, 2, [write(3, "x")])
 
-    changes = ann.get("{file}/changes?since=1")
-    expect changes.json_at("ranges") == `[{"start":3,"end":6},{"start":90,"end":100}]`
-    expect changes.json_at("length_changed") == "true" and changes.int_at("length") == 90
+    reply = ann.get("{file}/changes?since=1")
+    expect reply.json_at("ranges") == `[{"start":3,"end":6},{"start":90,"end":100}]`
+    expect reply.json_at("length_changed") == "true" and reply.int_at("length") == 90
     expect ann.get("{file}/changes?since=1&limit=1").int_at("next") == 90
     expect ann.get("{file}/changes?since=1&from=90").int_at("ranges.size") == 1
     expect ann.get("{file}/changes?since=2").json_at("length_changed") == "false"
@@ -216,7 +192,7 @@ test "a reader asks what has changed" with scenarios {
 
 test "a conflict names its bytes, and none of the batch is done" with scenarios {
   with_server(() => {
-    ann = sign_up("ann")
+    ann = new_member("ann")
     file = new_file(ann)
     _ = send(ann, file, 0, [write(5, "abc")])
     before = ann.get(file).body
@@ -225,8 +201,8 @@ test "a conflict names its bytes, and none of the batch is done" with scenarios 
     expect refused.status() == 409 and refused.text_at("error") == "conflict"
     expect refused.json_at("ranges") == `[{"start":7,"end":8}]` and refused.int_at("revision") == 1
 
-    for read in [`"reads":[{"start":0,"end":6}]`, `"reads_length":true`] {
-      body = "\{\"base\":0,{read},\"edits\":[{write(100, "fine")}]}"
+    for (field, value) in [("reads", `[{"start":0,"end":6}]`), ("reads_length", "true")] {
+      body = with_field(batch(0, [write(100, "fine")]), field, value)
       expect ann.post("{file}/batches", body).status() == 409
     }
 
@@ -236,7 +212,7 @@ test "a conflict names its bytes, and none of the batch is done" with scenarios 
 
 test "a conflict names its first 100 ranges" with scenarios {
   with_server(() => {
-    ann = sign_up("ann")
+    ann = new_member("ann")
     file = new_file(ann)
     writes = List.filled_by(101, i => write(2 * i, "x"))
     _ = send(ann, file, 0, writes)
@@ -248,7 +224,7 @@ test "a conflict names its first 100 ranges" with scenarios {
 
 test "a malformed batch is refused" with scenarios {
   with_server(() => {
-    ann = sign_up("ann")
+    ann = new_member("ann")
     file = new_file(ann)
     longest = (1 << 53) - 1
     bad_edits = [
@@ -270,7 +246,7 @@ test "a malformed batch is refused" with scenarios {
 
 test "of batches sent at once, only those that overlap exclude each other" with scenarios {
   with_server(() => {
-    ann = sign_up("ann")
+    ann = new_member("ann")
     file = new_file(ann)
     edits = [write(0, "aa"), write(1, "bb"), write(3, "cc"), write(5, "dd")]
     statuses =
@@ -291,7 +267,7 @@ fn write_pair(client: TestClient, file: Str, i: Int) -> Reply {
 test "whatever fails, a batch is whole, is kept once acknowledged, and can be retried"
     with scenarios {
   with_server(() => {
-    ann = sign_up("ann")
+    ann = new_member("ann")
     file = new_file(ann)
     replies = simulate(() => tasks.map_index(2, i => write_pair(ann, file, i)))
 
@@ -310,11 +286,9 @@ test "whatever fails, a batch is whole, is kept once acknowledged, and can be re
   })
 }
 
-fn used(client: TestClient) -> Int { client.get("/usage").int_at("used") }
-
 test "only occupied bytes count toward the quota" with scenarios {
-  scenarios.run(main, settings: ["QUOTA_BYTES=10"], () => {
-    ann = sign_up("ann")
+  with_server(["QUOTA_BYTES=10"], () => {
+    ann = new_member("ann")
     (file, other) = (new_file(ann), new_file(ann))
     _ = send(ann, file, 0, [resize(1 << 50), write(0, "abcd"), write(2, "efgh")])
     _ = send(ann, other, 0, [write(1 << 40, "abcd")])
@@ -336,8 +310,8 @@ test "only occupied bytes count toward the quota" with scenarios {
 }
 
 test "two batches can't both take the last of the quota" with scenarios {
-  scenarios.run(main, settings: ["QUOTA_BYTES=5"], () => {
-    ann = sign_up("ann")
+  with_server(["QUOTA_BYTES=5"], () => {
+    ann = new_member("ann")
     paths = [new_file(ann), new_file(ann)]
     statuses = simulate(
       only: [],
@@ -349,7 +323,7 @@ test "two batches can't both take the last of the quota" with scenarios {
 
 test "deleting a file frees its quota" with scenarios {
   with_server(() => {
-    ann = sign_up("ann")
+    ann = new_member("ann")
     (deleted, kept) = (new_file(ann), new_file(ann))
     for file in [deleted, kept] { _ = send(ann, file, 0, [write(0, "ab")]) }
     expect ann.delete(deleted).status() == 204
@@ -362,7 +336,7 @@ test "deleting a file frees its quota" with scenarios {
 
 test "whatever fails while the sweeper runs, it takes only cleared bytes" with scenarios {
   with_server(() => {
-    ann = sign_up("ann")
+    ann = new_member("ann")
     file = new_file(ann)
     _ = send(ann, file, 0, [write(0, "abcd")])
     simulate(() => {
@@ -377,15 +351,9 @@ test "whatever fails while the sweeper runs, it takes only cleared bytes" with s
   })
 }
 
-// The store rewrites its files within a day, and only then drops the rows that were removed.
-fn is_still_on_disk(text: Str) -> Bool {
-  wait(48h)
-  scenarios.count_files_containing(text) > 0
-}
-
 test "the disk lets go of bytes that are cleared, cut off or deleted" with scenarios {
   with_server(() => {
-    ann = sign_up("ann")
+    ann = new_member("ann")
     file = new_file(ann)
     _ = send(ann, file, 0, [write(0, "kept"), write(10, "no longer wanted")])
     expect is_still_on_disk("no longer wanted")
@@ -402,7 +370,7 @@ test "the disk lets go of bytes that are cleared, cut off or deleted" with scena
 
 test "while the sweeper is behind, any batch does some of its work" with scenarios {
   with_server(() => {
-    (ann, bo) = (sign_up("ann"), sign_up("bo"))
+    (ann, bo) = (new_member("ann"), new_member("bo"))
     (file, other) = (new_file(ann), new_file(bo))
     _ = send(ann, file, 0, List.filled_by(1_000, i => write(i << 20, "x")))
     _ = send(ann, file, 1, [write(1 << 40, "no longer wanted")])
@@ -417,7 +385,7 @@ test "while the sweeper is behind, any batch does some of its work" with scenari
 
 test "writers who sweep at the same time take only cleared bytes" with scenarios {
   with_server(() => {
-    ann = sign_up("ann")
+    ann = new_member("ann")
     file = new_file(ann)
     _ = send(ann, file, 0, List.filled_by(600, i => write(i << 14, "ab")))
     _ = send(ann, file, 1, [clear(1, 599 << 14)])
@@ -436,7 +404,7 @@ test "writers who sweep at the same time take only cleared bytes" with scenarios
 
 test "two writers race each other and the sweeper in one block" with scenarios {
   with_server(() => {
-    ann = sign_up("ann")
+    ann = new_member("ann")
     file = new_file(ann)
     simulate(only: [], () => {
       _ = tasks.map_index(2, i => {
@@ -446,18 +414,17 @@ test "two writers race each other and the sweeper in one block" with scenarios {
     })
 
     wait(1s)
-    expect ann.get("{file}/bytes").body == "x\0cx\0c" and used(ann) == 4
+    expect bytes_of(ann, file) == "x\0cx\0c" and used(ann) == 4
   })
 }
 
 test "on a full disk, a member can free bytes and end access, but not write" with scenarios {
   with_server(() => {
-    (ann, _) = (sign_up("ann"), sign_up("bo"))
+    (ann, _) = (new_member("ann"), new_member("bo"))
     file = new_file(ann)
     _ = send(ann, file, 0, [write(0, "abcdef")])
     _ = share(ann, file, "bo", "reader")
-    wait(1m)  // The store sets its reserve aside.
-    scenarios.main_host().edit_disk(disk => { disk.free_bytes = 0 })
+    fill_disk()
 
     for edits in [[write(9, "x")], [resize(99)]] {
       expect send(ann, file, 1, edits).status() == 507
@@ -473,12 +440,11 @@ test "on a full disk, a member can free bytes and end access, but not write" wit
 test "on a full disk, a member can cut a scattered file off, or clear a few ranges at a time"
     with scenarios {
   with_server(() => {
-    ann = sign_up("ann")
+    ann = new_member("ann")
     file = new_file(ann)
     _ = send(ann, file, 0, [write(0, "x".repeat(100))])
     _ = send(ann, file, 1, List.filled_by(1_000, i => write((i + 1) << 20, "x")))
-    wait(1m)  // The store sets its reserve aside.
-    scenarios.main_host().edit_disk(disk => { disk.free_bytes = 0 })
+    fill_disk()
     expect send(ann, file, 2, [write(0, "y")]).status() == 507
 
     expect send(ann, file, 2, List.filled_by(10, i => clear(2 * i, 2 * i + 1))).status() == 200
@@ -486,15 +452,9 @@ test "on a full disk, a member can cut a scattered file off, or clear a few rang
   })
 }
 
-fn read_statuses(client: TestClient, file: Str) -> List<Int> {
-  ["", "/bytes", "/stretches", "/changes?since=0"].map(
-    route => Int(client.get("{file}{route}").status())
-  )
-}
-
 test "a stranger can neither read nor write a file" with scenarios {
   with_server(() => {
-    (ann, bo) = (sign_up("ann"), sign_up("bo"))
+    (ann, bo) = (new_member("ann"), new_member("bo"))
     file = new_file(ann)
     _ = send(ann, file, 0, [write(0, "secret")])
     expect read_statuses(bo, file) == [404; 4] and read_statuses(anonymous(), file) == [401; 4]
@@ -502,46 +462,45 @@ test "a stranger can neither read nor write a file" with scenarios {
   })
 }
 
-fn share(client: TestClient, file: Str, name: Str, role: Str) -> Int {
-  client.put("{file}/members/{name}", json.object().put("role", role).finish()).status()
-}
-
 test "a reader reads, a writer writes at the owner's expense, and the owner manages"
     with scenarios {
   with_server(() => {
-    (ann, bo) = (sign_up("ann"), sign_up("bo"))
+    (ann, bo) = (new_member("ann"), new_member("bo"))
     file = new_file(ann)
-    expect share(bo, file, "bo", "writer") == 404 and bo.get("/files").int_at("files.size") == 0
+    expect share(bo, file, "bo", "writer").status() == 404
+      and bo.get("/files").int_at("files.size") == 0
 
-    expect share(ann, file, "bo", "reader") == 204
+    expect share(ann, file, "bo", "reader").status() == 204
     expect read_statuses(bo, file) == [200; 4] and send(bo, file, 0, [resize(9)]).status() == 403
     expect bo.get("/files").text_at("files.0.role") == "reader"
 
-    expect share(ann, file, "bo", "writer") == 204
+    expect share(ann, file, "bo", "writer").status() == 204
     expect send(bo, file, 0, [write(0, "abc")]).status() == 200 and used(ann) == 3 and used(bo) == 0
-    expect share(bo, file, "ann", "reader") == 403 and bo.delete(file).status() == 403
+    expect share(bo, file, "ann", "reader").status() == 403 and bo.delete(file).status() == 403
     expect bo.delete("{file}/members/ann").status() == 403
     expect bo.get("{file}/members").contains(`{"name":"ann","role":"owner"}`)
 
-    expect share(ann, file, "bo", "owner") == 400 and share(ann, file, "nobody", "reader") == 404
-    expect share(ann, file, "ann", "reader") == 409
+    expect share(ann, file, "bo", "owner").status() == 400
+      and share(ann, file, "nobody", "reader").status() == 404
+    expect share(ann, file, "ann", "reader").status() == 409
       and ann.delete("{file}/members/ann").status() == 409
   })
 }
 
-fn try_to_join(name: Str) -> Reply {
-  anonymous()
-    .post("/join", json.object().put("name", name).put("password", "a long password").finish())
+test "a member can join and log in by a form" with scenarios {
+  with_server(() => {
+    for route in ["/join", "/login"] {
+      reply = anonymous().post(route, "name=ann&password=a+long+password", :form)
+      expect used(as_user("ann").with_login(reply)) == 0
+    }
+  })
 }
 
 test "an email address is refused as a name, since nothing here can confirm it" with scenarios {
   with_server(() => {
-    refused = try_to_join("bo@example.com")
+    refused = join("bo@example.com")
     expect refused.status() == 400 and refused.text_at("error") == "bad_name"
-    expect anonymous()
-        .post("/login", "name=bo@example.com&password=a+long+password", :form)
-        .status()
-      == 401
+    expect log_in("bo@example.com").status() == 401
   })
 }
 
@@ -553,11 +512,11 @@ fn odd_names() -> List<Text> {
 
 test "whoever can join can be given a file by their name, and be removed" with scenarios {
   with_server(() => {
-    ann = sign_up("ann")
+    ann = new_member("ann")
     file = new_file(ann)
     var refused = 0
     for name in odd_names() {
-      joined = try_to_join(name)
+      joined = join(name)
       if joined.status() != 200 {
         expect joined.text_at("error") is "bad_name" | "taken"
         refused += 1
@@ -565,7 +524,8 @@ test "whoever can join can be given a file by their name, and be removed" with s
       }
 
       (newcomer, in_path) = (as_user(name).with_login(joined), name.percent_encode())
-      expect share(ann, file, in_path, "reader") == 204 and newcomer.get(file).status() == 200
+      expect share(ann, file, in_path, "reader").status() == 204
+        and newcomer.get(file).status() == 200
       expect ann.delete("{file}/members/{in_path}").status() == 204
       expect newcomer.get(file).status() == 404
     }
@@ -577,26 +537,14 @@ test "whoever can join can be given a file by their name, and be removed" with s
 
 const team_code = "correct horse battery"
 
-fn with_code(scenario: fn()) {
-  scenarios.run(main, settings: ["JOIN_CODE={team_code}"], scenario)
-}
+fn with_code(scene: fn()) { with_server(["JOIN_CODE={team_code}"], scene) }
 
 // `code` is in JSON, so it needn't be text.
-fn join_with_json(name: Str, code: Str, password: Str = "a long password") -> Reply {
-  anonymous().post("/join", "\{\"name\":\"{name}\",\"password\":\"{password}\",\"code\":{code}}")
+fn join_with_json(name: Str, code: Str) -> Reply {
+  anonymous().post("/join", with_field(credentials(name), "code", code))
 }
 
-fn join_with(name: Str, code: Str, password: Str = "a long password") -> Reply {
-  join_with_json(name, json.quote(code), password)
-}
-
-fn log_in(name: Str) -> Reply {
-  anonymous().post("/login", "name={name}&password=a+long+password", :form)
-}
-
-fn is_bad_code(reply: Reply) -> Bool {
-  reply.status() == 403 and reply.text_at("error") == "bad_code"
-}
+fn is_bad_code(reply: Reply) -> Bool { is_refused(reply, 403, "bad_code") }
 
 test "with no code set, anyone may join, and a code is ignored" with scenarios {
   with_server(() => {
@@ -617,21 +565,21 @@ test "with a code set, only exactly that text makes an account" with scenarios {
       "correct horse battery\n",
       "correct horse battery\0",
     ]
-    for code in near_misses { expect is_bad_code(join_with("bo", code)) }
+    for code in near_misses { expect is_bad_code(join("bo", code)) }
     for code in ["7", "null", "true", "\{}", `["correct horse battery"]`] {
       expect is_bad_code(join_with_json("bo", code))
     }
 
-    expect is_bad_code(try_to_join("bo"))
+    expect is_bad_code(join("bo"))
     expect log_in("bo").status() == 401 and log_in("bo").body == log_in("nobody").body
-    expect join_with("bo", team_code).status() == 200 and log_in("bo").status() == 200
+    expect join("bo", team_code).status() == 200 and log_in("bo").status() == 200
   })
 }
 
 test "a number isn't a code, even with the right digits" with scenarios {
-  scenarios.run(main, settings: ["JOIN_CODE=1234567890123456"], () => {
+  with_server(["JOIN_CODE=1234567890123456"], () => {
     expect is_bad_code(join_with_json("bo", "1234567890123456"))
-    expect join_with("bo", "1234567890123456").status() == 200
+    expect join("bo", "1234567890123456").status() == 200
   })
 }
 
@@ -659,17 +607,17 @@ test "a body that has no fields has no code, which only matters if one is set" w
 
 test "a bad code is refused before the name or the password is looked at" with scenarios {
   with_code(() => {
-    _ = join_with("Ann", team_code)
-    refusal = join_with("bo", "wrong").body
+    _ = join("Ann", team_code)
+    refusal = join("bo", "wrong").body
     cases = [
       ("ann", "a long password", 409, "taken"),
       ("bo@example.com", "a long password", 400, "bad_name"),
       ("cy", "x", 400, "bad_password"),
     ]
     for (name, password, status, why) in cases {
-      stranger = join_with(name, "wrong", password)
+      stranger = join(name, "wrong", password)
       expect is_bad_code(stranger) and stranger.body == refusal
-      colleague = join_with(name, team_code, password)
+      colleague = join(name, team_code, password)
       expect colleague.status() == status and colleague.text_at("error") == why
     }
 
@@ -682,7 +630,7 @@ test "a bad code is refused before the name or the password is looked at" with s
 test "strangers who try at the same time neither get in nor keep a colleague out" with scenarios {
   with_code(() => {
     codes = ["wrong", team_code, ""]
-    statuses = simulate(only: [], () => tasks.map_index(3, i => join_with("bo", codes[i]).status()))
+    statuses = simulate(only: [], () => tasks.map_index(3, i => join("bo", codes[i]).status()))
     expect statuses == [403, 200, 403]
   })
 }
@@ -690,22 +638,22 @@ test "strangers who try at the same time neither get in nor keep a colleague out
 test "setting, changing and removing the code leaves accounts, tokens and files alone"
     with scenarios {
   with_server(() => {
-    ann = as_user("Ann").with_login(try_to_join("Ann"))
+    ann = new_member("Ann")
     file = new_file(ann)
     _ = send(ann, file, 0, [write(0, "abc")])
 
     start(["JOIN_CODE={team_code}"])
-    expect is_bad_code(try_to_join("bo")) and log_in("Ann").status() == 200
-    bo = as_user("bo").with_login(join_with("bo", team_code))
-    expect share(ann, file, "bo", "reader") == 204
+    expect is_bad_code(join("bo")) and log_in("Ann").status() == 200
+    bo = new_member("bo", team_code)
+    expect share(ann, file, "bo", "reader").status() == 204
 
     start(["JOIN_CODE=0123456789abcdef"])
-    expect is_bad_code(join_with("dee", team_code))
-    expect join_with("dee", "0123456789abcdef").status() == 200
-    expect bo.get("{file}/bytes").body == "abc"
+    expect is_bad_code(join("dee", team_code))
+    expect join("dee", "0123456789abcdef").status() == 200
+    expect bytes_of(bo, file) == "abc"
 
     start(["JOIN_CODE="])  // In a scene, this unsets it.
-    expect try_to_join("fay").status() == 200 and bo.get("{file}/bytes").body == "abc"
+    expect join("fay").status() == 200 and bytes_of(bo, file) == "abc"
     for name in ["Ann", "bo", "dee"] { expect log_in(name).status() == 200 }
   })
 }
@@ -717,18 +665,14 @@ test "no code, right or wrong, reaches a reply, the log or the disk" with scenar
     codes = [team_code, "a mistaken code"]
     for code in codes {
       keyed = anonymous().with_header("idempotency-key", "key")
-      body = json.object()
-        .put("name", "colleague")
-        .put("password", "a long password")
-        .put("code", code)
-        .finish()
+      body = with_field(credentials("colleague"), "code", json.quote(code))
       replies = [
         keyed.post("/join", body),
         keyed.post("/join", body),
         keyed.post("/join", body.trim_suffix("}")),
-        join_with("colleague", code),
-        join_with("bo@example.com", code),
-        join_with("cy", code, "x"),
+        join("colleague", code),
+        join("bo@example.com", code),
+        join("cy", code, "x"),
         join_with_json("cy", "\{\"{code}\":1}"),
       ]
       for reply in replies { expect not reply.contains(code) }
@@ -745,7 +689,7 @@ test "no code, right or wrong, reaches a reply, the log or the disk" with scenar
 
 test "access ends when a member is removed or leaves, or the file is deleted" with scenarios {
   with_server(() => {
-    (ann, bo) = (sign_up("ann"), sign_up("bo"))
+    (ann, bo) = (new_member("ann"), new_member("bo"))
     file = new_file(ann)
     _ = share(ann, file, "bo", "writer")
     (client, path) = each((ann, "{file}/members/bo"), (bo, "{file}/members/bo"), (ann, file))
@@ -757,7 +701,7 @@ test "access ends when a member is removed or leaves, or the file is deleted" wi
 
 test "a new file names its owner as the list of members does" with scenarios {
   with_server(() => {
-    _ = join_with("Ann", "anything")
+    _ = join("Ann", "anything")
     ann = as_user("Ann").with_login(log_in(each("Ann", "ann")))
     created = ann.post("/files", `{"name":"disk.img"}`)
     id = created.text_at("id")
@@ -769,11 +713,12 @@ test "a new file names its owner as the list of members does" with scenarios {
 
 test "files with the same name are told apart by their owners" with scenarios {
   with_code(() => {
-    people = ["Ann", "bo", "eve"].map(name => as_user(name).with_login(join_with(name, team_code)))
+    people = ["Ann", "bo", "eve"].map(name => new_member(name, team_code))
     [ann, bo, eve] = people else panic("there are three")
     owners = Map.of_pairs([(new_file(ann), "Ann"), (new_file(eve), "eve")])
     [anns, eves] = owners.keys() else panic("there are two")
-    expect share(ann, anns, "bo", "writer") == 204 and share(eve, eves, "bo", "writer") == 204
+    expect share(ann, anns, "bo", "writer").status() == 204
+      and share(eve, eves, "bo", "writer").status() == 204
     expect send(bo, anns, 0, [write(0, "abc")]).status() == 200  // That doesn't make it his.
 
     list = bo.get("/files")
@@ -793,14 +738,14 @@ test "files with the same name are told apart by their owners" with scenarios {
 
 test "a list that races with a newcomer's share names every owner" with scenarios {
   with_server(() => {
-    bo = sign_up("bo")
+    bo = new_member("bo")
     _ = new_file(bo)
     (_, lists) = simulate(
       only: [],
       () => tasks.all(
         () => {
-          eve = sign_up("eve")
-          share(eve, new_file(eve), "bo", "reader")
+          eve = new_member("eve")
+          share(eve, new_file(eve), "bo", "reader").status()
         },
         () => List.filled_by(4, _ => bo.get("/files")),
       ),
@@ -815,7 +760,7 @@ test "a list that races with a newcomer's share names every owner" with scenario
 
 test "files are listed in pages" with scenarios {
   with_server(() => {
-    ann = sign_up("ann")
+    ann = new_member("ann")
     for name in ["a", "b", "c"] { _ = new_file(ann, name) }
     first = ann.get("/files?limit=2")
     rest = ann.get("/files?limit=2&from={first.text_at("next")}")
@@ -823,32 +768,6 @@ test "files are listed in pages" with scenarios {
     expect rest.json_at("next") == "null"
   })
 }
-
-fn take_snapshot(client: TestClient, file: Str, name: Str) -> Reply {
-  client.post("{file}/snapshots", json.object().put("name", name).finish())
-}
-
-fn snapshot_names(client: TestClient, file: Str) -> List<Text> {
-  list = client.get("{file}/snapshots")
-  List.filled_by(list.int_at("snapshots.size"), i => list.text_at("snapshots.{i}.name"))
-}
-
-fn is_refused(reply: Reply, status: Int, code: Str) -> Bool {
-  reply.status() == status and reply.text_at("error") == code
-}
-
-// Ann owns the file, Bo is its writer, Cy is its reader and Eve is a stranger.
-data Team { ann: TestClient, bo: TestClient, cy: TestClient, eve: TestClient, file: Text }
-
-fn new_team() -> Team {
-  (ann, bo, cy, eve) = (sign_up("ann"), sign_up("bo"), sign_up("cy"), sign_up("eve"))
-  file = new_file(ann)
-  expect share(ann, file, "bo", "writer") == 204 and share(ann, file, "cy", "reader") == 204
-  Team { ann, bo, cy, eve, file }
-}
-
-// The file's `kept`, and Ann's `used`.
-fn Team.cost(self) -> (Int, Int) { (@ann.get(@file).int_at("kept"), used(@ann)) }
 
 test "a file's snapshots are listed oldest first, to every member" with scenarios {
   with_server(() => {
@@ -868,7 +787,7 @@ test "a file's snapshots are listed oldest first, to every member" with scenario
 
 test "a snapshot's name is 1 to 64 plain characters" with scenarios {
   with_server(() => {
-    ann = sign_up("ann")
+    ann = new_member("ann")
     file = new_file(ann)
     for name in ["", ".a", "-a", "_a", "a b", "a/b", "é", "aé", "a\n", "a\0", "a".repeat(65)] {
       expect take_snapshot(ann, file, name).status() == 400
@@ -882,13 +801,12 @@ test "a snapshot's name is 1 to 64 plain characters" with scenarios {
 
 test "taking a snapshot is free even over quota, but overwriting its bytes isn't" with scenarios {
   with_server(() => {
-    team = new_team()
-    Team { ann, file, .. } = team
+    Team { ann, file, .. } = new_team()
     _ = send(ann, file, 0, [write(0, "abcd")])
     start(["QUOTA_BYTES=2"])
-    expect take_snapshot(ann, file, "one").status() == 201 and team.cost() == (0, 4)
+    expect take_snapshot(ann, file, "one").status() == 201 and cost(ann, file) == (0, 4)
     expect is_refused(send(ann, file, 1, [write(0, "a")]), 413, "over_quota")
-    expect send(ann, file, 1, [resize(1)]).status() == 200 and team.cost() == (3, 4)
+    expect send(ann, file, 1, [resize(1)]).status() == 200 and cost(ann, file) == (3, 4)
     expect ann.delete(file).status() == 204 and used(ann) == 0
   })
 }
@@ -937,7 +855,7 @@ fn without_dates(reply: Reply) -> (Int, Text, List<u8>) {
 
 test "a snapshot that the file doesn't have isn't read as the file" with scenarios {
   with_server(() => {
-    ann = sign_up("ann")
+    ann = new_member("ann")
     (file, other) = (new_file(ann), new_file(ann))
     _ = take_snapshot(ann, file, "one")
     _ = take_snapshot(ann, other, "two")
@@ -969,10 +887,6 @@ test "a long download of a snapshot is cut short if its reader is removed, or th
 
     expect ending is none
   })
-}
-
-fn delete_snapshot(client: TestClient, file: Str, name: Str) -> Reply {
-  client.delete("{file}/snapshots/{name}")
 }
 
 test "a writer can delete only their own snapshots, and only while they're a writer"
@@ -1015,7 +929,7 @@ test "a long download of a snapshot is cut short if it's deleted, even if its na
 test "the disk keeps a snapshot's bytes until the last one that has them is deleted"
     with scenarios {
   with_server(() => {
-    ann = sign_up("ann")
+    ann = new_member("ann")
     file = new_file(ann)
     if each(true, false) { _ = take_snapshot(ann, file, "empty") }
     _ = send(ann, file, 0, [write(0, "kept"), write(10, "no longer wanted")])
@@ -1032,12 +946,11 @@ test "the disk keeps a snapshot's bytes until the last one that has them is dele
 test "on a full disk, a member can shrink a file and delete its snapshot, but not take one"
     with scenarios {
   with_server(() => {
-    ann = sign_up("ann")
+    ann = new_member("ann")
     file = new_file(ann)
     _ = send(ann, file, 0, [write(0, "abcdef")])
     _ = take_snapshot(ann, file, "one")
-    wait(1m)  // The store sets its reserve aside.
-    scenarios.main_host().edit_disk(disk => { disk.free_bytes = 0 })
+    fill_disk()
 
     expect take_snapshot(ann, file, "two").status() == 507
     expect send(ann, file, 1, [resize(2)]).status() == 200 and used(ann) == 6
@@ -1055,8 +968,7 @@ fn cut_off_on_full_disk(ann: TestClient, count: Int) -> Text {
     _ = take_snapshot(ann, file, name)
   }
 
-  wait(1m)  // The store sets its reserve aside.
-  scenarios.main_host().edit_disk(disk => { disk.free_bytes = 0 })
+  fill_disk()
   base = ann.get(file).int_at("revision")
   expect send(ann, file, base, [write(9, "y")]).status() == 507
   expect send(ann, file, base, [resize(0)]).status() == 200 and used(ann) == 2 * count
@@ -1066,7 +978,7 @@ fn cut_off_on_full_disk(ann: TestClient, count: Int) -> Text {
 test "on a full disk, a member can cut off a scattered file that has snapshots, and free its bytes"
     with scenarios {
   with_server(() => {
-    ann = sign_up("ann")
+    ann = new_member("ann")
     file = cut_off_on_full_disk(ann, 1_000)
     for name in each(["one", "two"], ["two", "one"]) {
       expect delete_snapshot(ann, file, name).status() == 204
@@ -1079,7 +991,7 @@ test "on a full disk, a member can cut off a scattered file that has snapshots, 
 test "on a full disk, a file can be deleted when there's no room to delete its snapshot"
     with scenarios {
   with_server(() => {
-    ann = sign_up("ann")
+    ann = new_member("ann")
     file = cut_off_on_full_disk(ann, 2_000)
 
     // After this one the store takes only changes that remove more than they add. The next would
@@ -1090,23 +1002,17 @@ test "on a full disk, a file can be deleted when there's no room to delete its s
   })
 }
 
-fn restore(client: TestClient, file: Str, name: Str, base: Int) -> Reply {
-  client.post("{file}/snapshots/{name}/restore", json.object().put("base", base).finish())
-}
-
 test "a restore works over quota, and on a full disk if it frees bytes" with scenarios {
   with_server(() => {
-    team = new_team()
-    Team { ann, bo, file, .. } = team
+    Team { ann, bo, file, .. } = new_team()
     _ = send(ann, file, 0, [write(0, "abcd")])
     _ = take_snapshot(ann, file, "one")
     _ = send(ann, file, 1, [resize(0), write(9, "xy")])
     start(["QUOTA_BYTES=1"])
-    wait(1m)  // The store sets its reserve aside.
-    scenarios.main_host().edit_disk(disk => { disk.free_bytes = 0 })
+    fill_disk()
 
     expect restore(bo, file, "one", 2).body == `{"revision":3,"length":4,"occupied":4}`
-    expect team.cost() == (0, 4) and restore(bo, file, "one", 3).status() == 507
+    expect cost(ann, file) == (0, 4) and restore(bo, file, "one", 3).status() == 507
   })
 }
 
@@ -1125,7 +1031,7 @@ test "a restore that races with an edit doesn't lose it" with scenarios {
       ),
     )
 
-    outcome = (at, restored.status(), edited.status(), ann.get("{file}/bytes").body)
+    outcome = (at, restored.status(), edited.status(), bytes_of(ann, file))
     expect outcome is (0, 200, 409, "ab")
       | (0, 409, 200, "Yb")
       | (1, 200, 200, "aY")
@@ -1136,8 +1042,7 @@ test "a restore that races with an edit doesn't lose it" with scenarios {
 test "a snapshot that's taken while a writer and the sweeper are busy is of one revision"
     with scenarios {
   with_server(() => {
-    team = new_team()
-    Team { ann, bo, file, .. } = team
+    Team { ann, bo, cy, file, .. } = new_team()
     _ = send(ann, file, 0, [write(0, "abcd")])
     _ = take_snapshot(ann, file, "old")
     (taken, _) = simulate(
@@ -1152,45 +1057,25 @@ test "a snapshot that's taken while a writer and the sweeper are busy is of one 
     )
 
     wait(1s)
-    outcome = (taken.int_at("revision"), team.read("new"), used(ann))
+    outcome = (taken.int_at("revision"), bytes_of(cy, file, "new"), used(ann))
     expect outcome is (1, "abcd", 5) | (2, "XYcd", 4) | (3, "X\0\0d", 2)
-    expect team.bytes() == "X\0\0d"
+    expect bytes_of(cy, file) == "X\0\0d"
   })
 }
 
-fn Team.revision(self) -> Int { @ann.get(@file).int_at("revision") }
-
-// Sends a batch whose base is the current revision.
-fn Team.send(self, client: TestClient, edits: [Text]) -> Reply {
-  send(client, @file, @revision(), edits)
-}
-
-fn Team.read(self, snapshot: Str) -> Text { @cy.get("{@file}/bytes?snapshot={snapshot}").body }
-fn Team.bytes(self) -> Text { @cy.get("{@file}/bytes").body }
-
-fn Team.changes(self, since: Int) -> (List<(Int, Int)>, Bool) {
-  reply = @ann.get("{@file}/changes?since={since}")
-  ranges = List.filled_by(reply.int_at("ranges.size"), i => {
-    (reply.int_at("ranges.{i}.start"), reply.int_at("ranges.{i}.end"))
-  })
-
-  (ranges, reply.json_at("length_changed") == "true")
-}
-
-fn zeros(count: Int) -> Text { "\0".repeat(count) }
 fn bytes_of_one() -> Text { zeros(10) + "abcdefgh" }
 fn bytes_of_two() -> Text { zeros(10) + "abXYef" + zeros(14) + "Z" }
 
 fn Team.take_and_edit(self) {
-  _ = @send(@ann, [write(10, "abcdefgh")])
+  _ = send(@ann, @file, revision(@ann, @file), [write(10, "abcdefgh")])
   taken = take_snapshot(@bo, @file, "one")
   expect taken.status() == 201
   expect taken.body == `{"name":"one","revision":1,"length":18,"occupied":8,"by":"bo"}`
-  expect @revision() == 1 and @cost() == (0, 8)
+  expect revision(@ann, @file) == 1 and cost(@ann, @file) == (0, 8)
 
-  edited = @send(@bo, [write(12, "XY"), clear(16, 18), write(30, "Z")])
+  edited = send(@bo, @file, revision(@ann, @file), [write(12, "XY"), clear(16, 18), write(30, "Z")])
   expect edited.body == `{"revision":2,"length":31,"occupied":7}`
-  expect @cost() == (4, 11) and used(@bo) == 0
+  expect cost(@ann, @file) == (4, 11) and used(@bo) == 0
 
   download = @cy.get("{@file}/bytes?snapshot=one")
   expect download.body == bytes_of_one() and download.header("x-revision") == "1"
@@ -1200,15 +1085,18 @@ fn Team.take_and_edit(self) {
 
 fn Team.reach_the_quota(self) {
   expect take_snapshot(@ann, @file, "two").int_at("revision") == 2
-  for revision in [3, 4] {
-    expect @send(@ann, [write(12, "xyz")]).int_at("revision") == revision and @cost() == (7, 14)
+  for next in [3, 4] {
+    expect send(@ann, @file, revision(@ann, @file), [write(12, "xyz")]).int_at("revision") == next
+      and cost(@ann, @file) == (7, 14)
   }
 
-  expect @send(@ann, [write(40, "123456")]).int_at("revision") == 5 and used(@ann) == 20
-  expect is_refused(@send(@ann, [write(10, "a")]), 413, "over_quota")
-  expect @send(@ann, [write(12, "q")]).int_at("revision") == 6
-  expect @send(@ann, [clear(10, 12)]).body == `{"revision":7,"length":46,"occupied":11}`
-  expect @cost() == (9, 20)
+  expect send(@ann, @file, revision(@ann, @file), [write(40, "123456")]).int_at("revision") == 5
+    and used(@ann) == 20
+  expect is_refused(send(@ann, @file, revision(@ann, @file), [write(10, "a")]), 413, "over_quota")
+  expect send(@ann, @file, revision(@ann, @file), [write(12, "q")]).int_at("revision") == 6
+  expect send(@ann, @file, revision(@ann, @file), [clear(10, 12)]).body
+    == `{"revision":7,"length":46,"occupied":11}`
+  expect cost(@ann, @file) == (9, 20)
 }
 
 fn Team.restore_one(self) {
@@ -1219,23 +1107,24 @@ fn Team.restore_one(self) {
 
   restored = restore(@bo, @file, "one", 7)
   expect restored.status() == 200 and restored.body == `{"revision":8,"length":18,"occupied":8}`
-  expect @bytes() == bytes_of_one() and @cost() == (3, 11)
-  expect @changes(since: 7) == ([(10, 15), (16, 46)], true)
+  expect bytes_of(@cy, @file) == bytes_of_one() and cost(@ann, @file) == (3, 11)
+  expect changes(@ann, @file, since: 7) == ([(10, 15), (16, 46)], true)
   expect send(@ann, @file, 7, [write(14, "E")]).status() == 409
   expect send(@ann, @file, 7, [write(15, "F")]).int_at("revision") == 9 and used(@ann) == 12
 }
 
 fn Team.restore_two(self) {
   expect restore(@ann, @file, "two", 9).body == `{"revision":10,"length":31,"occupied":7}`
-  expect @cost() == (4, 11) and @bytes() == bytes_of_two()
-  expect @changes(since: 9) == ([(12, 14), (15, 18), (30, 31)], true)
+  expect cost(@ann, @file) == (4, 11) and bytes_of(@cy, @file) == bytes_of_two()
+  expect changes(@ann, @file, since: 9) == ([(12, 14), (15, 18), (30, 31)], true)
   expect restore(@ann, @file, "two", 10).int_at("revision") == 11
-  expect @changes(since: 10) == ([], false)
+  expect changes(@ann, @file, since: 10) == ([], false)
 
   kill()
   start([])
   expect snapshot_names(@ann, @file) == ["one", "two"]
-  expect @read("one") == bytes_of_one() and @read("two") == bytes_of_two()
+  expect bytes_of(@cy, @file, "one") == bytes_of_one()
+    and bytes_of(@cy, @file, "two") == bytes_of_two()
 }
 
 fn snapshot_replies(client: TestClient, file: Str) -> List<(Int, Text)> {
@@ -1269,13 +1158,15 @@ fn Team.be_refused(self) {
   ]
   for reply in missing { expect is_refused(reply, 404, "not_found") }
 
-  expect delete_snapshot(@bo, @file, "one").status() == 204 and @cost() == (0, 7)
-  expect @bytes() == bytes_of_two() and @read("two") == bytes_of_two()
+  expect delete_snapshot(@bo, @file, "one").status() == 204 and cost(@ann, @file) == (0, 7)
+  expect bytes_of(@cy, @file) == bytes_of_two() and bytes_of(@cy, @file, "two") == bytes_of_two()
 }
 
 fn Team.take_the_most(self) {
-  expect @send(@ann, [clear(0, 31)]).int_at("occupied") == 0 and @cost() == (7, 7)
-  expect take_snapshot(@ann, @file, "one").status() == 201 and @read("one") == zeros(31)
+  expect send(@ann, @file, revision(@ann, @file), [clear(0, 31)]).int_at("occupied") == 0
+    and cost(@ann, @file) == (7, 7)
+  expect take_snapshot(@ann, @file, "one").status() == 201
+    and bytes_of(@cy, @file, "one") == zeros(31)
   expect @ann.get("{@file}/stretches?snapshot=one").json_at("stretches") == "[]"
   for i in 0..48 { expect take_snapshot(@ann, @file, "{i}").status() == 201 }
   expect is_refused(take_snapshot(@ann, @file, "more"), 409, "too_many_snapshots")
@@ -1286,7 +1177,7 @@ fn Team.take_the_most(self) {
 }
 
 test "a team takes, restores and deletes snapshots within a small quota" with scenarios {
-  scenarios.run(main, settings: ["QUOTA_BYTES=20"], () => {
+  with_server(["QUOTA_BYTES=20"], () => {
     team = new_team()
     team.take_and_edit()
     team.reach_the_quota()
@@ -1300,7 +1191,7 @@ test "a team takes, restores and deletes snapshots within a small quota" with sc
 test "whatever fails, taking, restoring and deleting are kept once acknowledged, and can be retried"
     with scenarios {
   with_server(() => {
-    ann = sign_up("ann")
+    ann = new_member("ann")
     file = new_file(ann)
     _ = send(ann, file, 0, [write(0, "abc")])
     _ = take_snapshot(ann, file, "one")
@@ -1336,14 +1227,14 @@ fn SnapshotRequest.send(self, client: TestClient, file: Str) -> Reply {
 
 fn snapshot_outcome(client: TestClient, file: Str) -> Text {
   names = snapshot_names(client, file).join(" and ")
-  "{client.get("{file}/bytes").body}, {used(client)} used, {names}"
+  "{bytes_of(client, file)}, {used(client)} used, {names}"
 }
 
 // The next two tests find each route by themselves, starting from this customer. The written bytes
 // leave out the customer's name. They're in base64, so the access test would replay them unchanged
 // on another customer's own file, and take that for a leak.
 fn set_up_customer(name: Str) -> Customer {
-  (owner, colleague) = (sign_up(name), sign_up("{name}2"))
+  (owner, colleague) = (new_member(name), new_member("{name}2"))
   file = new_file(owner, name)
   _ = share(owner, file, "{name}2", "writer")
   _ = send(owner, file, 0, [write(2, "abcdef"), clear(3, 4), resize(50)])
@@ -1374,7 +1265,7 @@ test "each route keeps customers apart" with scenarios {
 // Bo has a file of his own, so that he has replies to compare.
 test "a stranger can't tell what's in a file, or whether it exists" with scenarios {
   two_worlds.run(with_server, worlds => {
-    (ann, bo, _) = (sign_up("ann"), sign_up("bo"), sign_up("cy"))
+    (ann, bo, _) = (new_member("ann"), new_member("bo"), new_member("cy"))
     own = new_file(bo, "own.img")
     _ = send(bo, own, 0, [write(0, "mine")])
     _ = worlds.secretly(owner: ann, outsiders: [bo, anonymous()], () => {
@@ -1395,182 +1286,172 @@ test "no sequence of requests breaks a rule" (seed: request_search.Seed) with sc
   request_search.run(with_server, seed, set_up_customer)
 }
 
-// `sparse` is JSON.
-fn with_sparse(one_edit: Str, sparse: Str) -> Text {
-  "{one_edit.trim_suffix("}")},\"sparse\":{sparse}}"
-}
-
-fn sparse_write(at: Int, text: Str) -> Text { with_sparse(write(at, text), "true") }
 fn image() -> Text { zeros(4_096) + "A" + zeros(12_287) }
-
-fn Team.stretches(self) -> List<(Int, Int)> {
-  reply = @ann.get("{@file}/stretches?limit=10000")
-  json.decode<List<Span>>(reply.json_at("stretches")).map(it => (it.start, it.end))
-}
 
 test "a sparse write stores only the blocks that aren't all zeros" with scenarios {
   with_server(() => {
-    team = new_team()
-    expect team.send(team.ann, [sparse_write(0, image())]).body
+    Team { ann, cy, file, .. } = new_team()
+    expect send(ann, file, 0, [sparse_write(0, image())]).body
       == `{"revision":1,"length":16384,"occupied":4096}`
-    expect used(team.ann) == 4_096 and team.stretches() == [(4_096, 8_192)]
-    expect team.changes(since: 0) == ([(4_096, 8_192)], true) and team.bytes() == image()
+    expect used(ann) == 4_096 and stretches(ann, file) == [(4_096, 8_192)]
+    expect changes(ann, file, since: 0) == ([(4_096, 8_192)], true)
+      and bytes_of(cy, file) == image()
 
     kill()
     start([])
-    expect team.bytes() == image()
+    expect bytes_of(cy, file) == image()
   })
 }
 
 test "a sparse write stores a part of a block, even if another write has the rest" with scenarios {
   with_server(() => {
-    team = new_team()
-    expect team.send(team.ann, [sparse_write(1_000, zeros(10_000))]).body
+    Team { ann, file, .. } = new_team()
+    expect send(ann, file, 0, [sparse_write(1_000, zeros(10_000))]).body
       == `{"revision":1,"length":11000,"occupied":5904}`
-    expect team.stretches() == [(1_000, 4_096), (8_192, 11_000)]
+    expect stretches(ann, file) == [(1_000, 4_096), (8_192, 11_000)]
 
     halves = [sparse_write(16_384, zeros(2_048)), sparse_write(18_432, zeros(2_048))]
-    expect team.send(team.ann, halves).body == `{"revision":2,"length":20480,"occupied":10000}`
+    expect send(ann, file, 1, halves).body == `{"revision":2,"length":20480,"occupied":10000}`
   })
 }
 
 test "a sparse write that skips every block changes only the length" with scenarios {
   with_server(() => {
-    team = new_team()
+    Team { ann, bo, file, .. } = new_team()
     empty = sparse_write(1_099_511_627_776, zeros(8_192))
-    expect team.send(team.ann, [empty]).body == `{"revision":1,"length":1099511635968,"occupied":0}`
-    expect team.stretches() == [] and team.changes(since: 0) == ([], true)
-    expect team.send(team.ann, [empty]).int_at("revision") == 2
-    expect team.changes(since: 1) == ([], false)
-    expect send(team.bo, team.file, 0, [write(1_099_511_627_776, "x")]).body
+    expect send(ann, file, 0, [empty]).body == `{"revision":1,"length":1099511635968,"occupied":0}`
+    expect stretches(ann, file) == [] and changes(ann, file, since: 0) == ([], true)
+    expect send(ann, file, 1, [empty]).int_at("revision") == 2
+    expect changes(ann, file, since: 1) == ([], false)
+    expect send(bo, file, 0, [write(1_099_511_627_776, "x")]).body
       == `{"revision":3,"length":1099511635968,"occupied":1}`
   })
 }
 
 test "only the blocks that a sparse write stores count toward the quota" with scenarios {
-  scenarios.run(main, settings: ["QUOTA_BYTES=5000"], () => {
-    team = new_team()
-    for plain in [write(0, image()), with_sparse(write(0, image()), "false")] {
-      expect is_refused(team.send(team.ann, [plain]), 413, "over_quota")
+  with_server(["QUOTA_BYTES=5000"], () => {
+    Team { ann, file, .. } = new_team()
+    for plain in [write(0, image()), with_field(write(0, image()), "sparse", "false")] {
+      expect is_refused(send(ann, file, 0, [plain]), 413, "over_quota")
     }
 
-    expect team.send(team.ann, [sparse_write(0, image())]).status() == 200
-    expect used(team.ann) == 4_096
-    expect is_refused(team.send(team.ann, [sparse_write(16_384, image())]), 413, "over_quota")
-    expect team.revision() == 1 and team.ann.get(team.file).int_at("length") == 16_384
+    expect send(ann, file, 0, [sparse_write(0, image())]).status() == 200
+    expect used(ann) == 4_096
+    expect is_refused(send(ann, file, 1, [sparse_write(16_384, image())]), 413, "over_quota")
+    expect revision(ann, file) == 1 and ann.get(file).int_at("length") == 16_384
   })
 }
 
 test "a sparse write is one edit, however many blocks it skips" with scenarios {
   with_server(() => {
-    team = new_team()
+    Team { ann, file, .. } = new_team()
     striped = sparse_write(0, ("A".repeat(4_096) + zeros(4_096)).repeat(512))
     edits = [striped] + List.filled_by(999, i => write(8_000_000 + 2 * i, "x"))
-    expect team.send(team.ann, edits).body == `{"revision":1,"length":8001997,"occupied":2098151}`
-    expect team.stretches().size == 1_511
+    expect send(ann, file, 0, edits).body == `{"revision":1,"length":8001997,"occupied":2098151}`
+    expect stretches(ann, file).size == 1_511
   })
 }
 
 test "a sparse write leaves a snapshot as it was" with scenarios {
   with_server(() => {
-    team = new_team()
-    _ = team.send(team.ann, [sparse_write(0, image())])
-    _ = take_snapshot(team.ann, team.file, "s")
-    written = team.send(team.bo, [sparse_write(4_096, "B".repeat(4_096) + zeros(4_096))])
-    expect written.int_at("occupied") == 4_096 and team.cost() == (4_096, 8_192)
-    expect team.changes(since: 1) == ([(4_096, 8_192)], false) and team.read("s") == image()
+    Team { ann, bo, cy, file, .. } = new_team()
+    _ = send(ann, file, 0, [sparse_write(0, image())])
+    _ = take_snapshot(ann, file, "s")
+    written = send(bo, file, 1, [sparse_write(4_096, "B".repeat(4_096) + zeros(4_096))])
+    expect written.int_at("occupied") == 4_096 and cost(ann, file) == (4_096, 8_192)
+    expect changes(ann, file, since: 1) == ([(4_096, 8_192)], false)
+      and bytes_of(cy, file, "s") == image()
   })
 }
 
 test "only a write can be sparse, and that's true or false" with scenarios {
   with_server(() => {
-    team = new_team()
+    Team { ann, file, .. } = new_team()
     for value in ["1", `"true"`, "null"] {
-      expect team.send(team.ann, [with_sparse(write(0, "x"), value)]).status() == 400
+      expect send(ann, file, 0, [with_field(write(0, "x"), "sparse", value)]).status() == 400
     }
 
     for value in ["true", "false", "null"] {
       for other in [clear(0, 1), resize(1)] {
-        expect team.send(team.ann, [with_sparse(other, value)]).status() == 400
+        expect send(ann, file, 0, [with_field(other, "sparse", value)]).status() == 400
       }
     }
 
-    expect team.revision() == 0
+    expect revision(ann, file) == 0
   })
 }
 
 test "a skipped block loses the bytes that it had, and just those have changed" with scenarios {
   with_server(() => {
-    team = new_team()
-    _ = team.send(team.ann, [write(10, "no longer wanted"), write(9_000, "\0\0")])
-    expect team.send(team.bo, [sparse_write(0, image())]).int_at("occupied") == 4_096
-    expect team.bytes() == image() and team.stretches() == [(4_096, 8_192)]
-    expect team.changes(since: 1) == ([(10, 26), (4_096, 8_192), (9_000, 9_002)], true)
-    expect team.cost() == (0, 4_096) and not is_still_on_disk("no longer wanted")
-    expect is_refused(send(team.ann, team.file, 1, [write(10, "x")]), 409, "conflict")
+    Team { ann, bo, cy, file, .. } = new_team()
+    _ = send(ann, file, 0, [write(10, "no longer wanted"), write(9_000, "\0\0")])
+    expect send(bo, file, 1, [sparse_write(0, image())]).int_at("occupied") == 4_096
+    expect bytes_of(cy, file) == image() and stretches(ann, file) == [(4_096, 8_192)]
+    expect changes(ann, file, since: 1) == ([(10, 26), (4_096, 8_192), (9_000, 9_002)], true)
+    expect cost(ann, file) == (0, 4_096) and not is_still_on_disk("no longer wanted")
+    expect is_refused(send(ann, file, 1, [write(10, "x")]), 409, "conflict")
   })
 }
 
 test "a late sparse write can't wipe out an edit in a block that it would skip" with scenarios {
   with_server(() => {
-    team = new_team()
-    _ = team.send(team.bo, [write(10, "x")])
-    refused = send(team.ann, team.file, 0, [sparse_write(0, image())])
+    Team { ann, bo, cy, file, .. } = new_team()
+    _ = send(bo, file, 0, [write(10, "x")])
+    refused = send(ann, file, 0, [sparse_write(0, image())])
     expect refused.status() == 409 and refused.json_at("ranges") == `[{"start":10,"end":11}]`
-    expect team.bytes() == zeros(10) + "x"
+    expect bytes_of(cy, file) == zeros(10) + "x"
   })
 }
 
 test "skipping bytes that a snapshot has costs nothing more, even over quota" with scenarios {
   with_server(() => {
-    team = new_team()
-    _ = team.send(team.ann, [write(0, image())])
-    _ = take_snapshot(team.ann, team.file, "s")
+    Team { ann, bo, cy, file, .. } = new_team()
+    _ = send(ann, file, 0, [write(0, image())])
+    _ = take_snapshot(ann, file, "s")
     kill()
     start(["QUOTA_BYTES=1"])
-    expect team.send(team.bo, [sparse_write(0, zeros(20_480))]).int_at("occupied") == 0
-    expect team.cost() == (16_384, 16_384) and team.read("s") == image()
-    expect delete_snapshot(team.ann, team.file, "s").status() == 204 and used(team.ann) == 0
+    expect send(bo, file, 1, [sparse_write(0, zeros(20_480))]).int_at("occupied") == 0
+    expect cost(ann, file) == (16_384, 16_384) and bytes_of(cy, file, "s") == image()
+    expect delete_snapshot(ann, file, "s").status() == 204 and used(ann) == 0
   })
 }
 
 test "of a sparse write and a write to a block that it skips, neither is lost" with scenarios {
   with_server(() => {
-    team = new_team()
+    Team { ann, bo, cy, file, .. } = new_team()
     (upload, small) = simulate(
       only: [],
       () => tasks.all(
-        () => send(team.ann, team.file, 0, [sparse_write(0, image())]).status(),
-        () => send(team.bo, team.file, 0, [write(0, "x")]).status(),
+        () => send(ann, file, 0, [sparse_write(0, image())]).status(),
+        () => send(bo, file, 0, [write(0, "x")]).status(),
       ),
     )
 
     expect small == 200 and (upload == 200 or upload == 409)
-    expect team.bytes() == if upload == 200 { "x" + image()[1..] } else { "x" }
+    expect bytes_of(cy, file) == if upload == 200 { "x" + image()[1..] } else { "x" }
   })
 }
 
 test "whatever fails, a sparse write is whole, and is kept once acknowledged" with scenarios {
   with_server(() => {
-    ann = sign_up("ann")
+    ann = new_member("ann")
     file = new_file(ann)
     _ = send(ann, file, 0, [write(0, "old")])
     reply = simulate(() => send(ann, file, 1, [sparse_write(0, image())]))
     power_loss()
     start([])
 
-    found = (ann.get("{file}/bytes").body, used(ann))
+    found = (bytes_of(ann, file), used(ann))
     expect found == (image(), 4_096) or (found == ("old", 3) and reply.end is not :status(200))
   })
 }
 
 test "on a full disk, a sparse write works only if it frees bytes and stores none" with scenarios {
   with_server(() => {
-    ann = sign_up("ann")
+    ann = new_member("ann")
     file = new_file(ann)
     _ = send(ann, file, 0, [write(0, image())])
-    wait(1m)  // The store sets its reserve aside.
-    scenarios.main_host().edit_disk(disk => { disk.free_bytes = 0 })
+    fill_disk()
 
     for refused in [sparse_write(0, zeros(8_193)), sparse_write(16_384, zeros(4_096))] {
       expect send(ann, file, 1, [refused]).status() == 507
@@ -1584,36 +1465,35 @@ test "on a full disk, a sparse write works only if it frees bytes and stores non
 // The file reads "new", and its snapshot "s" reads "old".
 fn team_with_snapshot() -> Team {
   team = new_team()
-  _ = team.send(team.ann, [write(0, "old")])
-  _ = take_snapshot(team.ann, team.file, "s")
-  _ = team.send(team.ann, [write(0, "new")])
+  Team { ann, file, .. } = team
+  _ = send(ann, file, 0, [write(0, "old")])
+  _ = take_snapshot(ann, file, "s")
+  _ = send(ann, file, 1, [write(0, "new")])
   team
 }
 
 test "naming a snapshot where a route doesn't take one is refused, and loses nothing"
     with scenarios {
   with_server(() => {
-    team = team_with_snapshot()
-    Team { ann, file, .. } = team
+    Team { ann, cy, file, .. } = team_with_snapshot()
     for query in ["snapshot=s", "snapshot="] { expect ann.delete("{file}?{query}").status() == 400 }
     for target in ["bytes?snapshots=s", "bytes?Snapshot=s", "changes?since=0&snapshot=s"] {
       expect ann.get("{file}/{target}").status() == 400
     }
 
-    batch = "\{\"base\":2,\"edits\":[{write(0, "bad")}]}"
-    expect ann.post("{file}/batches?snapshot=s", batch).status() == 400
-    expect team.revision() == 2 and team.bytes() == "new" and team.read("s") == "old"
+    expect ann.post("{file}/batches?snapshot=s", batch(2, [write(0, "bad")])).status() == 400
+    expect revision(ann, file) == 2
+      and bytes_of(cy, file) == "new"
+      and bytes_of(cy, file, "s") == "old"
     expect used(ann) == 6
   })
 }
 
 test "a route's own parameters work together, and another tells a stranger nothing" with scenarios {
   with_server(() => {
-    team = team_with_snapshot()
-    Team { ann, eve, file, .. } = team
-    stretches = ann.get("{file}/stretches?from=1&limit=1&snapshot=s")
-    expect stretches.int_at("revision") == 1
-      and stretches.json_at("stretches") == `[{"start":1,"end":3}]`
+    Team { ann, cy, eve, file, .. } = team_with_snapshot()
+    page = ann.get("{file}/stretches?from=1&limit=1&snapshot=s")
+    expect page.int_at("revision") == 1 and page.json_at("stretches") == `[{"start":1,"end":3}]`
     expect ann.get("{file}/changes?since=1&from=0&limit=5").json_at("ranges")
       == `[{"start":0,"end":3}]`
     for query in ["%73napshot=s", "&snapshot=s&"] {
@@ -1629,7 +1509,7 @@ test "a route's own parameters work together, and another tells a stranger nothi
     expect real.status() == 400 and made_up.status() == 400 and real.body == made_up.body
     expect anonymous().delete("{file}?snapshot=s").status() == 401
 
-    expect delete_snapshot(ann, file, "s").status() == 204 and team.bytes() == "new"
+    expect delete_snapshot(ann, file, "s").status() == 204 and bytes_of(cy, file) == "new"
   })
 }
 
@@ -1653,10 +1533,10 @@ fn documented_routes() -> List<(Text, List<Text>)> {
 // A body with which the route would work, on the file of `team_with_snapshot`.
 fn good_body(route: Str) -> Text {
   match route {
-    "POST /join" => `{"name":"dee","password":"a long password"}`
-    "POST /login" => `{"name":"ann","password":"ann password"}`
+    "POST /join" => credentials("dee")
+    "POST /login" => credentials("ann")
     "POST /files" | "POST /files/:id/snapshots" => `{"name":"other"}`
-    "POST /files/:id/batches" => "\{\"base\":2,\"edits\":[{write(0, "bad")}]}"
+    "POST /files/:id/batches" => batch(2, [write(0, "bad")])
     "POST /files/:id/snapshots/:name/restore" => `{"base":2}`
     "PUT /files/:id/members/:name" => `{"role":"writer"}`
     else => ""
@@ -1664,19 +1544,19 @@ fn good_body(route: Str) -> Text {
 }
 
 // Ann's request to a route, which is as README.md has it.
-fn Team.call(self, route: Str, query: Str) -> Reply {
+fn call(ann: TestClient, file: Str, route: Str, query: Str) -> Reply {
   (method, pattern) = route.cut(' ')
   path = (pattern else panic("a route has a path"))
-    .replace("/files/:id", @file)
+    .replace("/files/:id", file)
     .replace("snapshots/:name", "snapshots/s")
     .replace("members/:name", "members/cy")
-  @ann.call(method, "{path}?{query}", good_body(route))
+  ann.call(method, "{path}?{query}", good_body(route))
 }
 
 // All that Ann can see, and whether Dee has joined.
-fn Team.outlook(self) -> List<Text> {
-  of_file = ["bytes", "snapshots", "members"].map(it => @ann.get("{@file}/{it}").body)
-  of_file + [@ann.get("/files").body, @ann.get("/usage").body, log_in("dee").body]
+fn outlook(ann: TestClient, file: Str) -> List<Text> {
+  of_file = ["bytes", "snapshots", "members"].map(it => ann.get("{file}/{it}").body)
+  of_file + [ann.get("/files").body, ann.get("/usage").body, log_in("dee").body]
 }
 
 test "each route takes the parameters in README.md's table, and any other changes nothing"
@@ -1695,16 +1575,16 @@ test "each route takes the parameters in README.md's table, and any other change
     .join("&")
 
   with_server(() => {
-    team = team_with_snapshot()
-    before = team.outlook()
+    Team { ann, file, .. } = team_with_snapshot()
+    before = outlook(ann, file)
     for name in others + near_misses + ["id", "name", "code", "base", "%zz", "%ff", "?", "=hush"] {
       for query in ["{name}=hush&{good}", "{good}&{name}=", "{good}&{name}"] {
-        refusal = team.call(route, query)
+        refusal = call(ann, file, route, query)
         expect is_refused(refusal, 400, "unknown_parameter") and not refusal.contains("hush")
       }
     }
 
-    expect team.outlook() == before
-    expect team.call(route, good).status() is 200 | 201 | 204
+    expect outlook(ann, file) == before
+    expect call(ann, file, route, good).status() is 200 | 201 | 204
   })
 }
