@@ -9,9 +9,9 @@ import server/scenarios {
 }
 import ./scenes/helpers {
   Team, batch, bytes_of, changes, clear, cost, credentials, delete_snapshot, fetch, fill_disk,
-  is_refused, is_still_on_disk, join, log_in, new_file, new_member, new_team, read_statuses, resize,
-  restore, revision, send, share, snapshot_names, sparse_write, stretches, take_snapshot, used,
-  with_field, write, zeros,
+  first_text, is_refused, is_still_on_disk, join, log_in, new_file, new_member, new_team,
+  read_statuses, resize, restore, revision, second_text, send, share, snapshot_names, sparse_write,
+  stretches, take_snapshot, team_with_two_snapshots, used, with_field, write, zeros,
 }
 
 pub fn with_server(settings: [Str] = [], scene: fn()) {
@@ -1063,74 +1063,97 @@ test "a snapshot that's taken while a writer and the sweeper are busy is of one 
   })
 }
 
-fn bytes_of_one() -> Text { zeros(10) + "abcdefgh" }
-fn bytes_of_two() -> Text { zeros(10) + "abXYef" + zeros(14) + "Z" }
+test "a snapshot keeps the bytes that a writer replaces, at the owner's expense" with scenarios {
+  with_server(() => {
+    Team { ann, bo, cy, file, .. } = new_team()
+    _ = send(ann, file, 0, [write(10, "abcdefgh")])
+    taken = take_snapshot(bo, file, "one")
+    expect taken.status() == 201
+    expect taken.body == `{"name":"one","revision":1,"length":18,"occupied":8,"by":"bo"}`
+    expect revision(ann, file) == 1 and cost(ann, file) == (0, 8)
 
-fn Team.take_and_edit(self) {
-  _ = send(@ann, @file, revision(@ann, @file), [write(10, "abcdefgh")])
-  taken = take_snapshot(@bo, @file, "one")
-  expect taken.status() == 201
-  expect taken.body == `{"name":"one","revision":1,"length":18,"occupied":8,"by":"bo"}`
-  expect revision(@ann, @file) == 1 and cost(@ann, @file) == (0, 8)
+    edited = send(bo, file, 1, [write(12, "XY"), clear(16, 18), write(30, "Z")])
+    expect edited.body == `{"revision":2,"length":31,"occupied":7}`
+    expect cost(ann, file) == (4, 11) and used(bo) == 0
 
-  edited = send(@bo, @file, revision(@ann, @file), [write(12, "XY"), clear(16, 18), write(30, "Z")])
-  expect edited.body == `{"revision":2,"length":31,"occupied":7}`
-  expect cost(@ann, @file) == (4, 11) and used(@bo) == 0
-
-  download = @cy.get("{@file}/bytes?snapshot=one")
-  expect download.body == bytes_of_one() and download.header("x-revision") == "1"
-  expect @cy.get("{@file}/stretches?snapshot=one").json_at("stretches") == `[{"start":10,"end":18}]`
-  expect @cy.with_header("range", "bytes=18-").get("{@file}/bytes?snapshot=one").status() == 416
+    download = cy.get("{file}/bytes?snapshot=one")
+    expect download.body == first_text and download.header("x-revision") == "1"
+    expect cy.get("{file}/stretches?snapshot=one").json_at("stretches") == `[{"start":10,"end":18}]`
+    expect cy.with_header("range", "bytes=18-").get("{file}/bytes?snapshot=one").status() == 416
+  })
 }
 
-fn Team.reach_the_quota(self) {
-  expect take_snapshot(@ann, @file, "two").int_at("revision") == 2
-  for next in [3, 4] {
-    expect send(@ann, @file, revision(@ann, @file), [write(12, "xyz")]).int_at("revision") == next
-      and cost(@ann, @file) == (7, 14)
-  }
+test "overwriting a byte takes more of the quota only if a snapshot has it" with scenarios {
+  with_server(["QUOTA_BYTES=20"], () => {
+    Team { ann, file, .. } = team_with_two_snapshots()
+    for base in [2, 3] {
+      expect send(ann, file, base, [write(12, "xyz")]).int_at("revision") == base + 1
+      expect cost(ann, file) == (7, 14)
+    }
 
-  expect send(@ann, @file, revision(@ann, @file), [write(40, "123456")]).int_at("revision") == 5
-    and used(@ann) == 20
-  expect is_refused(send(@ann, @file, revision(@ann, @file), [write(10, "a")]), 413, "over_quota")
-  expect send(@ann, @file, revision(@ann, @file), [write(12, "q")]).int_at("revision") == 6
-  expect send(@ann, @file, revision(@ann, @file), [clear(10, 12)]).body
-    == `{"revision":7,"length":46,"occupied":11}`
-  expect cost(@ann, @file) == (9, 20)
+    expect send(ann, file, 4, [write(40, "123456")]).int_at("revision") == 5 and used(ann) == 20
+    expect is_refused(send(ann, file, 5, [write(10, "a")]), 413, "over_quota")
+    expect send(ann, file, 5, [write(12, "q")]).int_at("revision") == 6
+    expect send(ann, file, 6, [clear(10, 12)]).body == `{"revision":7,"length":46,"occupied":11}`
+    expect cost(ann, file) == (9, 20)
+  })
 }
 
-fn Team.restore_one(self) {
-  stale = restore(@bo, @file, "one", 6)
-  expect is_refused(stale, 409, "conflict") and stale.json_at("ranges") == `[{"start":10,"end":12}]`
-  expect stale.json_at("length_changed") == "false" and stale.int_at("revision") == 7
-  expect is_refused(restore(@bo, @file, "one", 8), 400, "unknown_revision")
+test "a restore needs an up-to-date base, and changes only the bytes that differ" with scenarios {
+  with_server(["QUOTA_BYTES=20"], () => {
+    Team { ann, bo, cy, file, .. } = team_with_two_snapshots()
+    earlier = send(ann, file, 2, [write(12, "qyz"), write(40, "123456")]).int_at("revision")
+    latest = send(ann, file, earlier, [clear(10, 12)]).int_at("revision")
+    expect cost(ann, file) == (9, 20)
 
-  restored = restore(@bo, @file, "one", 7)
-  expect restored.status() == 200 and restored.body == `{"revision":8,"length":18,"occupied":8}`
-  expect bytes_of(@cy, @file) == bytes_of_one() and cost(@ann, @file) == (3, 11)
-  expect changes(@ann, @file, since: 7) == ([(10, 15), (16, 46)], true)
-  expect send(@ann, @file, 7, [write(14, "E")]).status() == 409
-  expect send(@ann, @file, 7, [write(15, "F")]).int_at("revision") == 9 and used(@ann) == 12
+    stale = restore(bo, file, "one", earlier)
+    expect is_refused(stale, 409, "conflict") and stale.int_at("revision") == latest
+    expect stale.json_at("ranges") == `[{"start":10,"end":12}]`
+    expect stale.json_at("length_changed") == "false"
+    expect is_refused(restore(bo, file, "one", latest + 1), 400, "unknown_revision")
+
+    restored = restore(bo, file, "one", latest)
+    expect restored.status() == 200 and restored.body == `{"revision":5,"length":18,"occupied":8}`
+    expect bytes_of(cy, file) == first_text and cost(ann, file) == (3, 11)
+    expect changes(ann, file, since: latest) == ([(10, 15), (16, 46)], true)
+
+    // So a colleague who hasn't seen the restore can still write the byte between those ranges.
+    expect send(ann, file, latest, [write(14, "E")]).status() == 409
+    expect send(ann, file, latest, [write(15, "F")]).int_at("revision") == 6 and used(ann) == 12
+  })
 }
 
-fn Team.restore_two(self) {
-  expect restore(@ann, @file, "two", 9).body == `{"revision":10,"length":31,"occupied":7}`
-  expect cost(@ann, @file) == (4, 11) and bytes_of(@cy, @file) == bytes_of_two()
-  expect changes(@ann, @file, since: 9) == ([(12, 14), (15, 18), (30, 31)], true)
-  expect restore(@ann, @file, "two", 10).int_at("revision") == 11
-  expect changes(@ann, @file, since: 10) == ([], false)
+test "a later snapshot can be restored after an earlier one, and both outlast that and a kill"
+    with scenarios {
+  with_server(() => {
+    Team { ann, bo, cy, file, .. } = team_with_two_snapshots()
+    gone_back = restore(bo, file, "one", 2).int_at("revision")
+    edited = send(ann, file, gone_back, [write(15, "F")]).int_at("revision")
 
-  kill()
-  start([])
-  expect snapshot_names(@ann, @file) == ["one", "two"]
-  expect bytes_of(@cy, @file, "one") == bytes_of_one()
-    and bytes_of(@cy, @file, "two") == bytes_of_two()
+    restored = restore(ann, file, "two", edited)
+    expect restored.body == `{"revision":5,"length":31,"occupied":7}`
+    expect cost(ann, file) == (4, 11) and bytes_of(cy, file) == second_text
+    expect changes(ann, file, since: edited) == ([(12, 14), (15, 18), (30, 31)], true)
+
+    latest = restored.int_at("revision")
+    expect restore(ann, file, "two", latest).int_at("revision") == latest + 1
+    expect changes(ann, file, since: latest) == ([], false)
+
+    kill()
+    start([])
+    expect snapshot_names(ann, file) == ["one", "two"]
+    expect bytes_of(cy, file, "one") == first_text and bytes_of(cy, file, "two") == second_text
+
+    expect delete_snapshot(bo, file, "one").status() == 204 and cost(ann, file) == (0, 7)
+    expect bytes_of(cy, file) == second_text and bytes_of(cy, file, "two") == second_text
+  })
 }
 
+// What the client gets from the three routes that write snapshots, and the three that read them.
 fn snapshot_replies(client: TestClient, file: Str) -> List<(Int, Text)> {
   replies = [
     take_snapshot(client, file, "three"),
-    restore(client, file, "one", 11),
+    restore(client, file, "one", 2),
     delete_snapshot(client, file, "one"),
     client.get("{file}/snapshots"),
     client.get("{file}/bytes?snapshot=one"),
@@ -1139,52 +1162,56 @@ fn snapshot_replies(client: TestClient, file: Str) -> List<(Int, Text)> {
   replies.map(it => (it.status(), copy it.body))
 }
 
-fn Team.be_refused(self) {
-  expect snapshot_replies(@cy, @file).map(it => it.0) == [403, 403, 403, 200, 200, 200]
-  expect is_refused(delete_snapshot(@bo, @file, "two"), 403, "not_allowed")
-  hidden = snapshot_replies(@eve, @file)
-  expect hidden.all(it => it.0 == 404) and hidden == snapshot_replies(@eve, "/files/no-such-id")
-
-  expect is_refused(take_snapshot(@ann, @file, "one"), 409, "taken")
-  for name in ["", ".a", "a b", "a".repeat(65)] {
-    expect take_snapshot(@ann, @file, name).status() == 400
-  }
-
-  missing = [
-    @ann.get("{@file}/bytes?snapshot=One"),
-    @ann.get("{@file}/bytes?snapshot="),
-    restore(@ann, @file, "three", 11),
-    delete_snapshot(@ann, @file, "three"),
-  ]
-  for reply in missing { expect is_refused(reply, 404, "not_found") }
-
-  expect delete_snapshot(@bo, @file, "one").status() == 204 and cost(@ann, @file) == (0, 7)
-  expect bytes_of(@cy, @file) == bytes_of_two() and bytes_of(@cy, @file, "two") == bytes_of_two()
+test "a reader can only read snapshots, and a stranger learns nothing of them" with scenarios {
+  with_server(() => {
+    Team { ann, bo, cy, eve, file } = team_with_two_snapshots()
+    expect snapshot_replies(cy, file).map(it => it.0) == [403, 403, 403, 200, 200, 200]
+    expect is_refused(delete_snapshot(bo, file, "two"), 403, "not_allowed")
+    hidden = snapshot_replies(eve, file)
+    expect hidden.all(it => it.0 == 404) and hidden == snapshot_replies(eve, "/files/no-such-id")
+    expect snapshot_names(ann, file) == ["one", "two"] and bytes_of(cy, file) == second_text
+  })
 }
 
-fn Team.take_the_most(self) {
-  expect send(@ann, @file, revision(@ann, @file), [clear(0, 31)]).int_at("occupied") == 0
-    and cost(@ann, @file) == (7, 7)
-  expect take_snapshot(@ann, @file, "one").status() == 201
-    and bytes_of(@cy, @file, "one") == zeros(31)
-  expect @ann.get("{@file}/stretches?snapshot=one").json_at("stretches") == "[]"
-  for i in 0..48 { expect take_snapshot(@ann, @file, "{i}").status() == 201 }
-  expect is_refused(take_snapshot(@ann, @file, "more"), 409, "too_many_snapshots")
-  expect is_refused(take_snapshot(@ann, @file, "one"), 409, "taken")
+test "a name that's taken, malformed or missing is refused, and changes nothing" with scenarios {
+  with_server(() => {
+    Team { ann, cy, file, .. } = team_with_two_snapshots()
+    expect is_refused(take_snapshot(ann, file, "one"), 409, "taken")
+    for name in ["", ".a", "a b", "a".repeat(65)] {
+      expect take_snapshot(ann, file, name).status() == 400
+    }
 
-  expect @ann.delete(@file).status() == 204 and used(@ann) == 0
-  expect @ann.get("{@file}/bytes?snapshot=two").status() == 404
+    missing = [
+      ann.get("{file}/bytes?snapshot=One"),
+      ann.get("{file}/bytes?snapshot="),
+      restore(ann, file, "three", 2),
+      delete_snapshot(ann, file, "three"),
+    ]
+    for reply in missing { expect is_refused(reply, 404, "not_found") }
+    expect snapshot_names(ann, file) == ["one", "two"] and bytes_of(cy, file) == second_text
+  })
 }
 
-test "a team takes, restores and deletes snapshots within a small quota" with scenarios {
-  with_server(["QUOTA_BYTES=20"], () => {
-    team = new_team()
-    team.take_and_edit()
-    team.reach_the_quota()
-    team.restore_one()
-    team.restore_two()
-    team.be_refused()
-    team.take_the_most()
+test "a deleted snapshot's name can be used again" with scenarios {
+  with_server(() => {
+    Team { ann, bo, cy, file, .. } = team_with_two_snapshots()
+    _ = delete_snapshot(bo, file, "one")
+    expect send(ann, file, 2, [clear(0, 31)]).int_at("occupied") == 0 and cost(ann, file) == (7, 7)
+    expect take_snapshot(ann, file, "one").status() == 201
+    expect bytes_of(cy, file, "one") == zeros(31)
+    expect ann.get("{file}/stretches?snapshot=one").json_at("stretches") == "[]"
+  })
+}
+
+test "a file has at most 50 snapshots, which are deleted with it" with scenarios {
+  with_server(() => {
+    Team { ann, file, .. } = team_with_two_snapshots()
+    for i in 0..48 { expect take_snapshot(ann, file, "{i}").status() == 201 }
+    expect is_refused(take_snapshot(ann, file, "more"), 409, "too_many_snapshots")
+    expect is_refused(take_snapshot(ann, file, "one"), 409, "taken")
+
+    expect ann.delete(file).status() == 204 and used(ann) == 0
+    expect ann.get("{file}/bytes?snapshot=two").status() == 404
   })
 }
 

@@ -143,6 +143,22 @@ pub fn snapshot_names(client: TestClient, file: Str) -> List<Text> {
   List.filled_by(list.int_at("snapshots.size"), i => list.text_at("snapshots.{i}.name"))
 }
 
+// What the snapshots of `team_with_two_snapshots` read.
+pub const first_text: Text = zeros(10) + "abcdefgh"
+pub const second_text: Text = zeros(10) + "abXYef" + zeros(14) + "Z"
+
+// Bo has taken "one" at revision 1, and Ann has taken "two" at revision 2, which the file is still
+// at. It has 7 occupied bytes, and "one" keeps 4 more.
+pub fn team_with_two_snapshots() -> Team {
+  team = new_team()
+  Team { ann, bo, file, .. } = team
+  _ = send(ann, file, 0, [write(10, "abcdefgh")])
+  _ = take_snapshot(bo, file, "one")
+  _ = send(bo, file, 1, [write(12, "XY"), clear(16, 18), write(30, "Z")])
+  expect take_snapshot(ann, file, "two").int_at("revision") == 2
+  team
+}
+
 // The server's disk
 
 // Leaves the server with nothing but the store's reserve.
