@@ -1,5 +1,6 @@
-// These tests run the real server on a simulated network, disk and clock.
-import json
+// A scene runs the real server on a simulated network, disk and clock. The ones here try every
+// route at once. Those of a single rule are in scenes/, in a file for each subject, whose first
+// line gives the numbers of its rules in NOTES.md.
 import tasks
 import server/access_test { Customer }
 import server/request_search
@@ -14,18 +15,8 @@ import ./scenes/helpers {
   stretches, take_snapshot, team_with_two_snapshots, used, with_field, write, zeros,
 }
 
-pub fn with_server(settings: [Str] = [], scene: fn()) {
-  scenarios.run(main, settings: settings, scene)
-}
-
-test "a member creates a file, which needs a name" with scenarios {
-  with_server(() => {
-    ann = new_member("ann")
-    created = ann.post("/files", `{"name":"disk.img"}`)
-    expect created.status() == 201 and created.text_at("name") == "disk.img"
-    expect ann.post("/files", `{"name":""}`).status() == 400
-    expect anonymous().post("/files", `{"name":"disk.img"}`).status() == 401
-  })
+pub fn with_server(settings: [Str] = [], autostart: Bool = true, scene: fn()) {
+  scenarios.run(main, autostart, settings, scene)
 }
 
 test "a reader fetches a whole file, or any range of it" with scenarios {
@@ -452,323 +443,6 @@ test "on a full disk, a member can cut a scattered file off, or clear a few rang
   })
 }
 
-test "a stranger can neither read nor write a file" with scenarios {
-  with_server(() => {
-    (ann, bo) = (new_member("ann"), new_member("bo"))
-    file = new_file(ann)
-    _ = send(ann, file, 0, [write(0, "secret")])
-    expect read_statuses(bo, file) == [404; 4] and read_statuses(anonymous(), file) == [401; 4]
-    expect send(bo, file, 1, [resize(0)]).status() == 404 and bo.delete(file).status() == 404
-  })
-}
-
-test "a reader reads, a writer writes at the owner's expense, and the owner manages"
-    with scenarios {
-  with_server(() => {
-    (ann, bo) = (new_member("ann"), new_member("bo"))
-    file = new_file(ann)
-    expect share(bo, file, "bo", "writer").status() == 404
-      and bo.get("/files").int_at("files.size") == 0
-
-    expect share(ann, file, "bo", "reader").status() == 204
-    expect read_statuses(bo, file) == [200; 4] and send(bo, file, 0, [resize(9)]).status() == 403
-    expect bo.get("/files").text_at("files.0.role") == "reader"
-
-    expect share(ann, file, "bo", "writer").status() == 204
-    expect send(bo, file, 0, [write(0, "abc")]).status() == 200 and used(ann) == 3 and used(bo) == 0
-    expect share(bo, file, "ann", "reader").status() == 403 and bo.delete(file).status() == 403
-    expect bo.delete("{file}/members/ann").status() == 403
-    expect bo.get("{file}/members").contains(`{"name":"ann","role":"owner"}`)
-
-    expect share(ann, file, "bo", "owner").status() == 400
-      and share(ann, file, "nobody", "reader").status() == 404
-    expect share(ann, file, "ann", "reader").status() == 409
-      and ann.delete("{file}/members/ann").status() == 409
-  })
-}
-
-test "a member can join and log in by a form" with scenarios {
-  with_server(() => {
-    for route in ["/join", "/login"] {
-      reply = anonymous().post(route, "name=ann&password=a+long+password", :form)
-      expect used(as_user("ann").with_login(reply)) == 0
-    }
-  })
-}
-
-test "an email address is refused as a name, since nothing here can confirm it" with scenarios {
-  with_server(() => {
-    refused = join("bo@example.com")
-    expect refused.status() == 400 and refused.text_at("error") == "bad_name"
-    expect log_in("bo@example.com").status() == 401
-  })
-}
-
-// Each printable ASCII character and a few others, at the start, middle and end of a name.
-fn odd_names() -> List<Text> {
-  characters = List.filled_by(95, i => Char(u8(' ' + i))) + "éİß＠".char_list()
-  characters.flat_map(it => ["{it}bo", "b{it}o.org", "bo{it}"])
-}
-
-test "whoever can join can be given a file by their name, and be removed" with scenarios {
-  with_server(() => {
-    ann = new_member("ann")
-    file = new_file(ann)
-    var refused = 0
-    for name in odd_names() {
-      joined = join(name)
-      if joined.status() != 200 {
-        expect joined.text_at("error") is "bad_name" | "taken"
-        refused += 1
-        continue
-      }
-
-      (newcomer, in_path) = (as_user(name).with_login(joined), name.percent_encode())
-      expect share(ann, file, in_path, "reader").status() == 204
-        and newcomer.get(file).status() == 200
-      expect ann.delete("{file}/members/{in_path}").status() == 204
-      expect newcomer.get(file).status() == 404
-    }
-
-    // A third or so differ from another only in case.
-    expect refused < odd_names().size / 2
-  })
-}
-
-const team_code = "correct horse battery"
-
-fn with_code(scene: fn()) { with_server(["JOIN_CODE={team_code}"], scene) }
-
-// `code` is in JSON, so it needn't be text.
-fn join_with_json(name: Str, code: Str) -> Reply {
-  anonymous().post("/join", with_field(credentials(name), "code", code))
-}
-
-fn is_bad_code(reply: Reply) -> Bool { is_refused(reply, 403, "bad_code") }
-
-test "with no code set, anyone may join, and a code is ignored" with scenarios {
-  with_server(() => {
-    joined = join_with_json("Ann", each(`"anything"`, `""`, `"\u0000"`, "7", "null", "[]"))
-    expect joined.status() == 200
-      and as_user("Ann").with_login(joined).get("/usage").status() == 200
-  })
-}
-
-test "with a code set, only exactly that text makes an account" with scenarios {
-  with_code(() => {
-    near_misses = [
-      "",
-      "correct horse batter",
-      "correct horse battery ",
-      " correct horse battery",
-      "Correct horse battery",
-      "correct horse battery\n",
-      "correct horse battery\0",
-    ]
-    for code in near_misses { expect is_bad_code(join("bo", code)) }
-    for code in ["7", "null", "true", "\{}", `["correct horse battery"]`] {
-      expect is_bad_code(join_with_json("bo", code))
-    }
-
-    expect is_bad_code(join("bo"))
-    expect log_in("bo").status() == 401 and log_in("bo").body == log_in("nobody").body
-    expect join("bo", team_code).status() == 200 and log_in("bo").status() == 200
-  })
-}
-
-test "a number isn't a code, even with the right digits" with scenarios {
-  with_server(["JOIN_CODE=1234567890123456"], () => {
-    expect is_bad_code(join_with_json("bo", "1234567890123456"))
-    expect join("bo", "1234567890123456").status() == 200
-  })
-}
-
-test "a form needs the code too" with scenarios {
-  with_code(() => {
-    form = "name=bo&password=a+long+password"
-    for code in ["", "&code=", "&code=wrong", "&code=%ff"] {
-      expect is_bad_code(anonymous().post("/join", form + code, :form))
-    }
-
-    expect anonymous().post("/join", "{form}&code=correct+horse+battery", :form).status() == 200
-  })
-}
-
-test "a body that has no fields has no code, which only matters if one is set" with scenarios {
-  with_server(() => {
-    (body, kind) = (each("[]", "7", "\{", "", "words"), each(scenarios.BodyType.all))
-    refused = anonymous().post("/join", body, kind)
-    expect refused.status() == 400 and refused.text_at("error") == "bad_name"
-
-    start(["JOIN_CODE={team_code}"])
-    expect is_bad_code(anonymous().post("/join", body, kind))
-  })
-}
-
-test "a bad code is refused before the name or the password is looked at" with scenarios {
-  with_code(() => {
-    _ = join("Ann", team_code)
-    refusal = join("bo", "wrong").body
-    cases = [
-      ("ann", "a long password", 409, "taken"),
-      ("bo@example.com", "a long password", 400, "bad_name"),
-      ("cy", "x", 400, "bad_password"),
-    ]
-    for (name, password, status, why) in cases {
-      stranger = join(name, "wrong", password)
-      expect is_bad_code(stranger) and stranger.body == refusal
-      colleague = join(name, team_code, password)
-      expect colleague.status() == status and colleague.text_at("error") == why
-    }
-
-    for body in ["\{}", `{"name":7,"code":"wrong"}`, `{"name":"cy","code":"wrong"}`] {
-      expect anonymous().post("/join", body).body == refusal
-    }
-  })
-}
-
-test "strangers who try at the same time neither get in nor keep a colleague out" with scenarios {
-  with_code(() => {
-    codes = ["wrong", team_code, ""]
-    statuses = simulate(only: [], () => tasks.map_index(3, i => join("bo", codes[i]).status()))
-    expect statuses == [403, 200, 403]
-  })
-}
-
-test "setting, changing and removing the code leaves accounts, tokens and files alone"
-    with scenarios {
-  with_server(() => {
-    ann = new_member("Ann")
-    file = new_file(ann)
-    _ = send(ann, file, 0, [write(0, "abc")])
-
-    start(["JOIN_CODE={team_code}"])
-    expect is_bad_code(join("bo")) and log_in("Ann").status() == 200
-    bo = new_member("bo", team_code)
-    expect share(ann, file, "bo", "reader").status() == 204
-
-    start(["JOIN_CODE=0123456789abcdef"])
-    expect is_bad_code(join("dee", team_code))
-    expect join("dee", "0123456789abcdef").status() == 200
-    expect bytes_of(bo, file) == "abc"
-
-    start(["JOIN_CODE="])  // In a scene, this unsets it.
-    expect join("fay").status() == 200 and bytes_of(bo, file) == "abc"
-    for name in ["Ann", "bo", "dee"] { expect log_in(name).status() == 200 }
-  })
-}
-
-test "no code, right or wrong, reaches a reply, the log or the disk" with scenarios {
-  scenarios.run(main, autostart: false, () => {
-    since = scenarios.checkpoint()
-    start(["JOIN_CODE={team_code}"])
-    codes = [team_code, "a mistaken code"]
-    for code in codes {
-      keyed = anonymous().with_header("idempotency-key", "key")
-      body = with_field(credentials("colleague"), "code", json.quote(code))
-      replies = [
-        keyed.post("/join", body),
-        keyed.post("/join", body),
-        keyed.post("/join", body.trim_suffix("}")),
-        join("colleague", code),
-        join("bo@example.com", code),
-        join("cy", code, "x"),
-        join_with_json("cy", "\{\"{code}\":1}"),
-      ]
-      for reply in replies { expect not reply.contains(code) }
-    }
-
-    scenarios.send_sigterm()
-    expect since.was_logged("POST /join") and scenarios.count_writes_containing("colleague") > 0
-    for code in codes {
-      expect since.places_reached(code) == [] and not since.output().contains(code)
-      expect scenarios.count_writes_containing(code) == 0
-    }
-  })
-}
-
-test "access ends when a member is removed or leaves, or the file is deleted" with scenarios {
-  with_server(() => {
-    (ann, bo) = (new_member("ann"), new_member("bo"))
-    file = new_file(ann)
-    _ = share(ann, file, "bo", "writer")
-    (client, path) = each((ann, "{file}/members/bo"), (bo, "{file}/members/bo"), (ann, file))
-    expect client.delete(path).status() == 204
-    expect read_statuses(bo, file) == [404; 4] and send(bo, file, 0, [resize(9)]).status() == 404
-    expect bo.get("/files").int_at("files.size") == 0
-  })
-}
-
-test "a new file names its owner as the list of members does" with scenarios {
-  with_server(() => {
-    _ = join("Ann", "anything")
-    ann = as_user("Ann").with_login(log_in(each("Ann", "ann")))
-    created = ann.post("/files", `{"name":"disk.img"}`)
-    id = created.text_at("id")
-    details = `"name":"disk.img","owner":"Ann","role":"owner","revision":0,"length":0,"occupied":0`
-    expect created.body == "\{\"id\":\"{id}\",{details},\"kept\":0}"
-    expect ann.get("/files/{id}/members").text_at("members.0.name") == "Ann"
-  })
-}
-
-test "files with the same name are told apart by their owners" with scenarios {
-  with_code(() => {
-    people = ["Ann", "bo", "eve"].map(name => new_member(name, team_code))
-    [ann, bo, eve] = people else panic("there are three")
-    owners = Map.of_pairs([(new_file(ann), "Ann"), (new_file(eve), "eve")])
-    [anns, eves] = owners.keys() else panic("there are two")
-    expect share(ann, anns, "bo", "writer").status() == 204
-      and share(eve, eves, "bo", "writer").status() == 204
-    expect send(bo, anns, 0, [write(0, "abc")]).status() == 200  // That doesn't make it his.
-
-    list = bo.get("/files")
-    expect list.int_at("files.size") == 2
-    for i in 0..2 {
-      file = "/files/{list.text_at("files.{i}.id")}"
-      expect list.text_at("files.{i}.owner") == owners.get(file)
-      expect list.text_at("files.{i}.name") == "disk.img"
-        and list.text_at("files.{i}.role") == "writer"
-      expect bo.get(file).body == list.json_at("files.{i}")
-    }
-
-    hidden = eve.get(anns)
-    expect hidden.status() == 404 and hidden.body == eve.get("/files/no-such-id").body
-  })
-}
-
-test "a list that races with a newcomer's share names every owner" with scenarios {
-  with_server(() => {
-    bo = new_member("bo")
-    _ = new_file(bo)
-    (_, lists) = simulate(
-      only: [],
-      () => tasks.all(
-        () => {
-          eve = new_member("eve")
-          share(eve, new_file(eve), "bo", "reader").status()
-        },
-        () => List.filled_by(4, _ => bo.get("/files")),
-      ),
-    )
-
-    for list in lists + [bo.get("/files")] {
-      owners = List.filled_by(list.int_at("files.size"), i => list.text_at("files.{i}.owner"))
-      expect owners.sorted() is ["bo"] | ["bo", "eve"]
-    }
-  })
-}
-
-test "files are listed in pages" with scenarios {
-  with_server(() => {
-    ann = new_member("ann")
-    for name in ["a", "b", "c"] { _ = new_file(ann, name) }
-    first = ann.get("/files?limit=2")
-    rest = ann.get("/files?limit=2&from={first.text_at("next")}")
-    expect first.int_at("files.size") == 2 and rest.int_at("files.size") == 1
-    expect rest.json_at("next") == "null"
-  })
-}
-
 test "a file's snapshots are listed oldest first, to every member" with scenarios {
   with_server(() => {
     Team { ann, bo, eve, file, .. } = new_team()
@@ -886,28 +560,6 @@ test "a long download of a snapshot is cut short if its reader is removed, or th
     })
 
     expect ending is none
-  })
-}
-
-test "a writer can delete only their own snapshots, and only while they're a writer"
-    with scenarios {
-  with_server(() => {
-    Team { ann, bo, file, .. } = new_team()
-    _ = take_snapshot(ann, file, "anns")
-    for name in ["one", "two"] { _ = take_snapshot(bo, file, name) }
-    expect is_refused(delete_snapshot(bo, file, "anns"), 403, "not_allowed")
-    expect delete_snapshot(bo, file, "one").status() == 204
-    expect is_refused(delete_snapshot(bo, file, "one"), 404, "not_found")
-
-    _ = share(ann, file, "bo", "reader")
-    for name in ["two", "missing"] {
-      expect is_refused(delete_snapshot(bo, file, name), 403, "not_allowed")
-    }
-
-    _ = ann.delete("{file}/members/bo")
-    expect ann.get("{file}/snapshots").text_at("snapshots.1.by") == "bo"
-    expect delete_snapshot(ann, file, "two").status() == 204
-      and snapshot_names(ann, file) == ["anns"]
   })
 }
 
@@ -1146,30 +798,6 @@ test "a later snapshot can be restored after an earlier one, and both outlast th
 
     expect delete_snapshot(bo, file, "one").status() == 204 and cost(ann, file) == (0, 7)
     expect bytes_of(cy, file) == second_text and bytes_of(cy, file, "two") == second_text
-  })
-}
-
-// What the client gets from the three routes that write snapshots, and the three that read them.
-fn snapshot_replies(client: TestClient, file: Str) -> List<(Int, Text)> {
-  replies = [
-    take_snapshot(client, file, "three"),
-    restore(client, file, "one", 2),
-    delete_snapshot(client, file, "one"),
-    client.get("{file}/snapshots"),
-    client.get("{file}/bytes?snapshot=one"),
-    client.get("{file}/stretches?snapshot=one"),
-  ]
-  replies.map(it => (it.status(), copy it.body))
-}
-
-test "a reader can only read snapshots, and a stranger learns nothing of them" with scenarios {
-  with_server(() => {
-    Team { ann, bo, cy, eve, file } = team_with_two_snapshots()
-    expect snapshot_replies(cy, file).map(it => it.0) == [403, 403, 403, 200, 200, 200]
-    expect is_refused(delete_snapshot(bo, file, "two"), 403, "not_allowed")
-    hidden = snapshot_replies(eve, file)
-    expect hidden.all(it => it.0 == 404) and hidden == snapshot_replies(eve, "/files/no-such-id")
-    expect snapshot_names(ann, file) == ["one", "two"] and bytes_of(cy, file) == second_text
   })
 }
 
