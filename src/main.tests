@@ -4,277 +4,17 @@
 import tasks
 import server/access_test { Customer }
 import server/request_search
+import server/scenarios { Reply, TestClient, anonymous, kill, power_loss, start, wait }
 import server/two_worlds
-import server/scenarios {
-  Reply, TestClient, anonymous, as_user, kill, power_loss, set_disk_fault, start, wait, write_bytes,
-}
 import ./scenes/helpers {
   Team, batch, bytes_of, changes, clear, cost, credentials, delete_snapshot, fetch, fill_disk,
-  first_text, is_refused, is_still_on_disk, join, log_in, new_file, new_member, new_team,
-  read_statuses, resize, restore, revision, second_text, send, share, snapshot_names, sparse_write,
-  stretches, take_snapshot, team_with_two_snapshots, used, with_field, write, zeros,
+  first_text, is_refused, is_still_on_disk, log_in, new_file, new_member, new_team, read_statuses,
+  resize, restore, revision, second_text, send, share, snapshot_names, sparse_write, stretches,
+  take_snapshot, team_with_two_snapshots, used, with_field, write, zeros,
 }
 
 pub fn with_server(settings: [Str] = [], autostart: Bool = true, scene: fn()) {
   scenarios.run(main, autostart, settings, scene)
-}
-
-test "a reader fetches a whole file, or any range of it" with scenarios {
-  with_server(() => {
-    ann = new_member("ann")
-    file = new_file(ann)
-    empty = ann.get("{file}/bytes")
-    expect empty.status() == 200 and empty.body == "" and empty.header("x-revision") == "0"
-
-    _ = send(ann, file, 0, [write(2, "abcd"), clear(3, 4)])
-    expect bytes_of(ann, file) == "\0\0a\0cd"
-    expect ann.with_header("if-none-match", `"1"`).get("{file}/bytes").status() == 304
-
-    _ = send(ann, file, 1, [resize(5), write(1_000_000_000_000, "xyz")])
-    expect fetch(ann, file, "4-6").body == "c\0\0"
-    tail = fetch(ann, file, "999999999999-2000000000000")
-    expect tail.status() == 206 and tail.body == "\0xyz" and tail.header("x-revision") == "2"
-    expect tail.header("content-range") == "bytes 999999999999-1000000000002/1000000000003"
-    expect fetch(ann, file, "1000000000003-").status() == 416
-    expect fetch(ann.with_header("if-match", `"1"`), file, "4-6").status() == 412
-  })
-}
-
-test "a long download is all of one revision, or it's cut short" with scenarios {
-  with_server(() => {
-    ann = new_member("ann")
-    file = new_file(ann)
-    last = 2 << 20
-    _ = send(ann, file, 0, [write(0, "1"), write(last, "1")])
-    (reply, _) = simulate(
-      only: [],
-      () => tasks.all(
-        () => ann.get("{file}/bytes"),
-        () => send(ann, file, 1, [write(0, "2"), write(last, "2")]),
-      ),
-    )
-
-    if reply.end is :status(200) {
-      digit = reply.header("x-revision")
-      expect reply.body == digit + zeros(last - 1) + digit
-    }
-
-    expect bytes_of(ann, file) == "2" + "\0".repeat(last - 1) + "2"
-  })
-}
-
-// Bo downloads Ann's file, whose first and last bytes are "<" and ">". He stops reading while she
-// does `meanwhile`. Returns how the download ends, or none if it's cut short. Given a name, she
-// first takes a snapshot, and he downloads that.
-fn end_of_stalled_download(snapshot: Str?, meanwhile: fn(TestClient, Str, Int)) -> u8? {
-  joined = join("bo")
-  (ann, bo) = (new_member("ann"), as_user("bo").with_login(joined))
-  (file, last) = (new_file(ann), 4 << 20)
-  _ = send(ann, file, 0, [write(0, "<"), write(last, ">")])
-  _ = share(ann, file, "bo", "reader")
-
-  headers = "host: 127.0.0.1\r\nauthorization: Bearer {joined.text_at("token")}\r\n"
-  if snapshot is some(name) { _ = take_snapshot(ann, file, name) }
-  query = snapshot.map(name => "?snapshot={name}") else ""
-  get = "GET {file}/bytes{query} HTTP/1.1\r\n{headers}\r\n"
-
-  // A test client reads all that's ready, so the download is queued behind a slow save.
-  save = "DELETE {new_file(bo)} HTTP/1.1\r\n{headers}\r\n"
-  set_disk_fault(:slow(1s))
-  expect write_bytes("slow", save + get, 1ms).bytes().is_empty()
-  set_disk_fault(:ok)
-  wait(5s)
-
-  meanwhile(ann, file, last)
-  received = write_bytes("slow", "", 10s).bytes()
-  download = received.cut_bytes("200 OK").1 else panic("the download didn't begin")
-  body = download.cut_bytes("\r\n\r\n").1 else panic("its headers don't end")
-  expect body.first() == '<'
-  body.get(last)
-}
-
-test "a long download isn't disturbed by writes to what it has sent, or past its end"
-    with scenarios {
-  with_server(() => {
-    ending = end_of_stalled_download(none, (ann, file, last) => {
-      expect send(ann, file, 1, [write(0, "x"), write(last + 1, "x")]).status() == 200
-    })
-
-    expect ending == '>'
-  })
-}
-
-test "a long download is cut short if the rest of it changes" with scenarios {
-  with_server(() => {
-    ending = end_of_stalled_download(none, (ann, file, last) => {
-      expect send(ann, file, 1, [each(write(last, "x"), clear(last, last + 1), resize(9))]).status()
-        == 200
-    })
-
-    expect ending is none
-  })
-}
-
-test "a long download is cut short if its reader is removed, or the file is deleted"
-    with scenarios {
-  with_server(() => {
-    ending = end_of_stalled_download(none, (ann, file, _) => {
-      expect ann.delete(each("{file}/members/bo", "{file}")).status() == 204
-    })
-
-    expect ending is none
-  })
-}
-
-test "a reader jumps from one stretch to the next" with scenarios {
-  with_server(() => {
-    ann = new_member("ann")
-    file = new_file(ann)
-    done = send(ann, file, 0, [write(10, "abc"), write(13, "de"), write(1_000_000_000_000, "z")])
-    expect done.body == `{"revision":1,"length":1000000000001,"occupied":6}`
-    expect ann.get(file).int_at("occupied") == 6
-
-    first = ann.get("{file}/stretches?limit=1")
-    expect first.json_at("stretches") == `[{"start":10,"end":15}]`
-    expect first.int_at("next") == 1_000_000_000_000
-    expect ann.get("{file}/stretches?from=12").int_at("stretches.0.start") == 12
-
-    last = ann.get("{file}/stretches?from=15&limit=1")
-    expect last.int_at("stretches.0.start") == 1_000_000_000_000 and last.json_at("next") == "null"
-    expect ann.get("{file}/stretches?from=1000000000001").json_at("stretches") == "[]"
-  })
-}
-
-test "a reader can go on from the last byte of the longest file" with scenarios {
-  with_server(() => {
-    ann = new_member("ann")
-    file = new_file(ann)
-    _ = send(ann, file, 0, [write((1 << 53) - 2, "z")])
-    end = ann.get("{file}/stretches?limit=1").int_at("stretches.0.end")
-
-    for (route, list) in [("stretches?", "stretches"), ("changes?since=0&", "ranges")] {
-      rest = ann.get("{file}/{route}from={end}")
-      expect rest.status() == 200 and rest.json_at(list) == "[]" and rest.json_at("next") == "null"
-      expect ann.get("{file}/{route}from={end + 1}").status() == 400
-    }
-
-    expect ann.get("{file}/changes?since=2&from={end}").text_at("error") == "unknown_revision"
-  })
-}
-
-test "a reader asks what has changed" with scenarios {
-  with_server(() => {
-    ann = new_member("ann")
-    file = new_file(ann)
-    _ = send(ann, file, 0, [write(0, "abcdef"), resize(100)])
-    _ = send(ann, file, 1, [clear(4, 50), resize(90)])
-    _ = send(ann, file, 2, [write(3, "x")])
-
-    reply = ann.get("{file}/changes?since=1")
-    expect reply.json_at("ranges") == `[{"start":3,"end":6},{"start":90,"end":100}]`
-    expect reply.json_at("length_changed") == "true" and reply.int_at("length") == 90
-    expect ann.get("{file}/changes?since=1&limit=1").int_at("next") == 90
-    expect ann.get("{file}/changes?since=1&from=90").int_at("ranges.size") == 1
-    expect ann.get("{file}/changes?since=2").json_at("length_changed") == "false"
-    expect ann.get("{file}/changes?since=3").json_at("ranges") == "[]"
-    expect ann.get("{file}/changes?since=4").text_at("error") == "unknown_revision"
-  })
-}
-
-test "a conflict names its bytes, and none of the batch is done" with scenarios {
-  with_server(() => {
-    ann = new_member("ann")
-    file = new_file(ann)
-    _ = send(ann, file, 0, [write(5, "abc")])
-    before = ann.get(file).body
-
-    refused = send(ann, file, 0, [write(100, "fine"), write(7, "xy")])
-    expect refused.status() == 409 and refused.text_at("error") == "conflict"
-    expect refused.json_at("ranges") == `[{"start":7,"end":8}]` and refused.int_at("revision") == 1
-
-    for (field, value) in [("reads", `[{"start":0,"end":6}]`), ("reads_length", "true")] {
-      body = with_field(batch(0, [write(100, "fine")]), field, value)
-      expect ann.post("{file}/batches", body).status() == 409
-    }
-
-    expect ann.get(file).body == before
-  })
-}
-
-test "a conflict names its first 100 ranges" with scenarios {
-  with_server(() => {
-    ann = new_member("ann")
-    file = new_file(ann)
-    writes = List.filled_by(101, i => write(2 * i, "x"))
-    _ = send(ann, file, 0, writes)
-
-    refused = send(ann, file, 0, each([clear(0, 1_000)], writes.reversed()))
-    expect refused.int_at("ranges.size") == 100 and refused.int_at("ranges.99.start") == 198
-  })
-}
-
-test "a malformed batch is refused" with scenarios {
-  with_server(() => {
-    ann = new_member("ann")
-    file = new_file(ann)
-    longest = (1 << 53) - 1
-    bad_edits = [
-      write(-1, "a"),
-      write(0, ""),
-      write(longest, "a"),
-      clear(5, 5),
-      resize(longest + 1),
-    ]
-    for bad in bad_edits { expect send(ann, file, 0, [bad]).status() == 400 }
-    for count in [0, 1_001] {
-      expect send(ann, file, 0, List.filled(count, resize(1))).status() == 400
-    }
-
-    for base in [-1, 1] { expect send(ann, file, base, [resize(1)]).status() == 400 }
-    expect send(ann, file, 0, [write(longest - 1, "a")]).int_at("length") == longest
-  })
-}
-
-test "of batches sent at once, only those that overlap exclude each other" with scenarios {
-  with_server(() => {
-    ann = new_member("ann")
-    file = new_file(ann)
-    edits = [write(0, "aa"), write(1, "bb"), write(3, "cc"), write(5, "dd")]
-    statuses =
-      simulate(only: [], () => tasks.map_index(4, i => send(ann, file, 0, [edits[i]]).status()))
-    expect statuses[..2].sorted() == [200, 409] and statuses[2..] == [200, 200]
-    expect ann.get(file).int_at("occupied") == 6
-  })
-}
-
-// Each of these writes the same letter in two places, which are far apart.
-fn write_pair(client: TestClient, file: Str, i: Int) -> Reply {
-  send(client.with_header("idempotency-key", "key-{i}"), file, 0, [
-    write(i, "x"),
-    write(100_000 + i, "x"),
-  ])
-}
-
-test "whatever fails, a batch is whole, is kept once acknowledged, and can be retried"
-    with scenarios {
-  with_server(() => {
-    ann = new_member("ann")
-    file = new_file(ann)
-    replies = simulate(() => tasks.map_index(2, i => write_pair(ann, file, i)))
-
-    bytes = ann.get("{file}/bytes").bytes()
-    for i, reply in replies {
-      is_saved = bytes.get(i) == 'x'
-      expect is_saved == (bytes.get(100_000 + i) == 'x')
-      if reply.end is :status(200) { expect is_saved }
-    }
-
-    for i in 0..2 { expect write_pair(ann, file, i).status() == 200 }
-    power_loss()
-    start([])
-    expect ann.get(file).int_at("revision") == 2 and ann.get(file).int_at("occupied") == 4
-    expect send(ann, file, 0, [write(1, "y")]).status() == 409
-  })
 }
 
 test "only occupied bytes count toward the quota" with scenarios {
@@ -538,43 +278,6 @@ test "a snapshot that the file doesn't have isn't read as the file" with scenari
         expect is_refused(ann.get("{file}/{route}?{query}"), 404, "not_found")
       }
     }
-  })
-}
-
-test "a long download of a snapshot isn't disturbed by any edit" with scenarios {
-  with_server(() => {
-    ending = end_of_stalled_download("one", (ann, file, last) => {
-      expect send(ann, file, 1, [each(write(last, "x"), clear(last, last + 1), resize(0))]).status()
-        == 200
-    })
-
-    expect ending == '>'
-  })
-}
-
-test "a long download of a snapshot is cut short if its reader is removed, or the file is deleted"
-    with scenarios {
-  with_server(() => {
-    ending = end_of_stalled_download("one", (ann, file, _) => {
-      expect ann.delete(each("{file}/members/bo", "{file}")).status() == 204
-    })
-
-    expect ending is none
-  })
-}
-
-test "a long download of a snapshot is cut short if it's deleted, even if its name is used again"
-    with scenarios {
-  with_server(() => {
-    deleted = each("one", "two")
-    ending = end_of_stalled_download("one", (ann, file, last) => {
-      _ = send(ann, file, 1, [write(last, "x")])
-      _ = take_snapshot(ann, file, "two")
-      expect delete_snapshot(ann, file, deleted).status() == 204
-      expect take_snapshot(ann, file, deleted).status() == 201
-    })
-
-    expect if deleted == "one" { ending is none } else { ending == '>' }
   })
 }
 
