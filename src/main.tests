@@ -1,186 +1,20 @@
 // A scene runs the real server on a simulated network, disk and clock. The ones here try every
-// route at once. Those of a single rule are in scenes/, in a file for each subject, whose first
-// line gives the numbers of its rules in NOTES.md.
+// route at once. Those of a single rule are in scenes/, in a file for each subject. A rule's number
+// there is the one in NOTES.md.
 import tasks
 import server/access_test { Customer }
 import server/request_search
 import server/scenarios { Reply, TestClient, anonymous, kill, power_loss, start, wait }
 import server/two_worlds
 import ./scenes/helpers {
-  Team, batch, bytes_of, changes, clear, cost, credentials, delete_snapshot, fetch, fill_disk,
-  first_text, is_refused, is_still_on_disk, log_in, new_file, new_member, new_team, read_statuses,
-  resize, restore, revision, second_text, send, share, snapshot_names, sparse_write, stretches,
-  take_snapshot, team_with_two_snapshots, used, with_field, write, zeros,
+  Team, batch, bytes_of, changes, clear, cost, credentials, delete_snapshot, first_text, image,
+  is_refused, is_still_on_disk, log_in, new_file, new_member, new_team, resize, restore, revision,
+  second_text, send, share, snapshot_names, sparse_write, stretches, take_snapshot,
+  team_with_two_snapshots, used, with_field, write, zeros,
 }
 
 pub fn with_server(settings: [Str] = [], autostart: Bool = true, scene: fn()) {
   scenarios.run(main, autostart, settings, scene)
-}
-
-test "only occupied bytes count toward the quota" with scenarios {
-  with_server(["QUOTA_BYTES=10"], () => {
-    ann = new_member("ann")
-    (file, other) = (new_file(ann), new_file(ann))
-    _ = send(ann, file, 0, [resize(1 << 50), write(0, "abcd"), write(2, "efgh")])
-    _ = send(ann, other, 0, [write(1 << 40, "abcd")])
-    expect ann.get("/usage").body == `{"used":10,"quota":10}`
-
-    refused = send(ann, file, 1, [write(0, "XX"), write(9, "x")])
-    expect refused.status() == 413 and refused.text_at("error") == "over_quota"
-    expect fetch(ann, file, "0-9").body == "abefgh\0\0\0\0" and used(ann) == 10
-
-    // Only the end of the batch counts.
-    expect send(ann, file, 1, [write(9, "x"), clear(0, 2)]).status() == 200 and used(ann) == 9
-
-    kill()
-    start(["QUOTA_BYTES=2"])
-    expect send(ann, file, 2, [write(2, "E")]).status() == 200
-    expect send(ann, file, 3, [write(0, "a")]).status() == 413
-    expect send(ann, file, 3, [resize(3)]).status() == 200 and used(ann) == 5
-  })
-}
-
-test "two batches can't both take the last of the quota" with scenarios {
-  with_server(["QUOTA_BYTES=5"], () => {
-    ann = new_member("ann")
-    paths = [new_file(ann), new_file(ann)]
-    statuses = simulate(
-      only: [],
-      () => tasks.map_index(2, i => send(ann, paths[i], 0, [write(0, "abc")]).status()),
-    )
-    expect statuses.sorted() == [200, 413] and used(ann) == 3
-  })
-}
-
-test "deleting a file frees its quota" with scenarios {
-  with_server(() => {
-    ann = new_member("ann")
-    (deleted, kept) = (new_file(ann), new_file(ann))
-    for file in [deleted, kept] { _ = send(ann, file, 0, [write(0, "ab")]) }
-    expect ann.delete(deleted).status() == 204
-    expect read_statuses(ann, deleted) == [404; 4] and used(ann) == 2
-
-    wait(1s)  // The sweeper runs.
-    expect ann.get("{kept}/bytes").body == "ab"
-  })
-}
-
-test "whatever fails while the sweeper runs, it takes only cleared bytes" with scenarios {
-  with_server(() => {
-    ann = new_member("ann")
-    file = new_file(ann)
-    _ = send(ann, file, 0, [write(0, "abcd")])
-    simulate(() => {
-      _ = send(ann, file, 1, [clear(1, 4)])
-      _ = send(ann, file, 2, [write(2, "x")])
-      wait(1s)
-    })
-
-    wait(1s)
-    reply = ann.get("{file}/bytes")
-    expect (reply.header("x-revision") + reply.body) is "1abcd" | "2a\0\0\0" | "3a\0x\0"
-  })
-}
-
-test "the disk lets go of bytes that are cleared, cut off or deleted" with scenarios {
-  with_server(() => {
-    ann = new_member("ann")
-    file = new_file(ann)
-    _ = send(ann, file, 0, [write(0, "kept"), write(10, "no longer wanted")])
-    expect is_still_on_disk("no longer wanted")
-
-    if each(some(clear(10, 99)), some(resize(10)), none) is some(freeing) {
-      expect send(ann, file, 1, [freeing]).status() == 200
-    } else {
-      expect ann.delete(file).status() == 204
-    }
-
-    expect not is_still_on_disk("no longer wanted")
-  })
-}
-
-test "while the sweeper is behind, any batch does some of its work" with scenarios {
-  with_server(() => {
-    (ann, bo) = (new_member("ann"), new_member("bo"))
-    (file, other) = (new_file(ann), new_file(bo))
-    _ = send(ann, file, 0, List.filled_by(1_000, i => write(i << 20, "x")))
-    _ = send(ann, file, 1, [write(1 << 40, "no longer wanted")])
-    _ = send(ann, file, 2, [resize(0)])
-    scenarios.move_clock(-240h)  // The sweeper's next step is now days away.
-    expect is_still_on_disk("no longer wanted")
-
-    expect send(bo, other, 0, [each(write(0, "x"), clear(0, 1))]).status() == 200
-    expect not is_still_on_disk("no longer wanted")
-  })
-}
-
-test "writers who sweep at the same time take only cleared bytes" with scenarios {
-  with_server(() => {
-    ann = new_member("ann")
-    file = new_file(ann)
-    _ = send(ann, file, 0, List.filled_by(600, i => write(i << 14, "ab")))
-    _ = send(ann, file, 1, [clear(1, 599 << 14)])
-    statuses = simulate(only: [], () => tasks.map_index(3, i => {
-      at = (500 + i) << 14
-      send(ann, file, 2, [write(at, "xyz"), clear(at + 1, at + 2)]).status()
-    }))
-
-    wait(1s)
-    expect statuses == [200, 200, 200] and used(ann) == 9
-    for i in 500..503 {
-      expect fetch(ann, file, "{i << 14}-{(i << 14) + 3}").body == "x\0z\0"
-    }
-  })
-}
-
-test "two writers race each other and the sweeper in one block" with scenarios {
-  with_server(() => {
-    ann = new_member("ann")
-    file = new_file(ann)
-    simulate(only: [], () => {
-      _ = tasks.map_index(2, i => {
-        base = send(ann, file, 0, [write(3 * i, "abc"), clear(3 * i, 3 * i + 2)]).int_at("revision")
-        send(ann, file, base, [write(3 * i, "x")]).status()
-      })
-    })
-
-    wait(1s)
-    expect bytes_of(ann, file) == "x\0cx\0c" and used(ann) == 4
-  })
-}
-
-test "on a full disk, a member can free bytes and end access, but not write" with scenarios {
-  with_server(() => {
-    (ann, _) = (new_member("ann"), new_member("bo"))
-    file = new_file(ann)
-    _ = send(ann, file, 0, [write(0, "abcdef")])
-    _ = share(ann, file, "bo", "reader")
-    fill_disk()
-
-    for edits in [[write(9, "x")], [resize(99)]] {
-      expect send(ann, file, 1, edits).status() == 507
-    }
-
-    expect send(ann, file, 1, [clear(0, 5), write(9, "x")]).status() == 507
-    expect send(ann, file, 1, [each(clear(4, 6), resize(4))]).status() == 200 and used(ann) == 4
-    expect ann.delete("{file}/members/bo").status() == 204
-    expect ann.delete(file).status() == 204 and used(ann) == 0
-  })
-}
-
-test "on a full disk, a member can cut a scattered file off, or clear a few ranges at a time"
-    with scenarios {
-  with_server(() => {
-    ann = new_member("ann")
-    file = new_file(ann)
-    _ = send(ann, file, 0, [write(0, "x".repeat(100))])
-    _ = send(ann, file, 1, List.filled_by(1_000, i => write((i + 1) << 20, "x")))
-    fill_disk()
-    expect send(ann, file, 2, [write(0, "y")]).status() == 507
-
-    expect send(ann, file, 2, List.filled_by(10, i => clear(2 * i, 2 * i + 1))).status() == 200
-    expect send(ann, file, 3, [resize(0)]).status() == 200 and used(ann) == 0
-  })
 }
 
 test "a file's snapshots are listed oldest first, to every member" with scenarios {
@@ -210,18 +44,6 @@ test "a snapshot's name is 1 to 64 plain characters" with scenarios {
     good: List<Text> = ["7", "a..", "A-b_c.9", "a".repeat(64)]
     for name in good { expect take_snapshot(ann, file, name).status() == 201 }
     expect snapshot_names(ann, file) == good
-  })
-}
-
-test "taking a snapshot is free even over quota, but overwriting its bytes isn't" with scenarios {
-  with_server(() => {
-    Team { ann, file, .. } = new_team()
-    _ = send(ann, file, 0, [write(0, "abcd")])
-    start(["QUOTA_BYTES=2"])
-    expect take_snapshot(ann, file, "one").status() == 201 and cost(ann, file) == (0, 4)
-    expect is_refused(send(ann, file, 1, [write(0, "a")]), 413, "over_quota")
-    expect send(ann, file, 1, [resize(1)]).status() == 200 and cost(ann, file) == (3, 4)
-    expect ann.delete(file).status() == 204 and used(ann) == 0
   })
 }
 
@@ -278,96 +100,6 @@ test "a snapshot that the file doesn't have isn't read as the file" with scenari
         expect is_refused(ann.get("{file}/{route}?{query}"), 404, "not_found")
       }
     }
-  })
-}
-
-test "the disk keeps a snapshot's bytes until the last one that has them is deleted"
-    with scenarios {
-  with_server(() => {
-    ann = new_member("ann")
-    file = new_file(ann)
-    if each(true, false) { _ = take_snapshot(ann, file, "empty") }
-    _ = send(ann, file, 0, [write(0, "kept"), write(10, "no longer wanted")])
-    for name in ["one", "two"] { _ = take_snapshot(ann, file, name) }
-    _ = send(ann, file, 1, [each(clear(10, 99), write(10, "x".repeat(20)))])
-    _ = delete_snapshot(ann, file, "two")
-    expect is_still_on_disk("no longer wanted")
-
-    expect ann.delete(each("{file}/snapshots/one", "{file}")).status() == 204
-    expect not is_still_on_disk("no longer wanted")
-  })
-}
-
-test "on a full disk, a member can shrink a file and delete its snapshot, but not take one"
-    with scenarios {
-  with_server(() => {
-    ann = new_member("ann")
-    file = new_file(ann)
-    _ = send(ann, file, 0, [write(0, "abcdef")])
-    _ = take_snapshot(ann, file, "one")
-    fill_disk()
-
-    expect take_snapshot(ann, file, "two").status() == 507
-    expect send(ann, file, 1, [resize(2)]).status() == 200 and used(ann) == 6
-    expect delete_snapshot(ann, file, "one").status() == 204 and used(ann) == 2
-  })
-}
-
-// Returns a file that has been cut off on a full disk. Its snapshots "one" and "two" each added a
-// byte at `count` places.
-fn cut_off_on_full_disk(ann: TestClient, count: Int) -> Text {
-  file = new_file(ann)
-  for turn, name in ["one", "two"] {
-    edits = List.filled_by(count, i => write((i << 20) + 2 * turn, "x"))
-    for part in edits.chunks(1_000) { _ = send(ann, file, 0, part) }
-    _ = take_snapshot(ann, file, name)
-  }
-
-  fill_disk()
-  base = ann.get(file).int_at("revision")
-  expect send(ann, file, base, [write(9, "y")]).status() == 507
-  expect send(ann, file, base, [resize(0)]).status() == 200 and used(ann) == 2 * count
-  file
-}
-
-test "on a full disk, a member can cut off a scattered file that has snapshots, and free its bytes"
-    with scenarios {
-  with_server(() => {
-    ann = new_member("ann")
-    file = cut_off_on_full_disk(ann, 1_000)
-    for name in each(["one", "two"], ["two", "one"]) {
-      expect delete_snapshot(ann, file, name).status() == 204
-    }
-
-    expect used(ann) == 0
-  })
-}
-
-test "on a full disk, a file can be deleted when there's no room to delete its snapshot"
-    with scenarios {
-  with_server(() => {
-    ann = new_member("ann")
-    file = cut_off_on_full_disk(ann, 2_000)
-
-    // After this one the store takes only changes that remove more than they add. The next would
-    // swap 4,000 overrides for 4,000 ranges to sweep, so it's the file that has to go.
-    expect delete_snapshot(ann, file, "one").status() == 204
-    expect delete_snapshot(ann, file, "two").status() == 507 and used(ann) == 4_000
-    expect ann.delete(file).status() == 204 and used(ann) == 0
-  })
-}
-
-test "a restore works over quota, and on a full disk if it frees bytes" with scenarios {
-  with_server(() => {
-    Team { ann, bo, file, .. } = new_team()
-    _ = send(ann, file, 0, [write(0, "abcd")])
-    _ = take_snapshot(ann, file, "one")
-    _ = send(ann, file, 1, [resize(0), write(9, "xy")])
-    start(["QUOTA_BYTES=1"])
-    fill_disk()
-
-    expect restore(bo, file, "one", 2).body == `{"revision":3,"length":4,"occupied":4}`
-    expect cost(ann, file) == (0, 4) and restore(bo, file, "one", 3).status() == 507
   })
 }
 
@@ -435,22 +167,6 @@ test "a snapshot keeps the bytes that a writer replaces, at the owner's expense"
     expect download.body == first_text and download.header("x-revision") == "1"
     expect cy.get("{file}/stretches?snapshot=one").json_at("stretches") == `[{"start":10,"end":18}]`
     expect cy.with_header("range", "bytes=18-").get("{file}/bytes?snapshot=one").status() == 416
-  })
-}
-
-test "overwriting a byte takes more of the quota only if a snapshot has it" with scenarios {
-  with_server(["QUOTA_BYTES=20"], () => {
-    Team { ann, file, .. } = team_with_two_snapshots()
-    for base in [2, 3] {
-      expect send(ann, file, base, [write(12, "xyz")]).int_at("revision") == base + 1
-      expect cost(ann, file) == (7, 14)
-    }
-
-    expect send(ann, file, 4, [write(40, "123456")]).int_at("revision") == 5 and used(ann) == 20
-    expect is_refused(send(ann, file, 5, [write(10, "a")]), 413, "over_quota")
-    expect send(ann, file, 5, [write(12, "q")]).int_at("revision") == 6
-    expect send(ann, file, 6, [clear(10, 12)]).body == `{"revision":7,"length":46,"occupied":11}`
-    expect cost(ann, file) == (9, 20)
   })
 }
 
@@ -644,8 +360,6 @@ test "no sequence of requests breaks a rule" (seed: request_search.Seed) with sc
   request_search.run(with_server, seed, set_up_customer)
 }
 
-fn image() -> Text { zeros(4_096) + "A" + zeros(12_287) }
-
 test "a sparse write stores only the blocks that aren't all zeros" with scenarios {
   with_server(() => {
     Team { ann, cy, file, .. } = new_team()
@@ -801,22 +515,6 @@ test "whatever fails, a sparse write is whole, and is kept once acknowledged" wi
 
     found = (bytes_of(ann, file), used(ann))
     expect found == (image(), 4_096) or (found == ("old", 3) and reply.end is not :status(200))
-  })
-}
-
-test "on a full disk, a sparse write works only if it frees bytes and stores none" with scenarios {
-  with_server(() => {
-    ann = new_member("ann")
-    file = new_file(ann)
-    _ = send(ann, file, 0, [write(0, image())])
-    fill_disk()
-
-    for refused in [sparse_write(0, zeros(8_193)), sparse_write(16_384, zeros(4_096))] {
-      expect send(ann, file, 1, [refused]).status() == 507
-    }
-
-    expect send(ann, file, 1, [sparse_write(0, zeros(8_192))]).status() == 200
-    expect used(ann) == 8_192
   })
 }
 

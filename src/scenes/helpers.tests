@@ -66,6 +66,9 @@ pub fn write(at: Int, text: Str) -> Text {
 
 pub fn sparse_write(at: Int, text: Str) -> Text { with_field(write(at, text), "sparse", "true") }
 
+// Four blocks, of which a sparse write stores only the second.
+pub fn image() -> Text { zeros(4_096) + "A" + zeros(12_287) }
+
 pub fn clear(start: Int, end: Int) -> Text {
   json.object().put("op", "clear").put("start", start).put("end", end).finish()
 }
