@@ -1,7 +1,7 @@
 // Joining, logging in and logging out. The code that a join may need is in join_code.tests.
-import server/scenarios { anonymous, as_user }
+import server/scenarios { anonymous, as_user, kill, start }
 import /src/main { with_server }
-import ./helpers { join, log_in, new_file, new_member, share, used }
+import ./helpers { join, log_in, new_file, new_member, share, team_with_text, used }
 
 with scenarios
 
@@ -11,6 +11,19 @@ test "a member can join and log in by a form" {
       reply = anonymous().post(route, "name=ann&password=a+long+password", :form)
       expect used(as_user("ann").with_login(reply)) == 0
     }
+  })
+}
+
+test "logging out ends that token and no other, even after a restart" {
+  with_server(() => {
+    first = team_with_text().ann
+    second = as_user("ann").with_login(log_in("ann"))
+    expect first.post("/logout", "").status() == 204
+    expect first.get("/usage").status() == 401 and used(second) == 6
+
+    kill()
+    start([])
+    expect first.get("/usage").status() == 401 and used(second) == 6
   })
 }
 

@@ -2,7 +2,10 @@
 import tasks
 import server/scenarios { Reply, TestClient, power_loss, start }
 import /src/main { with_server }
-import ./helpers { batch, clear, new_file, new_member, resize, send, with_field, write }
+import ./helpers {
+  Team, batch, bytes_of, changes, clear, new_file, new_member, resize, revision, send,
+  take_snapshot, team_with_text, with_field, write, zeros,
+}
 
 with scenarios
 
@@ -25,6 +28,15 @@ test "a malformed batch is refused" {
 
     for base in [-1, 1] { expect send(ann, file, base, [resize(1)]).status() == 400 }
     expect send(ann, file, 0, [write(longest - 1, "a")]).int_at("length") == longest
+  })
+}
+
+test "a batch with an unknown field is refused" {
+  with_server(() => {
+    Team { ann, file, .. } = team_with_text()
+    _ = take_snapshot(ann, file, "s")
+    mistyped = with_field(batch(1, [write(0, "X")]), "read", "[]")
+    expect ann.post("{file}/batches", mistyped).status() == 400 and revision(ann, file) == 1
   })
 }
 
@@ -57,6 +69,19 @@ test "a conflict names its first 100 ranges" {
 
     refused = send(ann, file, 0, each([clear(0, 1_000)], writes.reversed()))
     expect refused.int_at("ranges.size") == 100 and refused.int_at("ranges.99.start") == 198
+  })
+}
+
+test "a batch that shrinks a file and grows it back changes its bytes, but not its length" {
+  with_server(() => {
+    Team { ann, bo, file, .. } = team_with_text()
+    expect send(ann, file, 1, [resize(4), resize(6)]).body
+      == `{"revision":2,"length":6,"occupied":4}`
+    expect changes(ann, file, since: 1) == ([(4, 6)], false)
+
+    late = with_field(batch(1, [write(0, "X")]), "reads_length", "true")
+    expect bo.post("{file}/batches", late).status() == 200
+    expect bytes_of(ann, file) == "Xbcd" + zeros(2)
   })
 }
 

@@ -3,8 +3,8 @@ import tasks
 import server/scenarios { TestClient, as_user, set_disk_fault, wait, write_bytes }
 import /src/main { with_server }
 import ./helpers {
-  bytes_of, clear, delete_snapshot, fetch, join, new_file, new_member, resize, send, share,
-  take_snapshot, write, zeros,
+  Team, bytes_of, clear, delete_snapshot, fetch, join, new_file, new_member, resize, send, share,
+  take_snapshot, team_with_text, write, zeros,
 }
 
 with scenarios
@@ -27,6 +27,18 @@ test "a reader fetches a whole file, or any range of it" {
     expect tail.header("content-range") == "bytes 999999999999-1000000000002/1000000000003"
     expect fetch(ann, file, "1000000000003-").status() == 416
     expect fetch(ann.with_header("if-match", `"1"`), file, "4-6").status() == 412
+  })
+}
+
+test "a Range can count from the end, and one that's malformed or has parts gets the whole file" {
+  with_server(() => {
+    Team { ann, file, .. } = team_with_text()
+    ending = fetch(ann, file, "-2")
+    expect ending.status() == 206 and ending.body == "ef"
+    for range in ["0-1,4-5", "x"] {
+      whole = fetch(ann, file, range)
+      expect whole.status() == 200 and whole.body == "abcdef"
+    }
   })
 }
 

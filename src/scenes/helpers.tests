@@ -58,6 +58,13 @@ pub fn new_team() -> Team {
   Team { ann, bo, cy, eve, file }
 }
 
+// Ann has written "abcdef" at 0, in revision 1.
+pub fn team_with_text() -> Team {
+  team = new_team()
+  expect send(team.ann, team.file, 0, [write(0, "abcdef")]).status() == 200
+  team
+}
+
 // Writing
 
 pub fn write(at: Int, text: Str) -> Text {

@@ -3,7 +3,7 @@ import server/scenarios { Reply, TestClient, anonymous }
 import /src/main { with_server }
 import ./helpers {
   Team, batch, bytes_of, credentials, delete_snapshot, is_refused, log_in, new_team, revision, send,
-  take_snapshot, used, write,
+  take_snapshot, team_with_text, used, write,
 }
 
 with scenarios
@@ -55,6 +55,17 @@ test "a route's own parameters work together, and another tells a stranger nothi
     expect anonymous().delete("{file}?snapshot=s").status() == 401
 
     expect delete_snapshot(ann, file, "s").status() == 204 and bytes_of(cy, file) == "new"
+  })
+}
+
+test "a parameter that's out of range, missing or given twice is refused" {
+  with_server(() => {
+    Team { ann, file, .. } = team_with_text()
+    _ = take_snapshot(ann, file, "s")
+    bad = ["stretches?limit=0", "stretches?limit=10001", "changes", "bytes?snapshot=s&snapshot=s"]
+    for target in bad { expect ann.get("{file}/{target}").status() == 400 }
+    expect ann.get("/files?limit=1001").status() == 400
+    expect revision(ann, file) == 1 and ann.get("{file}/stretches?limit=10000").status() == 200
   })
 }
 

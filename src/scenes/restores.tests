@@ -4,7 +4,8 @@ import server/scenarios { kill, start }
 import /src/main { with_server }
 import ./helpers {
   Team, bytes_of, changes, clear, cost, delete_snapshot, first_text, is_refused, new_team, restore,
-  second_text, send, snapshot_names, take_snapshot, team_with_two_snapshots, used, write,
+  second_text, send, snapshot_names, take_snapshot, team_with_text, team_with_two_snapshots, used,
+  write,
 }
 
 with scenarios
@@ -55,6 +56,20 @@ test "a later snapshot can be restored after an earlier one, and both outlast th
 
     expect delete_snapshot(bo, file, "one").status() == 204 and cost(ann, file) == (0, 7)
     expect bytes_of(cy, file) == second_text and bytes_of(cy, file, "two") == second_text
+  })
+}
+
+test "a restore takes whichever snapshot has the name by then" {
+  with_server(() => {
+    Team { ann, bo, file, .. } = team_with_text()
+    _ = take_snapshot(bo, file, "s")
+    _ = send(bo, file, 1, [write(0, "X")])
+    expect delete_snapshot(bo, file, "s").status() == 204
+    _ = take_snapshot(bo, file, "s")
+
+    expect restore(ann, file, "s", 2).body == `{"revision":3,"length":6,"occupied":6}`
+    expect bytes_of(ann, file) == "Xbcdef" and cost(ann, file) == (0, 6)
+    expect changes(ann, file, since: 2) == ([], false)
   })
 }
 

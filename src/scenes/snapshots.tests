@@ -5,7 +5,7 @@ import /src/main { with_server }
 import ./helpers {
   Team, bytes_of, clear, cost, delete_snapshot, first_text, is_refused, new_file, new_member,
   new_team, resize, restore, revision, second_text, send, share, snapshot_names, take_snapshot,
-  team_with_two_snapshots, used, write, zeros,
+  team_with_text, team_with_two_snapshots, used, write, zeros,
 }
 
 with scenarios
@@ -177,6 +177,20 @@ test "a snapshot that's taken while a writer and the sweeper are busy is of one 
     outcome = (taken.int_at("revision"), bytes_of(cy, file, "new"), used(ann))
     expect outcome is (1, "abcd", 5) | (2, "XYcd", 4) | (3, "X\0\0d", 2)
     expect bytes_of(cy, file) == "X\0\0d"
+  })
+}
+
+test "a key repeats the taking of a snapshot once that's accepted, but not a refusal" {
+  with_server(() => {
+    Team { ann, file, .. } = team_with_text()
+    keyed = ann.with_header("idempotency-key", "k")
+    _ = take_snapshot(ann, file, "s")
+    expect is_refused(take_snapshot(keyed, file, "s"), 409, "taken")
+
+    _ = delete_snapshot(ann, file, "s")
+    (first, again) = (take_snapshot(keyed, file, "s"), take_snapshot(keyed, file, "s"))
+    expect first.status() == 201 and again.status() == 201 and again.body == first.body
+    expect snapshot_names(ann, file) == ["s"]
   })
 }
 
