@@ -1,7 +1,9 @@
 // Joining, logging in and logging out. The code that a join may need is in join_code.tests.
-import server/scenarios { anonymous, as_user, kill, start }
+import server/scenarios { anonymous, as_user, kill, start, wait }
 import /src/main { with_server }
-import ./helpers { join, log_in, new_file, new_member, share, team_with_text, used }
+import ./helpers {
+  credentials, is_refused, join, log_in, new_file, new_member, share, team_with_text, used,
+}
 
 with scenarios
 
@@ -24,6 +26,45 @@ test "logging out ends that token and no other, even after a restart" {
     kill()
     start([])
     expect first.get("/usage").status() == 401 and used(second) == 6
+  })
+}
+
+test "a token lasts 30 days, even if it's in use" {
+  with_server(() => {
+    ann = new_member("ann")
+    scenarios.move_clock(30 * 24h - 1h)
+    expect ann.get("/usage").status() == 200
+    scenarios.move_clock(2h)
+    expect ann.get("/usage").status() == 401
+  })
+}
+
+test "a member's 21st login ends their least recently used token" {
+  with_server(() => {
+    var clients = [new_member("ann")] + List.filled_by(19, _ => {
+      wait(1h)
+      as_user("ann").with_login(log_in("ann"))
+    })
+
+    expect used(clients[0]) == 0  // The second is now the least recently used.
+    clients.push(as_user("ann").with_login(log_in("ann")))
+    for i, client in clients {
+      expect client.get("/usage").status() == if i == 1 { 401 } else { 200 }
+    }
+  })
+}
+
+test "a key doesn't repeat a join, a login or a logout" {
+  with_server(() => {
+    keyed = anonymous().with_header("idempotency-key", "k")
+    expect keyed.post("/join", credentials("ann")).status() == 200
+    expect is_refused(keyed.post("/join", credentials("ann")), 409, "taken")
+
+    logins = List.filled_by(2, _ => keyed.post("/login", credentials("ann")))
+    expect logins[0].text_at("token") != logins[1].text_at("token")
+
+    ann = keyed.with_login(logins[0])
+    expect List.filled_by(2, _ => ann.post("/logout", "").status()) == [204, 401]
   })
 }
 

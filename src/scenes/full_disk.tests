@@ -3,7 +3,7 @@ import server/scenarios { TestClient, start }
 import /src/main { with_server }
 import ./helpers {
   Team, clear, cost, delete_snapshot, fill_disk, image, new_file, new_member, new_team, resize,
-  restore, send, share, sparse_write, take_snapshot, used, write, zeros,
+  restore, send, share, sparse_write, take_snapshot, team_with_text, used, write, zeros,
 }
 
 with scenarios
@@ -24,6 +24,18 @@ test "on a full disk, a member can free bytes and end access, but not write" {
     expect send(ann, file, 1, [each(clear(4, 6), resize(4))]).status() == 200 and used(ann) == 4
     expect ann.delete("{file}/members/bo").status() == 204
     expect ann.delete(file).status() == 204 and used(ann) == 0
+  })
+}
+
+test "on a full disk, an owner can't cut off only holes, or make a writer a reader" {
+  with_server(() => {
+    Team { ann, file, .. } = team_with_text()
+    _ = send(ann, file, 1, [resize(1_000)])
+    fill_disk()
+
+    expect send(ann, file, 2, [resize(500)]).status() == 507
+    expect share(ann, file, "bo", "reader").status() == 507
+    expect send(ann, file, 2, [resize(5)]).status() == 200
   })
 }
 
