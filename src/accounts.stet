@@ -5,13 +5,12 @@ import server/http { Anyone, NoLimit, Request, Response, SignedIn }
 import server/members
 import server/verbs { Verbs }
 import ./join_code
-import ./state { database, longest_wait }
+import ./request_limits
+import ./state { database }
 
 pub fn add_routes(edit router: http.Router<Text>) {
   router.write("POST /logout", log_out)
-
-  // These hash a password, and save a session.
-  router.with(http.Options { ..members.slow, time_limit: longest_wait }, group => {
+  router.with(request_limits.password, group => {
     group.write("POST /join", join)
     group.write("POST /login", log_in)
   })

@@ -50,8 +50,9 @@ pub data Conflict { ranges: List<Span>, length_changed: Bool }
 // The most ranges that a Conflict names.
 const max_conflict_ranges = 100
 
-// The quota doesn't count a file's maps, so these bound them. That also bounds the work of a batch
-// that clears everything, which other writers have to wait for.
+// The quota doesn't count a file's maps, so these bound two of them: its stretches and its history.
+// Nothing bounds the layers and overrides that edits under a snapshot add to, or so the work of
+// clearing the file. request_limits.stet allows for that.
 pub data Limits {
   stretches: Size = 250_000,
   // A revision can be built on until the history has more than this many runs after it. A change

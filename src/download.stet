@@ -6,18 +6,13 @@ import server/verbs { Verbs }
 import ./access
 import ./batch { Revision }
 import ./contents { current, Version }
+import ./request_limits { download_part_size }
 import ./spans { Span }
 import ./state { database, State }
 
-// The limit is for each part, and other requests run meanwhile. A part takes a few seconds if all
-// of its bytes have been edited one by one under every snapshot, and no edits can make it slower.
-const each_part = http.Options { cpu: 60s }
-
 pub fn add_routes(edit router: http.Router<Text>) {
-  router.with(each_part, group => group.stream("GET /files/:id/bytes", download))
+  router.with(request_limits.each_part, group => group.stream("GET /files/:id/bytes", download))
 }
-
-const part_size = 1 << 20
 
 data Wanted { snapshot: Text? = none }
 
@@ -63,7 +58,7 @@ fn download(
     }
 
     to.add(opening.first_part)
-    for start in window.start + part_size..window.end by part_size {
+    for start in window.start + download_part_size..window.end by download_part_size {
       part = first_part_of(Span { start, end: window.end })
       to.add(database.read(request, state => {
         if number == current {
@@ -168,7 +163,7 @@ pub fn read_snapshot(state: State, member: Str, id: Str, part: Span, number: Int
 }
 
 fn first_part_of(window: Span) -> Span {
-  Span { ..window, end: min(window.start + part_size, window.end) }
+  Span { ..window, end: min(window.start + download_part_size, window.end) }
 }
 
 fn http_version(version: Version) -> http.Version {

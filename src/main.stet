@@ -17,9 +17,10 @@ import ./parameters
 import ./privacy
 import ./quota
 import ./reading
+import ./request_limits
 import ./sharing
 import ./snapshots
-import ./state { database, longest_wait }
+import ./state { database }
 import ./sweeper
 import ./writing
 
@@ -53,19 +54,11 @@ fn main() {
   port = settings.port("PORT") else 8080
   allowed = quota.from_settings()
   code = join_code.from_settings()
-  http_config = http.Config {
-    max_body: 65_536,
-    logged_params: ["id"],
-    time_limit: longest_wait,
-    queue_timeout: 30s,
-  }
-
-  // The routes' limits on memory already bound what a change can save.
-  store_options = saved_state.Options { max_change_bytes: system.no_limit }
+  http_config = http.Config { ..request_limits.usual, logged_params: ["id"] }
 
   // Check the settings first, since opening the data may upgrade it, and that can't be undone.
   http_config.validate(host)
-  with saved_state.Store = saved_state_disk.open(database, store_options),
+  with saved_state.Store = saved_state_disk.open(database, request_limits.store),
       settings.Given = settings.give(allowed),
       settings.Given = settings.give(code) {
     cores.each(config.core_count(port), _ => {

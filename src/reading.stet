@@ -5,15 +5,15 @@ import server/verbs { Verbs }
 import ./access
 import ./batch { Revision }
 import ./contents { Version }
+import ./request_limits
 import ./spans { max_length, Offset, Span }
 import ./state { database, State }
 
-// To find where a snapshot's stretch ends, it passes every edit that has been made in it since.
-// Other requests run meanwhile, and with a time limit there's no total for CPU time.
-const past_any_edits = http.Options { time_limit: 1h }
-
 pub fn add_routes(edit router: http.Router<Text>) {
-  router.with(past_any_edits, group => group.read("GET /files/:id/stretches", list_stretches))
+  router.with(request_limits.past_any_edits, group => {
+    group.read("GET /files/:id/stretches", list_stretches)
+  })
+
   router.read("GET /files/:id/changes", list_changes)
 }
 

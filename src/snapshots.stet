@@ -8,13 +8,13 @@ import server/verbs { Verbs }
 import ./access
 import ./contents { Snapshot, Version }
 import ./quota { Quota }
+import ./request_limits
 import ./state { database, State }
-import ./writing
 
 pub fn add_routes(edit router: http.Router<Text>) {
   router.write("POST /files/:id/snapshots", create)
   router.read("GET /files/:id/snapshots", list)
-  router.with(writing.whole_file, group => {
+  router.with(request_limits.whole_file, group => {
     group.write("DELETE /files/:id/snapshots/:name", delete)
   })
 }

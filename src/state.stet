@@ -45,10 +45,6 @@ pub State is store.Tables
 
 pub const database = saved_state.Database<State>.new()
 
-// The time limit of every route that writes. One change can undo millions of edits, and after 10 s
-// the store abandons it if a writer whose limit is only a minute or two is waiting.
-pub const longest_wait = 10m
-
 const max_files = 1_000
 const max_members_of_file = 1_000
 

@@ -8,20 +8,14 @@ import ./access
 import ./batch { Batch, Revision }
 import ./contents { BadRevision, Conflict, Summary, TooManyStretches }
 import ./quota { Quota }
+import ./request_limits
 import ./spans { Span }
 import ./state { database, State }
 import ./sweeper
 
-// A short request can clear every stretch of a file, or undo millions of edits. The store gives a
-// change a minute at most, and only one runs at a time.
-pub const whole_file = http.Options { cpu: 60s, memory: 8 << 30 }
-
 pub fn add_routes(edit router: http.Router<Text>) {
-  router.with(whole_file, group => {
-    group.with(
-      http.Options { max_body: 8 << 20 },
-      large => large.write("POST /files/:id/batches", commit),
-    )
+  router.with(request_limits.batch, group => group.write("POST /files/:id/batches", commit))
+  router.with(request_limits.whole_file, group => {
     group.write("POST /files/:id/snapshots/:name/restore", restore)
   })
 }
