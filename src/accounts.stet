@@ -1,8 +1,8 @@
-// Signing up, and logging in and out.
+// Signing up, logging in and out, and members' names.
 import error
 import server/account
 import server/http { Anyone, NoLimit, Request, Response, SignedIn }
-import server/members
+import server/members { Members }
 import server/verbs { Verbs }
 import ./join_code
 import ./request_limits
@@ -42,4 +42,11 @@ fn log_in(_: Anyone<NoLimit>, request: Request) -> Response {
 
 fn log_out(caller: SignedIn<Text>, request: Request) -> Response {
   members.log_out(request, caller, database)
+}
+
+// Read `accounts` after the row that has this member's id, or a newcomer may not be in them yet.
+pub fn name_of(accounts: Members, member: Str) -> Text {
+  claim accounts.get(member)?.name == some(result)
+
+  (accounts.get(member) else panic("accounts are never removed")).name
 }

@@ -4,6 +4,7 @@ import server/http { Created, Reply, Request, Response, SignedIn }
 import server/members { Members }
 import server/verbs { Verbs }
 import ./access
+import ./accounts { name_of }
 import ./contents { Summary }
 import ./quota
 import ./state { database, File, FileName, Role, State }
@@ -37,16 +38,14 @@ pub fn entry(state: State, member: Str, id: Str) -> Entry {
   Entry { id, file: access.file(state, member, id, :see), role: access.role(state, member, id) }
 }
 
-// Read `accounts` after the entry, or a new owner may not be in them yet.
 pub fn Entry.view(self, accounts: Members) -> FileView {
   claim accounts.get(@file.owner)?.name == some(result.owner)
 
-  owner = accounts.get(@file.owner) else panic("accounts are never removed")
   Summary { revision, length, occupied, kept, .. } = @file.summary
   FileView {
     id: @id,
     name: @file.name,
-    owner: owner.name,
+    owner: name_of(accounts, @file.owner),
     role: @role,
     revision,
     length,

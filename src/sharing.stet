@@ -4,6 +4,7 @@ import json { Json }
 import server/http { Request, Response, SignedIn }
 import server/verbs { Verbs }
 import ./access
+import ./accounts { name_of }
 import ./state { database, Role }
 
 pub fn add_routes(edit router: http.Router<Text>) {
@@ -23,9 +24,9 @@ fn list(caller: SignedIn<Text>, request: Request, id: Str) -> MemberList {
 
   accounts = database.members()
   MemberList {
-    members: roles.map((((member, _), role)) => {
-      account = accounts.get(member) else panic("accounts are never removed")
-      MemberView { name: account.name, role }
+    members: roles.map((((member, _), role)) => MemberView {
+      name: name_of(accounts, member),
+      role,
     }),
   }
 }

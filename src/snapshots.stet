@@ -6,6 +6,7 @@ import server/members { Members }
 import server/saved_state { Tx }
 import server/verbs { Verbs }
 import ./access
+import ./accounts { name_of }
 import ./contents { Snapshot, Version }
 import ./quota { Quota }
 import ./request_limits
@@ -33,9 +34,14 @@ data NewSnapshot is Json { name: Name }
 data SnapshotView is Json { name: Text, revision: Int, length: Int, occupied: Int, by: Text }
 
 fn view(snapshot: Snapshot, accounts: Members) -> SnapshotView {
-  taker = accounts.get(snapshot.by) else panic("accounts are never removed")
   Version { revision, length, occupied, .. } = snapshot.version
-  SnapshotView { name: snapshot.name, revision, length, occupied, by: taker.name }
+  SnapshotView {
+    name: snapshot.name,
+    revision,
+    length,
+    occupied,
+    by: name_of(accounts, snapshot.by),
+  }
 }
 
 fn create(caller: SignedIn<Text>, request: Request, id: Str, new: NewSnapshot) -> Response {
