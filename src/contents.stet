@@ -10,7 +10,6 @@ part proofs/counting
 part proofs/keeping
 part proofs/overriding
 
-import error
 import server/store
 import ./batch { Batch, changes_byte, count_stored, Edit, Resize, Revision, Write }
 import ./blocks { base_layer, Blocks }
@@ -36,13 +35,6 @@ pub fn Summary.was_resized_after(self, revision: Revision) -> Bool { @resized_in
 
 // Why a revision can't be compared with the file as it is now.
 pub type BadRevision = not_reached | forgotten
-
-pub fn BadRevision.error(self) -> error.Error {
-  match self {
-    :not_reached => error.bad_request("The file has no such revision.", code: "unknown_revision")
-    :forgotten => error.new(410, "That revision is too old. Read the file again.", code: "too_old")
-  }
-}
 
 // What has changed, of the things that a batch depends on.
 pub data Conflict { ranges: List<Span>, length_changed: Bool }

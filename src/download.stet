@@ -6,6 +6,7 @@ import server/verbs { Verbs }
 import ./access
 import ./batch { Revision }
 import ./contents { current, Version }
+import ./refusals
 import ./request_limits { download_part_size }
 import ./spans { Span }
 import ./state { database, State }
@@ -129,7 +130,7 @@ pub fn read_unchanged(
 
   summary = access.file(state, member, id, :see).summary
   changes = state.contents.changes_in(id, summary, part, revision, limit: 1) catch bad {
-    fail bad.error()
+    fail refusals.bad_revision(bad)
   }
 
   prove every span in changes { spans.covers(changes, span.start) }

@@ -5,6 +5,7 @@ import server/verbs { Verbs }
 import ./access
 import ./batch { Revision }
 import ./contents { Version }
+import ./refusals
 import ./request_limits
 import ./spans { max_length, Offset, Span }
 import ./state { database, State }
@@ -136,7 +137,7 @@ pub fn changes_for(state: State, member: Str, id: Str, wanted: WantedChanges) ->
       []
     }
   } catch bad {
-    fail bad.error()
+    fail refusals.bad_revision(bad)
   }
 
   (ranges, next) = page_of(found, wanted.limit)

@@ -1,5 +1,4 @@
 // The routes that take, list and delete a file's snapshots.
-import error
 import json { Json }
 import server/http { Created, Reply, Request, Response, SignedIn }
 import server/members { Members }
@@ -9,6 +8,7 @@ import ./access
 import ./accounts { name_of }
 import ./contents { Snapshot, Version }
 import ./quota { Quota }
+import ./refusals
 import ./request_limits
 import ./state { database, State }
 
@@ -54,10 +54,7 @@ fn create(caller: SignedIn<Text>, request: Request, id: Str, new: NewSnapshot) -
 fn add(edit state: State, tx: Tx, id: Str, name: Str, allowed: Quota) -> Snapshot {
   var summary = access.file(state, tx.user_id, id, :change).summary
   snapshot = state.contents.take_snapshot(id, edit summary, name, by: tx.user_id) catch refusal {
-    fail match refusal {
-      :name_in_use => error.conflict("The file has a snapshot of that name.", code: "taken")
-      :too_many => error.conflict("The file has too many snapshots.", code: "too_many_snapshots")
-    }
+    fail refusals.not_taken(refusal)
   }
 
   state.settle(id, summary, allowed)

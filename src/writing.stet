@@ -1,5 +1,4 @@
 // The routes that make a new revision, from a writer's batch or from a snapshot.
-import error
 import json { Json }
 import server/http { Request, Response, SignedIn }
 import server/saved_state { Tx }
@@ -8,8 +7,8 @@ import ./access
 import ./batch { Batch, Revision }
 import ./contents { BadRevision, Conflict, Summary, TooManyStretches }
 import ./quota { Quota }
+import ./refusals
 import ./request_limits
-import ./spans { Span }
 import ./state { database, State }
 import ./sweeper
 
@@ -21,14 +20,6 @@ pub fn add_routes(edit router: http.Router<Text>) {
 }
 
 data Committed is Json { revision: Int, length: Int, occupied: Int }
-
-data ConflictReply is Json {
-  error: Text = "conflict",
-  message: Text = "Something that the batch read or would write has changed.",
-  revision: Int,
-  ranges: List<Span>,
-  length_changed: Bool,
-}
 
 fn commit(caller: SignedIn<Text>, request: Request, id: Str, batch: Batch) -> Response {
   allowed = quota.current()
@@ -45,10 +36,9 @@ fn make(edit state: State, edit tx: Tx, id: Str, batch: Batch, allowed: Quota) -
   var summary = copy before
   state.contents.commit(id, edit summary, batch) catch e {
     match e {
-      Conflict(conflict) => return conflict_response(conflict, summary.revision)
-      BadRevision(bad) => fail bad.error()
-      TooManyStretches(_) =>
-        fail error.new(413, "The file would have too many stretches.", code: "too_fragmented")
+      Conflict(conflict) => return refusals.conflict(conflict, summary.revision)
+      BadRevision(bad) => fail refusals.bad_revision(bad)
+      TooManyStretches(_) => fail refusals.too_fragmented()
     }
   }
 
@@ -89,8 +79,8 @@ fn go_back(
   var summary = copy before
   state.contents.restore(id, edit summary, version, base) catch e {
     match e {
-      Conflict(conflict) => return conflict_response(conflict, summary.revision)
-      BadRevision(bad) => fail bad.error()
+      Conflict(conflict) => return refusals.conflict(conflict, summary.revision)
+      BadRevision(bad) => fail refusals.bad_revision(bad)
     }
   }
 
@@ -103,14 +93,4 @@ fn accept(edit state: State, tx: Tx, id: Str, summary: Summary, allowed: Quota) 
   state.schedule_sweep(id, tx.now)
   Summary { revision, length, occupied, .. } = summary
   http.json_of(200, Committed { revision, length, occupied })
-}
-
-fn conflict_response(conflict: Conflict, revision: Int) -> Response {
-  reply = ConflictReply {
-    revision,
-    ranges: conflict.ranges,
-    length_changed: conflict.length_changed,
-  }
-
-  http.json(409, json.encode(reply))
 }
