@@ -372,7 +372,7 @@ The scripts in slow/ take minutes each, so `stet test --scripts` leaves them out
 | meaning | What the tables say about each byte, in the terms that the claims use |
 | state, access, quota, join_code | The tables and their rules, who may do what, and who may join |
 | accounts, files, sharing, writing, reading, download, snapshots | The routes |
-| refusals | What a client is told when a file's contents refuse a request |
+| changing, refusals | The steps that every change to a file takes, and what a client is told if it's refused |
 | parameters, request_limits | Which query parameters each route takes, and how much time and memory it gets |
 | sweeping, sweeper | Give back disk space in the background, with help from writers when it's busy |
 | privacy, proofs/ | The privacy proofs and some lemmas, none of which runs |

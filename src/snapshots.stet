@@ -1,13 +1,14 @@
-// The routes that take, list and delete a file's snapshots.
+// The routes that take, list, restore and delete a file's snapshots.
 import json { Json }
 import server/http { Created, Reply, Request, Response, SignedIn }
 import server/members { Members }
-import server/saved_state { Tx }
 import server/verbs { Verbs }
 import ./access
 import ./accounts { name_of }
+import ./batch { Revision }
+import ./changing
 import ./contents { Snapshot, Version }
-import ./quota { Quota }
+import ./quota
 import ./refusals
 import ./request_limits
 import ./state { database, State }
@@ -16,6 +17,7 @@ pub fn add_routes(edit router: http.Router<Text>) {
   router.write("POST /files/:id/snapshots", create)
   router.read("GET /files/:id/snapshots", list)
   router.with(request_limits.whole_file, group => {
+    group.write("POST /files/:id/snapshots/:name/restore", restore)
     group.write("DELETE /files/:id/snapshots/:name", delete)
   })
 }
@@ -47,19 +49,14 @@ fn view(snapshot: Snapshot, accounts: Members) -> SnapshotView {
 fn create(caller: SignedIn<Text>, request: Request, id: Str, new: NewSnapshot) -> Response {
   allowed = quota.current()
   database.write(request, caller, (state, tx) => {
-    Created(view(add(edit state, tx, id, new.name, allowed), tx.members)).respond()
+    snapshot = changing.change(edit state, tx, id, allowed, (contents, summary) => {
+      contents.take_snapshot(id, edit summary, new.name, by: tx.user_id) catch why {
+        fail refusals.not_taken(why)
+      }
+    })
+
+    Created(view(snapshot, tx.members)).respond()
   })
-}
-
-fn add(edit state: State, tx: Tx, id: Str, name: Str, allowed: Quota) -> Snapshot {
-  var summary = access.file(state, tx.user_id, id, :change).summary
-  snapshot = state.contents.take_snapshot(id, edit summary, name, by: tx.user_id) catch refusal {
-    fail refusals.not_taken(refusal)
-  }
-
-  state.settle(id, summary, allowed)
-  state.schedule_sweep(id, tx.now)
-  snapshot
 }
 
 data SnapshotList is Json { snapshots: List<SnapshotView> }
@@ -78,19 +75,38 @@ pub fn snapshots_for(state: State, member: Str, id: Str) -> List<Snapshot> {
   state.contents.snapshots_of(id)
 }
 
-fn delete(caller: SignedIn<Text>, request: Request, id: Str, name: Str) -> Response {
+data Restore is Json { base: Revision }
+
+fn restore(
+  caller: SignedIn<Text>,
+  request: Request,
+  id: Str,
+  name: Str,
+  wanted: Restore,
+) -> Response {
   allowed = quota.current()
   database.write(request, caller, (state, tx) => {
-    remove(edit state, tx, id, name, allowed)
-    tx.allow_when_full()
-    http.empty(204)
+    version = access.snapshot(state, tx.user_id, id, name, :change).version
+    changing.revise(
+      edit state,
+      edit tx,
+      id,
+      allowed,
+      make: (contents, summary) => contents.restore(id, edit summary, version, wanted.base),
+      makes_room: (before, after) => after.used() < before.used(),
+    )
   })
 }
 
-fn remove(edit state: State, tx: Tx, id: Str, name: Str, allowed: Quota) {
-  number = access.snapshot_to_delete(state, tx.user_id, id, name).version.number
-  var summary = access.file(state, tx.user_id, id, :change).summary
-  state.contents.delete_snapshot(id, edit summary, number)
-  state.settle(id, summary, allowed)
-  state.schedule_sweep(id, tx.now)
+fn delete(caller: SignedIn<Text>, request: Request, id: Str, name: Str) -> Response {
+  allowed = quota.current()
+  database.write(request, caller, (state, tx) => {
+    number = access.snapshot_to_delete(state, tx.user_id, id, name).version.number
+    changing.change(edit state, tx, id, allowed, (contents, summary) => {
+      contents.delete_snapshot(id, edit summary, number)
+    })
+
+    tx.allow_when_full()
+    http.empty(204)
+  })
 }

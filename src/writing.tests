@@ -1,6 +1,7 @@
 // The background sweeper gets one turn for each of the writers', so enough of them leave it almost
 // none. In these tests it gets none at all.
 import server/saved_state
+import ./access
 import ./batch { Edit, Write }
 import ./blocks { usual_block_size }
 import ./model { TinyEdit }
