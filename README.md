@@ -366,7 +366,8 @@ The scripts in slow/ take minutes each, so `stet test --scripts` leaves them out
 |-|-|
 | spans, runs, range_map, pages | Ranges, lists of labeled ranges, and those lists saved in pages |
 | blocks | The written bytes, in layers, so that an offset can have several |
-| batch, contents, edits | A batch, and how it's checked and applied |
+| contents, lookups, history | The tables of what's in each file, reading them, and what each revision changed |
+| batch, conflicts, edits | A batch, and how it's checked and applied |
 | sources, moving | Which layer the file and each snapshot have a byte from, and how that changes |
 | versions, restoring | Taking, deleting and restoring a snapshot |
 | meaning | What the tables say about each byte, in the terms that the claims use |

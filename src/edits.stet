@@ -1,5 +1,69 @@
-// How a batch's edits are made, once it has been checked.
+// How a batch becomes a file's next revision.
 part of contents
+
+pub data TooManyStretches {}
+
+// Makes the batch the file's next revision, unless something that it depends on has changed.
+// TooManyStretches is only known once the edits are made, so the caller has to discard them.
+pub fn Contents.commit(
+  edit self,
+  file: Str,
+  edit summary: Summary,
+  batch: Batch,
+  limits: Limits = Limits {},
+) {
+  spec was = old self
+  spec before = old summary
+  spec is_sound = was.is_valid() and was.agrees_with(file, before)
+
+  // No stale batch is accepted, and no other is called a conflict.
+  claim (fails BadRevision(_)) == not before.knows(batch.base)
+  claim if succeeds { not before.is_length_stale(batch) }
+  claim if is_sound and succeeds {
+    every at: Int { not was.is_stale(file, batch, at) }
+  }
+
+  claim if is_sound and fails Conflict(conflict) { was.is_conflict(file, before, batch, conflict) }
+  claim if fails Conflict(_) { identical(self, was) and summary == before }
+  claim if fails TooManyStretches(_) { @stretches.run_count(file) > limits.stretches }
+  claim if succeeds { summary.revision == before.revision + 1 }
+
+  // An accepted batch does what it says, to this file alone, and the history shows that.
+  claim if is_sound and succeeds { @is_edited(file, summary, was, before, batch.edits) }
+  claim if is_sound and succeeds {
+    @has_recorded(
+      file,
+      summary,
+      was,
+      before,
+      at => changes_byte(batch.edits, at, was.byte(file, at), before.length),
+    )
+  }
+
+  claim if is_sound and succeeds { @differs_only_in(was, file) }
+  claim if is_sound and succeeds { @keeps_snapshots(file, summary, was, before) }
+  claim if is_sound and succeeds { @follows(file, summary, was, before) }
+  claim if is_sound and succeeds { @is_valid() and @agrees_with(file, summary) }
+
+  // Nothing is charged for what a write skips.
+  claim if is_sound and succeeds { summary.used() <= before.used() + count_stored(batch.edits) }
+
+  // Nobody's edit is lost: what has changed since the base stays as it is. And nothing becomes
+  // different without the history's saying so.
+  claim if is_sound and succeeds {
+    every at: Int {
+      if @byte(file, at) != was.byte(file, at) {
+        not was.has_changed(file, at, batch.base)
+          and every since in summary.oldest_base..summary.revision { @has_changed(file, at, since) }
+      }
+    }
+  }
+
+  @check_batch(file, summary, batch)
+  @apply(file, edit summary, batch.edits)
+  if @stretches.run_count(file) > limits.stretches { fail TooManyStretches {} }
+  @trim_history(file, edit summary, keep: limits.remembered_ranges)
+}
 
 fn Contents.apply(edit self, file: Str, edit summary: Summary, edits: [Edit]) {
   spec was = old self
@@ -56,50 +120,6 @@ fn Contents.apply(edit self, file: Str, edit summary: Summary, edits: [Edit]) {
   }
 
   @record(file, edit summary, old_length, changed)
-}
-
-// Ends a revision, in which these ranges changed.
-fn Contents.record(
-  edit self,
-  file: Str,
-  edit summary: Summary,
-  old_length: Offset,
-  changed: [Span],
-) {
-  spec was = old self
-  spec is_sound = was.is_valid()
-    and was.measures_up_to(file, old summary)
-    and was.is_history_within(file, old summary)
-  claim identical(self, Contents { ..was, history: @history })
-  claim summary == Summary {
-    ..old summary,
-    revision: summary.revision,
-    resized_in: if summary.length == old_length {
-      old summary.resized_in
-    } else {
-      summary.revision
-    },
-  }
-
-  claim summary.revision == old summary.revision + 1
-  claim if is_sound {
-    @is_valid() and @agrees_with(file, summary) and @differs_only_in(was, file)
-  }
-
-  claim if is_sound { @has_same_bytes(was, file) }
-  claim if is_sound {
-    every at: Int, since: Int {
-      if since < summary.revision {
-        @has_changed(file, at, since)
-          == (was.has_changed(file, at, since) or spans.covers(changed, at))
-      }
-    }
-  }
-
-  summary.revision += 1
-  if summary.length != old_length { summary.resized_in = summary.revision }
-  @history.paint(file, spans.joined(changed), summary.revision)
-  prove every id: Text { @has_same_sources(was, id) }
 }
 
 // What holds between one edit and the next. The history and the revision come after them all.
