@@ -18,8 +18,40 @@ fn Contents.check_batch(self, file: Str, summary: Summary, batch: Batch) {
 
   claim if is_sound and fails Conflict(conflict) { @is_conflict(file, summary, batch, conflict) }
 
-  summary.check_known(batch.base)
-  footprint = batch.footprint()
+  @check_unchanged(file, summary, batch.base, batch.footprint(), batch.depends_on_length())
+}
+
+// Fails if a byte of `footprint` has changed since `base`, or if the length has and that matters.
+// The spans have to be in order, and not overlap or meet.
+fn Contents.check_unchanged(
+  self,
+  file: Str,
+  summary: Summary,
+  base: Revision,
+  footprint: [Span],
+  depends_on_length: Bool,
+) {
+  spec is_sound = @is_valid() and @agrees_with(file, summary) and spans.are_apart(footprint)
+  spec is_length_stale = depends_on_length and summary.resized_in > base
+  claim (fails BadRevision(_)) == not summary.knows(base)
+  claim if succeeds { not is_length_stale }
+  claim if is_sound and succeeds {
+    every at: Int {
+      not (spans.covers(footprint, at) and @has_changed(file, at, base))
+    }
+  }
+
+  claim if is_sound and fails Conflict(conflict) {
+    (conflict.length_changed or conflict.ranges.size > 0)
+      and conflict.length_changed == is_length_stale
+      and spans.are_first(
+        conflict.ranges,
+        100,
+        at => spans.covers(footprint, at) and @has_changed(file, at, base),
+      )
+  }
+
+  summary.check_known(base)
   var ranges = List<Span>()
   for done, span in footprint {
     invariant if is_sound {
@@ -30,13 +62,13 @@ fn Contents.check_batch(self, file: Str, summary: Summary, batch: Batch) {
       spans.are_first(
         ranges,
         max_conflict_ranges,
-        at => spans.covers(footprint[..done], at) and @has_changed(file, at, batch.base),
+        at => spans.covers(footprint[..done], at) and @has_changed(file, at, base),
       )
     }
 
     room = max_conflict_ranges - ranges.size
     if room == 0 { break }
-    found = @changes_in(file, summary, span, batch.base, room)
+    found = @changes_in(file, summary, span, base, room)
     prove if is_sound {
       every it in found {
         spans.covers(found, it.start) and spans.covers(found, it.end - 1)
@@ -46,6 +78,6 @@ fn Contents.check_batch(self, file: Str, summary: Summary, batch: Batch) {
     ranges.append(found)
   }
 
-  length_changed = batch.depends_on_length() and summary.was_resized_after(batch.base)
+  length_changed = depends_on_length and summary.was_resized_after(base)
   if length_changed or not ranges.is_empty() { fail Conflict { ranges, length_changed } }
 }

@@ -15,7 +15,7 @@ part proofs/keeping
 part proofs/overriding
 
 import server/store
-import ./batch { Batch, changes_byte, count_stored, Edit, Resize, Revision, Write }
+import ./batch { Batch, changes_byte, count_stored, Edit, Revision, Write }
 import ./blocks { base_layer, Blocks }
 import ./range_map { RangeMap }
 import ./runs { Run }

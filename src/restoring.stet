@@ -62,14 +62,8 @@ pub fn Contents.restore(
   claim if is_sound and succeeds { @follows(file, summary, was, before) }
   claim if is_sound and succeeds { @keeps_snapshots(file, summary, was, before) }
 
-  resize = Edit.resize(Resize { length: version.length })
-  @check_batch(file, summary, Batch {
-    base,
-    reads: [spans.everything],
-    reads_length: true,
-    edits: [resize],
-  })
-
+  // A restore replaces the whole file, so it depends on every byte and on the length.
+  @check_unchanged(file, summary, base, [spans.everything], depends_on_length: true)
   @bring_back(file, edit summary, version)
   @trim_history(file, edit summary, keep: limits.remembered_ranges)
 }
