@@ -14,10 +14,24 @@ pub fn Contents.stretches_in(
   }
 
   if number == current {
-    return @stretches.find(file, window, above: present - 1, limit)
+    @stretches.find(file, window, above: present - 1, limit)
+  } else {
+    @snapshot_stretches_in(file, window, limit, number)
+  }
+}
+
+// A snapshot has no list of its own to walk, so this looks at ever larger parts of it.
+fn Contents.snapshot_stretches_in(
+  self,
+  file: Str,
+  window: Span,
+  limit: Int,
+  number: Int,
+) -> List<Span> {
+  claim if @is_valid() {
+    spans.are_first(result, limit, at => window.has(at) and @byte_of(file, number, at) is not none)
   }
 
-  // A snapshot has no list of its own to walk, so this looks at ever larger parts of it.
   var found = List<Span>(), done = window.start, size = 4_096
   while done < window.end and found.size <= limit {
     invariant window.start <= done <= window.end and size > 0
@@ -44,17 +58,6 @@ pub fn Contents.stretches_in(
     (done, size) = (part.end, 4 * part.size())
     prove if @is_valid() {
       every span in found { spans.covers(found, span.start) and span.start < done }
-    }
-  }
-
-  spec all = found
-  prove if @is_valid() and all.size > limit >= 0 {
-    spans.covers(all, all[limit].start) and all[limit].start < done
-  }
-
-  prove if @is_valid() and all.size > limit >= 0 {
-    every at: Int {
-      spans.is_full_before(all[..limit], limit, at) or at < all[limit].start
     }
   }
 

@@ -128,17 +128,6 @@ pub fn RangeMap.find(self, file: Str, window: Span, above: Int, limit: Int) -> L
     }
   }
 
-  spec all = found
-  prove if @is_valid() and all.size > limit >= 0 {
-    spans.covers(all, all[limit].start) and all[limit].start < done
-  }
-
-  prove if @is_valid() and all.size > limit >= 0 {
-    every at: Int {
-      spans.is_full_before(all[..limit], limit, at) or at < all[limit].start
-    }
-  }
-
   spans.keep_first(edit found, limit)
   found
 }

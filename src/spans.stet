@@ -80,6 +80,14 @@ pub fn keep_first(edit spans: List<Span>, limit: Int) {
     }
   }
 
+  // The list is full before any byte from the first dropped span on, so a search that has found one
+  // span too many can stop.
+  claim if are_apart(old spans) and old spans.size > limit {
+    dropped = (old spans)[limit]
+    covers(old spans, dropped.start)
+      and every at: Int { at < dropped.start or is_full_before(spans, limit, at) }
+  }
+
   claim spans == (old spans)[..min(limit, old spans.size)]
 
   spans.truncate(limit)
