@@ -463,7 +463,7 @@ test "versions with too many runs to hold at once are read in parts" {
   }
 
   for (number, tooth) in [(first, "aaaaa"), (second, "a\0aaa"), (current, "a\0aba")] {
-    expect file.contents.first_part("f", number, span(0, size)).end < size
+    expect file.contents.bounded_prefix("f", number, span(0, size)).end < size
     for start in [0, 3] {
       expect file.contents.read("f", span(start, size), number)
         == tooth.repeat(teeth).bytes[start..]

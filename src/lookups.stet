@@ -20,7 +20,7 @@ pub fn Contents.stretches_in(
   }
 }
 
-// A snapshot has no list of its own to walk, so this looks at ever larger parts of it.
+// A snapshot has no list of its own to walk, so this looks at ever larger pieces of it.
 fn Contents.snapshot_stretches_in(
   self,
   file: Str,
@@ -45,8 +45,8 @@ fn Contents.snapshot_stretches_in(
       }
     }
 
-    part = @first_part(file, number, Span { start: done, end: min(done + size, window.end) })
-    sources = @sources_in(file, number, runs.labeled([part], hole))
+    prefix = @bounded_prefix(file, number, Span { start: done, end: min(done + size, window.end) })
+    sources = @sources_in(file, number, runs.labeled([prefix], hole))
     prove every run in sources {
       if @is_valid() { done <= run.span.start }
     } by {
@@ -54,8 +54,8 @@ fn Contents.snapshot_stretches_in(
         and runs.label_at(sources, run.span.start) is not none
     }
 
-    runs.collect(edit found, sources, part, above: hole)
-    (done, size) = (part.end, 4 * part.size())
+    runs.collect(edit found, sources, prefix, above: hole)
+    (done, size) = (prefix.end, 4 * prefix.size())
     prove if @is_valid() {
       every span in found { spans.covers(found, span.start) and span.start < done }
     }
@@ -76,9 +76,9 @@ pub fn Contents.read(self, file: Str, window: Span, number: Int = current) -> Li
       }
     }
 
-    part = @first_part(file, number, Span { ..window, start: window.start + bytes.size })
-    sources = @sources_in(file, number, runs.labeled([part], hole))
-    bytes.append(@blocks.gather(file, part, without(sources, hole)))
+    prefix = @bounded_prefix(file, number, Span { ..window, start: window.start + bytes.size })
+    sources = @sources_in(file, number, runs.labeled([prefix], hole))
+    bytes.append(@blocks.gather(file, prefix, without(sources, hole)))
   }
 
   bytes

@@ -133,7 +133,7 @@ pub fn RangeMap.find(self, file: Str, window: Span, above: Int, limit: Int) -> L
 }
 
 // The start of `window`, up to where its runs would be too many to hold at once.
-pub fn RangeMap.first_part(self, file: Str, window: Span) -> Span {
+pub fn RangeMap.bounded_prefix(self, file: Str, window: Span) -> Span {
   claim result.start == window.start and result.end <= window.end
 
   if min(window.size(), @run_count(file)) <= pages_at_once * usual_page_size { return window }

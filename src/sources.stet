@@ -89,17 +89,17 @@ fn Contents.sources_in(self, file: Str, number: Int, targets: [Run]) -> List<Run
 
 // The start of `window`, cut so that a version's sources for it take little memory, however finely
 // the file has been edited. Its stretches have a limit of their own.
-fn Contents.first_part(self, file: Str, number: Int, window: Span) -> Span {
+fn Contents.bounded_prefix(self, file: Str, number: Int, window: Span) -> Span {
   claim result.start == window.start and result.end <= window.end
 
-  var part = @layers.first_part(file, window)
+  var prefix = @layers.bounded_prefix(file, window)
   for snapshot in @snapshots_of(file) {
     if snapshot.version.number >= number {
-      part = @overrides.first_part(key_for(file, snapshot.version.number), part)
+      prefix = @overrides.bounded_prefix(key_for(file, snapshot.version.number), prefix)
     }
   }
 
-  part
+  prefix
 }
 
 fn unless_same(source: Int, other: Int?) -> Int? {
