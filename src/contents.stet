@@ -18,7 +18,7 @@ import server/store
 import ./batch { Batch, changes_byte, count_stored, Edit, Revision, Write }
 import ./blocks { base_layer, Blocks }
 import ./range_map { RangeMap }
-import ./runs { Run }
+import ./runs { absent, present, Run }
 import ./spans { max_length, Offset, Span }
 
 // What's known of a file as a whole. Its row holds this, and passes it in with the file's id.
@@ -48,12 +48,13 @@ pub data Limits {
 }
 
 pub type Contents {
-  // This alone says which bytes are occupied. Blocks may still hold bytes that have been cleared.
+  // The set of occupied bytes. Only this says which they are, since blocks may still hold bytes
+  // that have been cleared.
   stretches: RangeMap = RangeMap(),
   blocks: Blocks = Blocks(),
   // Labels each byte with the last revision that changed it.
   history: RangeMap = RangeMap(),
-  // For each layer, the ranges whose bytes may still be in blocks, though nothing has them.
+  // For each layer, the set of bytes that may still be in blocks, though nothing has them.
   unswept: RangeMap = RangeMap(),
   // By file, the layers besides the base that have any such ranges.
   unswept_layers: store.Table<(Text, Int), ()> = store.Table(),
@@ -67,6 +68,3 @@ pub type Contents {
 pub Contents is store.Tables { may edit }
 
 pub fn Contents.new() -> Contents { Contents {} }
-
-// The only label in a map that's used as a set.
-const present = 1

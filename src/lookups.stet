@@ -14,7 +14,7 @@ pub fn Contents.stretches_in(
   }
 
   if number == current {
-    @stretches.find(file, window, above: present - 1, limit)
+    @stretches.find(file, window, above: absent, limit)
   } else {
     @snapshot_stretches_in(file, window, limit, number)
   }
@@ -46,7 +46,7 @@ fn Contents.snapshot_stretches_in(
     }
 
     prefix = @bounded_prefix(file, number, Span { start: done, end: min(done + size, window.end) })
-    sources = @sources_in(file, number, runs.labeled([prefix], hole))
+    sources = @sources_in(file, number, runs.marked([prefix]))
     prove every run in sources {
       if @is_valid() { done <= run.span.start }
     } by {
@@ -77,7 +77,7 @@ pub fn Contents.read(self, file: Str, window: Span, number: Int = current) -> Li
     }
 
     prefix = @bounded_prefix(file, number, Span { ..window, start: window.start + bytes.size })
-    sources = @sources_in(file, number, runs.labeled([prefix], hole))
+    sources = @sources_in(file, number, runs.marked([prefix]))
     bytes.append(@blocks.gather(file, prefix, without(sources, hole)))
   }
 

@@ -92,7 +92,7 @@ pub spec fn Contents.count_kept(self, file: Str) -> Int {
 }
 
 pub spec fn Contents.is_occupied(self, file: Str, at: Int) -> Bool {
-  @stretches.is_above(file, at, present - 1)
+  @stretches.is_above(file, at, absent)
 }
 
 pub spec fn Contents.count_occupied(self, file: Str) -> Int {

@@ -184,9 +184,10 @@ fn Contents.set_own_sources(
   filled = runs.spans_where(before, source => source == hole)
   emptied = runs.spans_where(after, source => source == hole)
   @stretches.paint(file, filled, present)
-  @stretches.paint(file, emptied, none)
+  @stretches.erase(file, emptied)
   summary.occupied += spans.total_size(filled) - spans.total_size(emptied)
   if summary.snapshots_taken > 0 {
+    // Neither a hole nor a byte of the base layer has a label here, so both are erased.
     @layers.paint_runs(file, runs.relabeled(after, [], (it, _) => max(it, base_layer)), base_layer)
   }
 

@@ -221,13 +221,12 @@ spec fn RangeMap.is_read_up_to(self, file: Str, found: [Run], done: Int, wanted:
     }
 }
 
-// Gives every byte of `targets` this label, or none. They have to be in order, and not overlap or
-// meet.
+// Gives every byte of `targets` this label. They have to be in order, and not overlap or meet.
 pub fn RangeMap.paint(
   edit self,
   file: Str,
   targets: [Span],
-  label: Int?,
+  label: Int,
   page_size: PageSize = usual_page_size,
 ) {
   spec fits = (old self).is_valid() and spans.are_apart(targets)
@@ -236,7 +235,7 @@ pub fn RangeMap.paint(
     every id: Text, at: Int, it: Int {
       @has_label(id, at, it)
         == if id == file and spans.covers(targets, at) {
-          label == some(it)
+          it == label
         } else {
           (old self).has_label(id, at, it)
         }
@@ -247,15 +246,41 @@ pub fn RangeMap.paint(
     every id: Text, at: Int, above: Int {
       @is_above(id, at, above)
         == if id == file and spans.covers(targets, at) {
-          label is some(it) and it > above
+          label > above
         } else {
           (old self).is_above(id, at, above)
         }
     }
   }
 
-  blank = if label is none { some(0) } else { none }
-  @paint_runs(file, runs.labeled(targets, label else 0), blank, page_size)
+  @paint_runs(file, runs.labeled(targets, label), blank: none, page_size)
+}
+
+// Leaves every byte of `targets` with no label. They have to be as for `paint`.
+pub fn RangeMap.erase(
+  edit self,
+  file: Str,
+  targets: [Span],
+  page_size: PageSize = usual_page_size,
+) {
+  spec fits = (old self).is_valid() and spans.are_apart(targets)
+  claim if fits { @is_valid() }
+  claim if fits {
+    every id: Text, at: Int, it: Int {
+      @has_label(id, at, it)
+        == ((old self).has_label(id, at, it) and not (id == file and spans.covers(targets, at)))
+    }
+  }
+
+  claim if fits {
+    every id: Text, at: Int, above: Int {
+      @is_above(id, at, above)
+        == ((old self).is_above(id, at, above) and not (id == file and spans.covers(targets, at)))
+    }
+  }
+
+  // `blank` only applies to the targets, so the map keeps its other runs that have this label.
+  @paint_runs(file, runs.marked(targets), blank: runs.present, page_size)
 }
 
 // Gives every byte of `targets` the label that it has there, or none if that's `blank`.

@@ -15,7 +15,11 @@ test "a map agrees with a label for each byte" (page_size: TinyPageSize, steps: 
   for step in steps {
     targets = spans.joined(step.targets.map(it => span(it.start, it.start + 1 + it.size / 8)))
       .filter_map(it => it.overlap(span(0, tiny_size)))
-    map.paint("b", targets, step.label, page_size)
+    match step.label {
+      some(label) => map.paint("b", targets, label, page_size)
+      none => map.erase("b", targets, page_size)
+    }
+
     for it in targets {
       for at in it.start..it.end { labels[at] = step.label else 0 }
     }
@@ -41,7 +45,7 @@ test "runs join across many pages, and erasing them leaves no rows" {
   map.paint("a", List.filled_by(999, i => span(2 * i + 1, 2 * i + 2)), 1)
   expect map.run_count("a") == 1 and map.find("a", spans.everything, 0, 9) == [span(0, 1_999)]
 
-  map.paint("a", [spans.everything], none)
+  map.erase("a", [spans.everything])
   expect map.pages.size() == 0 and map.counts.size() == 0
 }
 

@@ -97,7 +97,7 @@ fn Contents.bring_back(edit self, file: Str, edit summary: Summary, version: Ver
     @is_valid() and @agrees_with(file, summary) and @differs_only_in(was, file)
   }
 
-  overrides = @overrides_in(file, version.number, runs.labeled([spans.everything], hole))
+  overrides = @overrides_in(file, version.number, runs.marked([spans.everything]))
   old_length = summary.length
   wanted = without(overrides, inherited)
   prove if is_sound {

@@ -4,6 +4,12 @@ import ./spans { max_length, Offset, Span }
 
 pub data Run { span: Span, label: Int }
 
+// Runs that only say which bytes are meant, as a set does, all have the label `present`. It's saved
+// with them, so it can't change. A byte with no run counts as `absent`, which is lower, so the
+// bytes of a set are those whose labels are above that.
+pub const present = 1
+pub const absent = 0
+
 pub spec fn are_in_order(runs: [Run]) -> Bool {
   every j in 0..runs.size {
     every i in 0..j { runs[i].span.end <= runs[j].span.start }
@@ -63,6 +69,9 @@ pub fn labeled(targets: [Span], label: Int) -> List<Run> {
 
   targets.map(span => Run { span, label })
 }
+
+// These bytes as a set, for a function that takes runs but doesn't look at their labels.
+pub fn marked(targets: [Span]) -> List<Run> { labeled(targets, present) }
 
 // Returns `runs` with every byte of `targets` given its label there, or left with no label if
 // that's `blank`.

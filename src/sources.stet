@@ -5,7 +5,7 @@
 // or of the file if it's the newest. So taking one copies nothing, and an edit updates only one.
 part of contents
 
-// These are labels too, and are below every layer.
+// These are labels too. They're below every layer, so a byte is occupied if it's above `hole`.
 const hole = -1
 const inherited = -2
 
@@ -67,7 +67,7 @@ spec fn Contents.lists_overrides(
   }
 }
 
-// Labels each byte of `targets` with a version's source for it.
+// Labels each byte of `targets` with a version's source for it, in place of the label that it had.
 fn Contents.sources_in(self, file: Str, number: Int, targets: [Run]) -> List<Run> {
   spec fits = @is_valid() and runs.are_in_order(targets)
   claim if fits { runs.are_in_order(result) }
@@ -79,7 +79,7 @@ fn Contents.sources_in(self, file: Str, number: Int, targets: [Run]) -> List<Run
   }
 
   with_holes = @stretches.relabel(file, @overrides_in(file, number, targets), (source, stretch) => {
-    if source == inherited and (stretch else 0) < present { hole } else { source }
+    if source == inherited and (stretch else absent) < present { hole } else { source }
   })
 
   @layers.relabel(file, with_holes, (source, layer) => {

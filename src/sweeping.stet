@@ -77,7 +77,7 @@ fn Contents.sweep_layer(edit self, file: Str, layer: Int, max_blocks: Int) -> In
 
     prove @has_same_sources(was, file)
     rest = spans.between(done, max_length) else break
-    next = @unswept.find(key, rest, above: present - 1, limit: 1).first() else break
+    next = @unswept.find(key, rest, above: absent, limit: 1).first() else break
     block = @blocks.block_at(next.start)
     whole = runs.labeled([block], layer)
     used = runs.relabeled(whole, @unused(file, whole), unless_same)
@@ -102,7 +102,7 @@ fn Contents.sweep_layer(edit self, file: Str, layer: Int, max_blocks: Int) -> In
     count += 1
   }
 
-  if spans.between(0, done) is some(swept) { @unswept.paint(key, [swept], none) }
+  if spans.between(0, done) is some(swept) { @unswept.erase(key, [swept]) }
   count
 }
 

@@ -123,7 +123,7 @@ pub fn Contents.delete_snapshot(edit self, file: Str, edit summary: Summary, num
   }
 
   // Elsewhere it has the next version's bytes, so nothing there is freed or has to be handed on.
-  everything = runs.labeled([spans.everything], hole)
+  everything = runs.marked([spans.everything])
   own = @overrides.relabel(key_for(file, number), everything, (_, source) => source)
   prove if is_sound {
     runs.are_in_order(own)
