@@ -9,13 +9,16 @@ pub type BlockSize = Int where 1 <= it <= 1 << 20
 
 pub const usual_block_size = 16_384
 
-// A file that has never had a snapshot has no other layer.
+// A file that has never had a snapshot has no other layer. Data from before there were snapshots is
+// all in this one, and its keys name no layer. Such a folder has to open as it is, without its rows
+// being rewritten, so the base layer is still saved that way, here and in sweeping.stet.
 pub const base_layer = 0
 
 pub data Piece { start: Offset, bytes: List<u8> }
 
 pub type Blocks {
-  // The base layer, by the file's id and the block's first offset. No block is empty.
+  // The base layer, by the file's id and the block's first offset, as old data has it. No block is
+  // empty.
   rows: store.Table<(Text, Int), List<Piece>, store.OnDisk> = store.Table(),
   // The others, by the file's id, the layer and the block's first offset.
   layered_rows: store.Table<(Text, Int, Int), List<Piece>, store.OnDisk> = store.Table(),

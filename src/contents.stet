@@ -56,9 +56,10 @@ pub type Contents {
   history: RangeMap = RangeMap(),
   // For each layer, the set of bytes that may still be in blocks, though nothing has them.
   unswept: RangeMap = RangeMap(),
-  // By file, the layers besides the base that have any such ranges.
+  // By file, the other layers that have any such bytes. Data from before snapshots can have some in
+  // the base layer and has no rows here, so that layer is never listed, and is always looked at.
   unswept_layers: store.Table<(Text, Int), ()> = store.Table(),
-  // Labels each occupied byte with its layer, unless that's the base.
+  // Labels each occupied byte with its layer, unless that's the base, so old data needs no labels.
   layers: RangeMap = RangeMap(),
   snapshots: store.Table<Text, List<Snapshot>> = store.Table(),
   // For each snapshot, its sources where they differ from the next version's.

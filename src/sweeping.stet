@@ -4,10 +4,12 @@ part of contents
 // How many blocks are on disk, in all files, whether or not anything still has their bytes.
 pub fn Contents.block_count(self) -> Int { @blocks.count() }
 
+// The base layer is never in `unswept_layers`, and its key in `unswept` is the file's id.
 pub fn Contents.needs_sweep(self, file: Str) -> Bool {
   @unswept.run_count(file) > 0 or @unswept_layers.count_under(file) > 0
 }
 
+// Data from before snapshots has the base layer's ranges under the file's id alone.
 fn unswept_key(file: Str, layer: Int) -> Text {
   if layer == base_layer { file } else { key_for(file, layer) }
 }
