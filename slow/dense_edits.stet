@@ -1,8 +1,9 @@
 // Downloads snapshots after half a million edits within one MiB. README.md says how to run this.
-import exec
 import web
 import /test/by_turns
-import /test/driver { check, download, fill, join, new_file, scatter, start, take_snapshot }
+import /test/helpers/driver {
+  check, download, fill, join, new_file, scatter, start, stop, take_snapshot,
+}
 
 const mib = 1 << 20
 
@@ -24,10 +25,10 @@ fn main() {
   scatter(api, id, mib, stride: 2, count: 500_000)
   try_downloads(api, id)
 
-  _ = exec.stop(server, :term, 10s)
+  stop(server)
   server = start()
   try_downloads(api, id)
 
   by_turns.try_downloads(api, stride: 2, count: 524_000)
-  check(exec.stop(server, :term, 10s) is :exited(0), "the server stops cleanly")
+  stop(server)
 }

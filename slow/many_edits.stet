@@ -8,17 +8,13 @@ import tasks
 import web
 import /src/batch { Resize, Write }
 import /src/spans { Span }
-import /test/driver {
-  change, check, delete_snapshot, details, emptying, fetch, fill, join, new_file, restore, scatter,
-  start, Stretches, take_snapshot, used, write_byte,
+import /test/helpers/driver {
+  change, check, delete_snapshot, details, emptying, fetch, fill, join, kill, new_file, restore,
+  scatter, start, stop, Stretches, take_snapshot, used, write_byte,
 }
 
 const edited = Span { start: 1 << 40, end: (1 << 40) + 384_000_000 }
 const edits = 3_000_000
-
-fn stop(server: exec.Child) {
-  check(exec.stop(server, :term, 60s) is :exited(0), "the server stops cleanly")
-}
 
 // Calls `job` with a server on a new copy of the folder "edited". What it did has to outlast a
 // kill.
@@ -28,10 +24,10 @@ fn on_a_copy(api: web.Client, id: Str, memory: Setting, job: fn() fails error.Er
   job()
   done = details(api, id)
 
-  _ = exec.stop(server, :kill, 0s)
+  kill(server)
   server = start()
   check(details(api, id) == done, "it survives a kill")
-  stop(server)
+  stop(server, time_allowed: 60s)
   io.remove_tree("data")
 }
 
@@ -149,7 +145,7 @@ fn main() {
   take_snapshot(api, id, "s")
   scatter(api, id, edited.start, stride: 128, count: edits)
   check_cost(api, id, kept: edits, total: edited.size() + edits)
-  stop(server)
+  stop(server, time_allowed: 60s)
   io.rename("data", "edited")
 
   try_each_job(api, id)

@@ -1,9 +1,8 @@
 // The most work that edits can make for a download: each of 50 snapshots differs from the next at
 // every one of the edited places, which are all in one part.
-import exec
 import web
-import ./driver {
-  check, download, fetch, fill, join, new_file, restore, scatter, start, take_snapshot,
+import ./helpers/driver {
+  check, download, fetch, fill, join, new_file, restore, scatter, start, stop, take_snapshot,
 }
 
 pub fn try_downloads(api: web.Client, stride: Int, count: Int) {
@@ -28,5 +27,5 @@ pub fn try_downloads(api: web.Client, stride: Int, count: Int) {
 fn main() {
   server = start()
   try_downloads(join(), stride: 16, count: 65_000)
-  check(exec.stop(server, :term, 10s) is :exited(0), "the server stops cleanly")
+  stop(server)
 }

@@ -1,11 +1,10 @@
 // Runs the built server with the most snapshots, and backs up a large file while it's edited.
-import exec
 import web
 import /src/batch { Write }
 import /src/spans { Span }
-import ./driver {
+import ./helpers/driver {
   change, check, delete_snapshot, details, emptying, fetch, fill_with_stretches, join, new_file,
-  restore, start, Stretches, take_snapshot, used, write_byte,
+  restore, start, stop, Stretches, take_snapshot, used, write_byte,
 }
 
 // A file with the most stretches has 1,000 of them overwritten after each of 50 snapshots.
@@ -63,5 +62,5 @@ fn main() {
   api = join()
   try_most_snapshots(api)
   try_busy_backup(api)
-  check(exec.stop(server, :term, 10s) is :exited(0), "the server stops cleanly")
+  stop(server)
 }

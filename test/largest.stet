@@ -1,13 +1,12 @@
 // Runs the built server at its limits: the longest file, the largest batch, the most stretches and
-// the longest history. It starts in an empty folder, with the program's path in PROGRAM and its
-// address in URL.
-import exec
+// the longest history.
 import json { Json }
 import web
 import /src/batch { Batch, Edit, Resize, Write }
 import /src/spans { max_length, Span }
-import ./driver {
-  check, commit, fetch, fill_with_stretches, join, new_file, start, Stretches, write_byte,
+import ./helpers/driver {
+  check, commit, fetch, fill_with_stretches, join, kill, new_file, start, stop, Stretches,
+  write_byte,
 }
 
 data Changes is Json { ranges: List<Span> }
@@ -79,7 +78,7 @@ fn main() {
     "the file is as long as any",
   )
 
-  _ = exec.stop(server, :kill, 0s)
+  kill(server)
   server = start()
   hole_size = 100 << 20
   tail = fetch(api, id, "{at - hole_size}-")
@@ -100,5 +99,5 @@ fn main() {
   try_largest_sparse_write(api)
   try_most_stretches(api)
   try_longest_history(api)
-  check(exec.stop(server, :term, 10s) is :exited(0), "the server stops cleanly")
+  stop(server)
 }

@@ -1,11 +1,12 @@
 // Runs the built server on data folders that earlier programs wrote. Each is as that program left
 // it, without the two files that only set disk space aside.
 import error
-import exec
 import io
 import json { Json }
-import settings
 import web
+import ./helpers/driver {
+  check, details, Details, download, log_in, start, stop, take_snapshot, used,
+}
 
 // Ann and eve have each made bo a writer of a "disk.img", and he has written "hello" in eve's.
 const before_owners = embed "before_owners/"
@@ -14,14 +15,7 @@ const before_owners = embed "before_owners/"
 // byte, and in revision 3 she wrote "F" at 15.
 const before_snapshots = embed "before_snapshots/"
 
-data LoggedIn is Json { token: Text }
-data Details is Json { id: Text, name: Text, owner: Text, role: Text, revision: Int, kept: Int }
 data FileList is Json { files: List<Details> }
-data Usage is Json { used: Int }
-
-fn check(holds: Bool, what: Str) {
-  if not holds { panic("expected that {what}") }
-}
 
 // Starts the server on a copy of the files, and calls `visit` as this member.
 fn with_old_data(files: [(Str, [u8])], member: Str, visit: fn(web.Client) fails error.Error) {
@@ -29,17 +23,9 @@ fn with_old_data(files: [(Str, [u8])], member: Str, visit: fn(web.Client) fails 
   folder.make_folders("store")
   for (name, bytes) in files { folder.save(name, bytes) }
 
-  program = settings.program("PROGRAM") else panic("PROGRAM isn't set")
-  options = exec.Start { output: :pipe, error: :inherit, overrides: exec.any_environment() }
-  :started(server) = exec.start(program, options) else panic("the server didn't start")
-  check(Exec.stream(server, :output)?.next() is not none, "the server starts")
-
-  url = settings.url("URL") else panic("URL isn't set")
-  var api = web.Client { site: web.site(url) }
-  login = json.object().put("name", member).put("password", "a long password").finish()
-  api.auth = web.bearer_from_secret(api.post_json<LoggedIn>("/login", login).token, url)
-  visit(api)
-  check(exec.stop(server, :term, 10s) is :exited(0), "the server stops cleanly")
+  server = start()
+  visit(log_in(member))
+  stop(server)
   io.remove_tree("data")
 }
 
@@ -48,7 +34,7 @@ fn check_owners(api: web.Client) {
   check(anns.owner == "Ann" and eves.owner == "eve", "each file names its owner")
   for file in [anns, eves] {
     check(file.name == "disk.img" and file.role == "writer", "its other details are kept")
-    check(api.get_json<Details>("/files/{file.id}") == file, "asking by id gives the same")
+    check(details(api, file.id) == file, "asking by id gives the same")
   }
 
   check(api.request("/files/{eves.id}/bytes", web.Request {}).body == "hello", "its bytes are kept")
@@ -58,7 +44,7 @@ fn check_snapshots(api: web.Client) {
   [file] = api.get_json<FileList>("/files").files else panic("ann should have one file")
   id = file.id
   check(file.revision == 3 and file.kept == 0, "its revision is kept")
-  check(api.get_json<Usage>("/usage").used == 8, "her usage is kept")
+  check(used(api) == 8, "her usage is kept")
   check(
     api.request("/files/{id}/snapshots", web.Request {}).body == `{"snapshots":[]}`,
     "it has no snapshots",
@@ -72,20 +58,17 @@ fn check_snapshots(api: web.Client) {
   old_bytes = "{"\0".repeat(10)}ab\0\0eFgh{"\0".repeat(19_982)}fa"
   check(api.request("/files/{id}/bytes", web.Request {}).body == old_bytes, "its bytes are kept")
 
-  _ = api.post_json<json.RawJson>("/files/{id}/snapshots", `{"name":"old"}`)
+  take_snapshot(api, id, "old")
   _ = api.post_json<json.RawJson>(
     "/files/{id}/batches",
     `{"base":3,"edits":[{"op":"write","at":11,"bytes":"Qg=="}]}`,
   )
-  check(api.get_json<Details>("/files/{id}").kept == 1, "one byte is kept")
+  check(details(api, id).kept == 1, "one byte is kept")
   check(
     api.request("/files/{id}/bytes", web.Request {}).body == old_bytes.replace("b", "B"),
     "the file has the new byte",
   )
-  check(
-    api.request("/files/{id}/bytes?snapshot=old", web.Request {}).body == old_bytes,
-    "the snapshot has the old one",
-  )
+  check(download(api, id, "old") == old_bytes, "the snapshot has the old one")
 }
 
 fn main() {

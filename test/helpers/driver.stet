@@ -1,4 +1,5 @@
-// What the scripts that try large inputs use to drive the built server.
+// What the scripts use to drive the built server. A script starts in an empty folder, with the
+// program's path in PROGRAM and its address in URL.
 import exec
 import json { Json }
 import settings
@@ -6,10 +7,10 @@ import web
 import /src/batch { Batch, Edit, Resize, Write }
 import /src/spans { Span }
 
-data Joined is Json { token: Text }
+data LoggedIn is Json { token: Text }
 data Created is Json { id: Text }
 data Usage is Json { used: Int }
-pub data Details is Json { revision: Int, kept: Int }
+pub data Details is Json { id: Text, name: Text, owner: Text, role: Text, revision: Int, kept: Int }
 pub data Summary is Json { revision: Int, length: Int, occupied: Int }
 pub data Stretches is Json { stretches: List<Span>, next: Int? }
 
@@ -17,26 +18,35 @@ pub fn check(holds: Bool, what: Str) {
   if not holds { panic("expected that {what}") }
 }
 
+pub fn program() -> exec.Command { settings.program("PROGRAM") else panic("PROGRAM isn't set") }
+
+// The server gets this script's environment, and these variables too.
+pub fn start_options(variables: List<exec.EnvVar>) -> exec.Start {
+  exec.Start { settings: variables, overrides: exec.any_environment() }
+}
+
 // Starts the server, and waits until it says that it's ready.
 pub fn start(variables: List<exec.EnvVar> = []) -> exec.Child {
-  program = settings.program("PROGRAM") else panic("PROGRAM isn't set")
-  options = exec.Start {
-    output: :pipe,
-    error: :inherit,
-    overrides: exec.any_environment(),
-    settings: variables,
-  }
-
-  :started(server) = exec.start(program, options) else panic("the server didn't start")
+  options = exec.Start { ..start_options(variables), output: :pipe, error: :inherit }
+  :started(server) = exec.start(program(), options) else panic("the server didn't start")
   check(Exec.stream(server, :output)?.next() is not none, "the server starts")
   server
 }
 
-pub fn join() -> web.Client {
+pub fn stop(server: exec.Child, time_allowed: Duration = 10s) {
+  check(exec.stop(server, :term, time_allowed) is :exited(0), "the server stops cleanly")
+}
+
+pub fn kill(server: exec.Child) { _ = exec.stop(server, :kill, 0s) }
+
+pub fn join() -> web.Client { sign_in("/join", "ann") }
+pub fn log_in(name: Str) -> web.Client { sign_in("/login", name) }
+
+fn sign_in(route: Url, name: Str) -> web.Client {
   url = settings.url("URL") else panic("URL isn't set")
   var api = web.Client { site: web.site(url), timeout: 2m }
-  token = api.post_json<Joined>("/join", `{"name":"ann","password":"a long password"}`).token
-  api.auth = web.bearer_from_secret(copy token, url)
+  body = json.object().put("name", name).put("password", "a long password").finish()
+  api.auth = web.bearer_from_secret(api.post_json<LoggedIn>(route, body).token, url)
   api
 }
 
