@@ -356,7 +356,7 @@ members and stretches are checked at run time, on every change that could pass t
 
 The scripts in slow/ take minutes each, so `stet test --scripts` leaves them out. To run one:
 
-    stet build && stet build slow/dense_edits.stet -o tmp/slow
+    stet build && stet build slow/downloads_after_densest_edits.stet -o tmp/slow
     PROGRAM=$PWD/tmp/main SCRIPT=$PWD/tmp/slow
     (cd "$(mktemp -d)" && PROGRAM=$PROGRAM PORT=8099 URL=http://127.0.0.1:8099 $SCRIPT)
 

@@ -25,7 +25,7 @@ pub const store = saved_state.Options { max_change_bytes: system.no_limit }
 // The time limit of every route that writes, which has to be far longer than `whole_file`'s minute.
 // If a writer whose limit is only a minute or two is waiting, the store abandons a change after
 // 10 s. That was found by experiment, and no manual promises it. So after upgrading Stet, run
-// slow/many_edits.stet, which restores a snapshot while another writer waits.
+// slow/jobs_after_millions_of_edits.stet, which restores a snapshot while another writer waits.
 const longest_wait = 10m
 
 // For each route that doesn't set its own.

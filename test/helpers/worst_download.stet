@@ -1,11 +1,10 @@
 // The most work that edits can make for a download: each of 50 snapshots differs from the next at
 // every one of the edited places, which are all in one part.
 import web
-import ./helpers/driver {
-  check, download, fetch, fill, join, new_file, restore, scatter, start, stop, take_snapshot,
-}
+import ./driver { check, download, fetch, fill, new_file, restore, scatter, take_snapshot }
 
-pub fn try_downloads(api: web.Client, stride: Int, count: Int) {
+// Edits `count` places that are `stride` bytes apart, and downloads the file and some snapshots.
+pub fn try_worst_download(api: web.Client, stride: Int, count: Int) {
   id = new_file(api)
   fill(api, id, 0, stride * count)
   take_snapshot(api, id, "0")
@@ -21,11 +20,4 @@ pub fn try_downloads(api: web.Client, stride: Int, count: Int) {
   for taken in 0..50 by 7 {
     check(download(api, id, "{taken}") == versions[taken % 2], "each snapshot is downloaded")
   }
-}
-
-// slow/dense_edits.stet tries every other byte of the part.
-fn main() {
-  server = start()
-  try_downloads(join(), stride: 16, count: 65_000)
-  stop(server)
 }

@@ -1,9 +1,10 @@
-// Downloads snapshots after half a million edits within one MiB. README.md says how to run this.
+// Downloads snapshots after every other byte of a MiB has been edited, first once, and then under
+// each of 50 snapshots. README.md says how to run this.
 import web
-import /test/by_turns
 import /test/helpers/driver {
   check, download, fill, join, new_file, scatter, start, stop, take_snapshot,
 }
+import /test/helpers/worst_download { try_worst_download }
 
 const mib = 1 << 20
 
@@ -29,6 +30,6 @@ fn main() {
   server = start()
   try_downloads(api, id)
 
-  by_turns.try_downloads(api, stride: 2, count: 524_000)
+  try_worst_download(api, stride: 2, count: 524_000)
   stop(server)
 }
