@@ -18,7 +18,10 @@ the code can still join more than once. Wrong guesses aren't limited, so choose 
 `openssl rand -hex 16`. If it's set to fewer than 16 bytes, or is empty, the server doesn't start.
 Setting, changing or removing it takes a restart, and does nothing to accounts, tokens or files.
 
-With no code set, this writes "hello" a terabyte into a new file, and reads it back:
+With that server running and no code set, this example joins as Ann and creates a file. It writes
+"hello" a terabyte into it, finds that stretch, and reads it back. The last batch is refused, since
+it would clear bytes that have changed since the revision that it names. Each comment is the answer
+to the command above it. You need curl 7.82 or later.
 
 ```sh
 URL=127.0.0.1:8080
@@ -32,8 +35,9 @@ api "$FILE/stretches?from=0&limit=1"
 # {"revision":1,"length":1000000000005,"stretches":[{"start":1000000000000,"end":1000000000005}],"next":null}
 api $FILE/bytes -r 999999999998- | od -An -c
 #   \0  \0   h   e   l   l   o
-api $FILE/batches --json '{"base":0,"edits":[{"op":"clear","start":0,"end":1000000000002}]}'
-# 409, with "ranges":[{"start":1000000000000,"end":1000000000002}]
+api $FILE/batches --json '{"base":0,"edits":[{"op":"clear","start":0,"end":1000000000002}]}' -w '\n%{http_code}\n'
+# {"error":"conflict","message":"Something that the batch read or would write has changed.","revision":1,"ranges":[{"start":1000000000000,"end":1000000000002}],"length_changed":false}
+# 409
 ```
 
 ## The API

@@ -36,10 +36,20 @@ write() { edit "{\"op\":\"write\",\"at\":0,\"bytes\":\"$(printf %s "$1" | base64
 # Runs a script in a shell of its own, which has `api` and the code in $2.
 run() { sh -c "$API; ${2:-:}; $1" > output 2> errors; }
 
-API=$(script '## Running it' | grep '^api()')
+EXAMPLE=$(script '## Running it')
+API=$(printf '%s\n' "$EXAMPLE" | grep '^api()')
 eval "$API"
 UPLOAD=$(script '### Uploading a disk image')
 BACKUP=$(script '### Snapshots')
+
+# The example's comments are its answers. It needs a new server, and that server's address. curl
+# doesn't end an answer with a newline, so lines are joined before they're compared.
+try_example() {
+  printf '%s\n' "$EXAMPLE" | sed "s|^URL=.*|URL=$URL|" > example.sh
+  sh example.sh > output 2> errors
+  check "it gives the answers that it shows, and not $(cat output)" \
+    [ "$(tr -d '\n' < output)" = "$(sed -n 's/^# //p' example.sh | tr -d '\n')" ]
+}
 
 # As README.md says, this has another first line.
 upload_over() { echo "FILE=$FILE BASE=$(revision)"; printf '%s\n' "$UPLOAD" | sed 1d; }
@@ -198,6 +208,10 @@ try_backups_by_colleagues() {
 
   check "a snapshot that someone took by hand is kept" [ $(snapshot_count) = 1 ]
 }
+
+start DATA=example
+try_example
+stop
 
 start
 export TOKEN=$(join ann)
