@@ -1,10 +1,17 @@
 # Huge files with holes
 
-An HTTP store for enormous files that are mostly zeros. You can write anywhere in a file, you're
-charged only for the bytes that are occupied, and batches from different writers are all accepted
-unless their bytes conflict.
+This is an HTTP server for engineers who share enormous files that are mostly zeros, such as disk
+images. You can write anywhere in a file, and you're charged only for the bytes that are occupied. A
+run of occupied bytes is called a *stretch*, and the rest of the file is *holes*, which read as zeros.
+
+A writer sends a *batch* of edits, which makes the file's next *revision*. The batch names its *base*,
+which is the revision that the writer last read, and it's a conflict only if what it read or would
+write has changed since then. So several people can work on different parts of one file. A *snapshot*
+keeps the file as it is, to be downloaded or restored later.
 
 ## Running it
+
+Build the server and start it:
 
     stet build && tmp/main
 
@@ -18,10 +25,10 @@ the code can still join more than once. Wrong guesses aren't limited, so choose 
 `openssl rand -hex 16`. If it's set to fewer than 16 bytes, or is empty, the server doesn't start.
 Setting, changing or removing it takes a restart, and does nothing to accounts, tokens or files.
 
-With that server running and no code set, this example joins as Ann and creates a file. It writes
-"hello" a terabyte into it, finds that stretch, and reads it back. The last batch is refused, since
-it would clear bytes that have changed since the revision that it names. Each comment is the answer
-to the command above it. You need curl 7.82 or later.
+With a new server running and no code set, try this in another terminal. It joins as Ann and creates
+a file. It writes "hello" a terabyte into that, finds the stretch, and reads it back. The last batch
+is refused, since it would clear bytes that have changed since its base. Each comment is the answer
+to the command above it.
 
 ```sh
 URL=127.0.0.1:8080
@@ -267,117 +274,144 @@ delete the newer snapshot before you shrink or rewrite the file.
 
 ## What's proved, and what's tested
 
-The numbers are those of the rules in NOTES.md.
+A proof covers every input, and files of any size. A test covers only the cases that it tries. The
+numbers in brackets are those of the rules in NOTES.md.
 
-Proved, for files of any size:
-- **Bytes (1).** An accepted batch leaves each byte and the length as its edits say, and changes no
-  other file. Reading a range gives those bytes, with zeros for holes. Sweeping changes none of
-  them.
-- **Conflicts (2, 3).** A batch is never accepted if a byte that it read or would write has changed
-  since its base, or if it depends on the length and that has. It's only called a conflict for one
-  of those reasons, and then it changes nothing and names exactly the first 100 such ranges. Its
-  base is refused just when that's in the future or forgotten.
-- **History (2, 6).** A batch records just the bytes that it stored or cut off, and the occupied
-  ones that it cleared or skipped. No route or job can make a byte different without recording that,
-  and trimming the history loses nothing that a base which is still accepted needs.
-- **Charges (5).** After every route and job, a file's `occupied` is the number of its occupied
-  bytes, and `kept` is the number of stored bytes that only its snapshots have. Its owner's usage
-  rises and falls by exactly as much as those two do. A batch is refused for quota just when it would
-  raise that usage past the quota.
-- **Sparse writes (1, 5).** A write leaves a hole in just the blocks that it should skip, and
-  stores its other bytes. Without `sparse` it stores them all, and either way it reads back as it was
+Two words from "Quota and disk space" come up below. A file's *history* is its record of the ranges
+that each revision changed, from which conflicts are found, and its oldest part is forgotten when it
+grows too long. *Sweeping* is the background job that gives back the disk space of unwanted bytes.
+
+### What's proved
+
+- **You read back what was written (1).** An accepted batch leaves each byte and the length as its
+  edits say, and changes no other file. Reading a range gives those bytes, with zeros for holes.
+  Sweeping changes none of them.
+- **A stale batch is refused, and no other is called a conflict (2, 3).** A batch is stale if a byte
+  that it read or would write has changed since its base, or if it depends on the length and that
+  has. A conflict changes nothing, and names exactly the first 100 such ranges. A base is refused
+  just when the file hasn't reached it or has forgotten it.
+- **The history misses no change (2, 6).** A batch records just the bytes that it stored or cut off,
+  and the occupied ones that it cleared or skipped. No route or job can make a byte different
+  without recording that. Forgetting the oldest changes loses nothing that's needed to check a base
+  which is still accepted.
+- **The charges add up (5).** After every route and job, a file's `occupied` is the number of its
+  occupied bytes, and `kept` is the number of stored bytes that only its snapshots have. Its owner's
+  usage rises and falls by exactly as much as those two do. A batch is refused for quota just when
+  it would raise that usage past the quota.
+- **A sparse write skips just the blocks that it should (1, 5).** It leaves holes there, and stores
+  its other bytes. A write without `sparse` stores them all, and either kind reads back as it was
   sent. A batch raises usage by no more than the number of bytes that its writes don't skip.
-- **Snapshots (10).** A new snapshot has the file's bytes, holes, length and revision, and no route
-  or job changes one while the file has it. Taking one changes no byte, revision or charge, and is
-  refused if the name is in use or the file has 50. Deleting one leaves the file's bytes and history
-  as they were.
-- **Restores (2, 6).** A restore is never accepted if a byte or the length has changed since its base,
-  and is only called a conflict then. It gives the file the snapshot's bytes, holes and length, and
-  never raises usage. It records as changed just the bytes that it brings back, turns into holes or
-  cuts off.
-- **Lists and downloads (6).** A page of stretches or changes is exact and fully joined, and `next`
-  is the first such byte that it leaves out. Each later part of a download is either refused or has
-  the bytes of the revision that it began with. It's refused only if the reader has lost access, the
-  part has changed or that revision is forgotten. A part of a snapshot is refused just when the
-  reader has lost access or the snapshot is gone. That a part is read in time is only tested.
-- **Access (7).** The access check lets in exactly the right roles. No route or job lets anyone but
-  a writer or the owner change a file's bytes, history, revision, length, size or snapshots, or
-  anyone but the owner share or delete it, or delete another's snapshot. A new file inherits no
-  bytes, snapshots or members. All of this goes by the roles that are saved. That the right members
-  have those roles is only tested.
-- **Privacy (7).** Reading a file's details, stretches, changes, bytes or snapshots tells a member
-  nothing of the files that aren't shared with them, not even whether those exist. That includes
-  refusals. Writing isn't covered: from `over_quota`, a writer can work out the owner's total usage.
-- **Joining (8).** A join only makes an account after the code that was read from that request has
-  passed the check. It passes just when the server has no code, or the two are the same bytes.
-- **Owners (9).** A file's owner is the member who created it, and no route or job changes that. The
-  `owner` in its details is the name on that member's account.
-- A change that deletes a file, or leaves it with ranges to sweep, schedules a sweep.
+- **A snapshot never changes (10).** A new one has the file's bytes, holes, length and revision, and
+  no route or job changes it while the file has it. Taking one changes no byte, revision or charge,
+  and is refused if the name is in use or the file has 50. Deleting one leaves the file's bytes and
+  history as they were.
+- **A restore loses no edit made since its base (2, 6).** It's never accepted if a byte or the length
+  has changed since then, and is called a conflict for no other reason. It gives the file the
+  snapshot's bytes, holes and length, and never raises usage. It records as changed just the bytes
+  that it brings back, turns into holes or cuts off.
+- **Lists are exact (6).** A page of stretches or changes has just the right bytes, with the ranges
+  that meet joined up, and `next` is the first such byte that it leaves out.
+- **A download never mixes two revisions (6).** It's read a part at a time, and each later part is
+  either refused or has the bytes of the revision that it began with. A part is refused only if the
+  reader has lost access, the part has changed or that revision is forgotten. A part of a snapshot
+  is refused just when the reader has lost access or the snapshot is gone. That a part is read in
+  time is only tested.
+- **Each role can do only what it should (7).** The check of access lets in exactly the right roles.
+  No route or job lets anyone but a writer or the owner change a file's bytes, history, revision,
+  length, charges or snapshots. Only the owner can share or delete it, or delete another's snapshot.
+  A new file inherits no bytes, snapshots or members. All of this goes by the roles that are saved.
+  That the right members have those roles is only tested.
+- **Reading tells you nothing of other people's files (7).** A file's details, stretches, changes,
+  bytes and snapshots, and the refusals to give them, don't depend on the files that aren't shared
+  with you, or even on whether those exist. Writing isn't covered, since a writer can work out the
+  owner's total usage from `over_quota`.
+- **Nobody joins without the code (8).** A join only makes an account after the code that was read
+  from that request has passed the check. It passes just when the server has no code, or the two are
+  the same bytes.
+- **A file's owner is the member who created it (9).** No route or job changes that, and the `owner`
+  in its details is the name on that member's account.
+- **Sweeping is never left unscheduled.** A change that deletes a file, or leaves it with ranges to
+  sweep, schedules a sweep.
 
-Where the proofs stop:
+### Where the proofs stop
+
 - They don't say that a request finishes. One that panics, or runs out of time or memory, gets an
   error, or is cut short if it's a download, even where a rule above gives no reason to refuse it.
   The limits that were measured are under "After millions of edits under a snapshot".
 - They trust the store to give back what was saved in it.
-- Most of them start from a valid store (`State.is_valid`). It's proved that a new one is valid and
-  that every route and job keeps it so, but nothing checks that of a folder that's opened.
+- Most of them assume that the saved data is consistent (`State.is_valid`). It's proved that a new
+  store is, and that every route and job keeps it so, but nothing checks a folder that's opened.
 - They're about the functions that the handlers call. That a handler calls them, with the right
   caller and inputs, and sends the right status and JSON, is only tested.
 
-Only tested:
-- That batches are whole and durable (4), under simulated crashes, power cuts, full disks and races.
-  The same goes for taking, restoring and deleting a snapshot.
-- That each route takes just the parameters in the table above, and any other changes nothing (11).
-- Reading `sparse` from a request, and refusing a bad one.
-- Which names a snapshot can have, and that taking or restoring one copies no bytes.
-- That two versions have the same stored byte just when it came from the same write, so that writing
-  an equal value again is charged for, and is a change to a restore.
-- That a download takes the range that was asked for, and sends all of its parts in order.
-- That the lists of files and members, the usage and the routes that write tell a stranger nothing.
-- The count of a file's ranges, and so just when a batch gets `too_fragmented` or `too_old`, and
-  whether a file has ranges to sweep.
-- That swept bytes really leave the disk, that writers can't get ahead of the sweeping, and that
-  bytes can be freed when the disk is full.
-- That a file can be shared with anyone who can join, that sharing gives just the role that was asked
-  for, that removing a member takes it away, and that only a file's creator has the owner's role.
-- Reading `JOIN_CODE`, refusing to start with a short one, and finding the `code` in a request.
-- That a bad code is refused before the name and password, and that no code reaches a reply, the log
-  or the data folder.
-- That data folders from before files named their owners, and from before snapshots, open as they
-  were.
-- That the upload and backup scripts above succeed only with a whole and current copy, and that a
-  failed backup keeps the last one (12). They're run as printed, with each request failing in turn.
-- That edits don't stop a download (10), even with every other byte of a MiB different from each of
-  50 snapshots to the next.
-- That a snapshot can be listed, restored, deleted or cut off after three million edits, and that a
-  server with too little memory refuses the last three with nothing changed, and does them in parts.
-- The longest file, the largest batch, the largest sparse write, the most stretches, the longest
-  history, the most snapshots and a backup of a busy file, on the built server.
+### What's only tested
 
-Files of one page and of several are also tested against a plain model with an item for each byte
-and a whole copy for each snapshot, which is written apart from the claims. The limits on files,
-members and stretches are checked at run time, on every change that could pass them.
+- A batch happens whole and survives a crash (4). That's tried under simulated crashes, power cuts,
+  full disks and races, as are taking, restoring and deleting a snapshot.
+- Each route takes just the parameters in the table above, and any other changes nothing (11).
+- A malformed batch, a bad `sparse` or a bad name for a snapshot is refused.
+- Taking or restoring a snapshot copies no bytes.
+- A file and a snapshot share a stored byte just when it came from the same write. So writing an
+  equal value again is charged for, and is a change to a restore.
+- A download takes the range that was asked for, and sends all of its parts in order.
+- The lists of files and members, the usage and the routes that write tell a stranger nothing.
+- A file's ranges are counted correctly. That decides when a batch gets `too_fragmented` or
+  `too_old`, and whether the file has ranges to sweep.
+- Swept bytes really leave the disk, writers can't get ahead of the sweeping, and bytes can be freed
+  when the disk is full.
+- A file can be shared with anyone who can join. Sharing gives just the role that was asked for,
+  removing a member takes it away, and only a file's creator has the owner's role.
+- Tokens end, and an `Idempotency-Key` repeats a write, as "The API" says.
+- The server reads `JOIN_CODE`, won't start with a short one, and finds the `code` in a request. A
+  bad code is refused before the name and password, and no code reaches a reply, the log or the data
+  folder.
+- Data folders from before files named their owners, and from before snapshots, open as they were.
+- The first example gives the answers that it shows. The upload and backup scripts succeed only with
+  a whole and current copy, and a failed backup keeps the last one (12). They're run as printed, with
+  each request failing in turn.
+- Edits don't stop a download (10), even with every other byte of a MiB different from each of 50
+  snapshots to the next.
+- A snapshot can be listed, restored, deleted or cut off after three million edits. A server with
+  too little memory refuses the last three with nothing changed, and does them in parts.
+- The built server handles the longest file, the largest batch, the largest sparse write, the most
+  stretches, the longest history, the most snapshots and a backup of a busy file.
 
-The scripts in slow/ take minutes each, so `stet test --scripts` leaves them out. To run one:
+Files and their snapshots are also compared with a plain model, which has an item for each byte and a
+whole copy for each snapshot, and is written apart from the proofs. The limits on files, members and
+stretches are checked at run time, on every change that could pass them.
+
+## Working on it
+
+`stet test` runs the tests in src/. Before a change lands, run the proofs and all of the tests:
+
+    stet prove --thorough && stet test --thorough --scripts
+
+The scripts in slow/ take minutes each, so that leaves them out. To run one:
 
     stet build && stet build slow/downloads_after_densest_edits.stet -o tmp/slow
     PROGRAM=$PWD/tmp/main SCRIPT=$PWD/tmp/slow
     (cd "$(mktemp -d)" && PROGRAM=$PROGRAM PORT=8099 URL=http://127.0.0.1:8099 $SCRIPT)
 
-## The code
-
-| In src/ | |
+| In src/ | What it has |
 |-|-|
-| spans, runs, range_map, pages | Ranges, lists of labeled ranges, and those lists saved in pages |
-| blocks | The written bytes, in layers, so that an offset can have several |
+| main | The settings, and starting the server |
+| accounts, files, sharing, writing, reading, download, snapshots | The routes |
+| parameters, request_limits | Which query parameters each route takes, and how much time and memory it gets |
+| changing, refusals | The steps that every change to a file takes, and what a client is told if it's refused |
+| state, access, quota, join_code | The tables and their rules, who may do what, and who may join |
 | contents, lookups, history | The tables of what's in each file, reading them, and what each revision changed |
 | batch, conflicts, edits | A batch, and how it's checked and applied |
-| sources, moving | Which layer the file and each snapshot have a byte from, and how that changes |
 | versions, restoring | Taking, deleting and restoring a snapshot |
+| blocks | The written bytes, in layers, so that an offset can have several |
+| sources, moving | Which layer the file and each snapshot have a byte from, and how that changes |
+| sweeping, sweeper | Giving back disk space in the background, with help from writers when that's behind |
+| spans, runs, range_map, pages | Ranges, lists of labeled ranges, and those lists saved in pages |
 | meaning | What the tables say about each byte, in the terms that the claims use |
-| state, access, quota, join_code | The tables and their rules, who may do what, and who may join |
-| accounts, files, sharing, writing, reading, download, snapshots | The routes |
-| changing, refusals | The steps that every change to a file takes, and what a client is told if it's refused |
-| parameters, request_limits | Which query parameters each route takes, and how much time and memory it gets |
-| sweeping, sweeper | Give back disk space in the background, with help from writers when it's busy |
 | privacy, proofs/ | The privacy proofs and some lemmas, none of which runs |
+
+| Tests | What they try |
+|-|-|
+| src/scenes/ | The whole server on a simulated machine, in a file for each subject |
+| src/main.tests | Every route at once, for leaks and broken rules |
+| The other .tests files in src/ | The module of the same name. The plain model is in model.tests |
+| test/, slow/ | The built server, with old data, large inputs and this page's scripts. They share test/helpers/ |
