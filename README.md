@@ -73,8 +73,8 @@ gets 400 `unknown_parameter`, even with an empty value, and nothing is changed.
 | `PUT /files/:id/members/:name` | Lets the owner give a member the `role` of `reader` or `writer` |
 | `DELETE /files/:id/members/:name` | Lets the owner remove a member, or a member leave |
 
-A token lasts 30 days, and a member's 21st login ends their least recently used one. No route changes
-a password.
+A token lasts 30 days, and a member's 21st login ends their least recently used token. No route
+changes a password.
 
 If an accepted write had an `Idempotency-Key` header, sending it again within a day gets the same
 response, and does nothing more. A write that was refused is tried afresh, and so is a join, a login
@@ -116,7 +116,7 @@ zeros are occupied like any other bytes, unless a sparse write skips them.
 
 A writer can fill the owner's quota with snapshots, or take all 50 of the file's places for them,
 until the owner deletes them. The quota doesn't count a file's *history*, which is its record of the
-ranges that each revision changed, so even a member with no quota can use up disk space.
+ranges that each revision changed, so a member whose quota is full can still use up disk space.
 
 Bytes that are cleared, cut off or deleted stop counting at once, unless a snapshot has them. The
 server gives their disk space back later, in the background, which is called *sweeping*. On a quiet
@@ -309,8 +309,8 @@ grows too long. *Sweeping* is the background job that gives back the disk space 
   has changed since then, and is called a conflict for no other reason. It gives the file the
   snapshot's bytes, holes and length, and never raises usage. It records as changed just the bytes
   that it brings back, turns into holes or cuts off.
-- **Lists are exact (6).** A page of stretches or changes has just the right bytes, with the ranges
-  that meet joined up, and `next` is the first such byte that it leaves out.
+- **The lists of stretches and changes are exact (6).** A page has just the right bytes, with the
+  ranges that meet joined up, and `next` is the first such byte that it leaves out.
 - **A download never mixes two revisions (6).** It's read a part at a time, and each later part is
   either refused or has the bytes of the revision that it began with. A part is refused only if the
   reader has lost access, the part has changed or that revision is forgotten. A part of a snapshot
@@ -321,17 +321,17 @@ grows too long. *Sweeping* is the background job that gives back the disk space 
   length, charges or snapshots. Only the owner can share or delete it, or delete another's snapshot.
   A new file inherits no bytes, snapshots or members. All of this goes by the roles that are saved.
   That the right members have those roles is only tested.
-- **Reading tells you nothing of other people's files (7).** A file's details, stretches, changes,
-  bytes and snapshots, and the refusals to give them, don't depend on the files that aren't shared
-  with you, or even on whether those exist. Writing isn't covered, since a writer can work out the
-  owner's total usage from `over_quota`.
-- **Nobody joins without the code (8).** A join only makes an account after the code that was read
-  from that request has passed the check. It passes just when the server has no code, or the two are
-  the same bytes.
+- **Reading one file tells you nothing of those that aren't shared with you (7).** Its details,
+  stretches, changes, bytes and snapshots, and the refusals to give them, don't depend on those files
+  or even on whether they exist. Writing isn't covered, since a writer can work out the owner's total
+  usage from `over_quota`.
+- **A join has to pass the check of its code (8).** It only makes an account after the code that was
+  read from that request has passed. That's just when the server has no code, or the two are the
+  same bytes.
 - **A file's owner is the member who created it (9).** No route or job changes that, and the `owner`
   in its details is the name on that member's account.
-- **Sweeping is never left unscheduled.** A change that deletes a file, or leaves it with ranges to
-  sweep, schedules a sweep.
+- **Changes schedule their own sweeps.** That's true of each one that deletes a file, or leaves it
+  with ranges to sweep.
 
 ### Where the proofs stop
 

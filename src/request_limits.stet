@@ -48,7 +48,7 @@ pub const download_part_size = 1 << 20
 
 // A stream's limit on CPU time is for each part, and other requests run meanwhile. A part takes a
 // few seconds if all of its bytes have been edited one by one under every snapshot, and no edits
-// can make it slower. A larger part could be.
+// can make it slower, so it's `download_part_size` that keeps it within the limit.
 pub const each_part = http.Options { cpu: 60s }
 
 // To find where a snapshot's stretch ends, its list passes every edit that has been made in it
