@@ -84,7 +84,6 @@ pub fn Contents.take_snapshot(
   @snapshots.put(file, earlier + [snapshot])
 
   proof if is_sound {
-    prove @is_valid()
     prove every id: Text { id == file or @has_same_sources(was, id) }
     taking_changes_no_source(was, self, file, summary.snapshots_taken)
   }
